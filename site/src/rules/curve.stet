@@ -1,0 +1,47 @@
+// An expansion curve: how a material's length changes with its temperature.
+
+pub const min_celsius = -100
+pub const max_celsius = 900
+
+// The laboratory takes a reading every ten degrees.
+pub const reading_interval = 10
+
+pub type Celsius = Int
+  where min_celsius <= it <= max_celsius, "Enter a whole number from -100 to 900."
+
+// A change of length, in parts per million. Readings are whole numbers and ten degrees apart, so
+// one decimal place holds the value at any whole degree exactly, and nothing is ever rounded.
+pub type Ppm = Decimal(1)
+
+// A change of length in whole ppm, from any reference length that's the same for the whole curve.
+pub type Reading = Int where -100_000 <= it <= 100_000
+
+// The temperatures from `low` to `high`, with both ends included.
+pub data Span { low: Int, high: Int } where low <= high
+
+pub fn Span.has(self, celsius: Int) -> Bool { @low <= celsius <= @high }
+
+pub fn Span.contains(self, other: Span) -> Bool { @low <= other.low and other.high <= @high }
+
+// The first reading was taken at `start`. Between two readings, the curve is a straight line.
+pub data Curve { start: Celsius, readings: List<Reading> } where 2 <= readings.size <= 101
+
+pub fn Curve.measured(self) -> Span {
+  Span { low: @start, high: @start + (@readings.size - 1) * reading_interval }
+}
+
+// This is the only way that a curve is read, and it has no answer outside the measured range.
+pub fn Curve.at(self, celsius: Int) -> Ppm? {
+  claim (result is none) == not @measured().has(celsius)
+
+  // The curve goes through every reading.
+  claim every i, reading in @readings {
+    if celsius == @start + i * reading_interval { result == some(Ppm.units(reading * 10)) }
+  }
+
+  if not @measured().has(celsius) { return none }
+  index = (celsius - @start) / reading_interval
+  past = (celsius - @start) % reading_interval
+  if past == 0 { return Ppm.units(@readings[index] * 10) }
+  Ppm.units(@readings[index] * 10 + (@readings[index + 1] - @readings[index]) * past)
+}

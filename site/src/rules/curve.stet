@@ -45,3 +45,28 @@ pub fn Curve.at(self, celsius: Int) -> Ppm? {
   if past == 0 { return Ppm.units(@readings[index] * 10) }
   Ppm.units(@readings[index] * 10 + (@readings[index + 1] - @readings[index]) * past)
 }
+
+// How much the material grows on the way from one temperature to another. Shrinking is negative.
+pub fn Curve.change(self, from: Int, to: Int) -> Ppm? { (try @at(to)) - (try @at(from)) }
+
+// The curve at `part / parts` of a degree above `celsius`, in tenths of a ppm. It's multiplied by
+// `parts`, which keeps it whole.
+pub spec fn Curve.scaled_at(self, celsius: Int, part: Int, parts: Int) -> Int {
+  index = (celsius - @start) / reading_interval
+  parts_past = (celsius - @start) % reading_interval * parts + part
+  if parts_past == 0 { return @readings[index] * 10 * parts }
+  @readings[index] * 10 * parts + (@readings[index + 1] - @readings[index]) * parts_past
+}
+
+pub proof fn scales_whole_degrees(curve: Curve, celsius: Int, parts: Int) {
+  claim if curve.at(celsius) is some(ppm) {
+    curve.scaled_at(celsius, 0, parts) == ppm.units * parts
+  }
+}
+
+pub proof fn is_straight_between_degrees(curve: Curve, celsius: Int, part: Int, parts: Int) {
+  require 0 < part < parts
+  claim if curve.at(celsius) is some(below) and curve.at(celsius + 1) is some(above) {
+    curve.scaled_at(celsius, part, parts) == below.units * (parts - part) + above.units * part
+  }
+}

@@ -33,6 +33,7 @@ pub spec fn Process.passes_through(self, celsius: Int) -> Bool {
 // The temperatures that the bonded pair passes through.
 pub fn Process.bonded_span(self) -> Span {
   claim every celsius: Int { result.has(celsius) == @passes_through(celsius) }
+  claim result.has(@bonding().celsius)
   claim curve.min_celsius <= result.low and result.high <= curve.max_celsius
 
   var low: Int = @bonding().celsius, high: Int = @bonding().celsius

@@ -1,0 +1,102 @@
+// How far a glass and its partner drift apart in length, once they've been bonded.
+import ./curve { Curve, Ppm }
+import ./process { Process }
+
+// A glass and its partner, which are the same length at the temperature where they were bonded.
+pub data Pair { glass: read Curve, partner: read Curve, bonded_at: Int }
+
+// How much longer the partner would be than the glass, if both were free. Where that's positive
+// the glass is stretched, and where it's negative the glass is squeezed.
+pub fn Pair.mismatch_at(self, celsius: Int) -> Ppm? {
+  claim (result is not none) == (@is_measured_at(celsius) and @is_measured_at(@bonded_at))
+  claim if result is some(ppm) and celsius == @bonded_at { ppm == 0 }
+
+  (try @partner.change(@bonded_at, celsius)) - (try @glass.change(@bonded_at, celsius))
+}
+
+pub fn Pair.is_measured_at(self, celsius: Int) -> Bool {
+  @glass.measured().has(celsius) and @partner.measured().has(celsius)
+}
+
+// Whether both curves were measured at every temperature that the bonded pair passes through.
+pub spec fn are_measured_over(glass: Curve, partner: Curve, process: Process) -> Bool {
+  glass.measured().contains(process.bonded_span())
+    and partner.measured().contains(process.bonded_span())
+}
+
+// The largest mismatch of a process, in either direction, and the temperature where it comes.
+pub data Worst { mismatch: Ppm, celsius: Int }
+
+pub fn Worst.size(self) -> Ppm { @mismatch.abs() }
+
+// Returns none if the process takes the bonded pair outside either curve's measured range. If the
+// worst is reached more than once, this gives the coldest place.
+pub fn worst(glass: Curve, partner: Curve, process: Process) -> Worst? {
+  spec bonded = Pair { glass, partner, bonded_at: process.bonding().celsius }
+
+  claim (result is not none) == are_measured_over(glass, partner, process)
+
+  // The pair really meets this mismatch, and never a larger one.
+  claim if result is some(found) {
+    process.passes_through(found.celsius) and bonded.mismatch_at(found.celsius) == found.mismatch
+  }
+
+  claim if result is some(found) {
+    every celsius: Int {
+      if process.passes_through(celsius) and bonded.mismatch_at(celsius) is some(ppm) {
+        -found.size() <= ppm <= found.size()
+      }
+    }
+  }
+
+  pair = Pair { glass, partner, bonded_at: process.bonding().celsius }
+  span = process.bonded_span()
+  if not glass.measured().contains(span) or not partner.measured().contains(span) { return none }
+
+  var largest = Worst { mismatch: try pair.mismatch_at(span.low), celsius: span.low }
+  for celsius in span.low..span.high + 1 {
+    mismatch = try pair.mismatch_at(celsius)
+    if mismatch.abs() > largest.size() { largest = Worst { mismatch, celsius } }
+  }
+
+  largest
+}
+
+// `worst` only looks at whole degrees. This shows that it misses nothing between them, at any
+// fraction `part / parts` of the way from one to the next. Both sides are multiplied by `parts`.
+pub proof fn nothing_worse_between_degrees(
+  glass: Curve,
+  partner: Curve,
+  process: Process,
+  celsius: Int,
+  part: Int,
+  parts: Int,
+) {
+  require process.passes_through(celsius) and process.passes_through(celsius + 1)
+  require 0 < part < parts
+  claim if worst(glass, partner, process) is some(found) {
+    bonded_at = process.bonding().celsius
+    gap = partner.scaled_at(celsius, part, parts) - glass.scaled_at(celsius, part, parts)
+    gap_at_bond = partner.scaled_at(bonded_at, 0, parts) - glass.scaled_at(bonded_at, 0, parts)
+    -found.size().units * parts <= gap - gap_at_bond <= found.size().units * parts
+  }
+
+  if worst(glass, partner, process) is some(found) {
+    pair = Pair { glass, partner, bonded_at: process.bonding().celsius }
+    if pair.mismatch_at(celsius) is some(below) and pair.mismatch_at(celsius + 1) is some(above) {
+      curve.is_straight_between_degrees(glass, celsius, part, parts)
+      curve.is_straight_between_degrees(partner, celsius, part, parts)
+      curve.scales_whole_degrees(glass, pair.bonded_at, parts)
+      curve.scales_whole_degrees(partner, pair.bonded_at, parts)
+      blend_stays_within(below.units, above.units, found.size().units, part, parts)
+      prove partner.scaled_at(celsius, part, parts) - glass.scaled_at(celsius, part, parts) - (
+        partner.scaled_at(pair.bonded_at, 0, parts) - glass.scaled_at(pair.bonded_at, 0, parts)
+      ) == below.units * (parts - part) + above.units * part
+    }
+  }
+}
+
+proof fn blend_stays_within(a: Int, b: Int, limit: Int, part: Int, parts: Int) {
+  require -limit <= a <= limit and -limit <= b <= limit and 0 < part < parts
+  claim -limit * parts <= a * (parts - part) + b * part <= limit * parts
+}

@@ -1,0 +1,66 @@
+import ./curve { Reading }
+import ./process { process_of }
+
+const straight = Curve { start: 0, readings: [0, 100, 200, 300, 400] }
+
+// This agrees with `straight` at both ends, and sags by 60 ppm at 20 °C.
+const sagging = Curve { start: 0, readings: [0, 70, 140, 280, 400] }
+
+test "the worst mismatch can lie between two steps that both match" {
+  expect worst(sagging, straight, process_of([40, 0])) == Worst { mismatch: 60.0, celsius: 20 }
+  expect worst(straight, sagging, process_of([40, 0])) == Worst { mismatch: -60.0, celsius: 20 }
+}
+
+test "mismatch starts from zero at the bond, and follows later steps in both directions" {
+  expect worst(sagging, straight, process_of([20, 13])) == Worst { mismatch: -21.0, celsius: 13 }
+  expect worst(sagging, straight, process_of([20, 13, 35, 20]))
+    == Worst { mismatch: -50.0, celsius: 35 }
+}
+
+test "steps before the bond add no mismatch, and need no measurements" {
+  expect worst(sagging, straight, process_of([500, 20, 40, 35], bond: 2))
+    == Worst { mismatch: 10.0, celsius: 35 }
+}
+
+test "one degree outside either curve leaves no answer" {
+  short = Curve { start: 10, readings: [0, 100, 200] }
+  expect worst(short, straight, process_of([30, 10])) == Worst { mismatch: 0.0, celsius: 10 }
+  for steps in [process_of([31, 10]), process_of([30, 9]), process_of([20, 31, 20])] {
+    expect worst(short, straight, steps) is none
+    expect worst(straight, short, steps) is none
+  }
+}
+
+// A plain model of a curve, in floating point, for any temperature from 0 to 40 °C.
+fn length_at(readings: [Reading], celsius: F64) -> F64 {
+  index = (celsius / 10.0).floor().to_int_clamped(0, 3)
+  share = celsius / 10.0 - F64(index)
+  F64(readings[index]) * (1.0 - share) + F64(readings[index + 1]) * share
+}
+
+type Mild = Int where 0 <= it <= 40
+
+test "it agrees with a walk through the steps, a small part of a degree at a time" (
+  glass: [Reading; 5],
+  partner: [Reading; 5],
+  steps: [Mild; 4],
+) {
+  gap_at_bond = length_at(partner, F64(steps[1])) - length_at(glass, F64(steps[1]))
+  var largest = 0.0
+  for leg in 1..3 {
+    parts = 4 * (steps[leg + 1] - steps[leg]).abs()
+    direction = if steps[leg + 1] > steps[leg] { 0.25 } else { -0.25 }
+    for part in 0..=parts {
+      celsius = F64(steps[leg]) + direction * F64(part)
+      gap = length_at(partner, celsius) - length_at(glass, celsius)
+      largest = max(largest, (gap - gap_at_bond).abs())
+    }
+  }
+
+  found = worst(
+    Curve { start: 0, readings: glass.map(it => it) },
+    Curve { start: 0, readings: partner.map(it => it) },
+    process_of(steps.map(it => it), bond: 1),
+  ) else panic("both curves cover the process")
+  expect (F64(found.size().units) / 10.0 - largest).abs() < 0.000001
+}

@@ -25,7 +25,8 @@ pub spec fn are_measured_over(glass: Curve, partner: Curve, process: Process) ->
 }
 
 // The largest mismatch of a process, in either direction, and the temperature where it comes.
-pub data Worst { mismatch: Ppm, celsius: Int }
+// Its bound follows from that of the four readings that a mismatch is made of.
+pub data Worst { mismatch: Ppm, celsius: Int } where -400_000 <= mismatch <= 400_000
 
 pub fn Worst.size(self) -> Ppm { @mismatch.abs() }
 

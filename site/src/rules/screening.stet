@@ -1,0 +1,139 @@
+// Sorts a catalog into the glasses that pass, those that fail and those that can't be tested.
+import ./curve { Curve, Ppm }
+import ./glass { Glass }
+import ./limits { Limits }
+import ./mismatch { Pair, Worst }
+import ./process { Process }
+
+// What a glass is judged against. With no `tolerance`, any mismatch is accepted.
+pub data Demands { partner: Curve, process: Process, tolerance: Ppm?, limits: Limits }
+
+pub fn Demands.tolerates(self, worst: Worst) -> Bool {
+  worst.size() <= (@tolerance else return true)
+}
+
+// A glass is `rejected` for its mismatch, its density or its stiffness.
+pub type Verdict = passed(Worst) | rejected(Worst) | softens | unmeasured
+
+pub table Outcome | label: Str {
+  passed          | "Passed"
+  failed          | "Failed"
+  untested        | "Untested"
+}
+
+pub fn Verdict.outcome(self) -> Outcome {
+  match self {
+    :passed(_) => :passed
+    :rejected(_) | :softens => :failed
+    :unmeasured => :untested
+  }
+}
+
+pub fn Verdict.worst(self) -> Worst? {
+  match self {
+    :passed(worst) | :rejected(worst) => worst
+    :softens | :unmeasured => none
+  }
+}
+
+pub fn judge(glass: Glass, demands: Demands) -> Verdict {
+  spec stays_hard = every step in demands.process.steps { step.celsius < glass.softens_at }
+  spec is_measured = mismatch.are_measured_over(glass.curve, demands.partner, demands.process)
+
+  claim (result is :softens) == not stays_hard
+  claim (result.outcome() == :untested) == (stays_hard and not is_measured)
+  claim if stays_hard {
+    result.worst() == mismatch.worst(glass.curve, demands.partner, demands.process)
+  }
+
+  claim if result.worst() is some(worst) {
+    (result.outcome() == :passed) == (demands.tolerates(worst) and demands.limits.admits(glass))
+  }
+
+  if demands.process.hottest().celsius >= glass.softens_at { return :softens }
+  worst = mismatch.worst(glass.curve, demands.partner, demands.process) else return :unmeasured
+  if demands.tolerates(worst) and demands.limits.admits(glass) {
+    :passed(worst)
+  } else {
+    :rejected(worst)
+  }
+}
+
+// The harm to avoid is that someone trusts a glass that passed, and it sags or cracks in her oven.
+// This is said of the curves' own values, at any temperature that the bonded pair meets.
+pub proof fn a_pass_can_be_trusted(glass: Glass, demands: Demands, celsius: Int) {
+  require judge(glass, demands).outcome() == :passed
+  require demands.process.passes_through(celsius)
+
+  spec bonded_at = demands.process.steps[demands.process.bond].celsius
+
+  claim celsius < glass.softens_at
+  claim glass.curve.at(celsius) is some(glass_now)
+    and glass.curve.at(bonded_at) is some(glass_then)
+    and demands.partner.at(celsius) is some(partner_now)
+    and demands.partner.at(bonded_at) is some(partner_then)
+    and if demands.tolerance is some(limit) {
+      -limit <= (glass_now - glass_then) - (partner_now - partner_then) <= limit
+    }
+}
+
+pub data Finding { glass: Glass, verdict: Verdict }
+
+// Smaller mismatches come first, and glasses with no figure come last.
+fn Finding.sort_key(self) -> Int { @verdict.worst()?.size().units else Int.max_value() }
+
+// Judges every glass, and puts the closest match first. Ties keep the catalog's order.
+pub fn screen(catalog: [Glass], demands: Demands) -> List<Finding> {
+  claim is_permutation(result, catalog.map(glass => Finding {
+    glass,
+    verdict: judge(glass, demands),
+  }))
+
+  claim is_ranked(result)
+
+  var findings = catalog.map(glass => Finding { glass, verdict: judge(glass, demands) })
+  findings.sort_by(finding => finding.sort_key())
+  findings
+}
+
+spec fn is_ranked(findings: [Finding]) -> Bool {
+  every later in 0..findings.size {
+    every earlier in 0..later {
+      if findings[later].verdict.worst() is some(b) {
+        findings[earlier].verdict.worst() is some(a) and a.size() <= b.size()
+      }
+    }
+  }
+}
+
+// One of the three lists that the page shows.
+pub fn listed_under(findings: [Finding], outcome: Outcome) -> List<Finding> {
+  claim every finding in result { finding.verdict.outcome() == outcome }
+  claim if is_ranked(findings) { is_ranked(result) }
+
+  findings.filter(finding => finding.verdict.outcome() == outcome)
+}
+
+// Between them, the three lists have each glass just as often as the catalog does.
+pub proof fn every_glass_is_listed_once(catalog: [Glass], demands: Demands, glass: Glass) {
+  spec findings = screen(catalog, demands)
+  claim listed_under(findings, :passed).count(it => it.glass == glass)
+      + listed_under(findings, :failed).count(it => it.glass == glass)
+      + listed_under(findings, :untested).count(it => it.glass == glass)
+    == catalog.count(it => it == glass)
+
+  lists_share_out(findings, glass)
+  prove findings.count(it => it.glass == glass)
+    == catalog
+      .map(it => Finding { glass: it, verdict: judge(it, demands) })
+      .count(it => it.glass == glass)
+}
+
+proof fn lists_share_out(findings: [Finding], glass: Glass) {
+  claim listed_under(findings, :passed).count(it => it.glass == glass)
+      + listed_under(findings, :failed).count(it => it.glass == glass)
+      + listed_under(findings, :untested).count(it => it.glass == glass)
+    == findings.count(it => it.glass == glass)
+
+  if findings.size > 0 { lists_share_out(findings[1..], glass) }
+}

@@ -4,7 +4,7 @@ import ./glass { Density, Glass, Stiffness }
 
 // These are the ends of the plot's axes.
 pub const lowest_density: Density = 2.0
-pub const highest_density: Density = 4.6
+pub const highest_density: Density = 4.2
 pub const lowest_stiffness = 40
 pub const highest_stiffness = 110
 

@@ -1,0 +1,28 @@
+// A study is everything that the researcher has chosen.
+import json { Json }
+import ./catalog/partners { Partner }
+import ./rules/curve { Ppm }
+import ./rules/limits { Limits }
+import ./rules/process { Process }
+import ./rules/screening { Demands }
+
+// The largest mismatch that's accepted, in ppm.
+pub type Tolerance = Int where 1 <= it <= 20_000, "Enter a whole number from 1 to 20000."
+
+pub data Study {
+  partner: Partner,
+  process: Process,
+  tolerance: Tolerance?,
+  limits: Limits = Limits {},
+}
+
+pub Study is Json
+
+pub fn Study.demands(self) -> Demands {
+  Demands {
+    partner: @partner.curve(),
+    process: @process,
+    tolerance: @tolerance.map(ppm => Ppm.units(ppm * 10)),
+    limits: @limits,
+  }
+}

@@ -1,0 +1,117 @@
+// The three lists of glasses.
+import fields
+import extra/data_table { Column, column }
+import widgets/tabs
+import ../rules/curve { Ppm }
+import ../rules/glass { Density }
+import ../rules/screening { Finding, Outcome }
+import ../state
+import ../words
+
+data Row {
+  rank: Int,
+  name: Text,
+  family: Text,
+  mismatch: Ppm?,
+  strain: Text,
+  density: Density,
+  stiffness: Int,
+  reason: Text,
+}
+
+Row is fields.Fields
+
+pub view Ranking() {
+  var shown = Outcome.passed
+
+  <section class="panel ranking" aria-labelledby="ranking-title">
+    <header>
+      <h2 id="ranking-title">"Ranking"</h2>
+      <p>"The closest match comes first."</p>
+    </header>
+    <tabs.Tabs
+      id="lists"
+      aria-label="Lists"
+      items={Outcome.all}
+      selected={@shown}
+      on.select={@shown = value}
+    >
+      view label(outcome) {
+        "{outcome.label} "
+        <span class="count {outcome.name}">
+          {screening.listed_under(state.findings, outcome).size}
+        </span>
+      }
+    </tabs.Tabs>
+    <tabs.Panel id="lists"><GlassTable key={@shown} outcome={@shown}/></tabs.Panel>
+  </section>
+}
+
+view GlassTable(outcome: Outcome) {
+  live findings = screening.listed_under(state.findings, outcome)
+  live rows = List.filled_by(@findings.size, i => row_for(@findings[i], i + 1))
+  live table = data_table.table(@rows, row => row.name, columns_for(outcome), is_paged: false)
+
+  <data_table.Table
+    table={@table}
+    label="{outcome.label} glasses"
+    empty={empty_note(outcome)}
+    cards={false}
+    class="glasses"
+  >
+    view cell(row, field) {
+      match field {
+        "name" => <div class="two-lines">
+          <strong>{row.name}</strong><small>{row.family}</small>
+        </div>
+        "mismatch" => <MismatchCell row={row}/>
+        else => "{@table.cell_text(row, field)}"
+      }
+    }
+  </data_table.Table>
+}
+
+view MismatchCell(row: Row) {
+  if row.mismatch is some(size) {
+    <div class="two-lines"><span>{words.ppm(size)}</span><small>{row.strain}</small></div>
+  } else {
+    <span class="muted">"—"</span>
+  }
+}
+
+fn row_for(finding: Finding, rank: Int) -> Row {
+  worst = finding.verdict.worst()
+  Row {
+    rank,
+    name: finding.glass.name,
+    family: finding.glass.family,
+    mismatch: worst?.size(),
+    strain: worst.map(words.strain) else "",
+    density: finding.glass.density,
+    stiffness: finding.glass.stiffness,
+    reason: words.reason(finding, state.study),
+  }
+}
+
+fn columns_for(outcome: Outcome) -> List<Column> {
+  name = column("name", "Glass")
+  mismatch = column("mismatch", "Worst mismatch")
+  reason = column("reason", "Why", sortable: false, cell_class: "wrap")
+  match outcome {
+    :passed => [
+      column("rank", "#", sortable: false),
+      name,
+      mismatch,
+      column("density", "g/cm³"),
+      column("stiffness", "GPa"),
+    ]
+    :failed => [name, mismatch, reason]
+    :untested => [name, reason]
+  }
+}
+
+table empty_note(outcome: Outcome) -> Str {
+  :passed   => "No glass passes. The other two lists say why."
+  :failed   => "No glass fails."
+  :untested => "Every glass could be judged."
+}

@@ -1,0 +1,94 @@
+import test_tabs { css, open_tab, role }
+import ./reading { counts, enter, names, open_list, row_of }
+
+with test_tabs
+
+test "the glasses that pass are ranked by their worst mismatch" {
+  tab = open_tab("/")
+  expect counts(tab) == "11 28 9"
+  expect tab.texts(css(".glasses tbody tr")) == [
+    "1 Aster 33 Alkali-free 40.0 ppm squeezed at 90 °C 2.52 86",
+    "2 Osprey 33 Borosilicate 48.0 ppm squeezed at 110 °C 2.28 61",
+    "3 Alder 34 Aluminosilicate 63.0 ppm stretched at −40 °C 2.56 78",
+    "4 Birch 35 Alkali-free 66.0 ppm stretched at −40 °C 2.43 85",
+    "5 Garnet 31 Alkali-free 95.0 ppm squeezed at 10 °C 2.64 81",
+    "6 Kestrel 33 Borosilicate 104.0 ppm squeezed at 120 °C 2.26 67",
+    "7 Mallow 36 Barium crown 139.0 ppm stretched at −40 °C 3.33 77",
+    "8 Iris 36 Alkali-free 152.0 ppm stretched at −40 °C 2.39 79",
+    "9 Dunlin 37 Alkali-free 155.0 ppm stretched at −40 °C 2.38 70",
+    "10 Dipper 37 Aluminosilicate 163.0 ppm stretched at −40 °C 2.78 89",
+    "11 Larch 29 Borosilicate 182.0 ppm squeezed at 50 °C 2.38 56",
+  ]
+}
+
+test "a glass that fails says why, and the nearest miss comes first" {
+  tab = open_tab("/")
+  open_list(tab, "Failed")
+  expect names(tab)[..3] == ["Fulmar 40", "Heron 45", "Yew 18"]
+  expect row_of(tab, "Fulmar 40")
+    == "Fulmar 40 Alkali-free 286.0 ppm stretched at −40 °C Mismatch is over 200 ppm."
+  expect row_of(tab, "Vesper 36")
+    == "Vesper 36 Sealing — Softens at 485 °C, and the process reaches 520 °C."
+}
+
+test "an untested glass says which measurements it has" {
+  tab = open_tab("/")
+  open_list(tab, "Untested")
+  expect row_of(tab, "Cirrus 33")
+    == "Cirrus 33 Alkali-free Measured from 20 to 640 °C, but the process needs −40 to 380 °C."
+  expect row_of(tab, "Egret 36")
+    == "Egret 36 Alkali-free Measured from −60 to 300 °C, but the process needs −40 to 380 °C."
+}
+
+test "each glass is on exactly one list, whatever the partner" {
+  partner = each("Silicon", "Kovar", "Polyimide")
+  tab = open_tab("/")
+  tab.type("Partner material", partner)
+  var listed = List<Text>()
+  for outcome in Outcome.all {
+    open_list(tab, outcome.label)
+    listed.append(names(tab))
+  }
+
+  expect listed.size == 48 and Set.of(listed).size == 48
+}
+
+test "another partner has other matches" {
+  tab = open_tab("/")
+  tab.type("Partner material", "Kovar")
+  expect counts(tab) == "2 37 9"
+  expect row_of(tab, "Kelp 50") == "1 Kelp 50 Barium crown 134.0 ppm stretched at 150 °C 3.24 79"
+}
+
+test "the partner's curve isn't extended either" {
+  tab = open_tab("/")
+  tab.type("Partner material", "Polyimide")
+  expect counts(tab) == "0 11 37"
+  open_list(tab, "Untested")
+  expect row_of(tab, "Aster 33")
+    .ends_with("Polyimide was measured from 0 to 460 °C, but the process needs −40 to 380 °C.")
+}
+
+test "the mismatch allowed decides what passes, and a blank allows any" {
+  tab = open_tab("/")
+  enter(tab, "Mismatch allowed", "48")
+  expect names(tab) == ["Aster 33", "Osprey 33"]
+  enter(tab, "Mismatch allowed", "39")
+  expect counts(tab) == "0 39 9"
+  expect tab.is_visible("No glass passes. The other two lists say why.")
+  enter(tab, "Mismatch allowed", "")
+  expect counts(tab) == "28 11 9"
+}
+
+test "an allowance that makes no sense changes nothing" {
+  typed = each("-5", "0", "lots", "1.5")
+  tab = open_tab("/")
+  enter(tab, "Mismatch allowed", typed)
+  expect counts(tab) == "11 28 9"
+}
+
+test "sorting by another column keeps each glass's rank" {
+  tab = open_tab("/")
+  tab.click(role(:button, "GPa"))
+  expect tab.texts(css(".glasses tbody tr"))[0].starts_with("11 Larch 29")
+}

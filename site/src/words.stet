@@ -1,0 +1,62 @@
+// How the page words its figures and its verdicts.
+import ./rules/curve { Ppm, Span }
+import ./rules/glass { Glass }
+import ./rules/limits { Edge }
+import ./rules/mismatch { Worst }
+import ./rules/screening { Finding }
+import ./study { Study }
+
+// A hyphen is too easy to miss in front of a number.
+pub fn signed(number: Int) -> Text { "{number}".replace("-", "−") }
+
+pub fn degrees(celsius: Int) -> Text { "{signed(celsius)} °C" }
+
+pub fn range(span: Span) -> Text {
+  if span.low == span.high { return degrees(span.low) }
+  "{signed(span.low)} to {degrees(span.high)}"
+}
+
+pub fn ppm(amount: Ppm) -> Text { "{amount} ppm".replace("-", "−") }
+
+// What the worst mismatch does to the glass, and where.
+pub fn strain(worst: Worst) -> Text {
+  if worst.mismatch == 0 { return "no strain" }
+  "{if worst.mismatch > 0 { "stretched" } else { "squeezed" }} at {degrees(worst.celsius)}"
+}
+
+// Why a glass is on the list that it's on.
+pub fn reason(finding: Finding, study: Study) -> Text {
+  match finding.verdict {
+    :passed(_) => "Stays hard, and is within every limit."
+    :rejected(worst) => broken_limits(finding.glass, worst, study).join(" ")
+    :softens => {
+      hottest = degrees(study.process.hottest().celsius)
+      "Softens at {degrees(finding.glass.softens_at)}, and the process reaches {hottest}."
+    }
+    :unmeasured => missing_measurements(finding.glass, study)
+  }
+}
+
+fn broken_limits(glass: Glass, worst: Worst, study: Study) -> List<Text> {
+  var complaints = List<Text>()
+  if study.tolerance is some(tolerance) and not study.demands().tolerates(worst) {
+    complaints.push("Mismatch is over {tolerance} ppm.")
+  }
+
+  for edge in Edge.all {
+    if study.limits.is_beyond(edge, glass) { complaints.push("{edge.complaint}.") }
+  }
+
+  complaints
+}
+
+fn missing_measurements(glass: Glass, study: Study) -> Text {
+  needed = study.process.bonded_span()
+  shortfall = if glass.curve.measured().contains(needed) {
+    "{study.partner.label} was measured from {range(study.partner.curve().measured())}"
+  } else {
+    "Measured from {range(glass.curve.measured())}"
+  }
+
+  "{shortfall}, but the process needs {range(needed)}."
+}

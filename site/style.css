@@ -51,6 +51,32 @@ html, body { background: var(--desk) }
 
 input:invalid { color: var(--failed) }
 
+/* The process */
+
+.step, .step-headings { display: grid; grid-template-columns: minmax(0, 1fr) 58px 32px 26px; gap: 4px; align-items: center }
+.step { flex: 1; min-width: 0 }
+.step input:not([type=radio]) { min-height: 30px; height: 30px; padding: 0 8px }
+.step input[type=radio] { justify-self: center; margin: 0 }
+.step .celsius { text-align: end; font-variant-numeric: tabular-nums }
+.step.bond input { font-weight: 600; border-color: var(--primary) }
+.step.bond button { visibility: hidden }
+.step-headings { margin: 0 0 -6px 28px; font-size: 11.5px; color: var(--muted-foreground) }
+.step-headings :not(:first-child) { text-align: center }
+.process .steps { gap: 4px }
+.process .steps > li { gap: 4px; padding: 0; border: 0; background: none; box-shadow: none }
+
+.caution {
+  display: grid;
+  justify-items: start;
+  gap: 6px;
+  padding: 8px 10px;
+  border-radius: var(--radius);
+  font-size: 12.5px;
+  background: light-dark(#fdf3d8, #3a3015);
+}
+
+.caution p { margin: 0 }
+
 /* The ranking */
 
 .count {

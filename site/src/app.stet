@@ -1,4 +1,5 @@
 // Matching Glass Finder: which glasses shrink in step with the material that they're bonded to?
+import ./views/process_editor { ProcessEditor }
 import ./views/ranking { Ranking }
 import ./views/setup { PartnerPicker, ToleranceField }
 
@@ -14,7 +15,7 @@ view Page() {
       </hgroup>
     </header>
     <main>
-      <div class="setup"><PartnerPicker/><ToleranceField/></div>
+      <div class="setup"><PartnerPicker/><ProcessEditor/><ToleranceField/></div>
       <div class="results"><Ranking/></div>
     </main>
   </div>

@@ -3,6 +3,7 @@ import ./rules/curve { Ppm, Span }
 import ./rules/glass { Glass }
 import ./rules/limits { Edge }
 import ./rules/mismatch { Worst }
+import ./rules/process { Step }
 import ./rules/screening { Finding }
 import ./study { Study }
 
@@ -17,6 +18,10 @@ pub fn range(span: Span) -> Text {
 }
 
 pub fn ppm(amount: Ppm) -> Text { "{amount} ppm".replace("-", "−") }
+
+pub fn step_name(step: Step) -> Text {
+  if step.name.is_blank() { "Unnamed step" } else { step.name }
+}
 
 // What the worst mismatch does to the glass, and where.
 pub fn strain(worst: Worst) -> Text {

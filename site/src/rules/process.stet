@@ -4,11 +4,19 @@ import ./curve { Celsius, Span }
 
 pub const max_steps = 12
 
+pub const room_celsius = 20
+
+// A step that's no hotter than this counts as having cooled to room temperature.
+const warm_room_celsius = 30
+
 pub data Step { key id: Int, name: Text, celsius: Celsius }
 
 // `bond` is the position of the bonding step, so every process has exactly one.
 pub type Process { pub readonly steps: List<Step>, pub readonly bond: Size }
   where bond < steps.size and steps.size <= max_steps
+  claim every later in 0..@steps.size {
+    every earlier in 0..later { @steps[earlier].id != @steps[later].id }
+  }
 
 pub Process is Json
 
@@ -51,4 +59,59 @@ pub fn Process.hottest(self) -> Step {
   claim every step in @steps { step.celsius <= result.celsius }
 
   @steps.max_by(step => step.celsius) else panic("a process has a bonding step")
+}
+
+// A process that stays hot leaves out the shrinking that does most of the harm.
+pub fn Process.cools_after_bond(self) -> Bool { @bonded_span().low <= warm_room_celsius }
+
+pub fn Process.is_full(self) -> Bool { @steps.size == max_steps }
+
+// Adds a last step, unless the process is full.
+pub fn Process.add(edit self, name: Str, celsius: Celsius) {
+  claim @bonding() == old @bonding()
+
+  if @is_full() { return }
+  newest = @steps.max_by(step => step.id) else panic("a process has a bonding step")
+  @steps.push(Step { id: newest.id + 1, name, celsius })
+}
+
+// The changes below do nothing if no step has the id, as when another tab has just removed it.
+fn Process.position_of(self, id: Int) -> Size? { @steps.find_where(step => step.id == id) }
+
+pub fn Process.rename(edit self, id: Int, name: Str) {
+  @steps[@position_of(id) else return].name = name
+}
+
+pub fn Process.set_celsius(edit self, id: Int, celsius: Celsius) {
+  @steps[@position_of(id) else return].celsius = celsius
+}
+
+pub fn Process.bond_at(edit self, id: Int) { @bond = @position_of(id) else return }
+
+// The bonding step can't be removed.
+pub fn Process.remove(edit self, id: Int) {
+  claim @bonding() == old @bonding()
+
+  position = @position_of(id) else return
+  if position == @bond { return }
+  _ = @steps.remove(position)
+  if position < @bond { @bond -= 1 }
+}
+
+// Moves a step so that it ends up at position `to`. The bond stays with its step.
+pub fn Process.move(edit self, id: Int, to: Size) {
+  claim @bonding() == old @bonding()
+  claim is_permutation(@steps, old @steps)
+
+  from = @position_of(id) else return
+  if to >= @steps.size { return }
+  step = @steps.remove(from)
+  @steps.insert(to, step)
+  if from == @bond {
+    @bond = to
+  } else if from < @bond <= to {
+    @bond -= 1
+  } else if to <= @bond < from {
+    @bond += 1
+  }
 }

@@ -1,0 +1,97 @@
+// The list of heating steps.
+import icons { Icon }
+import extra/sortable { Sortable }
+import ../rules/process { Step, max_steps, room_celsius }
+import ../state
+import ../words
+
+live process = state.study.process
+
+fn add_step(name: Str) { state.change(study => study.process.add(name, room_celsius)) }
+
+pub view ProcessEditor() {
+  <section class="panel process" aria-labelledby="process-title">
+    <header><h2 id="process-title">"Heating steps"</h2></header>
+    <div class="step-headings" aria-hidden="true">
+      <span>"Step"</span><span>"°C"</span><span>"Bond"</span>
+    </div>
+    <Sortable
+      items={@process.steps}
+      id={step => step.id}
+      name={words.step_name}
+      label="Steps"
+      by_handle_only
+      class="steps"
+      on.move={state.change(study => study.process.move(value.id, value.to.index))}
+    >
+      view row(step) { <StepFields step={step}/> }
+    </Sortable>
+    <button class="small" disabled={@process.is_full()} on.click={add_and_focus()}>
+      if @process.is_full() {
+        "{max_steps} steps is the most"
+      } else {
+        <Icon name={icons.plus}/>"Add a step"
+      }
+    </button>
+    <p class="hint span-note">
+      "Mismatch counts over {words.range(@process.bonded_span())}. "
+      "A glass has to stay hard at {words.degrees(@process.hottest().celsius)}."
+    </p>
+    if not @process.cools_after_bond() { <CoolingWarning/> }
+  </section>
+}
+
+fn add_and_focus() {
+  add_step("")
+  if @process.steps.last() is some(step) { Window.focus("step-{step.id}") }
+}
+
+view StepFields(step: Step) {
+  live number = (@process.steps.find_where(other => other.id == step.id) else 0) + 1
+  live is_bond = @process.bonding().id == step.id
+
+  <div class="step" class.bond={@is_bond}>
+    <input
+      id="step-{step.id}"
+      aria-label="Name of step {@number}"
+      placeholder="Unnamed step"
+      maxlength="40"
+      value={step.name}
+      on.change={state.change(study => study.process.rename(step.id, value.trim()))}
+    />
+    <input
+      class="celsius"
+      aria-label="Temperature of step {@number}"
+      value={step.celsius}
+      on.change={state.change(study => study.process.set_celsius(step.id, value))}
+    />
+    <input
+      type="radio"
+      name="bond"
+      aria-label="Bond at step {@number}"
+      checked={@is_bond}
+      on.change={state.change(study => study.process.bond_at(step.id))}
+    />
+    <button
+      class="ghost icon small"
+      aria-label="Remove step {@number}"
+      disabled={@is_bond}
+      on.click={state.change(study => study.process.remove(step.id))}
+    >
+      <Icon name={icons.x}/>
+    </button>
+  </div>
+}
+
+view CoolingWarning() {
+  <div class="caution" role="status">
+    <p>
+      "The bonded pair never cools to room temperature, so these matches may look better than they are."
+    </p>
+    if not @process.is_full() {
+      <button class="small" on.click={add_step("Cool")}>
+        "Cool to {words.degrees(room_celsius)}"
+      </button>
+    }
+  </div>
+}

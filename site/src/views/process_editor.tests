@@ -1,0 +1,80 @@
+import test_tabs { BrowserTab, css, open_tab }
+import ./reading { counts, enter, open_list, row_of }
+
+with test_tabs
+
+fn temperatures(tab: BrowserTab) -> Text {
+  List.filled_by(tab.count(css(".step")), i => tab.value("Temperature of step {i + 1}")).join(" ")
+}
+
+fn span_note(tab: BrowserTab) -> Text { tab.texts(css(".span-note")).join("") }
+
+test "a step before the bond can soften a glass, but adds no mismatch" {
+  tab = open_tab("/")
+  enter(tab, "Temperature of step 1", "595")
+  expect span_note(tab) == "Mismatch counts over −40 to 380 °C. A glass has to stay hard at 595 °C."
+  expect row_of(tab, "Aster 33").contains("40.0 ppm")
+  open_list(tab, "Failed")
+  expect row_of(tab, "Osprey 33").ends_with("Softens at 595 °C, and the process reaches 595 °C.")
+}
+
+test "a glass is tested once the process keeps to its measured range" {
+  tab = open_tab("/")
+  enter(tab, "Temperature of step 5", "19")
+  expect row_of(tab, "Cirrus 33") == ""
+  enter(tab, "Temperature of step 5", "20")
+  expect row_of(tab, "Cirrus 33").starts_with("3 Cirrus 33 Alkali-free 33.0 ppm squeezed at 120 °C")
+}
+
+test "bonding at another step measures from there" {
+  tab = open_tab("/")
+  tab.click("Bond at step 4")
+  expect span_note(tab).starts_with("Mismatch counts over −40 to 260 °C.")
+  expect row_of(tab, "Aster 33").contains("22.0 ppm squeezed at 90 °C")
+  expect tab.is_enabled("Remove step 2")
+}
+
+test "a step can be added, named and removed" {
+  tab = open_tab("/")
+  tab.click("Add a step")
+  expect tab.is_focused("Name of step 6")
+  enter(tab, "Name of step 6", " Frit seal ")
+  enter(tab, "Temperature of step 6", "450")
+  expect span_note(tab).starts_with("Mismatch counts over −40 to 450 °C.")
+  tab.click("Remove step 1")
+  expect temperatures(tab) == "380 20 260 -40 450"
+  expect tab.value("Name of step 5") == "Frit seal" and tab.is_checked("Bond at step 1")
+}
+
+test "the button says when no more steps fit" {
+  tab = open_tab("/")
+  for _ in 0..7 { tab.click("Add a step") }
+  expect tab.is_disabled("12 steps is the most")
+}
+
+test "a step that's moved after the bond counts toward the mismatch" {
+  tab = open_tab("/")
+  tab.press_in(css(".steps > li:first-child > button"), "space")
+  tab.press("down")
+  tab.press("space")
+  expect temperatures(tab) == "380 520 20 260 -40" and tab.is_checked("Bond at step 1")
+  expect span_note(tab).starts_with("Mismatch counts over −40 to 520 °C.")
+}
+
+test "a temperature that can't be used is dropped when the field is left" {
+  tab = open_tab("/")
+  enter(tab, "Temperature of step 2", each("", "hot", "901", "-101", "20.5"))
+  tab.focus("Name of step 1")
+  expect temperatures(tab) == "520 380 20 260 -40"
+  expect counts(tab) == "11 28 9"
+}
+
+test "a process that never cools gets a warning, and a way to mend it" {
+  tab = open_tab("/")
+  tab.click("Remove step 5")
+  expect tab.count(css(".caution")) == 0
+  tab.click("Remove step 3")
+  tab.click("Cool to 20 °C")
+  expect temperatures(tab) == "520 380 260 20"
+  expect tab.count(css(".caution")) == 0
+}

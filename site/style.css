@@ -29,6 +29,7 @@ html, body { background: var(--desk) }
 .masthead hgroup { flex: 1 1 14rem; gap: 0 }
 .masthead h1 { font-size: 1.55rem; line-height: 1.15 }
 .masthead p { margin: 0; color: var(--muted-foreground) }
+.toolbar { display: flex; gap: 6px }
 
 .page > main { display: grid; grid-template-columns: 332px minmax(0, 1fr); gap: 12px; align-items: start }
 .setup, .results { display: grid; grid-template-columns: minmax(0, 1fr); gap: 12px }

@@ -1,10 +1,33 @@
 // Matching Glass Finder: which glasses shrink in step with the material that they're bonded to?
+import widgets/shortcuts { Command }
+import widgets/tooltips
+import ./state
+import ./views/toolbar { Toolbar }
 import ./views/process_editor { ProcessEditor }
 import ./views/ranking { Ranking }
 import ./views/setup { PartnerPicker, ToleranceField }
 
+type Shortcut = undo | redo
+
+const commands: List<Command<Shortcut>> = [
+  Command { id: :undo, label: "Undo", keys: "mod+z" },
+  Command { id: :redo, label: "Redo", keys: "mod+shift+z" },
+]
+
+fn run(shortcut: Shortcut) {
+  match shortcut {
+    :undo => state.undo_change()
+    :redo => state.redo_change()
+  }
+}
+
 view Page() {
-  <div class="page">
+  var listener = shortcuts.Listener()
+
+  <div
+    class="page"
+    on.keydown={if @listener.press(event, commands) is some(shortcut) { run(shortcut) }}
+  >
     <header class="masthead">
       <img src="/icon.svg" alt="" width="40" height="40"/>
       <hgroup>
@@ -13,10 +36,12 @@ view Page() {
           "Find a glass that shrinks in step with what it's bonded to. All the data is made up."
         </p>
       </hgroup>
+      <Toolbar/>
     </header>
     <main>
       <div class="setup"><PartnerPicker/><ProcessEditor/><ToleranceField/></div>
       <div class="results"><Ranking/></div>
     </main>
+    <tooltips.Tooltips/>
   </div>
 }

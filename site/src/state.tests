@@ -1,0 +1,77 @@
+import test_tabs { css, open_blank_tab, open_tab }
+import ./views/reading { counts, enter, names }
+
+with test_tabs
+
+test "each example has its own best match" {
+  tab = open_tab("/")
+  for (example, expected_counts, best) in [
+    (Example.carrier, "9 34 5", "Mallow 36"),
+    (Example.window, "5 30 13", "Bramble 53"),
+    (Example.emitters, "6 36 6", "Nettle 65"),
+    (Example.watch, "5 32 11", "Ember 90"),
+  ] {
+    tab.click("Examples")
+    tab.click(example.label)
+    expect counts(tab) == expected_counts and names(tab)[0] == best
+    expect tab.is_checked("Bond at step {example.study().process.bond + 1}")
+  }
+}
+
+test "a study is still there after a reload" {
+  tab = open_tab("/")
+  tab.type("Partner material", "Kovar")
+  enter(tab, "Mismatch allowed", "")
+  tab.click("Bond at step 4")
+  tab.reload()
+  expect tab.value("Partner material") == "kovar" and tab.value("Mismatch allowed") == ""
+  expect tab.is_checked("Bond at step 4") and counts(tab) == "30 11 7"
+}
+
+test "undo brings back the work that an example replaced, and redo takes it away again" {
+  tab = open_tab("/")
+  expect tab.is_disabled("Undo") and tab.is_disabled("Redo")
+  enter(tab, "Temperature of step 1", "600")
+  tab.click("Examples")
+  tab.click(Example.watch.label)
+  tab.click("Undo")
+  expect tab.value("Temperature of step 1") == "600" and tab.is_checked("Bond at step 2")
+  tab.press("ctrl+z")
+  expect tab.value("Temperature of step 1") == "520" and tab.is_disabled("Undo")
+  tab.press("ctrl+shift+z")
+  tab.click("Redo")
+  expect tab.value("Partner material") == "titanium" and tab.is_disabled("Redo")
+}
+
+test "two tabs share the study, and one can't undo what the other did" {
+  (first, second) = (open_tab("/"), open_tab("/"))
+  enter(first, "Mismatch allowed", "150")
+  second.type("Partner material", "Kovar")
+  expect names(first) == ["Kelp 50"] and names(second) == ["Kelp 50"]
+  expect first.is_disabled("Undo")
+}
+
+test "a saved study that breaks the rules gives way to the first example" {
+  step = `{"id":0,"name":"Bond","celsius":300}`
+  (process, expected) = each(
+    (`{"steps":[STEP],"bond":0}`, 1),
+    (`{"steps":[STEP],"bond":1}`, 5),
+    (`{"steps":[STEP,STEP],"bond":0}`, 5),
+    ("nonsense", 5),
+  )
+  tab = open_blank_tab()
+  tab.store(
+    :local,
+    "study",
+    `{"partner":"kovar","process":PROCESS}`.replace("PROCESS", process).replace("STEP", step),
+  )
+  tab.visit("/")
+  expect tab.count(css(".step")) == expected
+}
+
+test "the page goes on working when nothing can be saved" {
+  tab = open_tab("/")
+  tab.set_storage_full(true)
+  tab.type("Partner material", "Kovar")
+  expect counts(tab) == "2 37 9"
+}

@@ -33,6 +33,7 @@ html, body { background: var(--desk) }
 
 .page > main { display: grid; grid-template-columns: 332px minmax(0, 1fr); gap: 12px; align-items: start }
 .setup, .results { display: grid; grid-template-columns: minmax(0, 1fr); gap: 12px }
+.results { grid-template-columns: minmax(0, 11fr) minmax(0, 10fr) }
 
 .panel {
   display: flex;
@@ -46,7 +47,7 @@ html, body { background: var(--desk) }
 }
 
 .panel > header { display: flex; margin: 0; flex-wrap: wrap; align-items: baseline; gap: 2px 10px }
-.panel h2 { font-family: var(--font-heading); font-size: 1.15rem }
+.panel h2 { margin: 0; font-family: var(--font-heading); font-size: 1.15rem }
 .panel h2 label { font: inherit }
 .panel > header p, .hint { margin: 0; font-size: 12.5px; line-height: 1.4; color: var(--muted-foreground) }
 
@@ -61,7 +62,7 @@ input:invalid { color: var(--failed) }
 .step .celsius { text-align: end; font-variant-numeric: tabular-nums }
 .step.bond input { font-weight: 600; border-color: var(--primary) }
 .step.bond button { visibility: hidden }
-.step-headings { margin: 0 0 -6px 28px; font-size: 11.5px; color: var(--muted-foreground) }
+.step-headings { margin: 0 0 -6px 36px; font-size: 11.5px; color: var(--muted-foreground) }
 .step-headings :not(:first-child) { text-align: center }
 .process .steps { gap: 4px }
 .process .steps > li { gap: 4px; padding: 0; border: 0; background: none; box-shadow: none }
@@ -94,6 +95,35 @@ input:invalid { color: var(--failed) }
 .ranking .glasses :is(td, th) { padding: 4px 8px }
 .two-lines { display: grid; line-height: 1.25 }
 .two-lines small { font-size: 11.5px; color: var(--muted-foreground) }
+
+/* Charts */
+
+.chart { position: relative; flex: 1 0 var(--chart-height) }
+.chart svg { position: absolute; inset: 0; width: 100%; height: 100%; overflow: visible; user-select: none }
+.chart text { font-size: 11px; font-variant-numeric: tabular-nums; pointer-events: none }
+.axis line { stroke: var(--border); stroke-opacity: .7 }
+.axis text { fill: var(--muted-foreground); text-anchor: middle; dominant-baseline: middle }
+.y-axis .tick { text-anchor: end }
+
+/* The plot of density and stiffness */
+
+.property-map { --chart-height: 300px }
+.property-map footer { display: flex; align-items: center; gap: 12px; min-height: 26px; font-size: 12px }
+
+/* The three kinds of dot differ in size and fill, as well as in color. */
+.dot { fill: var(--tone); stroke: var(--panel); stroke-width: 1.5; transition: r .15s, fill .15s }
+.dot.passed { r: 6.5px }
+.dot.failed { r: 4px; fill-opacity: .65 }
+.dot.untested { r: 3.5px; fill: var(--panel); stroke: var(--tone) }
+
+.key { display: inline-flex; align-items: center; gap: 5px; color: var(--muted-foreground) }
+.key::before { content: ""; width: 11px; aspect-ratio: 1; border-radius: 50%; background: var(--tone) }
+.key.failed::before { width: 7px; opacity: .65 }
+.key.untested::before { width: 5px; border: 1.5px solid var(--tone); background: none; box-sizing: content-box }
+
+@media (max-width: 1180px) {
+  .results { grid-template-columns: minmax(0, 1fr) }
+}
 
 @media (max-width: 760px) {
   .page { padding-inline: 10px }

@@ -4,6 +4,7 @@ import widgets/tooltips
 import ./state
 import ./views/toolbar { Toolbar }
 import ./views/process_editor { ProcessEditor }
+import ./views/property_map { PropertyMap }
 import ./views/ranking { Ranking }
 import ./views/setup { PartnerPicker, ToleranceField }
 
@@ -40,7 +41,7 @@ view Page() {
     </header>
     <main>
       <div class="setup"><PartnerPicker/><ProcessEditor/><ToleranceField/></div>
-      <div class="results"><Ranking/></div>
+      <div class="results"><Ranking/><PropertyMap/></div>
     </main>
     <tooltips.Tooltips/>
   </div>

@@ -1,7 +1,8 @@
 // The three lists of glasses.
 import fields
-import extra/data_table { Column, column }
+import extra/data_table { Column, Query, column }
 import widgets/tabs
+import ../catalog/glasses
 import ../rules/curve { Ppm }
 import ../rules/glass { Density }
 import ../rules/screening { Finding, Outcome }
@@ -50,7 +51,11 @@ pub view Ranking() {
 view GlassTable(outcome: Outcome) {
   live findings = screening.listed_under(state.findings, outcome)
   live rows = List.filled_by(@findings.size, i => row_for(@findings[i], i + 1))
-  live table = data_table.table(@rows, row => row.name, columns_for(outcome), is_paged: false)
+
+  // One page holds the whole catalog.
+  var query = Query { page_size: glasses.all.size }
+  live table =
+    data_table.table(@rows, row => row.name, columns_for(outcome), @query, on.query: @query = value)
 
   <data_table.Table
     table={@table}

@@ -18,3 +18,31 @@ pub fn enter(tab: BrowserTab, field: Str, text: Str) {
   tab.type(field, text)
   tab.press("enter")
 }
+
+pub fn number_in(tab: BrowserTab, selector: Str, attribute: Str) -> F64 {
+  tab.attribute(css(selector), attribute)?.to_float() else panic("{selector} has no {attribute}")
+}
+
+// An axis as a person reads it, from its first two labels and where they're drawn.
+pub data Ruler { first_value: F64, first_pixel: F64, value_per_pixel: F64 }
+
+// `axis` is "x" or "y".
+pub fn ruler(tab: BrowserTab, chart: Str, axis: Str) -> Ruler {
+  ticks = "{chart} .{axis}-axis .tick"
+  values =
+    tab.texts(css(ticks)).filter_map(label => label.replace("−", "-").replace(",", "").to_float())
+  pixels = [1, 2].map(nth => number_in(tab, "{ticks}:nth-of-type({nth})", axis))
+  Ruler {
+    first_value: values[0],
+    first_pixel: pixels[0],
+    value_per_pixel: (values[1] - values[0]) / (pixels[1] - pixels[0]),
+  }
+}
+
+pub fn Ruler.value(self, pixel: F64) -> F64 {
+  @first_value + (pixel - @first_pixel) * @value_per_pixel
+}
+
+pub fn Ruler.pixel(self, value: F64) -> F64 {
+  @first_pixel + (value - @first_value) / @value_per_pixel
+}

@@ -116,6 +116,19 @@ input:invalid { color: var(--failed) }
 .dot.failed { r: 4px; fill-opacity: .65 }
 .dot.untested { r: 3.5px; fill: var(--panel); stroke: var(--tone) }
 
+#map { cursor: crosshair }
+.limit-box { fill: none; stroke: var(--primary); stroke-width: 1.5; pointer-events: none }
+.shut-out { fill: var(--desk); fill-opacity: .6; fill-rule: evenodd; pointer-events: none }
+.edge { outline: none; cursor: ns-resize }
+.edge.upright { cursor: ew-resize }
+.edge .reach { stroke: transparent; stroke-width: 8 }
+.edge .knob-reach { fill: transparent; touch-action: none }
+.edge .knob, .corner { fill: var(--panel); stroke: var(--primary); stroke-width: 1.5 }
+.edge:is(:hover, :focus-visible) .knob, .corner:hover { fill: var(--primary) }
+.edge:focus-visible .knob-reach { stroke: var(--ring); stroke-width: 2 }
+.corner { cursor: move; touch-action: none }
+.property-map footer .end { margin-inline-start: auto }
+
 .key { display: inline-flex; align-items: center; gap: 5px; color: var(--muted-foreground) }
 .key::before { content: ""; width: 11px; aspect-ratio: 1; border-radius: 50%; background: var(--tone) }
 .key.failed::before { width: 7px; opacity: .65 }

@@ -10,9 +10,12 @@ var history = undo.History<Study>.new(max_steps: 200)
 
 // Once another tab has saved, undoing this tab's changes would erase that one's too.
 live saved =
-  storage.slot("study", Example.microdisplay.study(), on.outside_change: @history.clear())
+  storage.slot("study", Example.microdisplay.study(), on.outside_change: forget_changes())
 
-pub live study = @saved.value
+// The study as it would be if the drag that's under way ended here.
+var draft: Study? = none
+
+pub live study = @draft else @saved.value
 pub live demands = @study.demands()
 pub live findings = screening.screen(glasses.all, @demands)
 pub live can_undo = @history.can_undo()
@@ -22,17 +25,38 @@ pub live can_redo = @history.can_redo()
 pub fn change(make_change: fn(edit Study)) {
   var changed = copy @study
   make_change(edit changed)
+  @draft = none
   if changed == @saved.value { return }
   @history.record(@saved.value)
   @saved.set(changed)
 }
 
+// Shows a change without saving it, in place of any earlier preview.
+pub fn preview(make_change: fn(edit Study)) {
+  var changed = copy @saved.value
+  make_change(edit changed)
+  @draft = changed
+}
+
+pub fn keep_preview() {
+  change(_ => {})
+}
+
+pub fn drop_preview() { @draft = none }
+
+fn forget_changes() {
+  @history.clear()
+  drop_preview()
+}
+
 pub fn undo_change() {
+  if @draft is not none { return }
   var earlier = copy @saved.value
   if @history.undo(edit earlier) { @saved.set(earlier) }
 }
 
 pub fn redo_change() {
+  if @draft is not none { return }
   var later = copy @saved.value
   if @history.redo(edit later) { @saved.set(later) }
 }

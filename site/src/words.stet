@@ -1,7 +1,7 @@
 // How the page words its figures and its verdicts.
 import ./rules/curve { Ppm, Span }
-import ./rules/glass { Glass }
-import ./rules/limits { Edge }
+import ./rules/glass { Density, Glass }
+import ./rules/limits { Edge, Limits }
 import ./rules/mismatch { Worst }
 import ./rules/process { Step }
 import ./rules/screening { Finding }
@@ -21,6 +21,15 @@ pub fn ppm(amount: Ppm) -> Text { "{amount} ppm".replace("-", "−") }
 
 pub fn step_name(step: Step) -> Text {
   if step.name.is_blank() { "Unnamed step" } else { step.name }
+}
+
+pub fn limit(limits: Limits, edge: Edge) -> Text {
+  notch = limits.notch(edge)
+  if edge.is_density() { "{Density.units(notch)} g/cm³" } else { "{notch} GPa" }
+}
+
+pub fn box(limits: Limits) -> Text {
+  "{limits.min_density} to {limit(limits, :max_density)}, {limits.min_stiffness} to {limit(limits, :max_stiffness)}"
 }
 
 // What the worst mismatch does to the glass, and where.

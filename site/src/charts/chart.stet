@@ -44,3 +44,13 @@ pub view YAxis(plot: Plot, ticks: [Tick], title: Str = "") {
     </text>
   </g>
 }
+
+// How far a key moves something that can be dragged, or none if it isn't an arrow.
+pub fn arrow_step(event: KeyEvent) -> Int? {
+  size = if event.shift { 10 } else { 1 }
+  match event.key {
+    "ArrowRight" | "ArrowUp" => size
+    "ArrowLeft" | "ArrowDown" => -size
+    else => none
+  }
+}

@@ -20,6 +20,9 @@ pub fn Scale.nearest(self, pixel: F64) -> Int {
   @value(pixel).round().to_int_clamped(-1_000_000, 1_000_000)
 }
 
+// Where a value ends up if it's dragged so far. It doesn't jump if it was grabbed a little aside.
+pub fn Scale.shifted(self, value: Int, pixels: F64) -> Int { @nearest(@pixel(F64(value)) + pixels) }
+
 pub data Tick { pixel: F64, label: Text }
 
 // Round values along the scale, at least `spacing` pixels apart.

@@ -43,3 +43,63 @@ pub fn Limits.admits(self, glass: Glass) -> Bool {
   @min_density <= glass.density <= @max_density
     and @min_stiffness <= glass.stiffness <= @max_stiffness
 }
+
+// An edge's position is a whole number of notches: hundredths of a gram per cubic centimeter, or
+// gigapascals.
+pub fn Limits.notch(self, edge: Edge) -> Int {
+  match edge {
+    :min_density => @min_density.units
+    :max_density => @max_density.units
+    :min_stiffness => @min_stiffness
+    :max_stiffness => @max_stiffness
+  }
+}
+
+// Sets both limits on density, from two notches in either order, and stops at the plot's ends.
+pub fn Limits.with_densities(self, a: Int, b: Int) -> Limits {
+  (lowest, highest) = (lowest_density.units, highest_density.units)
+  Limits {
+    ..self,
+    min_density: Density.units(min(a, b).clamp(lowest, highest)),
+    max_density: Density.units(max(a, b).clamp(lowest, highest)),
+  }
+}
+
+pub fn Limits.with_stiffnesses(self, a: Int, b: Int) -> Limits {
+  Limits {
+    ..self,
+    min_stiffness: min(a, b).clamp(lowest_stiffness, highest_stiffness),
+    max_stiffness: max(a, b).clamp(lowest_stiffness, highest_stiffness),
+  }
+}
+
+// An edge that's dragged past the opposite one trades places with it.
+pub fn Limits.dragged(self, edge: Edge, notch: Int) -> Limits {
+  match edge {
+    :min_density | :max_density => @with_densities(notch, @notch(edge.opposite()))
+    :min_stiffness | :max_stiffness => @with_stiffnesses(notch, @notch(edge.opposite()))
+  }
+}
+
+// The notches that an edge can reach without passing the opposite one.
+pub fn Limits.room_for(self, edge: Edge) -> (Int, Int) {
+  (end, opposite) = (Limits {}.notch(edge), @notch(edge.opposite()))
+  (min(end, opposite), max(end, opposite))
+}
+
+// An edge that's moved by the keys stops at the opposite one.
+pub fn Limits.moved(self, edge: Edge, notch: Int) -> Limits {
+  claim every other: Edge { other == edge or result.notch(other) == @notch(other) }
+
+  (low, high) = @room_for(edge)
+  @dragged(edge, notch.clamp(low, high))
+}
+
+table Edge.opposite(self) -> Edge {
+  :min_density   => :max_density
+  :max_density   => :min_density
+  :min_stiffness => :max_stiffness
+  :max_stiffness => :min_stiffness
+}
+
+pub fn Edge.is_density(self) -> Bool { self is :min_density | :max_density }

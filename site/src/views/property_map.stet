@@ -1,10 +1,13 @@
-// The plot of density and stiffness, which has a dot for each glass.
+// The plot of density and stiffness, which has a dot for each glass and a box of limits to drag.
 import ../charts/chart { Chart, XAxis, YAxis }
 import ../charts/plot { Extent, Margins, Plot }
 import ../rules/glass { Density }
-import ../rules/limits
+import ../rules/limits { Edge, Limits }
 import ../rules/screening { Finding, Outcome }
 import ../state
+import ../words
+import ./limit_box { LimitBox }
+import ./study_drag { Pull }
 
 // The x axis counts in hundredths of a gram per cubic centimeter.
 fn plot_for(extent: Extent) -> Plot {
@@ -16,13 +19,60 @@ fn plot_for(extent: Extent) -> Plot {
   )
 }
 
+// What a drag began with. If it holds no edges, it draws a new box.
+data Grip { edges: List<Edge>, limits: Limits }
+
+fn limits_after(pull: Pull<Grip>, plot: Plot) -> Limits {
+  (from, to, before) = (pull.from, pull.to, pull.held.limits)
+  if pull.held.edges.is_empty() {
+    return before.with_densities(plot.x.nearest(from.x), plot.x.nearest(to.x))
+      .with_stiffnesses(plot.y.nearest(from.y), plot.y.nearest(to.y))
+  }
+
+  var after = copy before
+  for edge in pull.held.edges {
+    notch = if edge.is_density() {
+      plot.x.shifted(before.notch(edge), to.x - from.x)
+    } else {
+      plot.y.shifted(before.notch(edge), to.y - from.y)
+    }
+
+    after = after.dragged(edge, notch)
+  }
+
+  after
+}
+
 pub view PropertyMap() {
   var extent = chart.first_extent
   live plot = plot_for(@extent)
+  live drag = study_drag.drag<Grip>("#map", on.pull: preview(limits_after(value, @plot)))
+
+  fn preview(dragged: Limits) { state.preview(study => study.limits = dragged) }
+
+  fn grab(edges: List<Edge>, event: PointerEvent) {
+    @drag.begin(Grip { edges, limits: state.study.limits }, event, not edges.is_empty())
+  }
 
   <section class="panel property-map" aria-labelledby="map-title">
-    <header><h2 id="map-title">"Density and stiffness"</h2></header>
-    <Chart extent={edit @extent} id="map" role="group" aria-label="Plot of density and stiffness">
+    <header>
+      <h2 id="map-title">"Density and stiffness"</h2>
+      <p class="limits-note">
+        if state.study.limits == Limits {} {
+          "Drag an edge, or draw a box."
+        } else {
+          {words.box(state.study.limits)}
+        }
+      </p>
+    </header>
+    <Chart
+      extent={edit @extent}
+      id="map"
+      role="group"
+      aria-label="Plot of density and stiffness"
+      on.pointerdown={grab([], event)}
+      on.touchmove={if @drag.is_active { event.prevent_default() }}
+    >
       <XAxis
         plot={@plot}
         ticks={@plot.x.ticks(56.0, units => "{Density.units(units)}")}
@@ -33,9 +83,22 @@ pub view PropertyMap() {
       for finding in state.findings.reversed() key finding.glass.name {
         <Dot finding={finding} plot={@plot}/>
       }
+      <LimitBox
+        plot={@plot}
+        limits={state.study.limits}
+        on.grab={grab(value.0, value.1)}
+        on.move={state.change(study => study.limits = value)}
+      />
     </Chart>
     <footer>
       for outcome in Outcome.all { <span class="key {outcome.name}">{outcome.label}</span> }
+      <button
+        class="ghost small end"
+        disabled={state.study.limits == Limits {}}
+        on.click={state.change(study => study.limits = Limits {})}
+      >
+        "Clear limits"
+      </button>
     </footer>
   </section>
 }

@@ -1,5 +1,5 @@
 import test_tabs { BrowserTab, css, open_tab }
-import ./reading { number_in, ruler }
+import ./reading { counts, names, number_in, open_list, row_of, ruler }
 
 with test_tabs
 
@@ -17,4 +17,106 @@ test "each glass has a dot at its density and stiffness, in its list's color" {
   expect place_of(tab, "Vole 72: failed") == "3.91 56.0"
   expect place_of(tab, "Plover 58: untested") == "4.01 101.0"
   expect Outcome.all.map(outcome => tab.count(css(".dot.{outcome.name}"))) == [11, 28, 9]
+}
+
+fn pixel_of(tab: BrowserTab, density: F64, stiffness: F64) -> (F64, F64) {
+  (ruler(tab, "#map", "x").pixel(density), ruler(tab, "#map", "y").pixel(stiffness))
+}
+
+fn point_at(tab: BrowserTab, density: F64, stiffness: F64) {
+  (x, y) = pixel_of(tab, density, stiffness)
+  tab.point_at(css("#map"), x, y)
+}
+
+// Drags from one density and stiffness to another, and doesn't let go.
+fn start_drag(tab: BrowserTab, from: (F64, F64), to: (F64, F64)) {
+  point_at(tab, from.0, from.1)
+  tab.pointer_down()
+  point_at(tab, to.0, to.1)
+}
+
+fn drag(tab: BrowserTab, from: (F64, F64), to: (F64, F64)) {
+  start_drag(tab, from, to)
+  tab.pointer_up()
+}
+
+fn limits_note(tab: BrowserTab) -> Text { tab.texts(css(".limits-note")).join("") }
+
+const no_limits = "Drag an edge, or draw a box."
+
+test "dragging an edge narrows the ranking as it goes, and the glasses shut out say why" {
+  tab = open_tab("/")
+  start_drag(tab, (4.2, 75.0), (3.0, 75.0))
+  expect counts(tab) == "10 29 9"
+  point_at(tab, 2.43, 50.0)
+  tab.pointer_up()
+  drag(tab, (2.1, 40.0), (2.1, 67.0))
+  expect limits_note(tab) == "2.00 to 2.43 g/cm³, 67 to 110 GPa"
+  expect names(tab) == ["Birch 35", "Kestrel 33", "Iris 36", "Dunlin 37"]
+  open_list(tab, "Failed")
+  expect row_of(tab, "Aster 33").ends_with("°C Too dense.")
+  expect row_of(tab, "Osprey 33").ends_with("°C Too flexible.")
+  expect row_of(tab, "Fulmar 40").ends_with("°C Mismatch is over 200 ppm. Too dense.")
+}
+
+test "a box can be drawn in any direction, and a corner moves two edges" {
+  tab = open_tab("/")
+  drag(tab, (3.0, 100.0), (2.3, 72.0))
+  expect limits_note(tab) == "2.30 to 3.00 g/cm³, 72 to 100 GPa"
+  drag(tab, (3.0, 100.0), (2.6, 85.0))
+  expect limits_note(tab) == "2.30 to 2.60 g/cm³, 72 to 85 GPa"
+  expect names(tab) == ["Alder 34", "Birch 35", "Iris 36"]
+  tab.click("Clear limits")
+  expect limits_note(tab) == no_limits and counts(tab) == "11 28 9"
+}
+
+test "an edge that's dragged past the opposite one, and off the plot, still leaves a box" {
+  tab = open_tab("/")
+  drag(tab, (2.0, 75.0), (3.0, 75.0))
+  drag(tab, (4.2, 75.0), (1.5, 75.0))
+  expect limits_note(tab) == "2.00 to 3.00 g/cm³, 40 to 110 GPa"
+}
+
+test "a whole drag is one step to undo" {
+  tab = open_tab("/")
+  start_drag(tab, (4.2, 75.0), (3.0, 75.0))
+  point_at(tab, 2.5, 75.0)
+  tab.pointer_up()
+  tab.click("Undo")
+  expect limits_note(tab) == no_limits and tab.is_disabled("Undo")
+}
+
+test "Escape gives up a drag" {
+  tab = open_tab("/")
+  start_drag(tab, (4.2, 75.0), (3.0, 75.0))
+  tab.press("escape")
+  point_at(tab, 2.5, 75.0)
+  tab.pointer_up()
+  expect limits_note(tab) == no_limits and tab.is_disabled("Undo")
+}
+
+test "a click on the plot draws no box" {
+  tab = open_tab("/")
+  drag(tab, (3.0, 55.0), (3.0, 55.0))
+  expect limits_note(tab) == no_limits
+}
+
+test "a finger can drag an edge, and a touch that's interrupted changes nothing" {
+  tab = open_tab("/")
+  (from, to) = (pixel_of(tab, 4.2, 75.0), pixel_of(tab, 3.0, 75.0))
+  tab.finger_down(css("#map"), from.0, from.1)
+  tab.finger_move(css("#map"), to.0, to.1)
+  expect counts(tab) == "10 29 9"
+  tab.cancel_touch()
+  expect counts(tab) == "11 28 9" and tab.is_disabled("Undo")
+}
+
+test "the arrow keys move an edge, as far as the opposite one" {
+  tab = open_tab("/")
+  tab.press_in("Maximum density", "left")
+  tab.press("shift+left")
+  tab.press_in("Maximum stiffness", "down")
+  tab.focus("Minimum stiffness")
+  for _ in 0..8 { tab.press("shift+up") }
+  expect limits_note(tab) == "2.00 to 4.09 g/cm³, 109 to 109 GPa"
 }

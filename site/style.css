@@ -105,6 +105,19 @@ input:invalid { color: var(--failed) }
 .axis text { fill: var(--muted-foreground); text-anchor: middle; dominant-baseline: middle }
 .y-axis .tick { text-anchor: end }
 
+/* The process's profile */
+
+.process { --chart-height: 136px; --heat: light-dark(#d2691a, #f4a259) }
+#profile polyline { fill: none; stroke: var(--heat); stroke-width: 2; stroke-linejoin: round }
+#profile .unbonded { stroke: var(--untested); stroke-width: 1.5; stroke-dasharray: 3 3 }
+#profile .band { fill: var(--heat); fill-opacity: .1 }
+.stop { cursor: ns-resize; touch-action: none }
+.stop .reach { fill: transparent }
+.stop .knob { fill: var(--panel); stroke: var(--heat); stroke-width: 2 }
+.stop:hover .knob { fill: var(--heat) }
+.stop.bond .knob { fill: var(--primary); stroke: var(--panel) }
+.stop text { fill: var(--primary-text); font-weight: 600; text-anchor: middle }
+
 /* The plot of density and stiffness */
 
 .property-map { --chart-height: 300px }

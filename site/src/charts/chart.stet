@@ -1,6 +1,6 @@
 // The parts that every chart has.
 import browser
-import ./plot { Extent, Plot, Tick }
+import ./plot { Extent, Plot, Point, Tick }
 
 // What a chart assumes until it has been measured.
 pub const first_extent = Extent { width: 400.0, height: 300.0 }
@@ -53,4 +53,9 @@ pub fn arrow_step(event: KeyEvent) -> Int? {
     "ArrowLeft" | "ArrowDown" => -size
     else => none
   }
+}
+
+// The `points` of a <polyline>.
+pub fn polyline(points: [Point]) -> Text {
+  points.map(point => "{point.x.to_fixed(2)},{point.y.to_fixed(2)}").join(" ")
 }

@@ -4,6 +4,7 @@ import extra/sortable { Sortable }
 import ../rules/process { Step, max_steps, room_celsius }
 import ../state
 import ../words
+import ./profile { Profile }
 
 live process = state.study.process
 
@@ -11,7 +12,8 @@ fn add_step(name: Str) { state.change(study => study.process.add(name, room_cels
 
 pub view ProcessEditor() {
   <section class="panel process" aria-labelledby="process-title">
-    <header><h2 id="process-title">"Heating steps"</h2></header>
+    <header><h2 id="process-title">"Heating steps"</h2><p>"Type them, or drag a dot."</p></header>
+    <Profile process={@process}/>
     <div class="step-headings" aria-hidden="true">
       <span>"Step"</span><span>"°C"</span><span>"Bond"</span>
     </div>

@@ -46,3 +46,12 @@ pub fn Ruler.value(self, pixel: F64) -> F64 {
 pub fn Ruler.pixel(self, value: F64) -> F64 {
   @first_pixel + (value - @first_value) / @value_per_pixel
 }
+
+// The points of a <polyline>, in pixels.
+pub fn points_of(tab: BrowserTab, selector: Str) -> List<(F64, F64)> {
+  text = tab.attribute(css(selector), "points") else panic("{selector} has no points")
+  text.words().list().filter_map(point => {
+    (x, y) = point.cut(',')
+    (try x.to_float(), try y?.to_float())
+  })
+}

@@ -1,0 +1,34 @@
+import test_tabs { BrowserTab, css, open_tab }
+import ./reading { counts, number_in, points_of, ruler }
+
+with test_tabs
+
+fn temperatures_along(tab: BrowserTab, line: Str) -> Text {
+  degrees = ruler(tab, "#profile", "y")
+  points_of(tab, "#profile {line}").map(point => degrees.value(point.1).to_fixed(0)).join(" ")
+}
+
+test "the profile draws the steps up to the bond, and then those where mismatch counts" {
+  tab = open_tab("/")
+  expect temperatures_along(tab, ".unbonded") == "520 380"
+  expect temperatures_along(tab, ".bonded") == "380 20 260 -40"
+
+  top = number_in(tab, "#profile .band", "y")
+  bottom = top + number_in(tab, "#profile .band", "height")
+  expect [top, bottom].map(y => ruler(tab, "#profile", "y").value(y).to_fixed(0)) == ["380", "-40"]
+}
+
+test "dragging a step changes its temperature, in round numbers and within the scale" {
+  tab = open_tab("/")
+  degrees = ruler(tab, "#profile", "y")
+  (x, y) = points_of(tab, "#profile .bonded")[3]
+  tab.point_at(css("#profile"), x, y)
+  tab.pointer_down()
+  tab.point_at(css("#profile"), x, degrees.pixel(18.0))
+  expect tab.value("Temperature of step 5") == "20" and counts(tab) == "12 31 5"
+  tab.point_at(css("#profile"), x, degrees.pixel(1100.0))
+  tab.pointer_up()
+  expect temperatures_along(tab, ".bonded") == "380 20 260 900" and counts(tab) == "0 48 0"
+  tab.click("Undo")
+  expect tab.value("Temperature of step 5") == "-40"
+}

@@ -21,6 +21,13 @@ html, body { background: var(--desk) }
 .failed { --tone: var(--failed) }
 .untested { --tone: var(--untested) }
 
+/* So does anything that stands for a finalist. */
+[data-color="0"] { --ink: light-dark(#1f6fd6, #6db0ff) }
+[data-color="1"] { --ink: light-dark(#c97a00, #f5b73d) }
+[data-color="2"] { --ink: light-dark(#c2378b, #f582c4) }
+[data-color="3"] { --ink: light-dark(#4f9420, #9bd85f) }
+[data-color="4"] { --ink: light-dark(#7346d4, #b79bff) }
+
 /* The frame */
 
 .page { max-width: 1640px; margin-inline: auto; padding: 14px 16px 24px }
@@ -95,6 +102,28 @@ input:invalid { color: var(--failed) }
 .ranking .glasses :is(td, th) { padding: 4px 8px }
 .two-lines { display: grid; line-height: 1.25 }
 .two-lines small { font-size: 11.5px; color: var(--muted-foreground) }
+
+/* The finalists */
+
+.comparison { grid-column: 1 / -1 }
+.pin { color: var(--muted-foreground) }
+.pin[aria-pressed=true] { color: var(--ink); background: none }
+.pin[aria-pressed=true] svg { fill: currentColor }
+.ranking .glasses .pin-cell { width: 1%; padding-inline: 2px }
+.outcome { color: var(--tone); font-weight: 600 }
+
+.finalists { display: grid; grid-template-columns: repeat(auto-fill, minmax(160px, 1fr)); gap: 6px; margin: 0; padding: 0; outline: none }
+
+.finalists li {
+  display: flex;
+  align-items: center;
+  justify-content: space-between;
+  margin: 0;
+  padding: 4px 2px 4px 10px;
+  border-radius: 6px;
+  box-shadow: inset 3px 0 var(--ink);
+  background: color-mix(in srgb, var(--ink) 8%, transparent);
+}
 
 /* Charts */
 

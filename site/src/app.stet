@@ -1,8 +1,10 @@
 // Matching Glass Finder: which glasses shrink in step with the material that they're bonded to?
 import widgets/shortcuts { Command }
+import widgets/toasts
 import widgets/tooltips
 import ./state
 import ./views/toolbar { Toolbar }
+import ./views/comparison { Comparison }
 import ./views/process_editor { ProcessEditor }
 import ./views/property_map { PropertyMap }
 import ./views/ranking { Ranking }
@@ -41,8 +43,9 @@ view Page() {
     </header>
     <main>
       <div class="setup"><PartnerPicker/><ProcessEditor/><ToleranceField/></div>
-      <div class="results"><Ranking/><PropertyMap/></div>
+      <div class="results"><Ranking/><PropertyMap/><Comparison/></div>
     </main>
+    <toasts.ToastList/>
     <tooltips.Tooltips/>
   </div>
 }

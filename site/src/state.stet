@@ -18,6 +18,7 @@ var draft: Study? = none
 pub live study = @draft else @saved.value
 pub live demands = @study.demands()
 pub live findings = screening.screen(glasses.all, @demands)
+pub live finalists = @study.pins.finalists(@findings)
 pub live can_undo = @history.can_undo()
 pub live can_redo = @history.can_redo()
 

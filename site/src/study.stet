@@ -2,6 +2,7 @@
 import json { Json }
 import ./catalog/partners { Partner }
 import ./rules/curve { Ppm }
+import ./rules/finalists { Pins }
 import ./rules/limits { Limits }
 import ./rules/process { Process }
 import ./rules/screening { Demands }
@@ -14,6 +15,7 @@ pub data Study {
   process: Process,
   tolerance: Tolerance?,
   limits: Limits = Limits {},
+  pins: Pins = Pins(),
 }
 
 pub Study is Json

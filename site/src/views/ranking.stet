@@ -8,6 +8,7 @@ import ../rules/glass { Density }
 import ../rules/screening { Finding, Outcome }
 import ../state
 import ../words
+import ./pin_button { PinButton }
 
 data Row {
   rank: Int,
@@ -69,6 +70,7 @@ view GlassTable(outcome: Outcome) {
         "name" => <div class="two-lines">
           <strong>{row.name}</strong><small>{row.family}</small>
         </div>
+        "pin" => <PinButton name={row.name}/>
         "mismatch" => <MismatchCell row={row}/>
         else => "{@table.cell_text(row, field)}"
       }
@@ -102,6 +104,7 @@ fn columns_for(outcome: Outcome) -> List<Column> {
   name = column("name", "Glass")
   mismatch = column("mismatch", "Worst mismatch")
   reason = column("reason", "Why", sortable: false, cell_class: "wrap")
+  pin = column("pin", "Pin", cell_class: "pin-cell", has_data: false)
   match outcome {
     :passed => [
       column("rank", "#", sortable: false),
@@ -109,9 +112,10 @@ fn columns_for(outcome: Outcome) -> List<Column> {
       mismatch,
       column("density", "g/cm³"),
       column("stiffness", "GPa"),
+      pin,
     ]
-    :failed => [name, mismatch, reason]
-    :untested => [name, reason]
+    :failed => [name, mismatch, reason, pin]
+    :untested => [name, reason, pin]
   }
 }
 

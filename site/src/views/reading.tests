@@ -55,3 +55,10 @@ pub fn points_of(tab: BrowserTab, selector: Str) -> List<(F64, F64)> {
     (try x.to_float(), try y?.to_float())
   })
 }
+
+// Pins or unpins a glass, from the list that's showing.
+pub fn pin(tab: BrowserTab, name: Str) {
+  tab.click(css(`.glasses [aria-label="Pin NAME"]`.replace("NAME", name)))
+}
+
+pub fn cards(tab: BrowserTab) -> List<Text> { tab.texts(css(".finalists li")) }

@@ -1,0 +1,66 @@
+// The glasses that have been pinned, to be compared.
+import json { Json }
+import ./screening { Finding }
+
+pub const max_finalists = 5
+
+// With nothing pinned, this many of the best matches are compared.
+const stand_ins = 3
+
+pub type Color = Int where 0 <= it < max_finalists
+
+// A glass keeps its color for as long as it's pinned.
+pub data Pin { name: Text, color: Color }
+
+pub type Pins { pub readonly all: List<Pin> = [] } where all.size <= max_finalists
+  claim every later in 0..@all.size {
+    every earlier in 0..later {
+      @all[earlier].name != @all[later].name and @all[earlier].color != @all[later].color
+    }
+  }
+
+pub Pins is Json
+
+pub fn Pins.new() -> Pins { Pins {} }
+
+pub fn Pins.color_of(self, name: Str) -> Color? { @all.first_where(pin => pin.name == name)?.color }
+
+// Returns false if the glass can't be pinned, since every color is taken.
+pub fn Pins.toggle(edit self, name: Str) -> Bool {
+  if @all.find_where(pin => pin.name == name) is some(position) {
+    _ = @all.remove(position)
+    return true
+  }
+
+  for color in 0..max_finalists {
+    if @all.all(pin => pin.color != color) {
+      @all.push(Pin { name, color })
+      return true
+    }
+  }
+
+  false
+}
+
+pub data Finalist { finding: Finding, color: Color }
+
+// A pinned glass stays a finalist even if it stops passing, so that one can see what went wrong.
+pub fn Pins.finalists(self, findings: [Finding]) -> List<Finalist> {
+  if @all.is_empty() {
+    passed = screening.listed_under(findings, :passed)
+    return List.filled_by(min(passed.size, stand_ins), i => Finalist {
+      finding: passed[i],
+      color: i,
+    })
+  }
+
+  findings.filter_map(finding => Finalist { finding, color: try @color_of(finding.glass.name) })
+}
+
+test "a glass keeps its color, and a freed color is used again" {
+  var pins = Pins()
+  for name in ["A", "B", "C", "D", "E"] { expect pins.toggle(name) }
+  expect not pins.toggle("F")
+  expect pins.toggle("B") and pins.toggle("F")
+  expect ["A", "B", "C", "F"].map(name => pins.color_of(name) else -1) == [0, -1, 2, 1]
+}

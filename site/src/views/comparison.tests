@@ -1,0 +1,52 @@
+import test_tabs { css, open_tab }
+import ./reading { cards, enter, open_list, pin }
+
+with test_tabs
+
+test "the three best matches stand in until something is pinned" {
+  tab = open_tab("/")
+  best: List<Text> = [
+    "Aster 33 Passed, 40.0 ppm",
+    "Osprey 33 Passed, 48.0 ppm",
+    "Alder 34 Passed, 63.0 ppm",
+  ]
+  expect cards(tab) == best
+  pin(tab, "Iris 36")
+  pin(tab, "Birch 35")
+  tab.reload()
+  expect cards(tab) == ["Birch 35 Passed, 66.0 ppm", "Iris 36 Passed, 152.0 ppm"]
+  tab.click("Unpin all")
+  expect cards(tab) == best
+}
+
+test "a finalist that no longer passes stays, and says so" {
+  tab = open_tab("/")
+  for name in ["Kestrel 33", "Iris 36", "Dipper 37"] { pin(tab, name) }
+  enter(tab, "Temperature of step 1", "530")
+  enter(tab, "Mismatch allowed", "100")
+  enter(tab, "Temperature of step 3", "-41")
+  expect cards(tab)
+    == ["Dipper 37 Failed, 164.2 ppm", "Iris 36 Untested", "Kestrel 33 Failed, softens"]
+}
+
+test "a sixth finalist is refused until one is unpinned" {
+  tab = open_tab("/")
+  for name in ["Aster 33", "Osprey 33", "Alder 34", "Birch 35", "Garnet 31", "Iris 36"] {
+    pin(tab, name)
+  }
+
+  expect tab.is_visible("You can compare 5 finalists at a time. Unpin one first.")
+  tab.click(css(".finalists li:first-child .pin"))
+  pin(tab, "Iris 36")
+  expect tab.texts(css(".finalists strong"))
+    == ["Osprey 33", "Alder 34", "Birch 35", "Garnet 31", "Iris 36"]
+}
+
+test "when nothing passes, a glass that failed can still be compared" {
+  tab = open_tab("/")
+  enter(tab, "Mismatch allowed", "10")
+  expect tab.has_text(css(".comparison"), "There's nothing to compare yet.")
+  open_list(tab, "Failed")
+  pin(tab, "Aster 33")
+  expect cards(tab) == ["Aster 33 Failed, 40.0 ppm"]
+}

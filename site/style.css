@@ -9,6 +9,7 @@
   --radius: 8px;
   --desk: light-dark(#eef3f3, #0c1214);
   --panel: light-dark(#fff, #151d20);
+  --partner: light-dark(#c3ccd3, #46535c);
   --passed: light-dark(#0b7d70, #45cdb9);
   --failed: light-dark(#bb4a36, #f08c78);
   --untested: light-dark(#66727e, #9aa7b3);
@@ -64,7 +65,7 @@ input:invalid { color: var(--failed) }
 
 .step, .step-headings { display: grid; grid-template-columns: minmax(0, 1fr) 58px 32px 26px; gap: 4px; align-items: center }
 .step { flex: 1; min-width: 0 }
-.step input:not([type=radio]) { min-height: 30px; height: 30px; padding: 0 8px }
+.step input:not([type=radio]) { min-height: 30px; height: 30px; padding: 0 8px; border-radius: 6px }
 .step input[type=radio] { justify-self: center; margin: 0 }
 .step .celsius { text-align: end; font-variant-numeric: tabular-nums }
 .step.bond input { font-weight: 600; border-color: var(--primary) }
@@ -98,7 +99,7 @@ input:invalid { color: var(--failed) }
 }
 
 .ranking [role=tabpanel] { padding: 0; margin: 0 }
-.ranking .glasses { height: 332px; --row-background: var(--panel) }
+.ranking .glasses { height: 350px; --row-background: var(--panel) }
 .ranking .glasses :is(td, th) { padding: 4px 8px }
 .two-lines { display: grid; line-height: 1.25 }
 .two-lines small { font-size: 11.5px; color: var(--muted-foreground) }
@@ -133,6 +134,29 @@ input:invalid { color: var(--failed) }
 .axis line { stroke: var(--border); stroke-opacity: .7 }
 .axis text { fill: var(--muted-foreground); text-anchor: middle; dominant-baseline: middle }
 .y-axis .tick { text-anchor: end }
+
+/* The overlaid curves */
+
+.overlay { display: grid; grid-template-columns: repeat(auto-fit, minmax(min(300px, 100%), 1fr)); gap: 8px 20px; --chart-height: 250px }
+.overlay figure { display: flex; flex-direction: column; gap: 4px; margin: 0 }
+.overlay figcaption { display: flex; flex-wrap: wrap; gap: 0 12px; margin: 0; font-size: 12.5px; font-weight: 600; color: var(--foreground) }
+.overlay figcaption span { display: inline-flex; align-items: center; gap: 5px; font-weight: 400; color: var(--muted-foreground) }
+.overlay figcaption span::before { content: "" }
+.overlay svg { touch-action: pan-y }
+.partner-key::before { width: 16px; height: 6px; border-radius: 3px; background: var(--partner) }
+.allowed-key::before { width: 14px; height: 11px; background: var(--passed); opacity: .2 }
+.worst-key::before { width: 7px; height: 7px; border-radius: 50%; background: currentColor }
+
+.line-notes:empty { display: none }
+.line-notes p::before { content: ""; display: inline-block; width: 18px; margin: 0 6px 3px 0; border-top: 2px dashed var(--ink) }
+
+.trace polyline { fill: none; stroke: var(--ink); stroke-width: 2; stroke-linecap: round; stroke-linejoin: round }
+.trace.dashed polyline { stroke-dasharray: 5 5 }
+.trace:not([data-color]) polyline { stroke: var(--partner); stroke-width: 7 }
+.trace circle { fill: var(--ink); stroke: var(--panel); stroke-width: 1.5 }
+.allowed { fill: var(--passed); fill-opacity: .09 }
+.zero, .cursor { stroke: var(--muted-foreground) }
+.cursor { stroke-dasharray: 2 3 }
 
 /* The process's profile */
 

@@ -1,10 +1,14 @@
 // The finalists, side by side.
 import ../rules/finalists { Finalist, Pins }
+import ../rules/screening { Verdict }
 import ../state
 import ../words
+import ./overlay { ByTemperature }
 import ./pin_button { PinButton }
 
 pub view Comparison() {
+  var pointed: Int? = none
+
   <section class="panel comparison" aria-labelledby="comparison-title">
     <header>
       <h2 id="comparison-title">"Finalists"</h2>
@@ -23,26 +27,55 @@ pub view Comparison() {
     } else {
       <ul class="finalists" tabindex="-1">
         for finalist in state.finalists key finalist.finding.glass.name {
-          <Card finalist={finalist}/>
+          <Card finalist={finalist} pointed={@pointed}/>
         }
       </ul>
+      <ByTemperature
+        finalists={state.finalists}
+        demands={state.demands}
+        partner={state.study.partner.label}
+        pointed={edit @pointed}
+      />
+      <LineNotes/>
     }
   </section>
 }
 
-view Card(finalist: Finalist) {
-  (name, verdict) = (finalist.finding.glass.name, finalist.finding.verdict)
-  outcome = verdict.outcome()
+// Says why each dashed line is dashed, or missing.
+view LineNotes() {
+  <div class="line-notes">
+    for finalist in state.finalists key finalist.finding.glass.name {
+      if finalist.finding.verdict is :passed(_) { continue }
+      <p class="hint" data-color={finalist.color}>
+        <strong>"{finalist.finding.glass.name}: "</strong>
+        {words.reason(finalist.finding, state.study)}
+      </p>
+    }
+  </div>
+}
+
+// While the pointer is on a chart, the card has the mismatch there in place of the verdict.
+view Card(finalist: Finalist, pointed: Int?) {
+  name = finalist.finding.glass.name
 
   <li data-color={finalist.color}>
     <div class="two-lines">
       <strong>{name}</strong>
       <small>
-        <span class="outcome {outcome.name}">{outcome.label}</span>
-        if verdict.worst() is some(worst) { ", {words.ppm(worst.size())}" }
-        if verdict is :softens { ", softens" }
+        if pointed is some(celsius) {
+          mismatch = overlay.pair_for(finalist, state.demands).mismatch_at(celsius)
+          "{mismatch.map(words.ppm) else "No data"} at {words.degrees(celsius)}"
+        } else {
+          <Summary verdict={finalist.finding.verdict}/>
+        }
       </small>
     </div>
     <PinButton name={name}/>
   </li>
+}
+
+view Summary(verdict: Verdict) {
+  <span class="outcome {verdict.outcome().name}">{verdict.outcome().label}</span>
+  if verdict.worst() is some(worst) { ", {words.ppm(worst.size())}" }
+  if verdict is :softens { ", softens" }
 }

@@ -1,0 +1,119 @@
+// The finalists' curves, drawn over one another.
+import ../charts/line_chart { Line, LineChart }
+import ../charts/plot { Scale, Tick }
+import ../charts/traces { Sample }
+import ../rules/curve { Span }
+import ../rules/finalists { Finalist }
+import ../rules/mismatch { Pair }
+import ../rules/screening { Demands }
+import ../words
+
+// `pointed` is the temperature that the pointer is over, in either chart.
+pub view ByTemperature(finalists: [Finalist], demands: Demands, partner: Str, edit pointed: Int?) {
+  live span = demands.process.bonded_span()
+  live domain = domain_for(@span)
+  live cursor = @pointed.map(celsius => F64(celsius))
+  live expansions =
+    [partner_line(partner, demands)] + finalists.map(it => expansion_line(it, demands))
+  live mismatches = finalists.map(it => mismatch_line(it, demands))
+
+  fn point_at(x: F64?) {
+    @pointed = x.map(it => it.round().to_int_clamped(@span.low, @span.high))
+  }
+
+  <div class="overlay">
+    <figure>
+      <figcaption>
+        "Change of length since the bond " <span class="partner-key">{partner}</span>
+      </figcaption>
+      <LineChart
+        id="expansion"
+        aria-label="Change of length against temperature"
+        lines={@expansions}
+        domain={@domain}
+        ticks={temperature_ticks}
+        x_title="Temperature, °C"
+        y_title="ppm"
+        cursor={@cursor}
+        on.point={point_at(value)}
+      />
+    </figure>
+    <figure>
+      <MismatchCaption demands={demands}/>
+      <LineChart
+        id="mismatch"
+        aria-label="Mismatch against temperature"
+        lines={@mismatches}
+        domain={@domain}
+        ticks={temperature_ticks}
+        x_title="Temperature, °C"
+        y_title={mismatch_title}
+        allowed={demands.tolerance}
+        cursor={@cursor}
+        on.point={point_at(value)}
+      />
+    </figure>
+  </div>
+}
+
+const mismatch_title = "← squeezed · ppm · stretched →"
+
+view MismatchCaption(demands: Demands) {
+  <figcaption>
+    "Mismatch in the glass "
+    if demands.tolerance is not none { <span class="allowed-key">"Allowed"</span> }
+    <span class="worst-key">"Worst"</span>
+  </figcaption>
+}
+
+// A process that stays at one temperature still needs an axis with some width.
+fn domain_for(span: Span) -> (F64, F64) {
+  padding = if span.low == span.high { 10 } else { 0 }
+  (F64(span.low - padding), F64(span.high + padding))
+}
+
+fn temperature_ticks(scale: Scale) -> List<Tick> { scale.ticks(48.0, words.signed) }
+
+pub fn pair_for(finalist: Finalist, demands: Demands) -> Pair {
+  Pair {
+    glass: finalist.finding.glass.curve,
+    partner: demands.partner,
+    bonded_at: demands.process.bonding().celsius,
+  }
+}
+
+fn line_for(finalist: Finalist, strokes: List<List<Sample>>, marks: List<Sample> = []) -> Line {
+  Line {
+    name: finalist.finding.glass.name,
+    color: finalist.color,
+    is_dashed: finalist.finding.verdict is not :passed(_),
+    strokes,
+    marks,
+  }
+}
+
+fn partner_line(name: Str, demands: Demands) -> Line {
+  process = demands.process
+  Line {
+    name,
+    strokes: [traces.expansion(demands.partner, process.bonding().celsius, process.bonded_span())],
+  }
+}
+
+fn expansion_line(finalist: Finalist, demands: Demands) -> Line {
+  pair = pair_for(finalist, demands)
+  line_for(finalist, [traces.expansion(pair.glass, pair.bonded_at, demands.process.bonded_span())])
+}
+
+fn mismatch_line(finalist: Finalist, demands: Demands) -> Line {
+  var marks = List<Sample>()
+  if finalist.finding.verdict.worst() is some(worst) {
+    marks.push(Sample { x: F64(worst.celsius), ppm: worst.mismatch })
+  }
+
+  line_for(
+    finalist,
+    [traces.mismatch(pair_for(finalist, demands), demands.process.bonded_span())],
+    marks: marks,
+  )
+}

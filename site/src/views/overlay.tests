@@ -1,0 +1,82 @@
+import test_tabs { BrowserTab, css, open_tab }
+import ./reading { cards, enter, number_in, open_list, pin, points_of, ruler }
+
+with test_tabs
+
+fn trace_of(chart: Str, name: Str) -> Text {
+  chart + ` .trace[data-name="NAME"]`.replace("NAME", name)
+}
+
+// A place on a chart as it's read from the axes, in whole degrees and whole ppm.
+fn read_off(tab: BrowserTab, chart: Str, place: (F64, F64)) -> (Int, Int) {
+  (whole(ruler(tab, chart, "x").value(place.0)), whole(ruler(tab, chart, "y").value(place.1)))
+}
+
+fn whole(number: F64) -> Int { number.round().to_int() else panic("it's a number") }
+
+fn ends_of(tab: BrowserTab, chart: Str, name: Str) -> List<(Int, Int)> {
+  points = points_of(tab, "{trace_of(chart, name)} polyline")
+  [points[0], points[points.size - 1]].map(point => read_off(tab, chart, point))
+}
+
+fn worst_mark(tab: BrowserTab, chart: Str, name: Str) -> (F64, F64) {
+  dot = "{trace_of(chart, name)} circle"
+  (number_in(tab, dot, "cx"), number_in(tab, dot, "cy"))
+}
+
+test "the curves meet at the bond, and each shrinks by its own amount" {
+  tab = open_tab("/")
+  expect tab.count(css("#expansion .trace")) == 4
+  expect ends_of(tab, "#expansion", "Silicon") == [(-40, -1389), (380, 0)]
+  expect ends_of(tab, "#expansion", "Alder 34") == [(-40, -1452), (380, 0)]
+}
+
+test "the mismatch is drawn with its worst point, and the band that's allowed" {
+  tab = open_tab("/")
+  enter(tab, "Mismatch allowed", "70")
+  expect ends_of(tab, "#mismatch", "Alder 34") == [(-40, 63), (380, 0)]
+  expect read_off(tab, "#mismatch", worst_mark(tab, "#mismatch", "Osprey 33")) == (110, -48)
+
+  top = number_in(tab, "#mismatch .allowed", "y")
+  bottom = top + number_in(tab, "#mismatch .allowed", "height")
+  expect [top, bottom].map(y => whole(ruler(tab, "#mismatch", "y").value(y))) == [70, -70]
+}
+
+test "an untested glass is drawn only where it was measured" {
+  tab = open_tab("/")
+  open_list(tab, "Untested")
+  pin(tab, "Cirrus 33")
+  expect ends_of(tab, "#expansion", "Cirrus 33")[0].0 == 20
+  expect ends_of(tab, "#mismatch", "Cirrus 33") == [(20, -15), (380, 0)]
+  expect tab.count(css("#mismatch .trace.dashed")) == 1 and tab.count(css(".trace circle")) == 0
+
+  tab.point_at(css("#mismatch"), ruler(tab, "#mismatch", "x").pixel(0.0), 50.0)
+  expect cards(tab) == ["Cirrus 33 No data at 0 °C"]
+}
+
+test "a glass that wasn't measured at the bond has no line, and a note says why" {
+  tab = open_tab("/")
+  open_list(tab, "Untested")
+  pin(tab, "Egret 36")
+  expect tab.attribute(css("#mismatch polyline"), "points") == ""
+  expect tab.texts(css(".line-notes p"))
+    == ["Egret 36: Measured from −60 to 300 °C, but the process needs −40 to 380 °C."]
+}
+
+test "pointing at a chart reads off each finalist's mismatch" {
+  tab = open_tab("/")
+  tab.point_at(css("#expansion"), ruler(tab, "#expansion", "x").pixel(205.0), 50.0)
+  expect cards(tab) == [
+    "Aster 33 −27.5 ppm at 205 °C",
+    "Osprey 33 −41.5 ppm at 205 °C",
+    "Alder 34 3.0 ppm at 205 °C",
+  ]
+  tab.hover(css("h1"))
+  expect cards(tab)[0] == "Aster 33 Passed, 40.0 ppm"
+}
+
+test "a process that ends at the bond is still drawn" {
+  tab = open_tab("/")
+  tab.click("Bond at step 5")
+  expect read_off(tab, "#mismatch", worst_mark(tab, "#mismatch", "Aster 33")) == (-40, 0)
+}

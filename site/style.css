@@ -98,7 +98,7 @@ input:invalid { color: var(--failed) }
   background: color-mix(in srgb, var(--tone) 13%, transparent);
 }
 
-.ranking [role=tabpanel] { padding: 0; margin: 0 }
+.panel [role=tabpanel] { padding: 0; margin: 0 }
 .ranking .glasses { height: 350px; --row-background: var(--panel) }
 .ranking .glasses :is(td, th) { padding: 4px 8px }
 .two-lines { display: grid; line-height: 1.25 }
@@ -107,6 +107,7 @@ input:invalid { color: var(--failed) }
 /* The finalists */
 
 .comparison { grid-column: 1 / -1 }
+.comparison [role=tablist] { margin: -6px 0 0 auto }
 .pin { color: var(--muted-foreground) }
 .pin[aria-pressed=true] { color: var(--ink); background: none }
 .pin[aria-pressed=true] svg { fill: currentColor }
@@ -133,6 +134,8 @@ input:invalid { color: var(--failed) }
 .chart text { font-size: 11px; font-variant-numeric: tabular-nums; pointer-events: none }
 .axis line { stroke: var(--border); stroke-opacity: .7 }
 .axis text { fill: var(--muted-foreground); text-anchor: middle; dominant-baseline: middle }
+#history .x-axis .tick:first-of-type { text-anchor: start }
+#history .x-axis .tick:nth-last-of-type(2) { text-anchor: end }
 .y-axis .tick { text-anchor: end }
 
 /* The overlaid curves */

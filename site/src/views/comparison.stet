@@ -1,12 +1,19 @@
 // The finalists, side by side.
+import widgets/tabs
 import ../rules/finalists { Finalist, Pins }
 import ../rules/screening { Verdict }
 import ../state
 import ../words
-import ./overlay { ByTemperature }
+import ./overlay { ByStep, ByTemperature }
 import ./pin_button { PinButton }
 
+table Axis | label: Str {
+  temperature | "By temperature"
+  steps | "Step by step"
+}
+
 pub view Comparison() {
+  var axis = Axis.temperature
   var pointed: Int? = none
 
   <section class="panel comparison" aria-labelledby="comparison-title">
@@ -19,6 +26,11 @@ pub view Comparison() {
           "Unpin all"
         </button>
       }
+      if not state.finalists.is_empty() {
+        <tabs.Tabs id="axis" aria-label="Charts" items={Axis.all} selected={@axis} on.select={(@axis, @pointed) = (value, none)}>
+          view label(choice) { {choice.label} }
+        </tabs.Tabs>
+      }
     </header>
     if state.finalists.is_empty() {
       <p class="empty">
@@ -30,12 +42,12 @@ pub view Comparison() {
           <Card finalist={finalist} pointed={@pointed}/>
         }
       </ul>
-      <ByTemperature
-        finalists={state.finalists}
-        demands={state.demands}
-        partner={state.study.partner.label}
-        pointed={edit @pointed}
-      />
+      <tabs.Panel id="axis">
+        match @axis {
+          :temperature => <ByTemperature finalists={state.finalists} demands={state.demands} partner={state.study.partner.label} pointed={edit @pointed}/>
+          :steps => <ByStep finalists={state.finalists} demands={state.demands} pointed={edit @pointed}/>
+        }
+      </tabs.Panel>
       <LineNotes/>
     }
   </section>

@@ -1,10 +1,12 @@
 // The finalists' curves, drawn over one another.
 import ../charts/line_chart { Line, LineChart }
 import ../charts/plot { Scale, Tick }
+import ../charts/timeline { Leg }
 import ../charts/traces { Sample }
 import ../rules/curve { Span }
 import ../rules/finalists { Finalist }
 import ../rules/mismatch { Pair }
+import ../rules/process { Step }
 import ../rules/screening { Demands }
 import ../words
 
@@ -56,6 +58,40 @@ pub view ByTemperature(finalists: [Finalist], demands: Demands, partner: Str, ed
   </div>
 }
 
+pub view ByStep(finalists: [Finalist], demands: Demands, edit pointed: Int?) {
+  var cursor: F64? = none
+  live steps = demands.process.steps[demands.process.bond..].map(step => step)
+  live legs = timeline.legs(demands.process)
+  live lines = finalists.map(it => history_line(it, demands, @legs))
+
+  fn point_at(x: F64?) {
+    @cursor = x
+    @pointed = if x is some(place) { timeline.celsius_at(@legs, place) } else { none }
+  }
+
+  if @legs.is_empty() {
+    <p class="empty">"No step comes after the bond."</p>
+    return
+  }
+  <div class="overlay">
+    <figure>
+      <MismatchCaption demands={demands}/>
+      <LineChart
+        id="history"
+        aria-label="Mismatch at each step from the bond on"
+        lines={@lines}
+        domain={(0.0, F64(@legs.size))}
+        ticks={step_ticks(@steps, _)}
+        x_title="Steps from the bond on, °C"
+        y_title={mismatch_title}
+        allowed={demands.tolerance}
+        cursor={@cursor}
+        on.point={point_at(value)}
+      />
+    </figure>
+  </div>
+}
+
 const mismatch_title = "← squeezed · ppm · stretched →"
 
 view MismatchCaption(demands: Demands) {
@@ -73,6 +109,19 @@ fn domain_for(span: Span) -> (F64, F64) {
 }
 
 fn temperature_ticks(scale: Scale) -> List<Tick> { scale.ticks(48.0, words.signed) }
+
+// A step's name is left out where there's no room for it.
+fn step_ticks(steps: [Step], scale: Scale) -> List<Tick> {
+  letters_that_fit = (scale.pixel(1.0) - scale.pixel(0.0)) / 10.0
+  List.filled_by(steps.size, i => {
+    short = words.signed(steps[i].celsius)
+    long = "{steps[i].name} {short}".trim()
+    Tick {
+      pixel: scale.pixel(F64(i)),
+      label: if F64(long.char_count()) <= letters_that_fit { long } else { short },
+    }
+  })
+}
 
 pub fn pair_for(finalist: Finalist, demands: Demands) -> Pair {
   Pair {
@@ -116,4 +165,14 @@ fn mismatch_line(finalist: Finalist, demands: Demands) -> Line {
     [traces.mismatch(pair_for(finalist, demands), demands.process.bonded_span())],
     marks: marks,
   )
+}
+
+fn history_line(finalist: Finalist, demands: Demands, legs: [Leg]) -> Line {
+  var marks = List<Sample>()
+  if finalist.finding.verdict.worst() is some(worst)
+      and timeline.first_x_of(legs, worst.celsius) is some(x) {
+    marks.push(Sample { x, ppm: worst.mismatch })
+  }
+
+  line_for(finalist, legs.map(leg => leg.mismatch(pair_for(finalist, demands))), marks: marks)
 }

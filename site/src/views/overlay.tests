@@ -80,3 +80,25 @@ test "a process that ends at the bond is still drawn" {
   tab.click("Bond at step 5")
   expect read_off(tab, "#mismatch", worst_mark(tab, "#mismatch", "Aster 33")) == (-40, 0)
 }
+
+test "step by step, the mismatch follows the process from the bond on" {
+  tab = open_tab("/")
+  tab.click("Step by step")
+  expect tab.texts(css("#history .x-axis .tick"))
+    == ["Anodic bond 380", "Cool 20", "Reflow 260", "Cold test −40"]
+
+  step_x = [1, 2, 3, 4].map(nth => number_in(tab, "#history .x-axis .tick:nth-of-type({nth})", "x"))
+  osprey = trace_of("#history", "Osprey 33")
+  line = [1, 2, 3].flat_map(leg => points_of(tab, "{osprey} polyline:nth-of-type({leg})"))
+  heights = step_x.filter_map(x => line.first_where(point => (point.0 - x).abs() < 0.01)?.1)
+  expect heights.map(y => whole(ruler(tab, "#history", "y").value(y))) == [0, -24, -31, 16]
+
+  // 110 °C is three quarters of the way from the bond to the next step.
+  (worst_x, _) = worst_mark(tab, "#history", "Osprey 33")
+  expect ((worst_x - step_x[0]) / (step_x[1] - step_x[0])).to_fixed(2) == "0.75"
+  tab.point_at(css("#history"), worst_x, 50.0)
+  expect cards(tab)[1] == "Osprey 33 −48.0 ppm at 110 °C"
+
+  tab.click("Bond at step 5")
+  expect tab.is_visible("No step comes after the bond.")
+}

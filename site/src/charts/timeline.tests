@@ -1,0 +1,18 @@
+import ../rules/curve { Curve }
+import ../rules/process { process_of }
+
+const level = Curve { start: -100, readings: List.filled(30, 0) }
+const short = Curve { start: 20, readings: [0, 10, 20] }
+
+test "a line breaks off while the process is outside the measured range" {
+  pair = Pair { glass: short, partner: level, bonded_at: 40 }
+  strokes = legs(process_of([90, 40, 0, 0, 40, 40], bond: 1)).map(leg => leg.mismatch(pair))
+  expect strokes.map(stroke => stroke.map(it => "{it.x.to_fixed(1)}:{it.ppm}").join(" "))
+    == ["0.5:20.0 0.0:0.0", "", "2.5:20.0 3.0:0.0", "3.0:0.0 4.0:0.0"]
+}
+
+test "places on the axis and temperatures convert both ways" {
+  way = legs(process_of([40, 0, 100]))
+  expect [0.0, 0.25, 1.0, 1.5, 2.0].map(x => celsius_at(way, x) else -1) == [40, 30, 0, 50, 100]
+  expect first_x_of(way, 30) == 0.25 and first_x_of(way, 50) == 1.5
+}

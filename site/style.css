@@ -9,6 +9,7 @@
   --radius: 8px;
   --desk: light-dark(#eef3f3, #0c1214);
   --panel: light-dark(#fff, #151d20);
+  --heat: light-dark(#d2691a, #f4a259);
   --partner: light-dark(#c3ccd3, #46535c);
   --passed: light-dark(#0b7d70, #45cdb9);
   --failed: light-dark(#bb4a36, #f08c78);
@@ -101,6 +102,8 @@ input:invalid { color: var(--failed) }
 .panel [role=tabpanel] { padding: 0; margin: 0 }
 .ranking .glasses { height: 350px; --row-background: var(--panel) }
 .ranking .glasses :is(td, th) { padding: 4px 8px }
+.glasses .name { min-height: 0; padding: 0; font-weight: 600; line-height: inherit; text-align: start }
+.glasses .name:hover { color: var(--primary-text); text-decoration: underline; background: none }
 .two-lines { display: grid; line-height: 1.25 }
 .two-lines small { font-size: 11.5px; color: var(--muted-foreground) }
 
@@ -163,7 +166,7 @@ input:invalid { color: var(--failed) }
 
 /* The process's profile */
 
-.process { --chart-height: 136px; --heat: light-dark(#d2691a, #f4a259) }
+.process { --chart-height: 136px }
 #profile polyline { fill: none; stroke: var(--heat); stroke-width: 2; stroke-linejoin: round }
 #profile .unbonded { stroke: var(--untested); stroke-width: 1.5; stroke-dasharray: 3 3 }
 #profile .band { fill: var(--heat); fill-opacity: .1 }
@@ -180,10 +183,12 @@ input:invalid { color: var(--failed) }
 .property-map footer { display: flex; align-items: center; gap: 12px; min-height: 26px; font-size: 12px }
 
 /* The three kinds of dot differ in size and fill, as well as in color. */
-.dot { fill: var(--tone); stroke: var(--panel); stroke-width: 1.5; transition: r .15s, fill .15s }
-.dot.passed { r: 6.5px }
+.dot { fill: var(--tone); stroke: var(--panel); stroke-width: 1.5; cursor: pointer; transition: r .15s, fill .15s }
+.dot.passed { r: 6px }
 .dot.failed { r: 4px; fill-opacity: .65 }
 .dot.untested { r: 3.5px; fill: var(--panel); stroke: var(--tone) }
+.dot:hover { r: 7.5px }
+.ring { fill: none; stroke: var(--ink); stroke-width: 2; pointer-events: none }
 
 #map { cursor: crosshair }
 .limit-box { fill: none; stroke: var(--primary); stroke-width: 1.5; pointer-events: none }
@@ -201,7 +206,41 @@ input:invalid { color: var(--failed) }
 .key { display: inline-flex; align-items: center; gap: 5px; color: var(--muted-foreground) }
 .key::before { content: ""; width: 11px; aspect-ratio: 1; border-radius: 50%; background: var(--tone) }
 .key.failed::before { width: 7px; opacity: .65 }
+.key.finalist::before { width: 14px; border: 2px solid currentColor; background: none }
 .key.untested::before { width: 5px; border: 1.5px solid var(--tone); background: none; box-sizing: content-box }
+
+/* One glass's sheet */
+
+.glass-sheet { width: 30rem }
+.glass-sheet > * { margin: 0 0 12px }
+.glass-sheet header { display: flex; align-items: start; gap: 4px }
+.glass-sheet hgroup { flex: 1; gap: 0 }
+.glass-sheet h2 { font-family: var(--font-heading); font-size: 1.5rem }
+.glass-sheet h3 { margin: 18px 0 8px; font-size: 13px }
+.glass-sheet :is(dt, dd) { margin: 0 }
+.glass-sheet dt { font-size: 12px; font-weight: 400; color: var(--muted-foreground) }
+.verdict { padding: 8px 12px; border-radius: var(--radius); background: color-mix(in srgb, var(--tone) 11%, transparent) }
+.figures { display: grid; grid-template-columns: 4fr 3fr 3fr; gap: 8px }
+.figures dd:not(.hint) { font-size: 1.1rem; font-weight: 600 }
+
+.ranges { display: grid; grid-template-columns: auto 1fr auto; gap: 0 10px; font-size: 12px }
+.ranges > div { display: grid; grid-column: 1 / -1; grid-template-columns: subgrid; align-items: center }
+.ranges > .of-process { margin-bottom: 8px }
+.track { border-radius: 4px; background: color-mix(in srgb, var(--untested) 16%, transparent) }
+.track span { display: block; min-width: 2px; height: 8px; border-radius: 4px; background: var(--passed) }
+.of-process .track span { background: var(--heat) }
+
+[data-part="0"] { --part: #7cc7bf }
+[data-part="1"] { --part: #3f7fbf }
+[data-part="2"] { --part: #9a86d1 }
+[data-part="3"] { --part: #e6b450 }
+[data-part="4"] { --part: #dd8566 }
+[data-part="5"] { --part: #6b7682 }
+.recipe { display: flex; height: 16px; overflow: hidden; border-radius: 5px }
+.recipe span { background: var(--part) }
+.glass-sheet .ingredients { display: flex; flex-wrap: wrap; gap: 2px 14px; margin: 0; padding: 0; font-size: 12px }
+.ingredients li { display: flex; align-items: center; gap: 5px; margin: 0 }
+.ingredients li::before { content: ""; width: 9px; height: 9px; border-radius: 2px; background: var(--part) }
 
 @media (max-width: 1180px) {
   .results { grid-template-columns: minmax(0, 1fr) }

@@ -5,6 +5,7 @@ import widgets/tooltips
 import ./state
 import ./views/toolbar { Toolbar }
 import ./views/comparison { Comparison }
+import ./views/glass_sheet { GlassSheet }
 import ./views/process_editor { ProcessEditor }
 import ./views/property_map { PropertyMap }
 import ./views/ranking { Ranking }
@@ -45,6 +46,7 @@ view Page() {
       <div class="setup"><PartnerPicker/><ProcessEditor/><ToleranceField/></div>
       <div class="results"><Ranking/><PropertyMap/><Comparison/></div>
     </main>
+    <GlassSheet/>
     <toasts.ToastList/>
     <tooltips.Tooltips/>
   </div>

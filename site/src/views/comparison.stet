@@ -7,9 +7,9 @@ import ../words
 import ./overlay { ByStep, ByTemperature }
 import ./pin_button { PinButton }
 
-table Axis | label: Str {
+table Axis    | label: Str {
   temperature | "By temperature"
-  steps | "Step by step"
+  steps       | "Step by step"
 }
 
 pub view Comparison() {
@@ -27,7 +27,13 @@ pub view Comparison() {
         </button>
       }
       if not state.finalists.is_empty() {
-        <tabs.Tabs id="axis" aria-label="Charts" items={Axis.all} selected={@axis} on.select={(@axis, @pointed) = (value, none)}>
+        <tabs.Tabs
+          id="axis"
+          aria-label="Charts"
+          items={Axis.all}
+          selected={@axis}
+          on.select={(@axis, @pointed) = (value, none)}
+        >
           view label(choice) { {choice.label} }
         </tabs.Tabs>
       }
@@ -44,8 +50,17 @@ pub view Comparison() {
       </ul>
       <tabs.Panel id="axis">
         match @axis {
-          :temperature => <ByTemperature finalists={state.finalists} demands={state.demands} partner={state.study.partner.label} pointed={edit @pointed}/>
-          :steps => <ByStep finalists={state.finalists} demands={state.demands} pointed={edit @pointed}/>
+          :temperature => <ByTemperature
+            finalists={state.finalists}
+            demands={state.demands}
+            partner={state.study.partner.label}
+            pointed={edit @pointed}
+          />
+          :steps => <ByStep
+            finalists={state.finalists}
+            demands={state.demands}
+            pointed={edit @pointed}
+          />
         }
       </tabs.Panel>
       <LineNotes/>

@@ -1,11 +1,13 @@
 // The plot of density and stiffness, which has a dot for each glass and a box of limits to drag.
 import ../charts/chart { Chart, XAxis, YAxis }
 import ../charts/plot { Extent, Margins, Plot }
+import ../rules/finalists { Finalist }
 import ../rules/glass { Density }
 import ../rules/limits { Edge, Limits }
 import ../rules/screening { Finding, Outcome }
 import ../state
 import ../words
+import ./glass_sheet
 import ./limit_box { LimitBox }
 import ./study_drag { Pull }
 
@@ -83,6 +85,9 @@ pub view PropertyMap() {
       for finding in state.findings.reversed() key finding.glass.name {
         <Dot finding={finding} plot={@plot}/>
       }
+      for finalist in state.finalists key finalist.finding.glass.name {
+        <Ring finalist={finalist} plot={@plot}/>
+      }
       <LimitBox
         plot={@plot}
         limits={state.study.limits}
@@ -92,6 +97,7 @@ pub view PropertyMap() {
     </Chart>
     <footer>
       for outcome in Outcome.all { <span class="key {outcome.name}">{outcome.label}</span> }
+      <span class="key finalist">"Finalist"</span>
       <button
         class="ghost small end"
         disabled={state.study.limits == Limits {}}
@@ -113,5 +119,13 @@ view Dot(finding: Finding, plot: Plot) {
     cy={center.y}
     r="5"
     data-tip="{finding.glass.name}: {outcome.name}"
+    on.click={glass_sheet.open(finding.glass.name)}
   />
+}
+
+view Ring(finalist: Finalist, plot: Plot) {
+  glass = finalist.finding.glass
+  center = plot.point(glass.density.units, glass.stiffness)
+
+  <circle class="ring" data-color={finalist.color} cx={center.x} cy={center.y} r="8.5"/>
 }

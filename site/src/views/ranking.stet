@@ -8,6 +8,7 @@ import ../rules/glass { Density }
 import ../rules/screening { Finding, Outcome }
 import ../state
 import ../words
+import ./glass_sheet
 import ./pin_button { PinButton }
 
 data Row {
@@ -68,7 +69,8 @@ view GlassTable(outcome: Outcome) {
     view cell(row, field) {
       match field {
         "name" => <div class="two-lines">
-          <strong>{row.name}</strong><small>{row.family}</small>
+          <button class="plain name" on.click={glass_sheet.open(row.name)}>{row.name}</button>
+          <small>{row.family}</small>
         </div>
         "pin" => <PinButton name={row.name}/>
         "mismatch" => <MismatchCell row={row}/>

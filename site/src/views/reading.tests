@@ -7,7 +7,7 @@ pub fn counts(tab: BrowserTab) -> Text { tab.texts(css(".ranking .count")).join(
 
 pub fn open_list(tab: BrowserTab, list: Str) { tab.click(css("#lists [role=tab]", showing: list)) }
 
-pub fn names(tab: BrowserTab) -> List<Text> { tab.texts(css(".glasses tbody strong")) }
+pub fn names(tab: BrowserTab) -> List<Text> { tab.texts(css(".glasses tbody .name")) }
 
 pub fn row_of(tab: BrowserTab, name: Str) -> Text {
   tab.texts(css(".glasses tbody tr", showing: name)).join(" | ")

@@ -1,0 +1,104 @@
+// All that's known about one glass, in a dialog.
+import icons { Icon }
+import widgets/dialog
+import ../rules/curve { Span, max_celsius, min_celsius }
+import ../rules/glass { Glass, Ingredient }
+import ../rules/screening { Finding }
+import ../state
+import ../words
+import ./pin_button { PinButton }
+
+var opened: Text? = none
+
+pub fn open(name: Str) { @opened = name }
+
+pub view GlassSheet() {
+  finding = state.findings.first_where(it => it.glass.name == @opened) else return
+  (glass, outcome) = (finding.glass, finding.verdict.outcome())
+
+  <dialog.Dialog class="glass-sheet" aria-label={glass.name} on.close={@opened = none}>
+    <header>
+      <hgroup><h2>{glass.name}</h2><p>"{glass.family} glass"</p></hgroup>
+      <PinButton name={glass.name}/>
+      <button class="ghost icon small" aria-label="Close" autofocus on.click={@opened = none}>
+        <Icon name={icons.x}/>
+      </button>
+    </header>
+    <p class="verdict {outcome.name}">
+      <strong class="outcome">"{outcome.label}. "</strong>
+      {words.reason(finding, state.study)}
+    </p>
+    <Figures finding={finding}/>
+    <h3>"Temperatures"</h3>
+    <Ranges glass={glass}/>
+    <h3>"Composition by weight"</h3>
+    <Composition parts={glass.composition}/>
+  </dialog.Dialog>
+}
+
+view Figures(finding: Finding) {
+  <dl class="figures">
+    <div>
+      <dt>"Worst mismatch"</dt>
+      if finding.verdict.worst() is some(worst) {
+        <dd>{words.ppm(worst.size())}</dd>
+        <dd class="hint">{words.strain(worst)}</dd>
+      } else {
+        <dd>"—"</dd>
+      }
+    </div>
+    <div><dt>"Density"</dt><dd>"{finding.glass.density} g/cm³"</dd></div>
+    <div><dt>"Stiffness"</dt><dd>"{finding.glass.stiffness} GPa"</dd></div>
+  </dl>
+}
+
+// Each of the glass's ranges is drawn just above what the process asks of it.
+view Ranges(glass: Glass) {
+  process = state.study.process
+  (measured, needed, hottest) =
+    (glass.curve.measured(), process.bonded_span(), process.hottest().celsius)
+
+  <dl class="ranges">
+    <RangeBar label="Measured" span={measured} text={words.range(measured)}/>
+    <RangeBar label="Once bonded" span={needed} text={words.range(needed)} is_process/>
+    <RangeBar
+      label="Stays hard"
+      span={up_to(glass.softens_at)}
+      text="below {words.degrees(glass.softens_at)}"
+    />
+    <RangeBar
+      label="Heated"
+      span={up_to(hottest)}
+      text="up to {words.degrees(hottest)}"
+      is_process
+    />
+  </dl>
+}
+
+fn up_to(celsius: Int) -> Span { Span { low: min_celsius, high: celsius } }
+
+view RangeBar(label: Str, span: Span, text: Str, is_process: Bool = false) {
+  <div class.of-process={is_process}>
+    <dt>{label}</dt>
+    <dd class="track">
+      <span
+        style.margin-left="{percent_of_scale(span.low - min_celsius)}%"
+        style.width="{percent_of_scale(span.high - span.low)}%"
+      ></span>
+    </dd>
+    <dd>{text}</dd>
+  </div>
+}
+
+fn percent_of_scale(degrees: Int) -> F64 { F64(degrees * 100) / F64(max_celsius - min_celsius) }
+
+view Composition(parts: [Ingredient]) {
+  <div class="recipe" aria-hidden="true">
+    for i, part in parts key i { <span data-part={i} style.width="{part.percent}%"></span> }
+  </div>
+  <ul class="ingredients">
+    for i, part in parts key i {
+      if part.percent > 0 { <li data-part={i}>"{part.name} {part.percent}%"</li> }
+    }
+  </ul>
+}

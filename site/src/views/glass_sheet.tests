@@ -1,0 +1,42 @@
+import test_tabs { css, open_tab }
+import ./reading { cards }
+
+with test_tabs
+
+test "a glass's name opens its sheet" {
+  tab = open_tab("/")
+  tab.click("Alder 34")
+  expect tab.texts(css(".verdict")) == ["Passed. Stays hard, and is within every limit."]
+  expect tab.texts(css(".figures dd"))
+    == ["63.0 ppm", "stretched at −40 °C", "2.56 g/cm³", "78 GPa"]
+  expect tab.texts(css(".ranges > div")) == [
+    "Measured −60 to 550 °C",
+    "Once bonded −40 to 380 °C",
+    "Stays hard below 570 °C",
+    "Heated up to 520 °C",
+  ]
+  expect tab.texts(css(".ingredients li"))
+    == ["Silica 63%", "Boria 1%", "Alumina 19%", "Alkalis 10%", "Alkaline earths 7%"]
+  tab.press("escape")
+  expect tab.count(css(".glass-sheet")) == 0
+}
+
+test "the bars of a sheet are to scale, from −100 to 900 °C" {
+  tab = open_tab("/")
+  tab.click("Alder 34")
+  track = tab.bounding_boxes(css(".track"))[0]
+  ends = tab.bounding_boxes(css(".track span")).flat_map(bar => [bar.x, bar.x + bar.width])
+  expect ends.map(x => ((x - track.x) / track.width * 1000.0 - 100.0).to_fixed(0)).join(" ")
+    == "-60 550 -40 380 -100 570 -100 520"
+}
+
+test "a dot opens its glass's sheet, where it can be pinned" {
+  tab = open_tab("/")
+  tab.click(css(`.dot[data-tip^="Plover 58"]`))
+  expect tab.texts(css(".verdict"))
+    == ["Untested. Measured from −30 to 300 °C, but the process needs −40 to 380 °C."]
+  tab.click(css(".glass-sheet .pin"))
+  tab.click("Close")
+  expect cards(tab) == ["Plover 58 Untested"]
+  expect tab.attribute(css(".ring"), "cx") == tab.attribute(css(`.dot[data-tip^="Plover"]`), "cx")
+}

@@ -1,8 +1,15 @@
 // The commands that apply to the whole study.
+import browser
 import icons { Icon }
 import widgets/menus
 import ../examples { Example }
+import ../report
 import ../state
+
+fn download() {
+  text = report.as_csv(state.study, state.findings)
+  Files.download(File([text], "glasses-for-{state.study.partner.name}.csv"))
+}
 
 pub view Toolbar() {
   <div class="toolbar">
@@ -32,5 +39,6 @@ pub view Toolbar() {
         </menus.MenuItem>
       }
     </menus.Menu>
+    <button on.click={download()}><Icon name={icons.download}/>"Download CSV"</button>
   </div>
 }

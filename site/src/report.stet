@@ -1,0 +1,57 @@
+// The three lists as a spreadsheet, with the study that they came from.
+import csv
+import ./rules/screening { Finding, Outcome }
+import ./study { Study }
+import ./words
+
+// Excel needs this mark to read the file as UTF-8.
+const byte_order_mark = "\u{feff}"
+
+pub fn as_csv(study: Study, findings: [Finding]) -> Text {
+  var sheet = csv.Writer.for_people(',')
+  sheet.write_row([
+    "Glass",
+    "Family",
+    "Outcome",
+    "Worst mismatch (ppm)",
+    "At (°C)",
+    "Density (g/cm³)",
+    "Stiffness (GPa)",
+    "Why",
+  ])
+  for outcome in Outcome.all {
+    for finding in screening.listed_under(findings, outcome) {
+      sheet.write_row(row_for(finding, study))
+    }
+  }
+
+  sheet.write_row([""])
+  write_study(edit sheet, study)
+  byte_order_mark + sheet.take_text()
+}
+
+fn row_for(finding: Finding, study: Study) -> List<Text> {
+  (glass, worst) = (finding.glass, finding.verdict.worst())
+  [
+    glass.name,
+    glass.family,
+    finding.verdict.outcome().label,
+    worst.map(it => "{it.size()}") else "",
+    worst.map(it => "{it.celsius}") else "",
+    "{glass.density}",
+    "{glass.stiffness}",
+    words.reason(finding, study),
+  ]
+}
+
+fn write_study(edit sheet: csv.Writer, study: Study) {
+  sheet.write_row(["Partner", study.partner.label])
+  for i, step in study.process.steps {
+    role = if i == study.process.bond { "Bonding step" } else { "Step" }
+    sheet.write_row([role, "{words.step_name(step)} at {words.degrees(step.celsius)}"])
+  }
+
+  sheet.write_row(["Mismatch allowed", study.tolerance.map(ppm => "{ppm} ppm") else "Any"])
+  sheet.write_row(["Limits", words.box(study.limits)])
+  sheet.write_row(["Source", "All the data is made up."])
+}

@@ -60,7 +60,8 @@ html, body { background: var(--desk) }
 .panel h2 label { font: inherit }
 .panel > header p, .hint { margin: 0; font-size: 12.5px; line-height: 1.4; color: var(--muted-foreground) }
 
-input:invalid { color: var(--failed) }
+input:invalid { color: var(--failed); border-color: var(--failed) }
+.toolbar > button:not(.ghost) { border: 1px solid var(--border); background: var(--panel) }
 
 /* The process */
 
@@ -90,6 +91,8 @@ input:invalid { color: var(--failed) }
 
 /* The ranking */
 
+.ranking { container: ranking / inline-size }
+
 .count {
   padding: 1px 8px;
   border-radius: 1em;
@@ -104,6 +107,7 @@ input:invalid { color: var(--failed) }
 .ranking .glasses :is(td, th) { padding: 4px 8px }
 .glasses .name { min-height: 0; padding: 0; font-weight: 600; line-height: inherit; text-align: start }
 .glasses .name:hover { color: var(--primary-text); text-decoration: underline; background: none }
+.ranking .glasses .wrap { min-width: 0; font-size: 12.5px; line-height: 1.3 }
 .two-lines { display: grid; line-height: 1.25 }
 .two-lines small { font-size: 11.5px; color: var(--muted-foreground) }
 
@@ -180,7 +184,11 @@ input:invalid { color: var(--failed) }
 /* The plot of density and stiffness */
 
 .property-map { --chart-height: 300px }
-.property-map footer { display: flex; align-items: center; gap: 12px; min-height: 26px; font-size: 12px }
+
+/* The note takes the same room whatever it says, so the plot doesn't move during a drag. */
+.limits-note { min-width: 14rem }
+
+.property-map footer { display: flex; flex-wrap: wrap; align-items: center; gap: 0 10px; min-height: 26px; font-size: 12px }
 
 /* The three kinds of dot differ in size and fill, as well as in color. */
 .dot { fill: var(--tone); stroke: var(--panel); stroke-width: 1.5; cursor: pointer; transition: r .15s, fill .15s }
@@ -214,6 +222,7 @@ input:invalid { color: var(--failed) }
 .glass-sheet { width: 30rem }
 .glass-sheet > * { margin: 0 0 12px }
 .glass-sheet header { display: flex; align-items: start; gap: 4px }
+.glass-sheet header button { margin: 0 }
 .glass-sheet hgroup { flex: 1; gap: 0 }
 .glass-sheet h2 { font-family: var(--font-heading); font-size: 1.5rem }
 .glass-sheet h3 { margin: 18px 0 8px; font-size: 13px }
@@ -249,4 +258,13 @@ input:invalid { color: var(--failed) }
 @media (max-width: 760px) {
   .page { padding-inline: 10px }
   .page > main { grid-template-columns: minmax(0, 1fr) }
+  .masthead .toolbar { flex-basis: 100%; justify-content: end }
+}
+
+/* In a narrow table, the small print wraps, so that the pins stay in sight. */
+@container ranking (max-width: 420px) {
+  .ranking .glasses :is(td, th) { padding-inline: 4px }
+  .ranking .glasses small { white-space: normal; text-wrap: balance }
+  .ranking .glasses th, .ranking .glasses th * { white-space: normal }
+  .ranking .glasses th button svg { display: none }
 }

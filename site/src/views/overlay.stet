@@ -97,7 +97,9 @@ const mismatch_title = "← squeezed · ppm · stretched →"
 view MismatchCaption(demands: Demands) {
   <figcaption>
     "Mismatch in the glass "
-    if demands.tolerance is not none { <span class="allowed-key">"Allowed"</span> }
+    if demands.tolerance is some(limit) {
+      <span class="allowed-key">"±{limit.to_int(:down)} ppm allowed"</span>
+    }
     <span class="worst-key">"Worst"</span>
   </figcaption>
 }

@@ -109,12 +109,14 @@ pub view PropertyMap() {
   </section>
 }
 
+// A click is only a shortcut. The keys reach the same sheet through the ranking.
 view Dot(finding: Finding, plot: Plot) {
   outcome = finding.verdict.outcome()
   center = plot.point(finding.glass.density.units, finding.glass.stiffness)
 
   <circle
     class="dot {outcome.name}"
+    role="presentation"
     cx={center.x}
     cy={center.y}
     r="5"

@@ -60,7 +60,6 @@ html, body { background: var(--desk) }
 .panel h2 label { font: inherit }
 .panel > header p, .hint { margin: 0; font-size: 12.5px; line-height: 1.4; color: var(--muted-foreground) }
 
-input:invalid { color: var(--failed); border-color: var(--failed) }
 .toolbar > button:not(.ghost) { border: 1px solid var(--border); background: var(--panel) }
 
 /* The process */

@@ -7,8 +7,10 @@ import ./rules/limits { Limits }
 import ./rules/process { Process }
 import ./rules/screening { Demands }
 
+pub const max_tolerance = 20_000
+
 // The largest mismatch that's accepted, in ppm.
-pub type Tolerance = Int where 1 <= it <= 20_000, "Enter a whole number from 1 to 20000."
+pub type Tolerance = Int where 1 <= it <= max_tolerance
 
 pub data Study {
   partner: Partner,

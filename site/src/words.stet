@@ -10,6 +10,9 @@ import ./study { Study }
 // A hyphen is too easy to miss in front of a number.
 pub fn signed(number: Int) -> Text { "{number}".replace("-", "−") }
 
+// Reads a whole number, with either kind of minus sign.
+pub fn read_whole(typed: Str) -> Int? { typed.trim().replace("−", "-").to_int() }
+
 pub fn degrees(celsius: Int) -> Text { "{signed(celsius)} °C" }
 
 pub fn range(span: Span) -> Text {

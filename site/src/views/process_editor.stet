@@ -1,6 +1,8 @@
 // The list of heating steps.
 import icons { Icon }
 import extra/sortable { Sortable }
+import widgets/toasts
+import ../rules/curve { Celsius, Span, max_celsius, min_celsius }
 import ../rules/process { Step, max_steps, room_celsius }
 import ../state
 import ../words
@@ -48,6 +50,15 @@ fn add_and_focus() {
   if @process.steps.last() is some(step) { Window.focus("step-{step.id}") }
 }
 
+fn set_temperature(id: Int, typed: Str) {
+  if words.read_whole(typed) is some(number) and Celsius.of(number) is some(celsius) {
+    state.change(study => study.process.set_celsius(id, celsius))
+  } else {
+    allowed = words.range(Span { low: min_celsius, high: max_celsius })
+    toasts.show("A temperature has to be a whole number from {allowed}.", kind: :error)
+  }
+}
+
 view StepFields(step: Step) {
   live number = (@process.steps.find_where(other => other.id == step.id) else 0) + 1
   live is_bond = @process.bonding().id == step.id
@@ -64,8 +75,8 @@ view StepFields(step: Step) {
     <input
       class="celsius"
       aria-label="Temperature of step {@number}"
-      value={step.celsius}
-      on.change={state.change(study => study.process.set_celsius(step.id, value))}
+      value="{step.celsius}"
+      on.change={set_temperature(step.id, value)}
     />
     <input
       type="radio"

@@ -61,12 +61,18 @@ test "a step that's moved after the bond counts toward the mismatch" {
   expect span_note(tab).starts_with("Mismatch counts over −40 to 520 °C.")
 }
 
-test "a temperature that can't be used is dropped when the field is left" {
+test "a temperature that can't be used is turned down, with the reason" {
   tab = open_tab("/")
   enter(tab, "Temperature of step 2", each("", "hot", "901", "-101", "20.5"))
-  tab.focus("Name of step 1")
+  expect tab.is_visible("A temperature has to be a whole number from −100 to 900 °C.")
   expect temperatures(tab) == "520 380 20 260 -40"
   expect counts(tab) == "11 28 9"
+}
+
+test "a temperature can have the minus sign that the page prints" {
+  tab = open_tab("/")
+  enter(tab, "Temperature of step 5", " −100")
+  expect temperatures(tab) == "520 380 20 260 -100"
 }
 
 test "a process that never cools gets a warning, and a way to mend it" {

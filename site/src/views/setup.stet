@@ -1,6 +1,8 @@
 // The choice of a partner material, and of how much mismatch to accept.
+import widgets/toasts
 import ../catalog/partners { Partner }
 import ../state
+import ../study { Tolerance, max_tolerance }
 import ../words
 
 pub view PartnerPicker() {
@@ -11,10 +13,20 @@ pub view PartnerPicker() {
     <select id="partner" value={@partner} on.change={state.change(study => study.partner = value)}>
       for choice in Partner.all { <option value={choice.name}>{choice.label}</option> }
     </select>
-    <p class="hint partner-note">
+    <p class="hint">
       "{@partner.use}. Measured from {words.range(@partner.curve().measured())}."
     </p>
   </section>
+}
+
+fn set_tolerance(typed: Str) {
+  if typed.is_blank() {
+    state.change(study => study.tolerance = none)
+  } else if words.read_whole(typed) is some(number) and Tolerance.of(number) is some(ppm) {
+    state.change(study => study.tolerance = ppm)
+  } else {
+    toasts.show("Allow a whole number from 1 to {max_tolerance} ppm, or leave it blank.", kind: :error)
+  }
 }
 
 pub view ToleranceField() {
@@ -25,8 +37,8 @@ pub view ToleranceField() {
         id="tolerance"
         inputmode="numeric"
         placeholder="Any"
-        value={state.study.tolerance}
-        on.change={state.change(study => study.tolerance = value)}
+        value={state.study.tolerance.map(ppm => "{ppm}") else ""}
+        on.change={set_tolerance(value)}
       />
       <span>"ppm"</span>
     </div>

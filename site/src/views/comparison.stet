@@ -16,6 +16,13 @@ pub view Comparison() {
   var axis = Axis.temperature
   var pointed: Int? = none
 
+  // A chart that's taken away from under the pointer never hears it leave.
+  task end_reading {
+    restart on state.study
+
+    @pointed = none
+  }
+
   <section class="panel comparison" aria-labelledby="comparison-title">
     <header>
       <h2 id="comparison-title">"Finalists"</h2>

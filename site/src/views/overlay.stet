@@ -85,7 +85,7 @@ pub view ByStep(finalists: [Finalist], demands: Demands, edit pointed: Int?) {
         x_title="Steps from the bond on, °C"
         y_title={mismatch_title}
         allowed={demands.tolerance}
-        cursor={@cursor}
+        cursor={if @pointed is none { none } else { @cursor }}
         on.point={point_at(value)}
       />
     </figure>

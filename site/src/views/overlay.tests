@@ -103,3 +103,12 @@ test "step by step, the mismatch follows the process from the bond on" {
   tab.click("Bond at step 5")
   expect tab.is_visible("No step comes after the bond.")
 }
+
+test "a reading ends when its chart goes from under the pointer" {
+  tab = open_tab("/")
+  tab.click("Step by step")
+  tab.point_at(css("#history"), 200.0, 50.0)
+  expect cards(tab)[0].contains("ppm at")
+  tab.press_in("Bond at step 5", "space")
+  expect cards(tab)[0] == "Aster 33 Passed, 0.0 ppm"
+}

@@ -120,3 +120,34 @@ test "the arrow keys move an edge, as far as the opposite one" {
   for _ in 0..8 { tab.press("shift+up") }
   expect limits_note(tab) == "2.00 to 4.09 g/cm³, 109 to 109 GPa"
 }
+
+test "the box is drawn at its limits" {
+  tab = open_tab("/")
+  drag(tab, (3.0, 100.0), (2.3, 72.0))
+  (x, y) = (ruler(tab, "#map", "x"), ruler(tab, "#map", "y"))
+  outline = tab.attribute(css(".limit-box"), "d") else ""
+  numbers = outline.replace("M", "").replace("Z", "").replace("H", " ").replace("V", " ")
+  [left, top, right, bottom, _] =
+    numbers.words().list().filter_map(it => it.to_float()) else panic("the box has four sides")
+  expect [x.value(left), x.value(right), y.value(bottom), y.value(top)].map(it => it.to_fixed(2))
+    == ["2.30", "3.00", "72.00", "100.00"]
+}
+
+test "undo waits until a drag is over" {
+  tab = open_tab("/")
+  tab.click("Bond at step 4")
+  start_drag(tab, (4.2, 75.0), (3.0, 75.0))
+  tab.press("ctrl+z")
+  tab.pointer_up()
+  expect tab.is_checked("Bond at step 4")
+  expect limits_note(tab) == "2.00 to 3.00 g/cm³, 40 to 110 GPa"
+}
+
+test "what another tab saves during a drag isn't lost" {
+  (tab, other) = (open_tab("/"), open_tab("/"))
+  start_drag(tab, (4.2, 75.0), (3.5, 75.0))
+  other.type("Partner material", "Kovar")
+  point_at(tab, 3.0, 75.0)
+  tab.pointer_up()
+  expect names(tab) == ["Bramble 53"] and names(other) == ["Bramble 53"]
+}

@@ -6,8 +6,7 @@ pub const max_celsius = 900
 // The laboratory takes a reading every ten degrees.
 pub const reading_interval = 10
 
-pub type Celsius = Int
-  where min_celsius <= it <= max_celsius
+pub type Celsius = Int where min_celsius <= it <= max_celsius
 
 // A change of length, in parts per million. Readings are whole numbers and ten degrees apart, so
 // one decimal place holds the value at any whole degree exactly, and nothing is ever rounded.

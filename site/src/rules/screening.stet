@@ -9,6 +9,8 @@ import ./process { Process }
 pub data Demands { partner: Curve, process: Process, tolerance: Ppm?, limits: Limits }
 
 pub fn Demands.tolerates(self, worst: Worst) -> Bool {
+  claim result == if @tolerance is some(limit) { -limit <= worst.mismatch <= limit }
+
   worst.size() <= (@tolerance else return true)
 }
 

@@ -13,9 +13,7 @@ pub view PartnerPicker() {
     <select id="partner" value={@partner} on.change={state.change(study => study.partner = value)}>
       for choice in Partner.all { <option value={choice.name}>{choice.label}</option> }
     </select>
-    <p class="hint">
-      "{@partner.use}. Measured from {words.range(@partner.curve().measured())}."
-    </p>
+    <p class="hint">"{@partner.use}. Measured from {words.range(@partner.curve().measured())}."</p>
   </section>
 }
 
@@ -25,7 +23,10 @@ fn set_tolerance(typed: Str) {
   } else if words.read_whole(typed) is some(number) and Tolerance.of(number) is some(ppm) {
     state.change(study => study.tolerance = ppm)
   } else {
-    toasts.show("Allow a whole number from 1 to {max_tolerance} ppm, or leave it blank.", kind: :error)
+    toasts.show(
+      "Allow a whole number from 1 to {max_tolerance} ppm, or leave it blank.",
+      kind: :error,
+    )
   }
 }
 

@@ -85,19 +85,16 @@ pub proof fn nothing_worse_between_degrees(
   if worst(glass, partner, process) is some(found) {
     pair = Pair { glass, partner, bonded_at: process.bonding().celsius }
     if pair.mismatch_at(celsius) is some(below) and pair.mismatch_at(celsius + 1) is some(above) {
+      // Each curve is straight from one whole degree to the next.
       curve.is_straight_between_degrees(glass, celsius, part, parts)
       curve.is_straight_between_degrees(partner, celsius, part, parts)
       curve.scales_whole_degrees(glass, pair.bonded_at, parts)
       curve.scales_whole_degrees(partner, pair.bonded_at, parts)
-      blend_stays_within(below.units, above.units, found.size().units, part, parts)
+
+      // So the mismatch here is a blend of two that `worst` has looked at.
       prove partner.scaled_at(celsius, part, parts) - glass.scaled_at(celsius, part, parts) - (
         partner.scaled_at(pair.bonded_at, 0, parts) - glass.scaled_at(pair.bonded_at, 0, parts)
       ) == below.units * (parts - part) + above.units * part
     }
   }
-}
-
-proof fn blend_stays_within(a: Int, b: Int, limit: Int, part: Int, parts: Int) {
-  require -limit <= a <= limit and -limit <= b <= limit and 0 < part < parts
-  claim -limit * parts <= a * (parts - part) + b * part <= limit * parts
 }

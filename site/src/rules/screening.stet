@@ -125,10 +125,6 @@ pub proof fn every_glass_is_listed_once(catalog: [Glass], demands: Demands, glas
     == catalog.count(it => it == glass)
 
   lists_share_out(findings, glass)
-  prove findings.count(it => it.glass == glass)
-    == catalog
-      .map(it => Finding { glass: it, verdict: judge(it, demands) })
-      .count(it => it.glass == glass)
 }
 
 proof fn lists_share_out(findings: [Finding], glass: Glass) {

@@ -50,3 +50,15 @@ test "when nothing passes, a glass that failed can still be compared" {
   pin(tab, "Aster 33")
   expect cards(tab) == ["Aster 33 Failed, 40.0 ppm"]
 }
+
+test "a finalist has one color, on its card, its curves and its dot" {
+  tab = open_tab("/")
+  pin(tab, "Iris 36")
+  pin(tab, "Birch 35")
+
+  // Birch ranks first, and was pinned second.
+  expect tab.texts(css(`.finalists li[data-color="1"] strong`)) == ["Birch 35"]
+  expect tab.count(css(`.trace[data-color="1"][data-name="Birch 35"]`)) == 2
+  expect tab.attribute(css(`.ring[data-color="1"]`), "cy")
+    == tab.attribute(css(`.dot[data-tip^="Birch 35"]`), "cy")
+}

@@ -21,13 +21,17 @@ test "a glass's name opens its sheet" {
   expect tab.count(css(".glass-sheet")) == 0
 }
 
-test "the bars of a sheet are to scale, from −100 to 900 °C" {
+test "the bars of a sheet are to scale" {
   tab = open_tab("/")
   tab.click("Alder 34")
   track = tab.bounding_boxes(css(".track"))[0]
   ends = tab.bounding_boxes(css(".track span")).flat_map(bar => [bar.x, bar.x + bar.width])
   expect ends.map(x => ((x - track.x) / track.width * 1000.0 - 100.0).to_fixed(0)).join(" ")
     == "-60 550 -40 380 -100 570 -100 520"
+
+  recipe = tab.bounding_box(css(".recipe"))
+  silica = tab.bounding_box(css(".recipe span:first-child"))
+  expect (silica.width / recipe.width).to_fixed(2) == "0.63"
 }
 
 test "a dot opens its glass's sheet, where it can be pinned" {

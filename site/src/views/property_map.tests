@@ -66,6 +66,9 @@ test "a box can be drawn in any direction, and a corner moves two edges" {
   drag(tab, (3.0, 100.0), (2.6, 85.0))
   expect limits_note(tab) == "2.30 to 2.60 g/cm³, 72 to 85 GPa"
   expect names(tab) == ["Alder 34", "Birch 35", "Iris 36"]
+  open_list(tab, "Failed")
+  expect row_of(tab, "Aster 33").ends_with("°C Too stiff.")
+  expect row_of(tab, "Kestrel 33").ends_with("°C Too light. Too flexible.")
   tab.click("Clear limits")
   expect limits_note(tab) == no_limits and counts(tab) == "11 28 9"
 }

@@ -59,6 +59,9 @@ site/src/rules.
 - Adding, removing or moving a step never changes which step is the bond.
 - No two pinned glasses share a color.
 
+The claims and the code share a few one-line helpers, such as `Curve.measured`, which says where a
+curve's range ends, and `Process.bonding`. Those are only tested.
+
 ## What's only tested
 
 Everything else: reading the catalog and inventing its curves, passing your choices to the rules,

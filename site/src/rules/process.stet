@@ -22,6 +22,13 @@ pub Process is Json
 
 // Numbers the steps. It returns none if there are too many, or if `bond` isn't one of them.
 pub fn Process.of(steps: [(Text, Celsius)], bond: Size) -> Process? {
+  claim (result is not none) == (bond < steps.size <= max_steps)
+  claim if result is some(process) {
+    process.bond == bond
+      and process.steps.size == steps.size
+      and every i, step in process.steps { step.name == steps[i].0 and step.celsius == steps[i].1 }
+  }
+
   if bond >= steps.size or steps.size > max_steps { return none }
   numbered = List.filled_by(steps.size, i => Step { id: i, name: steps[i].0, celsius: steps[i].1 })
   Process { steps: numbered, bond }
@@ -62,35 +69,64 @@ pub fn Process.hottest(self) -> Step {
 }
 
 // A process that stays hot leaves out the shrinking that does most of the harm.
-pub fn Process.cools_after_bond(self) -> Bool { @bonded_span().low <= warm_room_celsius }
+pub fn Process.cools_after_bond(self) -> Bool {
+  claim result == any i in @bond..@steps.size { @steps[i].celsius <= 30 }
+
+  @bonded_span().low <= warm_room_celsius
+}
 
 pub fn Process.is_full(self) -> Bool { @steps.size == max_steps }
 
 // Adds a last step, unless the process is full.
 pub fn Process.add(edit self, name: Str, celsius: Celsius) {
-  claim @bonding() == old @bonding()
+  claim @steps[@bond] == old @steps[@bond]
+  claim if old @steps.size == max_steps {
+    identical(self, old self)
+  } else {
+    @steps.last() is some(added) and @steps == old @steps + [Step { id: added.id, name, celsius }]
+  }
 
   if @is_full() { return }
   newest = @steps.max_by(step => step.id) else panic("a process has a bonding step")
   @steps.push(Step { id: newest.id + 1, name, celsius })
 }
 
+spec fn Process.has_step(self, id: Int) -> Bool {
+  any step in @steps { step.id == id }
+}
+
 // The changes below do nothing if no step has the id, as when another tab has just removed it.
 fn Process.position_of(self, id: Int) -> Size? { @steps.find_where(step => step.id == id) }
 
 pub fn Process.rename(edit self, id: Int, name: Str) {
+  claim @bond == old @bond and @steps.size == old @steps.size
+  claim every i, step in old @steps {
+    @steps[i] == if step.id == id { Step { ..step, name } } else { step }
+  }
+
   @steps[@position_of(id) else return].name = name
 }
 
 pub fn Process.set_celsius(edit self, id: Int, celsius: Celsius) {
+  claim @bond == old @bond and @steps.size == old @steps.size
+  claim every i, step in old @steps {
+    @steps[i] == if step.id == id { Step { ..step, celsius } } else { step }
+  }
+
   @steps[@position_of(id) else return].celsius = celsius
 }
 
-pub fn Process.bond_at(edit self, id: Int) { @bond = @position_of(id) else return }
+pub fn Process.bond_at(edit self, id: Int) {
+  claim @steps == old @steps
+  claim if old @has_step(id) { @steps[@bond].id == id } else { @bond == old @bond }
+
+  @bond = @position_of(id) else return
+}
 
 // The bonding step can't be removed.
 pub fn Process.remove(edit self, id: Int) {
-  claim @bonding() == old @bonding()
+  claim @steps[@bond] == old @steps[@bond]
+  claim @steps == (old @steps).filter(step => step.id != id or step == old @steps[@bond])
 
   position = @position_of(id) else return
   if position == @bond { return }
@@ -100,8 +136,20 @@ pub fn Process.remove(edit self, id: Int) {
 
 // Moves a step so that it ends up at position `to`. The bond stays with its step.
 pub fn Process.move(edit self, id: Int, to: Size) {
-  claim @bonding() == old @bonding()
+  claim @steps[@bond] == old @steps[@bond]
   claim is_permutation(@steps, old @steps)
+  claim if old @has_step(id) and to < old @steps.size {
+    @steps[to].id == id
+  } else {
+    identical(self, old self)
+  }
+
+  // The other steps keep their order.
+  claim every start, moved in old @steps {
+    if moved.id == id and to < @steps.size {
+      @steps[..to] + @steps[to + 1..] == (old @steps)[..start] + (old @steps)[start + 1..]
+    }
+  }
 
   from = @position_of(id) else return
   if to >= @steps.size { return }

@@ -1,9 +1,9 @@
 // How the page words its figures and its verdicts.
-import ./rules/curve { Ppm, Span }
+import ./rules/curve { Curve, Ppm, Span }
 import ./rules/glass { Density, Glass }
 import ./rules/limits { Edge, Limits }
 import ./rules/mismatch { Worst }
-import ./rules/process { Step }
+import ./rules/process { Process, Step }
 import ./rules/screening { Finding }
 import ./study { Study }
 
@@ -37,8 +37,24 @@ pub fn box(limits: Limits) -> Text {
 
 // What the worst mismatch does to the glass, and where.
 pub fn strain(worst: Worst) -> Text {
+  claim result.starts_with("stretched") == (worst.mismatch > 0)
+  claim result.starts_with("squeezed") == (worst.mismatch < 0)
+
   if worst.mismatch == 0 { return "no strain" }
   "{if worst.mismatch > 0 { "stretched" } else { "squeezed" }} at {degrees(worst.celsius)}"
+}
+
+// Glass cracks far sooner when it's stretched, so the harm is to be told that it's squeezed. A
+// glass that shrinks more than its partner is held back by it, and so is stretched.
+pub proof fn shrinking_more_stretches(glass: Curve, partner: Curve, process: Process) {
+  spec bonded_at = process.steps[process.bond].celsius
+
+  claim if mismatch.worst(glass, partner, process) is some(worst) {
+    glass.change(worst.celsius, bonded_at) is some(glass_shrinks)
+      and partner.change(worst.celsius, bonded_at) is some(partner_shrinks)
+      and strain(worst).starts_with("stretched") == (glass_shrinks > partner_shrinks)
+      and strain(worst).starts_with("squeezed") == (glass_shrinks < partner_shrinks)
+  }
 }
 
 // Why a glass is on the list that it's on.

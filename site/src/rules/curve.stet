@@ -25,17 +25,31 @@ pub fn Span.contains(self, other: Span) -> Bool { @low <= other.low and other.hi
 // The first reading was taken at `start`. Between two readings, the curve is a straight line.
 pub data Curve { start: Celsius, readings: List<Reading> } where 2 <= readings.size <= 101
 
+spec fn Curve.taken_at(self, reading: Int) -> Int { @start + reading * 10 }
+
 pub fn Curve.measured(self) -> Span {
+  claim result.low == @taken_at(0) and result.high == @taken_at(@readings.size - 1)
+
   Span { low: @start, high: @start + (@readings.size - 1) * reading_interval }
 }
 
 // This is the only way that a curve is read, and it has no answer outside the measured range.
 pub fn Curve.at(self, celsius: Int) -> Ppm? {
+  claim (result is none) == (celsius < @taken_at(0) or celsius > @taken_at(@readings.size - 1))
   claim (result is none) == not @measured().has(celsius)
 
   // The curve goes through every reading.
   claim every i, reading in @readings {
     if celsius == @start + i * reading_interval { result == some(Ppm.units(reading * 10)) }
+  }
+
+  // Between two readings, each one counts for more the nearer it is.
+  claim every i in 1..@readings.size {
+    (below, above) = (@taken_at(i - 1), @taken_at(i))
+    if below <= celsius <= above {
+      result is some(ppm)
+        and ppm.units == @readings[i - 1] * (above - celsius) + @readings[i] * (celsius - below)
+    }
   }
 
   if not @measured().has(celsius) { return none }
@@ -46,7 +60,15 @@ pub fn Curve.at(self, celsius: Int) -> Ppm? {
 }
 
 // How much the material grows on the way from one temperature to another. Shrinking is negative.
-pub fn Curve.change(self, from: Int, to: Int) -> Ppm? { (try @at(to)) - (try @at(from)) }
+pub fn Curve.change(self, from: Int, to: Int) -> Ppm? {
+  claim if @at(from) is some(before) and @at(to) is some(after) {
+    result is some(growth) and before + growth == after
+  } else {
+    result is none
+  }
+
+  (try @at(to)) - (try @at(from))
+}
 
 // The curve at `part / parts` of a degree above `celsius`, in tenths of a ppm. It's multiplied by
 // `parts`, which keeps it whole.

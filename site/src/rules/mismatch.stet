@@ -10,6 +10,13 @@ pub data Pair { glass: read Curve, partner: read Curve, bonded_at: Int }
 pub fn Pair.mismatch_at(self, celsius: Int) -> Ppm? {
   claim (result is not none) == (@is_measured_at(celsius) and @is_measured_at(@bonded_at))
   claim if result is some(ppm) and celsius == @bonded_at { ppm == 0 }
+  claim if result is some(ppm) {
+    @glass.at(celsius) is some(glass_now)
+      and @glass.at(@bonded_at) is some(glass_then)
+      and @partner.at(celsius) is some(partner_now)
+      and @partner.at(@bonded_at) is some(partner_then)
+      and ppm == (partner_now - partner_then) - (glass_now - glass_then)
+  }
 
   (try @partner.change(@bonded_at, celsius)) - (try @glass.change(@bonded_at, celsius))
 }
@@ -28,16 +35,25 @@ pub spec fn are_measured_over(glass: Curve, partner: Curve, process: Process) ->
 // Its bound follows from that of the four readings that a mismatch is made of.
 pub data Worst { mismatch: Ppm, celsius: Int } where -400_000 <= mismatch <= 400_000
 
-pub fn Worst.size(self) -> Ppm { @mismatch.abs() }
+pub fn Worst.size(self) -> Ppm {
+  claim result >= 0 and (result == @mismatch or result == -@mismatch)
+
+  @mismatch.abs()
+}
 
 // Returns none if the process takes the bonded pair outside either curve's measured range. If the
 // worst is reached more than once, this gives the coldest place.
 pub fn worst(glass: Curve, partner: Curve, process: Process) -> Worst? {
-  spec bonded = Pair { glass, partner, bonded_at: process.bonding().celsius }
+  spec bonded = Pair { glass, partner, bonded_at: process.steps[process.bond].celsius }
 
   claim (result is not none) == are_measured_over(glass, partner, process)
+  claim (result is not none) == every celsius: Int {
+    if process.passes_through(celsius) {
+      glass.at(celsius) is not none and partner.at(celsius) is not none
+    }
+  }
 
-  // The pair really meets this mismatch, and never a larger one.
+  // The pair really meets this mismatch, and never a larger one, or as large a one that's colder.
   claim if result is some(found) {
     process.passes_through(found.celsius) and bonded.mismatch_at(found.celsius) == found.mismatch
   }
@@ -46,16 +62,27 @@ pub fn worst(glass: Curve, partner: Curve, process: Process) -> Worst? {
     every celsius: Int {
       if process.passes_through(celsius) and bonded.mismatch_at(celsius) is some(ppm) {
         -found.size() <= ppm <= found.size()
+          and if celsius < found.celsius { -found.size() < ppm < found.size() }
       }
     }
   }
 
   pair = Pair { glass, partner, bonded_at: process.bonding().celsius }
   span = process.bonded_span()
+  prove process.passes_through(span.low) and process.passes_through(span.high)
   if not glass.measured().contains(span) or not partner.measured().contains(span) { return none }
 
   var largest = Worst { mismatch: try pair.mismatch_at(span.low), celsius: span.low }
   for celsius in span.low..span.high + 1 {
+    invariant span.has(largest.celsius) and largest.celsius <= celsius
+    invariant pair.mismatch_at(largest.celsius) == largest.mismatch
+    invariant every seen in span.low..celsius {
+      if pair.mismatch_at(seen) is some(ppm) {
+        -largest.size() <= ppm <= largest.size()
+          and if seen < largest.celsius { -largest.size() < ppm < largest.size() }
+      }
+    }
+
     mismatch = try pair.mismatch_at(celsius)
     if mismatch.abs() > largest.size() { largest = Worst { mismatch, celsius } }
   }

@@ -43,6 +43,18 @@ test "the mismatch is drawn with its worst point, and the band that's allowed" {
   expect [top, bottom].map(y => whole(ruler(tab, "#mismatch", "y").value(y))) == [70, -70]
 }
 
+test "the axis points up for stretched, which is where a stretched glass is drawn" {
+  tab = open_tab("/")
+  expect tab.texts(css("#mismatch .y-axis .title")) == ["← squeezed · ppm · stretched →"]
+  turn = tab.attribute(css("#mismatch .y-axis .title"), "transform") else ""
+  expect turn.ends_with("rotate(-90)")
+
+  // The ranking has Alder stretched and Osprey squeezed. Pixels count down from the top.
+  zero = number_in(tab, "#mismatch .zero", "y1")
+  expect worst_mark(tab, "#mismatch", "Alder 34").1 < zero
+  expect worst_mark(tab, "#mismatch", "Osprey 33").1 > zero
+}
+
 test "an untested glass is drawn only where it was measured" {
   tab = open_tab("/")
   open_list(tab, "Untested")

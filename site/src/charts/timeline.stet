@@ -25,7 +25,8 @@ fn Leg.x_of(self, celsius: F64) -> F64 {
 }
 
 pub fn Leg.mismatch(self, pair: Pair) -> List<Sample> {
-  var samples = traces.mismatch(pair, @span()).map(it => Sample { ..it, x: @x_of(it.x) })
+  var samples =
+    traces.mismatch(pair, @span()).map(it => Sample { x: @x_of(F64(it.celsius)), ppm: it.ppm })
 
   // A step that holds the temperature is a level line.
   if @from == @to and samples.first() is some(held) {

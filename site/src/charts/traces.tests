@@ -1,6 +1,8 @@
 const bent = Curve { start: 0, readings: [0, 10, 20, 50] }
 
-fn written(samples: [Sample]) -> Text { samples.map(it => "{it.x.to_fixed(2)}:{it.ppm}").join(" ") }
+fn written(line: [Corner]) -> Text {
+  by_temperature(line).map(it => "{it.x.to_fixed(2)}:{it.ppm}").join(" ")
+}
 
 test "a trace has the curve's corners, measured from the bond" {
   expect written(expansion(bent, 25, Span { low: 5, high: 25 }))

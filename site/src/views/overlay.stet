@@ -145,15 +145,14 @@ fn line_for(finalist: Finalist, strokes: List<List<Sample>>, marks: List<Sample>
 
 fn partner_line(name: Str, demands: Demands) -> Line {
   process = demands.process
-  Line {
-    name,
-    strokes: [traces.expansion(demands.partner, process.bonding().celsius, process.bonded_span())],
-  }
+  corners = traces.expansion(demands.partner, process.bonding().celsius, process.bonded_span())
+  Line { name, strokes: [traces.by_temperature(corners)] }
 }
 
 fn expansion_line(finalist: Finalist, demands: Demands) -> Line {
   pair = pair_for(finalist, demands)
-  line_for(finalist, [traces.expansion(pair.glass, pair.bonded_at, demands.process.bonded_span())])
+  corners = traces.expansion(pair.glass, pair.bonded_at, demands.process.bonded_span())
+  line_for(finalist, [traces.by_temperature(corners)])
 }
 
 fn mismatch_line(finalist: Finalist, demands: Demands) -> Line {
@@ -162,11 +161,8 @@ fn mismatch_line(finalist: Finalist, demands: Demands) -> Line {
     marks.push(Sample { x: F64(worst.celsius), ppm: worst.mismatch })
   }
 
-  line_for(
-    finalist,
-    [traces.mismatch(pair_for(finalist, demands), demands.process.bonded_span())],
-    marks: marks,
-  )
+  corners = traces.mismatch(pair_for(finalist, demands), demands.process.bonded_span())
+  line_for(finalist, [traces.by_temperature(corners)], marks: marks)
 }
 
 fn history_line(finalist: Finalist, demands: Demands, legs: [Leg]) -> Line {

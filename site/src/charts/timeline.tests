@@ -1,4 +1,4 @@
-import ../rules/curve { Curve }
+import ../rules/curve { Celsius, Curve }
 import ../rules/process { process_of }
 
 const level = Curve { start: -100, readings: List.filled(30, 0) }
@@ -15,4 +15,17 @@ test "places on the axis and temperatures convert both ways" {
   way = legs(process_of([40, 0, 100]))
   expect [0.0, 0.25, 1.0, 1.5, 2.0].map(x => celsius_at(way, x) else -1) == [40, 30, 0, 50, 100]
   expect first_x_of(way, 30) == 0.25 and first_x_of(way, 50) == 1.5
+}
+
+test "each temperature of a leg is drawn inside it, and reads back the same" (
+  from: Celsius,
+  to: Celsius,
+) {
+  way = legs(process_of([20, from, to]))
+  leg = way[1]
+  if from == to { return }
+  expect leg.x_of(F64(from)) == 1.0 and leg.x_of(F64(to)) == 2.0
+  for celsius in min(from, to)..=max(from, to) {
+    expect celsius_at(way, leg.x_of(F64(celsius))) == celsius
+  }
 }

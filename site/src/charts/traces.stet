@@ -9,6 +9,11 @@ pub data Corner { celsius: Int, ppm: Ppm }
 pub data Sample { x: F64, ppm: Ppm }
 
 pub fn by_temperature(line: [Corner]) -> List<Sample> {
+  claim result.size == line.size
+  claim every i, corner in line {
+    result[i].x == F64(corner.celsius) and result[i].ppm == corner.ppm
+  }
+
   line.map(corner => Sample { x: F64(corner.celsius), ppm: corner.ppm })
 }
 

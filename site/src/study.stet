@@ -9,6 +9,8 @@ import ./rules/screening { Demands }
 
 pub const max_tolerance = 20_000
 
+const one_ppm: Ppm = 1.0
+
 // The largest mismatch that's accepted, in ppm.
 pub type Tolerance = Int where 1 <= it <= max_tolerance
 
@@ -23,6 +25,15 @@ pub data Study {
 pub Study is Json
 
 pub fn Study.demands(self) -> Demands {
+  claim result.partner == @partner.curve()
+    and result.process == @process
+    and result.limits == @limits
+  claim if @tolerance is some(ppm) {
+    result.tolerance is some(limit) and limit == ppm * one_ppm
+  } else {
+    result.tolerance is none
+  }
+
   Demands {
     partner: @partner.curve(),
     process: @process,

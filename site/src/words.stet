@@ -1,6 +1,8 @@
 // How the page words its figures and its verdicts.
+import ./catalog/partners { Partner }
 import ./rules/curve { Curve, Ppm, Span }
-import ./rules/glass { Density, Glass }
+import ./rules/faults { Fault }
+import ./rules/glass { Density }
 import ./rules/limits { Edge, Limits }
 import ./rules/mismatch { Worst }
 import ./rules/process { Process, Step }
@@ -57,39 +59,37 @@ pub proof fn shrinking_more_stretches(glass: Curve, partner: Curve, process: Pro
   }
 }
 
-// Why a glass is on the list that it's on.
+// Why a glass is on the list that it's on, and whatever else would keep it from passing.
 pub fn reason(finding: Finding, study: Study) -> Text {
-  match finding.verdict {
-    :passed(_) => "Stays hard, and is within every limit."
-    :rejected(worst) => broken_limits(finding.glass, worst, study).join(" ")
-    :softens => {
-      hottest = degrees(study.process.hottest().celsius)
-      "Softens at {degrees(finding.glass.softens_at)}, and the process reaches {hottest}."
-    }
-    :unmeasured => missing_measurements(finding.glass, study)
+  spec demands = study.demands()
+
+  claim if finding.verdict == screening.judge(finding.glass, demands) {
+    result
+      == if finding.verdict is :passed(_) {
+        no_fault
+      } else {
+        faults.of(finding, demands).map(fault => sentence(fault, study.partner)).join(" ")
+      }
+  }
+
+  found = faults.of(finding, study.demands())
+  if found.is_empty() { return no_fault }
+  found.map(fault => sentence(fault, study.partner)).join(" ")
+}
+
+const no_fault = "Stays hard, and is within every limit."
+
+fn sentence(fault: Fault, partner: Partner) -> Text {
+  match fault {
+    :softens(at, hottest) => "Softens at {degrees(at)}, and the process reaches {degrees(hottest)}."
+    :glass_unmeasured(measured, needed) => "Measured from {shortfall(measured, needed)}."
+    :partner_unmeasured(measured, needed) =>
+      "{partner.label} was measured from {shortfall(measured, needed)}."
+    :mismatch_over(allowed) => "Mismatch is over {allowed.to_int(:down)} ppm."
+    :beyond(edge) => "{edge.complaint}."
   }
 }
 
-fn broken_limits(glass: Glass, worst: Worst, study: Study) -> List<Text> {
-  var complaints = List<Text>()
-  if study.tolerance is some(tolerance) and not study.demands().tolerates(worst) {
-    complaints.push("Mismatch is over {tolerance} ppm.")
-  }
-
-  for edge in Edge.all {
-    if study.limits.is_beyond(edge, glass) { complaints.push("{edge.complaint}.") }
-  }
-
-  complaints
-}
-
-fn missing_measurements(glass: Glass, study: Study) -> Text {
-  needed = study.process.bonded_span()
-  shortfall = if glass.curve.measured().contains(needed) {
-    "{study.partner.label} was measured from {range(study.partner.curve().measured())}"
-  } else {
-    "Measured from {range(glass.curve.measured())}"
-  }
-
-  "{shortfall}, but the process needs {range(needed)}."
+fn shortfall(measured: Span, needed: Span) -> Text {
+  "{range(measured)}, but the process needs {range(needed)}"
 }

@@ -73,6 +73,16 @@ test "a box can be drawn in any direction, and a corner moves two edges" {
   expect limits_note(tab) == no_limits and counts(tab) == "11 28 9"
 }
 
+test "a glass that softens or is untested says that it's shut out too" {
+  tab = open_tab("/")
+  drag(tab, (4.2, 75.0), (3.0, 75.0))
+  open_list(tab, "Failed")
+  expect row_of(tab, "Raven 89")
+    .ends_with("— Softens at 420 °C, and the process reaches 520 °C. Too dense.")
+  open_list(tab, "Untested")
+  expect row_of(tab, "Plover 58").ends_with("but the process needs −40 to 380 °C. Too dense.")
+}
+
 test "an edge that's dragged past the opposite one, and off the plot, still leaves a box" {
   tab = open_tab("/")
   drag(tab, (2.0, 75.0), (3.0, 75.0))

@@ -69,6 +69,16 @@ test "the partner's curve isn't extended either" {
     .ends_with("Polyimide was measured from 0 to 460 °C, but the process needs −40 to 380 °C.")
 }
 
+test "when both curves fall short, the reason names both" {
+  tab = open_tab("/")
+  tab.type("Partner material", "Polyimide")
+  open_list(tab, "Untested")
+  expect row_of(tab, "Cirrus 33")
+    == "Cirrus 33 Alkali-free "
+      + "Measured from 20 to 640 °C, but the process needs −40 to 380 °C. "
+      + "Polyimide was measured from 0 to 460 °C, but the process needs −40 to 380 °C."
+}
+
 test "the mismatch allowed decides what passes, and a blank allows any" {
   tab = open_tab("/")
   enter(tab, "Mismatch allowed", "48")

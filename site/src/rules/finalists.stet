@@ -23,10 +23,26 @@ pub Pins is Json
 
 pub fn Pins.new() -> Pins { Pins {} }
 
-pub fn Pins.color_of(self, name: Str) -> Color? { @all.first_where(pin => pin.name == name)?.color }
+spec fn Pins.has(self, name: Str) -> Bool {
+  any pin in @all { pin.name == name }
+}
+
+pub fn Pins.color_of(self, name: Str) -> Color? {
+  claim if result is some(color) { @all.has(Pin { name, color }) } else { not @has(name) }
+
+  @all.first_where(pin => pin.name == name)?.color
+}
 
 // Returns false if the glass can't be pinned, since every color is taken.
 pub fn Pins.toggle(edit self, name: Str) -> Bool {
+  claim result == (old @has(name) or old @all.size < max_finalists)
+  claim if result { @has(name) != old @has(name) } else { identical(self, old self) }
+
+  // Every other glass stays as it was, in the color that it had.
+  claim every pin: Pin {
+    if pin.name != name { @all.has(pin) == (old @all).has(pin) }
+  }
+
   if @all.find_where(pin => pin.name == name) is some(position) {
     _ = @all.remove(position)
     return true
@@ -46,6 +62,21 @@ pub data Finalist { finding: Finding, color: Color }
 
 // A pinned glass stays a finalist even if it stops passing, so that one can see what went wrong.
 pub fn Pins.finalists(self, findings: [Finding]) -> List<Finalist> {
+  // The finalists are just the pinned glasses, in the ranking's order and in their own colors.
+  claim if not @all.is_empty() {
+    result.map(it => it.finding) == findings.filter(it => @has(it.glass.name))
+      and every it in result {
+        @all.has(Pin { name: it.finding.glass.name, color: it.color })
+      }
+  }
+
+  // With nothing pinned, they're the first three that passed, or as many as did.
+  claim if @all.is_empty() {
+    best = findings.filter(it => it.verdict is :passed(_))
+    result.size == min(best.size, 3)
+      and every i, it in result { it.finding == best[i] and it.color == i }
+  }
+
   if @all.is_empty() {
     passed = screening.listed_under(findings, :passed)
     return List.filled_by(min(passed.size, stand_ins), i => Finalist {
@@ -55,6 +86,15 @@ pub fn Pins.finalists(self, findings: [Finding]) -> List<Finalist> {
   }
 
   findings.filter_map(finding => Finalist { finding, color: try @color_of(finding.glass.name) })
+}
+
+// The harm to avoid is that one glass's curve is taken for another's.
+pub proof fn colors_tell_finalists_apart(pins: Pins, findings: [Finding]) {
+  claim every a in pins.finalists(findings) {
+    every b in pins.finalists(findings) {
+      if a.color == b.color { a.finding.glass.name == b.finding.glass.name }
+    }
+  }
 }
 
 test "a glass keeps its color, and a freed color is used again" {

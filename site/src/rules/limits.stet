@@ -55,8 +55,20 @@ pub fn Limits.notch(self, edge: Edge) -> Int {
   }
 }
 
+// The nearest notch that's on the edge's axis.
+spec fn on_plot(edge: Edge, notch: Int) -> Int {
+  match edge {
+    :min_density | :max_density => notch.clamp(lowest_density.units, highest_density.units)
+    :min_stiffness | :max_stiffness => notch.clamp(lowest_stiffness, highest_stiffness)
+  }
+}
+
 // Sets both limits on density, from two notches in either order, and stops at the plot's ends.
 pub fn Limits.with_densities(self, a: Int, b: Int) -> Limits {
+  claim result.min_stiffness == @min_stiffness and result.max_stiffness == @max_stiffness
+  claim result.min_density.units == min(on_plot(:min_density, a), on_plot(:min_density, b))
+  claim result.max_density.units == max(on_plot(:max_density, a), on_plot(:max_density, b))
+
   (lowest, highest) = (lowest_density.units, highest_density.units)
   Limits {
     ..self,
@@ -66,6 +78,10 @@ pub fn Limits.with_densities(self, a: Int, b: Int) -> Limits {
 }
 
 pub fn Limits.with_stiffnesses(self, a: Int, b: Int) -> Limits {
+  claim result.min_density == @min_density and result.max_density == @max_density
+  claim result.min_stiffness == min(on_plot(:min_stiffness, a), on_plot(:min_stiffness, b))
+  claim result.max_stiffness == max(on_plot(:max_stiffness, a), on_plot(:max_stiffness, b))
+
   Limits {
     ..self,
     min_stiffness: min(a, b).clamp(lowest_stiffness, highest_stiffness),
@@ -75,6 +91,13 @@ pub fn Limits.with_stiffnesses(self, a: Int, b: Int) -> Limits {
 
 // An edge that's dragged past the opposite one trades places with it.
 pub fn Limits.dragged(self, edge: Edge, notch: Int) -> Limits {
+  claim result == match edge {
+    :min_density => @with_densities(notch, @max_density.units)
+    :max_density => @with_densities(@min_density.units, notch)
+    :min_stiffness => @with_stiffnesses(notch, @max_stiffness)
+    :max_stiffness => @with_stiffnesses(@min_stiffness, notch)
+  }
+
   match edge {
     :min_density | :max_density => @with_densities(notch, @notch(edge.opposite()))
     :min_stiffness | :max_stiffness => @with_stiffnesses(notch, @notch(edge.opposite()))
@@ -90,6 +113,12 @@ pub fn Limits.room_for(self, edge: Edge) -> (Int, Int) {
 // An edge that's moved by the keys stops at the opposite one.
 pub fn Limits.moved(self, edge: Edge, notch: Int) -> Limits {
   claim every other: Edge { other == edge or result.notch(other) == @notch(other) }
+  claim match edge {
+    :min_density => result.min_density.units == min(on_plot(edge, notch), @max_density.units)
+    :max_density => result.max_density.units == max(on_plot(edge, notch), @min_density.units)
+    :min_stiffness => result.min_stiffness == min(on_plot(edge, notch), @max_stiffness)
+    :max_stiffness => result.max_stiffness == max(on_plot(edge, notch), @min_stiffness)
+  }
 
   (low, high) = @room_for(edge)
   @dragged(edge, notch.clamp(low, high))

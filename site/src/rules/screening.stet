@@ -77,6 +77,9 @@ pub proof fn a_pass_can_be_trusted(glass: Glass, demands: Demands, celsius: Int)
     and if demands.tolerance is some(limit) {
       -limit <= (glass_now - glass_then) - (partner_now - partner_then) <= limit
     }
+
+  claim demands.limits.min_density <= glass.density <= demands.limits.max_density
+  claim demands.limits.min_stiffness <= glass.stiffness <= demands.limits.max_stiffness
 }
 
 pub data Finding { glass: Glass, verdict: Verdict }
@@ -86,16 +89,19 @@ fn Finding.sort_key(self) -> Int { @verdict.worst()?.size().units else Int.max_v
 
 // Judges every glass, and puts the closest match first. Ties keep the catalog's order.
 pub fn screen(catalog: [Glass], demands: Demands) -> List<Finding> {
-  claim is_permutation(result, catalog.map(glass => Finding {
-    glass,
-    verdict: judge(glass, demands),
-  }))
+  spec judged = catalog.map(glass => Finding { glass, verdict: judge(glass, demands) })
 
+  claim is_permutation(result, judged)
   claim is_ranked(result)
+  claim keeps_ties(result, judged, (a, b) => is_closer(a, b))
 
   var findings = catalog.map(glass => Finding { glass, verdict: judge(glass, demands) })
   findings.sort_by(finding => finding.sort_key())
   findings
+}
+
+spec fn is_closer(a: Finding, b: Finding) -> Bool {
+  a.verdict.worst() is some(near) and if b.verdict.worst() is some(far) { near.size() < far.size() }
 }
 
 spec fn is_ranked(findings: [Finding]) -> Bool {

@@ -20,3 +20,12 @@ test "each curve covers just the range that the catalog gives, and ends before t
     expect measured.high < entry.softens_at
   }
 }
+
+test "each glass has the figures on its line of the catalog" {
+  for i, cells in csv.rows(source, ',')[1..] {
+    glass = all[i]
+    expect "{glass.name},{glass.family},{glass.density},{glass.stiffness},{glass.softens_at}"
+      == cells[..5].join(",")
+    expect glass.composition.map(part => "{part.percent}") == cells[9..]
+  }
+}

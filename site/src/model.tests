@@ -1,0 +1,108 @@
+// A slow, plain model of the three lists, written from README.md. It takes its readings from the
+// catalog, but calls nothing in rules/ or words.stet, so that a slip there isn't repeated here.
+import ./catalog/glasses
+import ./catalog/partners { Partner }
+import ./rules/curve { Curve }
+import ./rules/glass { Glass }
+import ./rules/limits { Limits }
+
+// The defaults are the study that the page opens with.
+pub data Choices {
+  partner: Partner = :silicon,
+  steps: List<Int> = [520, 380, 20, 260, -40],
+  bond: Int = 1,
+  tolerance: Int? = 200,
+  limits: Limits = Limits {},
+}
+
+// A mismatch in tenths of a ppm, which is positive where the glass is stretched.
+pub data Peak { tenths: Int, celsius: Int }
+
+pub data Row { glass: Glass, list: Text, worst: Peak?, why: Text }
+
+pub const lists: List<Text> = ["Passed", "Failed", "Untested"]
+
+// The whole catalog, with the closest match first.
+pub fn ranking(choices: Choices) -> List<Row> {
+  glasses.all.map(glass => row_for(glass, choices))
+    .sorted_by(row => (row.worst is none, row.worst?.tenths.abs() else 0))
+}
+
+fn row_for(glass: Glass, choices: Choices) -> Row {
+  hottest = choices.steps.max() else panic("there's a step")
+  softens = hottest >= glass.softens_at
+  gaps = gaps_in(glass.curve, "Measured", choices)
+    + gaps_in(choices.partner.curve(), "{choices.partner.label} was measured", choices)
+  worst: Peak? = if softens or not gaps.is_empty() { none } else { worst_of(glass, choices) }
+
+  var why = List<Text>()
+  if softens {
+    why.push("Softens at {signed(glass.softens_at)} °C, and the process reaches {hottest} °C.")
+  }
+
+  why.extend(gaps)
+  if worst is some(peak) and choices.tolerance is some(ppm) and peak.tenths.abs() > ppm * 10 {
+    why.push("Mismatch is over {ppm} ppm.")
+  }
+
+  if glass.density < choices.limits.min_density { why.push("Too light.") }
+  if glass.density > choices.limits.max_density { why.push("Too dense.") }
+  if glass.stiffness < choices.limits.min_stiffness { why.push("Too flexible.") }
+  if glass.stiffness > choices.limits.max_stiffness { why.push("Too stiff.") }
+
+  if why.is_empty() {
+    return Row { glass, list: "Passed", worst, why: "Stays hard, and is within every limit." }
+  }
+
+  list = if softens or gaps.is_empty() { "Failed" } else { "Untested" }
+  Row { glass, list, worst, why: why.join(" ") }
+}
+
+fn gaps_in(curve: Curve, opening: Str, choices: Choices) -> List<Text> {
+  bonded = choices.steps[choices.bond..].sorted()
+  if bonded.all(celsius => length_at(curve, celsius) is not none) { return [] }
+  measured = range(curve.start, curve.start + 10 * (curve.readings.size - 1))
+  ["{opening} from {measured}, but the process needs {range(bonded[0], bonded[bonded.size - 1])}."]
+}
+
+// Walks from each step to the next, a degree at a time. Of two equal peaks, it takes the colder.
+fn worst_of(glass: Glass, choices: Choices) -> Peak {
+  var celsius = choices.steps[choices.bond]
+  var worst = Peak { tenths: 0, celsius }
+  for next in choices.steps[choices.bond..] {
+    while celsius != next {
+      celsius += if next > celsius { 1 } else { -1 }
+      tenths = mismatch_at(glass, choices, celsius) else panic("both curves were measured")
+      if (tenths.abs(), -celsius) > (worst.tenths.abs(), -worst.celsius) {
+        worst = Peak { tenths, celsius }
+      }
+    }
+  }
+
+  worst
+}
+
+// These three are in tenths of a ppm.
+pub fn mismatch_at(glass: Glass, choices: Choices, celsius: Int) -> Int? {
+  (try growth_at(choices.partner.curve(), choices, celsius))
+    - (try growth_at(glass.curve, choices, celsius))
+}
+
+pub fn growth_at(curve: Curve, choices: Choices, celsius: Int) -> Int? {
+  (try length_at(curve, celsius)) - (try length_at(curve, choices.steps[choices.bond]))
+}
+
+fn length_at(curve: Curve, celsius: Int) -> Int? {
+  degrees = celsius - curve.start
+  below = try curve.readings.get(degrees.floor_div(10))
+  above = try curve.readings.get(degrees.ceil_div(10))
+  below * (10 - degrees % 10) + above * (degrees % 10)
+}
+
+pub fn Peak.size(self) -> Text { "{@tenths.abs() / 10}.{@tenths.abs() % 10}" }
+
+pub fn signed(number: Int) -> Text { if number < 0 { "−{-number}" } else { "{number}" } }
+
+fn range(low: Int, high: Int) -> Text {
+  if low == high { "{signed(low)} °C" } else { "{signed(low)} to {signed(high)} °C" }
+}

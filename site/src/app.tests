@@ -1,5 +1,8 @@
-import test_tabs { css, open_tab }
-import ./views/reading { open_list }
+import random
+import test_tabs { BrowserTab, css, open_tab }
+import ./catalog/partners { Partner }
+import ./model { Choices }
+import ./views/reading { choices_on, enter, expect_lists, open_list }
 
 with test_tabs
 
@@ -15,7 +18,96 @@ test "the page and its three lists fit a phone, a tablet and a laptop" {
   }
 }
 
-test "random use never breaks the page" {
+test "random use never breaks the page, and leaves the lists right for what's chosen" {
   set_time_limit(3m)
-  open_tab("/").run_random_steps(60)
+  tab = open_tab("/")
+  for count in [60, 20] {
+    tab.run_random_steps(count)
+
+    // This closes any sheet or menu, and finishes any entry.
+    tab.press("escape")
+    tab.click(css("h1"))
+    expect_lists(tab, choices_on(tab))
+  }
+}
+
+type Edit = partner | temperature | bond | add | remove | move_up | tolerance | limit
+
+// Random clicks seldom change the study. This makes every kind of edit twice, in a random order,
+// and keeps its own record of what they should have done.
+test "after any edits, the controls and the lists are the model's, and undo retraces them" {
+  set_time_limit(3m)
+  var rng = random.new(each(1, 2, 3))
+  var edits = Edit.all[..] + Edit.all
+  rng.shuffle(edit edits)
+
+  tab = open_tab("/")
+  var choices = Choices {}, earlier = List<Choices>()
+  for kind in edits {
+    before = copy choices
+    make_edit(tab, kind, edit choices, edit rng)
+    if choices != before { earlier.push(before) }
+    expect choices_on(tab) == choices
+    expect_lists(tab, choices)
+  }
+
+  expect_lists(open_tab("/"), choices)
+  for before in earlier.reversed() {
+    tab.click("Undo")
+    expect choices_on(tab) == before
+  }
+
+  expect tab.is_disabled("Undo")
+  expect_lists(tab, Choices {})
+}
+
+// Makes the same edit on the page and in the model.
+fn make_edit(tab: BrowserTab, kind: Edit, edit choices: Choices, edit rng: random.Rng) {
+  step = rng.below(choices.steps.size)
+  match kind {
+    :partner => {
+      choices.partner = Partner.all[rng.below(Partner.all.size)]
+      tab.type("Partner material", choices.partner.label)
+    }
+    :temperature => {
+      choices.steps[step] = rng.below(650) - 70
+      enter(tab, "Temperature of step {step + 1}", "{choices.steps[step]}")
+    }
+    :bond => {
+      choices.bond = step
+      tab.click("Bond at step {step + 1}")
+    }
+    :add => {
+      choices.steps.push(20)
+      tab.click("Add a step")
+    }
+    :remove => if step != choices.bond {
+      _ = choices.steps.remove(step)
+      if step < choices.bond { choices.bond -= 1 }
+      tab.click("Remove step {step + 1}")
+    }
+    :move_up => if step > 0 and choices.steps[step - 1] != choices.steps[step] {
+      choices.steps.swap(step - 1, step)
+      if choices.bond == step {
+        choices.bond -= 1
+      } else if choices.bond == step - 1 {
+        choices.bond += 1
+      }
+
+      tab.press_in(css(".steps > li:nth-child({step + 1}) > button"), "space")
+      tab.press("up")
+      tab.press("space")
+    }
+    :tolerance => {
+      choices.tolerance = if rng.below(4) == 0 { none } else { 1 + rng.below(900) }
+      enter(tab, "Mismatch allowed", choices.tolerance.map(ppm => "{ppm}") else "")
+    }
+    :limit => if rng.below(2) == 0 {
+      choices.limits.min_density += 0.1
+      tab.press_in("Minimum density", "shift+right")
+    } else {
+      choices.limits.max_stiffness -= 10
+      tab.press_in("Maximum stiffness", "shift+down")
+    }
+  }
 }

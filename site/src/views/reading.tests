@@ -1,6 +1,10 @@
 // Helpers that read the page back. The figures that the page tests expect were worked out by a
 // separate program, in exact fractions.
 import test_tabs { BrowserTab, css }
+import ../catalog/partners { Partner }
+import ../model { Choices, Peak, Row }
+import ../rules/glass { Density }
+import ../rules/limits { Edge, Limits }
 
 // How many glasses the three tabs say have passed, have failed and are untested.
 pub fn counts(tab: BrowserTab) -> Text { tab.texts(css(".ranking .count")).join(" ") }
@@ -62,3 +66,54 @@ pub fn pin(tab: BrowserTab, name: Str) {
 }
 
 pub fn cards(tab: BrowserTab) -> List<Text> { tab.texts(css(".finalists li")) }
+
+// Expects every row of the three lists, their counts and the plot's dots to be the model's.
+pub fn expect_lists(tab: BrowserTab, choices: Choices) {
+  ranking = model.ranking(choices)
+  expect counts(tab) == model.lists.map(list => "{ranking.count(row => row.list == list)}").join(" ")
+
+  // A list that's been sorted by a column goes back to the ranking's order when it's opened again.
+  open_list(tab, "Untested")
+  for list in model.lists {
+    rows = ranking.filter(row => row.list == list)
+    open_list(tab, list)
+    expect tab.texts(css(".glasses tbody tr:has(.name)"))
+      == List.filled_by(rows.size, i => as_shown(rows[i], i + 1))
+    expect tab.count(css(".dot.{list.lower_ascii()}")) == rows.size
+  }
+}
+
+fn as_shown(row: Row, rank: Int) -> Text {
+  glass = "{row.glass.name} {row.glass.family}"
+  mismatch = row.worst.map(peak => "{peak.size()} ppm {strain_of(peak)}") else "—"
+  match row.list {
+    "Passed" => "{rank} {glass} {mismatch} {row.glass.density} {row.glass.stiffness}"
+    "Failed" => "{glass} {mismatch} {row.why}"
+    else => "{glass} {row.why}"
+  }
+}
+
+fn strain_of(peak: Peak) -> Text {
+  if peak.tenths == 0 { return "no strain" }
+  "{if peak.tenths > 0 { "stretched" } else { "squeezed" }} at {model.signed(peak.celsius)} °C"
+}
+
+// The study as the page's controls show it.
+pub fn choices_on(tab: BrowserTab) -> Choices {
+  steps = List.filled_by(tab.count(css(".step")), i => whole_in(tab.value("Temperature of step {i + 1}")))
+  edges = Edge.all.map(edge => whole_in(tab.attribute(edge.label, "aria-valuenow") else ""))
+  Choices {
+    partner: Partner.from_name(tab.value("Partner material")) else panic("a partner is chosen"),
+    steps,
+    bond: List.filled_by(steps.size, i => tab.is_checked("Bond at step {i + 1}")).find(true) else panic("a step is the bond"),
+    tolerance: tab.value("Mismatch allowed").to_int(),
+    limits: Limits {
+      min_density: Density.units(edges[0]),
+      max_density: Density.units(edges[1]),
+      min_stiffness: edges[2],
+      max_stiffness: edges[3],
+    },
+  }
+}
+
+fn whole_in(text: Str) -> Int { text.to_int() else panic("a control holds a whole number") }

@@ -1,5 +1,8 @@
 import test_tabs { BrowserTab, css, open_tab }
-import ./reading { cards, enter, number_in, open_list, pin, points_of, ruler }
+import ../catalog/glasses
+import ../catalog/partners { Partner }
+import ../model { Choices }
+import ./reading { Ruler, cards, enter, number_in, open_list, pin, points_of, ruler }
 
 with test_tabs
 
@@ -123,4 +126,103 @@ test "a reading ends when its chart goes from under the pointer" {
   expect cards(tab)[0].contains("ppm at")
   tab.press_in("Bond at step 5", "space")
   expect cards(tab)[0] == "Aster 33 Passed, 0.0 ppm"
+}
+
+// Where a line from one temperature to another starts, bends and ends, in degrees and ppm.
+fn corners_between(a: Int, b: Int, tenths_at: fn(Int) -> Int?) -> List<(F64, F64)> {
+  var corners = List<(F64, F64)>()
+  for celsius in min(a, b)..=max(a, b) {
+    here = tenths_at(celsius) else continue
+    is_straight = tenths_at(celsius - 1) is some(before)
+      and tenths_at(celsius + 1) is some(after)
+      and before + after == 2 * here
+    if celsius == a or celsius == b or not is_straight {
+      corners.push((F64(celsius), F64(here) / 10.0))
+    }
+  }
+
+  corners
+}
+
+// A point is written to a hundredth of a pixel.
+fn expect_line(tab: BrowserTab, selector: Str, axes: (Ruler, Ruler), places: [(F64, F64)]) {
+  points = points_of(tab, selector)
+  expect points.size == places.size
+  for i, place in places {
+    expect (points[i].0 - axes.0.pixel(place.0)).abs() < 0.01
+    expect (points[i].1 - axes.1.pixel(place.1)).abs() < 0.01
+  }
+}
+
+// Cirrus wasn't measured below 20 °C, nor Egret above 300 °C, nor polyimide outside 0 to 460 °C.
+const pinned: List<Text> = ["Osprey 33", "Cirrus 33", "Egret 36"]
+
+// Sets up a process that leaves those ranges at both ends, and holds one temperature on the way.
+fn open_finalists(partner: Partner) -> (BrowserTab, Choices) {
+  tab = open_tab("/")
+  pin(tab, pinned[0])
+  open_list(tab, "Untested")
+  for name in pinned[1..] { pin(tab, name) }
+  tab.type("Partner material", partner.label)
+  choices = Choices { partner, steps: [520, 285, -33, 474, 474] }
+  for i, celsius in choices.steps { enter(tab, "Temperature of step {i + 1}", "{celsius}") }
+  (tab, choices)
+}
+
+test "by temperature, every point of every line is the model's" {
+  partner = each(Partner.silicon, Partner.polyimide)
+  (tab, choices) = open_finalists(partner)
+  expansion = (ruler(tab, "#expansion", "x"), ruler(tab, "#expansion", "y"))
+  mismatch = (ruler(tab, "#mismatch", "x"), ruler(tab, "#mismatch", "y"))
+  expect_line(
+    tab,
+    "{trace_of("#expansion", partner.label)} polyline",
+    expansion,
+    corners_between(-33, 474, celsius => model.growth_at(partner.curve(), choices, celsius)),
+  )
+  for glass in glasses.all.filter(it => pinned.has(it.name)) {
+    expect_line(
+      tab,
+      "{trace_of("#expansion", glass.name)} polyline",
+      expansion,
+      corners_between(-33, 474, celsius => model.growth_at(glass.curve, choices, celsius)),
+    )
+    expect_line(
+      tab,
+      "{trace_of("#mismatch", glass.name)} polyline",
+      mismatch,
+      corners_between(-33, 474, celsius => model.mismatch_at(glass, choices, celsius)),
+    )
+  }
+}
+
+test "step by step, every point of every line is the model's" {
+  (tab, choices) = open_finalists(each(Partner.silicon, Partner.polyimide))
+  tab.click("Step by step")
+  step_x = [1, 2].map(nth => number_in(tab, "#history .x-axis .tick:nth-of-type({nth})", "x"))
+  steps = Ruler {
+    first_value: 0.0,
+    first_pixel: step_x[0],
+    value_per_pixel: 1.0 / (step_x[1] - step_x[0]),
+  }
+
+  axes = (steps, ruler(tab, "#history", "y"))
+  for glass in glasses.all.filter(it => pinned.has(it.name)) {
+    for leg in 0..3 {
+      (from, to) = (choices.steps[leg + 1], choices.steps[leg + 2])
+      corners = corners_between(from, to, celsius => model.mismatch_at(glass, choices, celsius))
+      places = if from == to {
+        corners.flat_map(it => [(F64(leg), it.1), (F64(leg + 1), it.1)])
+      } else {
+        corners.map(it => (F64(leg) + (it.0 - F64(from)) / F64(to - from), it.1))
+      }
+
+      expect_line(
+        tab,
+        "{trace_of("#history", glass.name)} polyline:nth-of-type({leg + 1})",
+        axes,
+        places,
+      )
+    }
+  }
 }

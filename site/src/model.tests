@@ -24,7 +24,8 @@ pub const lists: List<Text> = ["Passed", "Failed", "Untested"]
 
 // The whole catalog, with the closest match first.
 pub fn ranking(choices: Choices) -> List<Row> {
-  glasses.all.map(glass => row_for(glass, choices))
+  glasses.all
+    .map(glass => row_for(glass, choices))
     .sorted_by(row => (row.worst is none, row.worst?.tenths.abs() else 0))
 }
 
@@ -101,7 +102,9 @@ fn length_at(curve: Curve, celsius: Int) -> Int? {
 
 pub fn Peak.size(self) -> Text { "{@tenths.abs() / 10}.{@tenths.abs() % 10}" }
 
-pub fn signed(number: Int) -> Text { if number < 0 { "−{-number}" } else { "{number}" } }
+pub fn signed(number: Int) -> Text {
+  if number < 0 { "−{-number}" } else { "{number}" }
+}
 
 fn range(low: Int, high: Int) -> Text {
   if low == high { "{signed(low)} °C" } else { "{signed(low)} to {signed(high)} °C" }

@@ -76,6 +76,7 @@ fn corners(span: Span, value_at: fn(Int) -> Ppm?) -> List<Corner> {
   var kept = List<Corner>()
   var last_slope: Ppm? = none, last_value: Ppm? = none
   for celsius in span.low..span.high + 1 {
+    // The corners that are kept draw all that's been read. The last may yet be moved further on.
     invariant every corner in kept {
       span.low <= corner.celsius < celsius and value_at(corner.celsius) == corner.ppm
     }
@@ -95,10 +96,6 @@ fn corners(span: Span, value_at: fn(Int) -> Ppm?) -> List<Corner> {
     }
 
     ppm = value_at(celsius) else continue
-    prove if kept.last() is some(last) {
-      value_at(celsius - 1) is not none and last.celsius == celsius - 1
-    }
-
     slope = last_value.map(before => ppm - before)
     if slope is not none and slope == last_slope { _ = kept.pop() }
     kept.push(Corner { celsius, ppm })

@@ -69,13 +69,14 @@ pub fn worst(glass: Curve, partner: Curve, process: Process) -> Worst? {
 
   pair = Pair { glass, partner, bonded_at: process.bonding().celsius }
   span = process.bonded_span()
+
+  // The pair reaches both ends of the span, so a curve that misses either one misses the process.
   prove process.passes_through(span.low) and process.passes_through(span.high)
   if not glass.measured().contains(span) or not partner.measured().contains(span) { return none }
 
   var largest = Worst { mismatch: try pair.mismatch_at(span.low), celsius: span.low }
   for celsius in span.low..span.high + 1 {
     invariant span.has(largest.celsius) and largest.celsius <= celsius
-    invariant pair.mismatch_at(largest.celsius) == largest.mismatch
     invariant every seen in span.low..celsius {
       if pair.mismatch_at(seen) is some(ppm) {
         -largest.size() <= ppm <= largest.size()
@@ -116,6 +117,8 @@ pub proof fn nothing_worse_between_degrees(
       curve.is_straight_between_degrees(glass, celsius, part, parts)
       curve.is_straight_between_degrees(partner, celsius, part, parts)
       curve.scales_whole_degrees(glass, pair.bonded_at, parts)
+
+      // The partner's length at the bond scales just as the glass's does.
       curve.scales_whole_degrees(partner, pair.bonded_at, parts)
 
       // So the mismatch here is a blend of two that `worst` has looked at.

@@ -70,7 +70,8 @@ pub fn cards(tab: BrowserTab) -> List<Text> { tab.texts(css(".finalists li")) }
 // Expects every row of the three lists, their counts and the plot's dots to be the model's.
 pub fn expect_lists(tab: BrowserTab, choices: Choices) {
   ranking = model.ranking(choices)
-  expect counts(tab) == model.lists.map(list => "{ranking.count(row => row.list == list)}").join(" ")
+  expect counts(tab)
+    == model.lists.map(list => "{ranking.count(row => row.list == list)}").join(" ")
 
   // A list that's been sorted by a column goes back to the ranking's order when it's opened again.
   open_list(tab, "Untested")
@@ -100,12 +101,14 @@ fn strain_of(peak: Peak) -> Text {
 
 // The study as the page's controls show it.
 pub fn choices_on(tab: BrowserTab) -> Choices {
-  steps = List.filled_by(tab.count(css(".step")), i => whole_in(tab.value("Temperature of step {i + 1}")))
+  steps =
+    List.filled_by(tab.count(css(".step")), i => whole_in(tab.value("Temperature of step {i + 1}")))
   edges = Edge.all.map(edge => whole_in(tab.attribute(edge.label, "aria-valuenow") else ""))
   Choices {
     partner: Partner.from_name(tab.value("Partner material")) else panic("a partner is chosen"),
     steps,
-    bond: List.filled_by(steps.size, i => tab.is_checked("Bond at step {i + 1}")).find(true) else panic("a step is the bond"),
+    bond: List.filled_by(steps.size, i => tab.is_checked("Bond at step {i + 1}")).find(true)
+      else panic("a step is the bond"),
     tolerance: tab.value("Mismatch allowed").to_int(),
     limits: Limits {
       min_density: Density.units(edges[0]),

@@ -36,6 +36,9 @@ The brief leaves some things open, and this is how they were decided:
 
 - A glass that both softens and lacks measurements has failed, since no curve is needed to know
   that. An untested glass stays untested when it's outside the plot's limits.
+- A reason names every fault, and not just the one that decided the list: softening, each curve that
+  falls short, the mismatch, and each limit on the plot. A glass that softens or is untested has no
+  figure for its mismatch, so that one can't be named.
 - A step before the bond can soften a glass. It adds no mismatch, and needs no measurements.
 - No cooling step is assumed. If the bonded pair never gets down to 30 °C, the page warns of that,
   and offers to add one.
@@ -45,35 +48,79 @@ The brief leaves some things open, and this is how they were decided:
 
 ## What's proved
 
-These hold for any curves, process and limits, whenever the code gives an answer. The claims are in
-site/src/rules.
+These hold for any curves, process and limits, whenever the code gives an answer. No claim says that
+it never panics, or what a view puts on the screen.
 
-- A curve goes through each of its readings, and has no value outside its measured range.
+**Curves and mismatch** (rules/curve, rules/mismatch, words)
+
+- A curve goes through each of its readings, is straight between them, and has no value before the
+  first or after the last.
+- A mismatch is the partner's change of length less the glass's, with that sign. A glass is called
+  "stretched" just when it shrinks more than its partner, and "squeezed" just when it shrinks less.
 - The worst mismatch is one that the bonded pair really meets, and it meets none that's larger, even
   at a fraction of a degree. There's no figure just when a curve doesn't cover the process.
-- Each glass gets the verdict that the four rules above give it.
-- A glass that has passed is below its softening point, was measured, and is within the mismatch
-  allowed, at every whole degree that the bonded pair goes through.
-- The three lists together have each glass just as often as the catalog does. In each, the smallest
-  mismatch comes first, and glasses with no figure come last.
-- Adding, removing or moving a step never changes which step is the bond.
-- No two pinned glasses share a color.
 
-The claims and the code share a few one-line helpers, such as `Curve.measured`, which says where a
-curve's range ends, and `Process.bonding`. Those are only tested.
+**The three lists** (rules/screening, rules/faults, study, words)
+
+- Turning a study into the rules' demands keeps its process, limits and mismatch allowed.
+- Each glass gets the verdict that the four rules above give it.
+- A glass that has passed is inside the plot's limits. It's below its softening point, was measured,
+  and is within the mismatch allowed, at every whole degree that the bonded pair goes through.
+- The three lists together have each glass just as often as the catalog does. In each, the smallest
+  mismatch comes first, and glasses with no figure come last. The ranking that they're taken from
+  keeps ties in the catalog's order.
+- The reason of a failed or untested glass has a sentence for each fault that it has, and for no
+  other. The first is one that put it on its list. The faults' figures are right too, but the wording
+  of each sentence is only tested.
+
+**The charts' lines** (charts/traces, charts/timeline)
+
+- A material's line stays within its measured range, and a line of mismatch within both ranges.
+- A line covers all of the span it's asked for that was measured. It has a corner at every bend, and
+  the exact value at every whole degree.
+- Step by step, there's a stretch for each step after the bond, with those same corners. A step that
+  holds its temperature is level.
+- The proofs stop at degrees and ppm. Which curves and span a chart asks for, where a temperature
+  falls between two steps, and the pixels are only tested.
+
+**Your choices** (rules/process, rules/limits, rules/finalists)
+
+- Adding, removing, moving or renaming a step, setting its temperature and choosing the bond each
+  make just that change. Only the last changes which step is the bond. They do nothing only if the
+  step or its new place doesn't exist, the process is full, or the step to remove is the bond.
+- A process counts as having cooled just when some step from the bond on is at 30 °C or below.
+- A limit goes where it's put, as far as the end of the plot. At the opposite limit it stops if it's
+  moved by the keys, and trades places if it's dragged. The other axis stays as it was.
+- The finalists are just the pinned glasses of the catalog, in the ranking's order, whatever their
+  verdicts. With nothing pinned, they're the first three that passed. No two share a color.
+- Pinning or unpinning a glass changes no other pin, and only a sixth pin is refused.
+
+## What's checked as it runs
+
+A saved study is checked as it's read. One that breaks a rule of its types, such as a process with
+no bonding step, gives way to the first example. The ranges on types, such as a temperature's, are
+checked wherever they aren't proved.
 
 ## What's only tested
 
-Everything else: reading the catalog and inventing its curves, passing your choices to the rules,
-the order of ties, the words and figures on the page, the charts, dragging, saving, undo and the CSV
-file. The page tests read the lists and the charts back, and compare them with figures that were
-worked out separately, in exact fractions.
+Everything else: reading the catalog, inventing its curves and finding a partner's, passing what you
+type and click to the rules, the words and figures on the page, drawing, dragging, saving, undo and
+the CSV file.
+
+site/src/model.tests is a plain model of the rules above. It shares the catalog with the page, and
+none of the rules' code, so keep the two apart. Tests compare it with:
+
+- all 48 rows of the CSV file, for generated studies
+- every row of the three lists, after random use and after each of a series of random edits
+- every point of the finalists' lines in all three charts, for a process that leaves their ranges
+
+Other page tests expect figures that were worked out separately, in exact fractions.
 
 ## The code
 
 | In site/src | What's there |
 |-|-|
-| rules/ | Curves, processes, mismatch, limits and verdicts, with no page in them |
+| rules/ | Curves, processes, mismatch, limits, verdicts and faults, with no page in them |
 | catalog/ | The glasses, in glasses.csv, and the partners |
 | study.stet, state.stet | What the researcher has chosen, and its saving and undo |
 | charts/ | Scales, axes and lines |

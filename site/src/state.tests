@@ -75,3 +75,12 @@ test "the page goes on working when nothing can be saved" {
   tab.type("Partner material", "Kovar")
   expect counts(tab) == "2 37 9"
 }
+
+test "a look at an example in a second tab doesn't erase the study" {
+  (tab, other) = (open_tab("/"), open_tab("/"))
+  enter(tab, "Temperature of step 1", "600")
+  other.click("Examples")
+  other.click(Example.watch.label)
+  other.close()
+  expect tab.value("Temperature of step 1") == "600"
+}

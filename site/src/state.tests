@@ -1,5 +1,5 @@
 import test_tabs { css, open_blank_tab, open_tab }
-import ./views/reading { counts, enter, names }
+import ./views/reading { counts, enter, names, pin }
 
 with test_tabs
 
@@ -83,4 +83,33 @@ test "a look at an example in a second tab doesn't erase the study" {
   other.click(Example.watch.label)
   other.close()
   expect tab.value("Temperature of step 1") == "600"
+}
+
+type Work = partner | name | temperature | bond | step | tolerance | limit | pin
+
+test "whatever was changed, an example replaces it only with leave" {
+  tab = open_tab("/")
+  match each(Work.all) {
+    :partner => tab.type("Partner material", "Kovar")
+    :name => enter(tab, "Name of step 1", "Bake")
+    :temperature => enter(tab, "Temperature of step 1", "600")
+    :bond => tab.click("Bond at step 4")
+    :step => tab.click("Add a step")
+    :tolerance => enter(tab, "Mismatch allowed", "")
+    :limit => tab.press_in("Maximum density", "left")
+    :pin => pin(tab, "Iris 36")
+  }
+
+  tab.reload()
+  own = tab.stored(:local, "study")
+  tab.click("Examples")
+  tab.click(Example.watch.label)
+  expect tab.stored(:local, "study") == own
+  tab.click("Keep my study")
+  expect tab.stored(:local, "study") == own
+
+  tab.click("Examples")
+  tab.click(Example.watch.label)
+  tab.click("Replace it")
+  expect names(tab)[0] == "Ember 90"
 }

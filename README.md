@@ -10,7 +10,8 @@ data is made up,** so don't choose a real glass by it.
    gives up a drag.
 4. Pin up to five finalists, and compare their curves by temperature or step by step.
 
-The study is saved in the browser, and each change can be undone. The lists download as CSV.
+The browser saves one study, which all its tabs share, so an example asks before it replaces yours.
+Each change can be undone. The lists download as CSV.
 
 It's written in Stet, whose pages are experimental. It has no server, and has been tried only in
 Chromium.

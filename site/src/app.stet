@@ -1,4 +1,5 @@
 // Matching Glass Finder: which glasses shrink in step with the material that they're bonded to?
+import widgets/dialog
 import widgets/shortcuts { Command }
 import widgets/toasts
 import widgets/tooltips
@@ -47,6 +48,7 @@ view Page() {
       <div class="results"><Ranking/><PropertyMap/><Comparison/></div>
     </main>
     <GlassSheet/>
+    <dialog.ConfirmDialog/>
     <toasts.ToastList/>
     <tooltips.Tooltips/>
   </div>

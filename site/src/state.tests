@@ -34,6 +34,7 @@ test "undo brings back the work that an example replaced, and redo takes it away
   enter(tab, "Temperature of step 1", "600")
   tab.click("Examples")
   tab.click(Example.watch.label)
+  tab.click("Replace it")
   tab.click("Undo")
   expect tab.value("Temperature of step 1") == "600" and tab.is_checked("Bond at step 2")
   tab.press("ctrl+z")

@@ -1,6 +1,7 @@
 // The commands that apply to the whole study.
 import browser
 import icons { Icon }
+import widgets/dialog
 import widgets/menus
 import ../examples { Example }
 import ../report
@@ -9,6 +10,25 @@ import ../state
 fn download() {
   text = report.as_csv(state.study, state.findings)
   Files.download(File([text], "glasses-for-{state.study.partner.name}.csv"))
+}
+
+// There's one saved study for all tabs, and Undo doesn't outlast a reload. So this asks first,
+// unless there's only another example to lose.
+action open_example(example: Example) {
+  skip if running
+
+  if Example.all.all(other => other.study() != state.study) {
+    is_agreed = await dialog.confirm(
+      "Replace your study with this example?",
+      detail: "Undo can bring yours back only in this tab, until it's closed or reloaded.",
+      accept: "Replace it",
+      decline: "Keep my study",
+      is_destructive: true,
+    )
+    if not is_agreed { return }
+  }
+
+  state.change(study => study = example.study())
 }
 
 pub view Toolbar() {
@@ -34,7 +54,7 @@ pub view Toolbar() {
     <menus.Menu>
       view label() { "Examples" <Icon name={icons.chevron_down}/> }
       for example in Example.all {
-        <menus.MenuItem on.click={state.change(study => study = example.study())}>
+        <menus.MenuItem on.click={open_example(example)}>
           {example.label}
         </menus.MenuItem>
       }

@@ -114,3 +114,11 @@ test "whatever was changed, an example replaces it only with leave" {
   tab.click("Replace it")
   expect names(tab)[0] == "Ember 90"
 }
+
+test "Ctrl+Z straight after an entry takes the lists back with the field" {
+  tab = open_tab("/")
+  enter(tab, "Temperature of step 1", "600")
+  tab.press("ctrl+z")
+  expect tab.value("Temperature of step 1") == "520"
+  expect counts(tab) == "11 28 9"
+}

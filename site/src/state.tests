@@ -1,4 +1,4 @@
-import test_tabs { css, open_blank_tab, open_tab }
+import test_tabs { BrowserTab, css, open_blank_tab, open_tab }
 import ./views/reading { counts, enter, names, pin }
 
 with test_tabs
@@ -121,4 +121,34 @@ test "Ctrl+Z straight after an entry takes the lists back with the field" {
   tab.press("ctrl+z")
   expect tab.value("Temperature of step 1") == "520"
   expect counts(tab) == "11 28 9"
+}
+
+fn entries(tab: BrowserTab, fields: [Text]) -> List<Text> { fields.map(field => tab.value(field)) }
+
+// A second tab shows the study that's really in force.
+test "in any field, the undo keys keep what's shown and what's judged the same" {
+  set_time_limit(2m)
+  (tab, other) = (open_tab("/"), open_tab("/"))
+  fields: List<Text> = ["Name of step 1", "Temperature of step 1", "Mismatch allowed"]
+
+  // Those are all the kinds of field that there are.
+  expect tab.count(css("input:not([type=radio])")) == 2 * tab.count(css(".step")) + 1
+
+  before = entries(tab, fields)
+  entered = each(fields)
+  enter(tab, entered, "600")
+  after = entries(tab, fields)
+  for field in fields {
+    tab.press_in(field, "ctrl+z")
+    expect entries(tab, fields) == before and entries(other, fields) == before
+    tab.press("ctrl+shift+z")
+    expect entries(tab, fields) == after and entries(other, fields) == after
+
+    // What's typed and not yet entered is the latest thing to undo.
+    tab.type(field, "77")
+    tab.press("ctrl+z")
+    expect entries(tab, fields) == after
+    tab.click(css("h1"))
+    expect entries(other, fields) == after
+  }
 }

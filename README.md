@@ -11,7 +11,7 @@ data is made up,** so don't choose a real glass by it.
 4. Pin up to five finalists, and compare their curves by temperature or step by step.
 
 The browser saves one study, which all its tabs share, so an example asks before it replaces yours.
-Each change can be undone. The lists download as CSV.
+Each change can be undone, and Ctrl+Z does that from a field too. The lists download as CSV.
 
 It's written in Stet, whose pages are experimental. It has no server, and has been tried only in
 Chromium.

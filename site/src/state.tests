@@ -152,3 +152,26 @@ test "in any field, the undo keys keep what's shown and what's judged the same" 
     expect entries(other, fields) == after
   }
 }
+
+test "an entry that was taken back can be made again, a key at a time" {
+  tab = open_tab("/")
+  field = "Temperature of step 1"
+  enter(tab, field, "600")
+  tab.press("ctrl+z")
+  tab.type(field, "600")
+  tab.press("ctrl+z")
+  for key in ["end", "backspace", "backspace", "backspace", "6", "0", "0", "enter"] {
+    tab.press(key)
+  }
+
+  expect tab.value(field) == "600" and counts(tab) == "7 36 5"
+}
+
+test "Ctrl+Z takes back a new step, whose name has the focus" {
+  tab = open_tab("/")
+  tab.click("Add a step")
+  tab.press("ctrl+z")
+  expect tab.count(css(".step")) == 5
+  tab.press("ctrl+shift+z")
+  expect tab.count(css(".step")) == 6
+}

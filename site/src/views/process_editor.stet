@@ -7,6 +7,7 @@ import ../rules/process { Step, max_steps, room_celsius }
 import ../state
 import ../words
 import ./profile { Profile }
+import ./undo_keys { Field }
 
 live process = state.study.process
 
@@ -64,19 +65,19 @@ view StepFields(step: Step) {
   live is_bond = @process.bonding().id == step.id
 
   <div class="step" class.bond={@is_bond}>
-    <input
+    <Field
       id="step-{step.id}"
       aria-label="Name of step {@number}"
       placeholder="Unnamed step"
       maxlength="40"
-      value={step.name}
-      on.change={state.change(study => study.process.rename(step.id, value.trim()))}
+      text={step.name}
+      on.enter={state.change(study => study.process.rename(step.id, value.trim()))}
     />
-    <input
+    <Field
       class="celsius"
       aria-label="Temperature of step {@number}"
-      value="{step.celsius}"
-      on.change={set_temperature(step.id, value)}
+      text="{step.celsius}"
+      on.enter={set_temperature(step.id, value)}
     />
     <input
       type="radio"

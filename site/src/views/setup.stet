@@ -4,6 +4,7 @@ import ../catalog/partners { Partner }
 import ../state
 import ../study { Tolerance, max_tolerance }
 import ../words
+import ./undo_keys { Field }
 
 pub view PartnerPicker() {
   live partner = state.study.partner
@@ -34,12 +35,12 @@ pub view ToleranceField() {
   <section class="panel">
     <header><h2><label for="tolerance">"Mismatch allowed"</label></h2></header>
     <div class="input">
-      <input
+      <Field
         id="tolerance"
         inputmode="numeric"
         placeholder="Any"
-        value={state.study.tolerance.map(ppm => "{ppm}") else ""}
-        on.change={set_tolerance(value)}
+        text={state.study.tolerance.map(ppm => "{ppm}") else ""}
+        on.enter={set_tolerance(value)}
       />
       <span>"ppm"</span>
     </div>

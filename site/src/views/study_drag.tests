@@ -1,5 +1,5 @@
 import test_tabs { BrowserTab, css, open_tab, wait }
-import ./reading { ruler }
+import ./reading { counts, points_of, ruler }
 
 with test_tabs
 
@@ -25,4 +25,39 @@ test "a limit ends up where the hand put it, though no glass is left to compare"
 
   tab.pointer_up()
   expect tab.texts(css(".limits-note")) == ["2.00 to 4.20 g/cm³, 91 to 110 GPa"]
+}
+
+// Presses a handle that shuts out more glasses the higher it goes, and returns where that is.
+fn grab(tab: BrowserTab, chart: Str) -> (F64, F64) {
+  (x, y) = if chart == "#map" {
+    (ruler(tab, chart, "x").pixel(3.1), ruler(tab, chart, "y").pixel(40.0))
+  } else {
+    points_of(tab, "#profile .bonded")[3]
+  }
+
+  tab.point_at(css(chart), x, y)
+  tab.pointer_down()
+  (x, y)
+}
+
+test "neither chart moves while it's dragged on, at any size of window" {
+  (width, height) = each((390, 800), (1024, 768), (1366, 900), (1920, 900))
+  tab = open_tab("/")
+  tab.resize(width, height)
+  for chart in ["#map", "#profile"] {
+    scroll_to(tab, chart)
+    (x, y) = grab(tab, chart)
+    (place, page) = (tab.bounding_box(css(chart)), tab.bounding_box(css(".page")))
+    for share in [0.5, 0.0, 1.0, 0.0] {
+      tab.point_at(css(chart), x, y * share)
+      expect tab.bounding_box(css(chart)) == place
+    }
+
+    expect counts(tab).starts_with("0 ")
+    tab.pointer_up()
+
+    // With no charts of finalists, the page is shorter once the drag is over.
+    expect tab.bounding_box(css(".page")).height < page.height
+    tab.click("Undo")
+  }
 }

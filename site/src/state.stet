@@ -15,6 +15,7 @@ live saved =
 // The study as it would be if the drag that's under way ended here.
 var draft: Study? = none
 
+pub live is_previewing = @draft is not none
 pub live study = @draft else @saved.value
 pub live demands = @study.demands()
 pub live findings = screening.screen(glasses.all, @demands)
@@ -51,13 +52,13 @@ fn forget_changes() {
 }
 
 pub fn undo_change() {
-  if @draft is not none { return }
+  if @is_previewing { return }
   var earlier = copy @saved.value
   if @history.undo(edit earlier) { @saved.set(earlier) }
 }
 
 pub fn redo_change() {
-  if @draft is not none { return }
+  if @is_previewing { return }
   var later = copy @saved.value
   if @history.redo(edit later) { @saved.set(later) }
 }

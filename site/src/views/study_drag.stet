@@ -8,6 +8,13 @@ import ../state
 // What's held, and where it was pressed and the pointer is now, in the chart's own pixels.
 pub data Pull<T> { held: T, from: Point, to: Point }
 
+var height_at_lift = 0.0
+
+// A preview can take away the finalists' charts. If the page got shorter for that, the browser
+// would scroll it, and the chart would jump under the pointer. So it keeps its height until the
+// drag ends.
+pub live least_page_height = if state.is_previewing { @height_at_lift } else { 0.0 }
+
 // `chart` is the selector of the chart's <svg>.
 pub helper drag<T: Owned + Copy>(chart: Str, on.pull: Pull<T>) {
   var lifted: (T, Point)? = none
@@ -33,6 +40,7 @@ pub helper drag<T: Owned + Copy>(chart: Str, on.pull: Pull<T>) {
 
   fn lift(pressed: (T, Point)) {
     @lifted = pressed
+    @height_at_lift = page.rect(".page")?.height else panic("the page is drawn")
     follow()
   }
 

@@ -1,4 +1,4 @@
-import test_tabs { BrowserTab, css, open_tab }
+import test_tabs { BrowserTab, css, open_tab, wait }
 import ./reading { counts, names, number_in, open_list, row_of, ruler }
 
 with test_tabs
@@ -163,4 +163,14 @@ test "what another tab saves during a drag isn't lost" {
   point_at(tab, 3.0, 75.0)
   tab.pointer_up()
   expect names(tab) == ["Bramble 53"] and names(other) == ["Bramble 53"]
+}
+
+test "a finger that rests on the plot leaves the limits alone" {
+  tab = open_tab("/")
+  drag(tab, (4.2, 75.0), (3.0, 75.0))
+  (x, y) = pixel_of(tab, 3.5, 60.0)
+  tab.finger_down(css("#map"), x, y)
+  wait(1s)
+  tab.finger_up()
+  expect limits_note(tab) == "2.00 to 3.00 g/cm³, 40 to 110 GPa"
 }

@@ -1,4 +1,5 @@
 import test_tabs { BrowserTab, css, open_tab, wait }
+import ../charts/plot { Point }
 import ./reading { counts, names, number_in, open_list, row_of, ruler }
 
 with test_tabs
@@ -173,4 +174,36 @@ test "a finger that rests on the plot leaves the limits alone" {
   wait(1s)
   tab.finger_up()
   expect limits_note(tab) == "2.00 to 3.00 g/cm³, 40 to 110 GPa"
+}
+
+// In pixels. A press may be on the axes, and a slip may go either way.
+type Across = Int where 0 <= it <= 400
+type Down = Int where 0 <= it <= 300
+type Slip = Int where -4 <= it <= 4
+
+fn box_drawn(before: Limits, from: (Int, Int), to: (Int, Int)) -> Limits {
+  pull = Pull {
+    held: Grip { edges: [], limits: before },
+    from: Point { x: F64(from.0), y: F64(from.1) },
+    to: Point { x: F64(to.0), y: F64(to.1) },
+  }
+
+  limits_after(pull, plot_for(Extent { width: 400.0, height: 300.0 }))
+}
+
+test "a slip of the hand never replaces the limits" (x: Across, y: Down, slip: (Slip, Slip)) {
+  before = Limits { max_density: 3.0 }
+  expect box_drawn(before, (x, y), (x + slip.0, y + slip.1)) == before
+}
+
+test "a box that's drawn has room in it, and any fair-sized one is kept" (
+  from: (Across, Down),
+  to: (Across, Down),
+) {
+  box = box_drawn(Limits {}, (from.0, from.1), (to.0, to.1))
+  expect box.min_density < box.max_density and box.min_stiffness < box.max_stiffness
+
+  // The plot itself is from 42 to 388 across, and from 10 to 262 down.
+  (x, y) = (from.0.clamp(42, 374), from.1.clamp(10, 248))
+  expect box_drawn(Limits {}, (x, y), (x + 14, y + 14)) != Limits {}
 }

@@ -7,7 +7,7 @@ data is made up,** so don't choose a real glass by it.
 1. Pick the partner. Type or drag the heating steps, and mark the one where the parts are bonded.
 2. Read the ranking. A glass that has failed or is untested says why, and its name opens its sheet.
 3. Drag limits on the plot of density and stiffness. The arrow keys move an edge too, and Escape
-   gives up a drag.
+   gives up a drag. A new box that's too small to hold a dot is taken for a slip, and ignored.
 4. Pin up to five finalists, and compare their curves by temperature or step by step.
 
 The browser saves one study, which all its tabs share, so an example asks before it replaces yours.

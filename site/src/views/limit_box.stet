@@ -11,9 +11,7 @@ pub view LimitBox(
   on.grab: (List<Edge>, PointerEvent),
   on.move: Limits,
 ) {
-  low = plot.point(limits.min_density.units, limits.min_stiffness)
-  high = plot.point(limits.max_density.units, limits.max_stiffness)
-  box = Area { left: low.x, top: high.y, right: high.x, bottom: low.y }
+  box = area_of(limits, plot)
 
   <path class="shut-out" d="{outline(plot.area())} {outline(box)}"/>
   <path class="limit-box" d={outline(box)}/>
@@ -51,6 +49,12 @@ pub view LimitBox(
       />
     }
   }
+}
+
+pub fn area_of(limits: Limits, plot: Plot) -> Area {
+  low = plot.point(limits.min_density.units, limits.min_stiffness)
+  high = plot.point(limits.max_density.units, limits.max_stiffness)
+  Area { left: low.x, top: high.y, right: high.x, bottom: low.y }
 }
 
 view EdgeShape(box: Area, edge: Edge) {

@@ -24,11 +24,16 @@ fn plot_for(extent: Extent) -> Plot {
 // What a drag began with. If it holds no edges, it draws a new box.
 data Grip { edges: List<Edge>, limits: Limits }
 
+// A new box that couldn't hold a dot comes from a click that slipped, or a finger at rest.
+const least_box_pixels = 10.0
+
 fn limits_after(pull: Pull<Grip>, plot: Plot) -> Limits {
   (from, to, before) = (pull.from, pull.to, pull.held.limits)
   if pull.held.edges.is_empty() {
-    return before.with_densities(plot.x.nearest(from.x), plot.x.nearest(to.x))
+    drawn = before.with_densities(plot.x.nearest(from.x), plot.x.nearest(to.x))
       .with_stiffnesses(plot.y.nearest(from.y), plot.y.nearest(to.y))
+    box = limit_box.area_of(drawn, plot)
+    return if min(box.width(), box.height()) < least_box_pixels { before } else { drawn }
   }
 
   var after = copy before

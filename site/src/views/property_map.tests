@@ -207,3 +207,12 @@ test "a box that's drawn has room in it, and any fair-sized one is kept" (
   (x, y) = (from.0.clamp(42, 374), from.1.clamp(10, 248))
   expect box_drawn(Limits {}, (x, y), (x + 14, y + 14)) != Limits {}
 }
+
+test "Escape gives up a drag, though an arrow key was pressed on the way" {
+  tab = open_tab("/")
+  start_drag(tab, (4.2, 75.0), (3.0, 75.0))
+  tab.press("left")
+  tab.press("escape")
+  tab.pointer_up()
+  expect limits_note(tab) == no_limits
+}

@@ -61,3 +61,24 @@ test "neither chart moves while it's dragged on, at any size of window" {
     tab.click("Undo")
   }
 }
+
+test "whatever is pressed during a drag, none of the drag is saved until it's let go" {
+  (tab, other) = (open_tab("/"), open_tab("/"))
+  chart = each("#map", "#profile")
+  (x, y) = grab(tab, chart)
+  for (control, key) in [
+    ("Maximum density", "left"),
+    ("Bond at step 4", "space"),
+    ("Add a step", "enter"),
+    (css(".finalists li:first-child .pin"), "enter"),
+  ] {
+    tab.point_at(css(chart), x, y * 0.7)
+    expect counts(tab) != "11 28 9"
+    tab.press_in(control, key)
+    expect counts(other) == "11 28 9"
+  }
+
+  tab.press("escape")
+  tab.pointer_up()
+  expect counts(tab) == "11 28 9" and tab.is_disabled("Undo")
+}

@@ -23,11 +23,12 @@ pub live finalists = @study.pins.finalists(@findings)
 pub live can_undo = @history.can_undo()
 pub live can_redo = @history.can_redo()
 
-// Makes a change as one step that can be undone, and saves it.
+// Makes a change as one step that can be undone, and saves it. Like undo and redo, it does nothing
+// during a drag, which may yet be given up.
 pub fn change(make_change: fn(edit Study)) {
-  var changed = copy @study
+  if @is_previewing { return }
+  var changed = copy @saved.value
   make_change(edit changed)
-  @draft = none
   if changed == @saved.value { return }
   @history.record(@saved.value)
   @saved.set(changed)
@@ -41,7 +42,8 @@ pub fn preview(make_change: fn(edit Study)) {
 }
 
 pub fn keep_preview() {
-  change(_ => {})
+  previewed = @draft.take() else return
+  change(study => study = copy previewed)
 }
 
 pub fn drop_preview() { @draft = none }

@@ -175,3 +175,17 @@ test "Ctrl+Z takes back a new step, whose name has the focus" {
   tab.press("ctrl+shift+z")
   expect tab.count(css(".step")) == 6
 }
+
+test "a change can still be undone after an arrow key has been held across the plot" {
+  set_time_limit(3m)
+  tab = open_tab("/")
+  enter(tab, "Temperature of step 1", "600")
+  tab.focus("Maximum density")
+  tab.key_down("left")
+  for _ in 1..220 { tab.key_repeat("left") }
+  tab.key_up("left")
+  expect tab.attribute("Maximum density", "aria-valuetext") == "2.00 g/cm³"
+
+  for _ in 0..221 { tab.press("ctrl+z") }
+  expect tab.value("Temperature of step 1") == "520" and counts(tab) == "11 28 9"
+}

@@ -6,7 +6,8 @@ import ./examples { Example }
 import ./rules/screening
 import ./study { Study }
 
-var history = undo.History<Study>.new(max_steps: 200)
+// No step is forgotten. A study is small, and an arrow key that's held makes hundreds of steps.
+var history = undo.History<Study>.new(max_steps: Size.largest())
 
 // Once another tab has saved, undoing this tab's changes would erase that one's too.
 live saved =

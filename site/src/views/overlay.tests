@@ -226,3 +226,17 @@ test "step by step, every point of every line is the model's" {
     }
   }
 }
+
+test "the keys can read off the mismatch at a temperature, as the pointer can" {
+  tab = open_tab("/")
+
+  // The first press starts at the cold end, which is −40 °C.
+  tab.press_in("Mismatch against temperature", "right")
+  for _ in 0..25 { tab.press("shift+right") }
+  for _ in 0..5 { tab.press("left") }
+  expect cards(tab) == [
+    "Aster 33 −27.5 ppm at 205 °C",
+    "Osprey 33 −41.5 ppm at 205 °C",
+    "Alder 34 3.0 ppm at 205 °C",
+  ]
+}

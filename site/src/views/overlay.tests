@@ -240,3 +240,24 @@ test "the keys can read off the mismatch at a temperature, as the pointer can" {
     "Alder 34 3.0 ppm at 205 °C",
   ]
 }
+
+test "on every chart, the keys go from end to end, and the reading ends as the focus leaves" {
+  tab = open_tab("/")
+  enter(tab, "Temperature of step 2", "60")
+  enter(tab, "Temperature of step 4", "50")
+  (axis, charts, ends) =
+    each(("By temperature", 2, ("−40 °C", "60 °C")), ("Step by step", 1, ("60 °C", "−40 °C")))
+  tab.click(axis)
+  verdicts = cards(tab)
+  expect tab.count(css(".overlay svg")) == charts
+  for nth in 1..=charts {
+    tab.press_in(css(".overlay figure:nth-child({nth}) svg"), "left")
+    tab.press("left")
+    expect cards(tab).all(card => card.ends_with("ppm at {ends.0}"))
+    for _ in 0..31 { tab.press("shift+right") }
+    expect cards(tab).all(card => card.ends_with("ppm at {ends.1}"))
+    expect tab.count(css(".overlay .cursor")) == charts
+    tab.press("tab")
+    expect cards(tab) == verdicts
+  }
+}

@@ -8,7 +8,8 @@ data is made up,** so don't choose a real glass by it.
 2. Read the ranking. A glass that has failed or is untested says why, and its name opens its sheet.
 3. Drag limits on the plot of density and stiffness. The arrow keys move an edge too, and Escape
    gives up a drag. A new box that's too small to hold a dot is taken for a slip, and ignored.
-4. Pin up to five finalists, and compare their curves by temperature or step by step.
+4. Pin up to five finalists, and compare their curves by temperature or step by step. Point at a
+   chart, or tab to it and use the arrow keys, to read off each one's mismatch.
 
 The browser saves one study, which all its tabs share, so an example asks before it replaces yours.
 Each change can be undone, and Ctrl+Z does that from a field too. The lists download as CSV.

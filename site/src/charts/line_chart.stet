@@ -15,7 +15,7 @@ pub data Line {
 }
 
 // `allowed` is a band to shade on both sides of zero. `cursor` is the x at which to draw a rule,
-// and `on.point` has the x that the pointer is at.
+// and `on.point` has the x that the pointer is at. An arrow key moves it by `key_step`.
 pub view LineChart(
   lines: [Line],
   domain: (F64, F64),
@@ -24,6 +24,7 @@ pub view LineChart(
   y_title: Str,
   allowed: Ppm? = none,
   cursor: F64?,
+  key_step: F64 = 1.0,
   on.point: F64?,
   ...svg,
 ) {
@@ -35,14 +36,24 @@ pub view LineChart(
     heights_for(lines, allowed),
   )
 
-  fn point_at(pixel: F64) { on.point(@plot.x.value(pixel).clamp(domain.0, domain.1)) }
+  fn point_at(x: F64) { on.point(x.clamp(domain.0, domain.1)) }
 
   <Chart
     extent={edit @extent}
-    role="img"
-    on.pointerdown={point_at(event.x)}
-    on.pointermove={point_at(event.x)}
+    role="slider"
+    tabindex="0"
+    aria-valuemin={domain.0}
+    aria-valuemax={domain.1}
+    aria-valuenow={cursor else domain.0}
+    on.pointerdown={point_at(@plot.x.value(event.x))}
+    on.pointermove={point_at(@plot.x.value(event.x))}
     on.pointerleave={on.point(none)}
+    on.keydown={
+      steps = chart.arrow_step(event) else return
+      event.prevent_default()
+      point_at(cursor.map(x => x + F64(steps) * key_step) else domain.0)
+    }
+    on.blur={on.point(none)}
     ...
   >
     area = @plot.area()

@@ -88,7 +88,7 @@ view LineNotes() {
   </div>
 }
 
-// While the pointer is on a chart, the card has the mismatch there in place of the verdict.
+// While a chart is being read, the card has the mismatch there in place of the verdict.
 view Card(finalist: Finalist, pointed: Int?) {
   name = finalist.finding.glass.name
 

@@ -10,7 +10,7 @@ import ../rules/process { Step }
 import ../rules/screening { Demands }
 import ../words
 
-// `pointed` is the temperature that the pointer is over, in either chart.
+// `pointed` is the temperature that the pointer or the arrow keys are at, in either chart.
 pub view ByTemperature(finalists: [Finalist], demands: Demands, partner: Str, edit pointed: Int?) {
   live span = demands.process.bonded_span()
   live domain = domain_for(@span)
@@ -86,6 +86,8 @@ pub view ByStep(finalists: [Finalist], demands: Demands, edit pointed: Int?) {
         y_title={mismatch_title}
         allowed={demands.tolerance}
         cursor={if @pointed is none { none } else { @cursor }}
+        key_step={0.01}
+        aria-valuetext={@pointed.map(words.degrees)}
         on.point={point_at(value)}
       />
     </figure>

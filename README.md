@@ -12,7 +12,9 @@ data is made up,** so don't choose a real glass by it.
    chart, or tab to it and use the arrow keys, to read off each one's mismatch.
 
 The browser saves one study, which all its tabs share, so an example asks before it replaces yours.
-Each change can be undone, and Ctrl+Z does that from a field too. The lists download as CSV.
+What you type counts once you press Enter or leave the field. Each change can be undone, by Ctrl+Z
+from a field too, until the page is reloaded or another tab changes the study. During a drag, nothing
+else changes it. The lists download as CSV.
 
 It's written in Stet, whose pages are experimental. It has no server, and has been tried only in
 Chromium.
@@ -21,6 +23,29 @@ Chromium.
     stet test           # needs Node 22.15 or later, and Chromium
     stet prove
     stet release        # writes the site to site/dist
+
+## Questions for the owner
+
+The brief doesn't settle these, and each could mislead someone. The figures are for the study that
+the page opens with, unless another is named.
+
+1. **Should stretching be reported by itself?** A glass is labeled by its largest mismatch alone, and
+   one allowance serves both directions, though glass cracks sooner when it's stretched. In the Kovar
+   example, Kelp 50 is "squeezed" by 130 ppm, and only its chart shows that it's also stretched
+   by 61.
+2. **Should a glass that softens or is untested show the mismatch that's known?** It has no figure.
+   So Vesper 36 (118 ppm) and Raven 89 (2,375 ppm) both just soften. Gannet 100 is just untested,
+   though it's 2,424 ppm out where it was measured, and no further measurement could pass it. Nor
+   could one pass an untested glass that's outside the plot's limits.
+3. **Should a process that ends at a cold bond get a warning?** Bond at "Cold test", and 30 glasses
+   pass with 0.0 ppm. That follows the rules, but is more likely a slip.
+4. **Should the CSV file say more?** It leaves out which way a mismatch goes, and the page's warning
+   that the pair never cools.
+5. **Should there be several saved studies?** Once an example has replaced yours and Undo has gone,
+   so has your study.
+6. **Should the page say when saved work no longer fits?** A study that can't be read gives way to
+   the first example without a word. A pinned glass that's since been renamed in the catalog keeps
+   its place among the five, unseen, until "Unpin all". Using the page can cause neither.
 
 ## Its rules
 
@@ -58,7 +83,8 @@ it never panics, or what a view puts on the screen.
 - A curve goes through each of its readings, is straight between them, and has no value before the
   first or after the last.
 - A mismatch is the partner's change of length less the glass's, with that sign. A glass is called
-  "stretched" just when it shrinks more than its partner, and "squeezed" just when it shrinks less.
+  "stretched" just when it has shrunk more than its partner at its worst mismatch, and "squeezed"
+  just when it has shrunk less. At other temperatures it may be the opposite.
 - The worst mismatch is one that the bonded pair really meets, and it meets none that's larger, even
   at a fraction of a degree. There's no figure just when a curve doesn't cover the process.
 
@@ -72,14 +98,16 @@ it never panics, or what a view puts on the screen.
   mismatch comes first, and glasses with no figure come last. The ranking that they're taken from
   keeps ties in the catalog's order.
 - The reason of a failed or untested glass has a sentence for each fault that it has, and for no
-  other. The first is one that put it on its list. The faults' figures are right too, but the wording
-  of each sentence is only tested.
+  other. The first is one that put it on its list. Mismatch counts as a fault only for a glass that
+  has a figure for it. The faults' figures are right too, but how a sentence words and quotes them is
+  only tested.
 
 **The charts' lines** (charts/traces, charts/timeline)
 
 - A material's line stays within its measured range, and a line of mismatch within both ranges.
 - A line covers all of the span it's asked for that was measured. It has a corner at every bend, and
-  the exact value at every whole degree.
+  the exact value at every whole degree. But lines are measured from the bond, so a material that
+  wasn't measured at the bonding temperature has none.
 - Step by step, there's a stretch for each step after the bond, with those same corners. A step that
   holds its temperature is level.
 - The proofs stop at degrees and ppm. Which curves and span a chart asks for, where a temperature

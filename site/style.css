@@ -152,6 +152,7 @@ html, body { background: var(--desk) }
 .overlay figcaption span { display: inline-flex; align-items: center; gap: 5px; font-weight: 400; color: var(--muted-foreground) }
 .overlay figcaption span::before { content: "" }
 .overlay svg { touch-action: pan-y }
+.overlay svg:not(:focus-visible) { outline: none }
 .partner-key::before { width: 16px; height: 6px; border-radius: 3px; background: var(--partner) }
 .allowed-key::before { width: 14px; height: 11px; background: var(--passed); opacity: .2 }
 .worst-key::before { width: 7px; height: 7px; border-radius: 50%; background: currentColor }

@@ -13,7 +13,11 @@ import ./views/study_drag
 import ./views/undo_keys
 
 view Page() {
-  <div class="page" style.min-height="{study_drag.least_page_height}px" on.keydown={undo_keys.press(event)}>
+  <div
+    class="page"
+    style.min-height="{study_drag.least_page_height}px"
+    on.keydown={undo_keys.press(event)}
+  >
     <header class="masthead">
       <img src="/icon.svg" alt="" width="40" height="40"/>
       <hgroup>

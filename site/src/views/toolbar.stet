@@ -54,9 +54,7 @@ pub view Toolbar() {
     <menus.Menu>
       view label() { "Examples" <Icon name={icons.chevron_down}/> }
       for example in Example.all {
-        <menus.MenuItem on.click={open_example(example)}>
-          {example.label}
-        </menus.MenuItem>
+        <menus.MenuItem on.click={open_example(example)}>{example.label}</menus.MenuItem>
       }
     </menus.Menu>
     <button on.click={download()}><Icon name={icons.download}/>"Download CSV"</button>

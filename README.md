@@ -24,28 +24,11 @@ Chromium.
     stet prove
     stet release        # writes the site to site/dist
 
-## Questions for the owner
+## A question for the owner
 
-The brief doesn't settle these, and each could mislead someone. The figures are for the study that
-the page opens with, unless another is named.
-
-1. **Should stretching be reported by itself?** A glass is labeled by its largest mismatch alone, and
-   one allowance serves both directions, though glass cracks sooner when it's stretched. In the Kovar
-   example, Kelp 50 is "squeezed" by 130 ppm, and only its chart shows that it's also stretched
-   by 61.
-2. **Should a glass that softens or is untested show the mismatch that's known?** It has no figure.
-   So Vesper 36 (118 ppm) and Raven 89 (2,375 ppm) both just soften. Gannet 100 is just untested,
-   though it's 2,424 ppm out where it was measured, and no further measurement could pass it. Nor
-   could one pass an untested glass that's outside the plot's limits.
-3. **Should a process that ends at a cold bond get a warning?** Bond at "Cold test", and 30 glasses
-   pass with 0.0 ppm. That follows the rules, but is more likely a slip.
-4. **Should the CSV file say more?** It leaves out which way a mismatch goes, and the page's warning
-   that the pair never cools.
-5. **Should there be several saved studies?** Once an example has replaced yours and Undo has gone,
-   so has your study.
-6. **Should the page say when saved work no longer fits?** A study that can't be read gives way to
-   the first example without a word. A pinned glass that's since been renamed in the catalog keeps
-   its place among the five, unseen, until "Unpin all". Using the page can cause neither.
+**Should an untested glass say "also stretched" too?** It doesn't, since only a glass with a worst
+mismatch has a greatest stretch. In the Kovar example, Umber 52 is "at least 111.0 ppm" and
+"squeezed", and only its chart shows that it's stretched by 80 ppm where it was measured.
 
 ## Its rules
 
@@ -58,20 +41,35 @@ the page opens with, unless another is named.
   2. *Untested,* if the bonded pair leaves the measured range of its curve or the partner's.
   3. *Failed,* if its worst mismatch is over what's allowed, or it's outside the limits on the plot.
   4. *Passed.* A glass that's exactly on a limit passes.
+- **A worst mismatch is the larger of the greatest stretch and the greatest squeeze.** A glass's
+  sheet gives both, or says "Never stretched" or "Never squeezed". In the lists, a glass that's
+  "squeezed" at its worst and is stretched anywhere adds "also stretched". The ranking and the
+  allowance go by the worst mismatch alone. Of equal figures, the coldest is always the one given.
+- **An untested glass has an "at least" figure:** its largest mismatch over those temperatures of the
+  bonded pair at which both curves were measured. Measuring further could never make it smaller.
+  There's none if either material wasn't measured at the bond. The untested list has the smallest
+  figure first and those with none last, with ties in the catalog's order. A figure that's over the
+  allowance is a fault, but the glass stays untested.
+- **A glass that softens has no figure** of any kind.
+- **The CSV file** has each glass's whole reason, and then the direction of its worst mismatch
+  (blank at zero), its greatest stretch and squeeze (0.0 if there's none) and its "at least" figure.
+  An untested glass fills only the last. The study's rows include each warning that the page shows.
 
 The brief leaves some things open, and this is how they were decided:
 
 - A glass that both softens and lacks measurements has failed, since no curve is needed to know
   that. An untested glass stays untested when it's outside the plot's limits.
 - A reason names every fault, and not just the one that decided the list: softening, each curve that
-  falls short, the mismatch, and each limit on the plot. A glass that softens or is untested has no
-  figure for its mismatch, so that one can't be named.
+  falls short, the mismatch if there's a figure for it, and each limit on the plot.
 - A step before the bond can soften a glass. It adds no mismatch, and needs no measurements.
 - No cooling step is assumed. If the bonded pair never gets down to 30 °C, the page warns of that,
-  and offers to add one.
+  and offers to add one. If the pair never leaves the bonding temperature, it warns of that too.
 - The brief ranks without a cutoff. "Mismatch allowed" adds one, and leaving it blank takes it away.
 - A process has up to 12 steps, in whole degrees from −100 to 900 °C. How long a step lasts plays no
   part.
+- There's one saved study. One that can't be read gives way to the first example without a word. A
+  pinned glass that's since been renamed in the catalog keeps its place among the five, unseen,
+  until "Unpin all".
 
 ## What's proved
 

@@ -84,3 +84,12 @@ test "a process that never cools gets a warning, and a way to mend it" {
   expect temperatures(tab) == "520 380 260 20"
   expect tab.count(css(".caution")) == 0
 }
+
+const never_changes = "The temperature never changes after the bond, so these matches mean nothing."
+
+test "bonding at the last, cold step gets a warning, though thirty glasses pass" {
+  tab = open_tab("/")
+  tab.click("Bond at step 5")
+  expect counts(tab) == "30 11 7"
+  expect tab.texts(css(".caution p")) == [never_changes]
+}

@@ -29,6 +29,22 @@ pub fn ranking(choices: Choices) -> List<Row> {
     .sorted_by(row => (row.worst is none, row.worst?.tenths.abs() else 0))
 }
 
+pub fn warnings(choices: Choices) -> List<Text> {
+  bonded = choices.steps[choices.bond..]
+  var found = List<Text>()
+  if bonded.all(celsius => celsius == bonded[0]) {
+    found.push("The temperature never changes after the bond, so these matches mean nothing.")
+  }
+
+  if bonded.all(celsius => celsius > 30) {
+    found.push(
+      "The bonded pair never cools to room temperature, so these matches may look better than they are."
+    )
+  }
+
+  found
+}
+
 fn row_for(glass: Glass, choices: Choices) -> Row {
   hottest = choices.steps.max() else panic("there's a step")
   softens = hottest >= glass.softens_at

@@ -1,5 +1,6 @@
 import test_tabs { BrowserTab, css, open_tab }
-import ./reading { counts, enter, open_list, row_of }
+import ../model { Choices }
+import ./reading { counts, enter, load, open_list, row_of, warnings }
 
 with test_tabs
 
@@ -91,5 +92,35 @@ test "bonding at the last, cold step gets a warning, though thirty glasses pass"
   tab = open_tab("/")
   tab.click("Bond at step 5")
   expect counts(tab) == "30 11 7"
-  expect tab.texts(css(".caution p")) == [never_changes]
+  expect warnings(tab) == [never_changes]
+}
+
+test "a single degree ends the warning that nothing changes" {
+  tab = open_tab("/")
+  load(tab, Choices { steps: [20, 20], bond: 0 })
+  expect warnings(tab) == [never_changes]
+  enter(tab, "Temperature of step 2", "21")
+  expect warnings(tab).is_empty()
+}
+
+test "a single hot step has both warnings, and cooling mends both" {
+  tab = open_tab("/")
+  load(tab, Choices { steps: [380], bond: 0 })
+  expect warnings(tab).size == 2 and warnings(tab)[0] == never_changes
+  tab.click("Cool to 20 °C")
+  expect warnings(tab).is_empty()
+}
+
+// These have holds, returns and steps before the bond, on both sides of what counts as cool.
+test "every short process has just the warnings that the model gives it" {
+  set_time_limit(2m)
+  tab = open_tab("/")
+  for pattern in 0..8 {
+    steps = [1, 2, 4].map(bit => 30 + pattern / bit % 2)
+    for bond in 0..3 {
+      choices = Choices { steps, bond }
+      load(tab, choices)
+      expect warnings(tab) == model.warnings(choices)
+    }
+  }
 }

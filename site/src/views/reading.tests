@@ -1,10 +1,14 @@
 // Helpers that read the page back. The figures that the page tests expect were worked out by a
 // separate program, in exact fractions.
+import json
 import test_tabs { BrowserTab, css }
 import ../catalog/partners { Partner }
 import ../model { Choices, Peak, Row }
+import ../rules/curve { Celsius }
 import ../rules/glass { Density }
 import ../rules/limits { Edge, Limits }
+import ../rules/process { Process }
+import ../study { Study, Tolerance }
 
 // How many glasses the three tabs say have passed, have failed and are untested.
 pub fn counts(tab: BrowserTab) -> Text { tab.texts(css(".ranking .count")).join(" ") }
@@ -22,6 +26,22 @@ pub fn enter(tab: BrowserTab, field: Str, text: Str) {
   tab.type(field, text)
   tab.press("enter")
 }
+
+// Puts a whole study on the page at once, as if another tab had saved it.
+pub fn load(tab: BrowserTab, choices: Choices, pinned: [Text] = [], step_name: Str = "") {
+  steps = choices.steps.map(celsius => (Text(step_name), Celsius(celsius)))
+  var study = Study {
+    partner: choices.partner,
+    process: Process.of(steps, choices.bond) else panic("the test's process is valid"),
+    tolerance: choices.tolerance.map(ppm => Tolerance(ppm)),
+    limits: choices.limits,
+  }
+
+  for name in pinned { expect study.pins.toggle(name) }
+  tab.store(:local, "study", json.encode(study))
+}
+
+pub fn warnings(tab: BrowserTab) -> List<Text> { tab.texts(css(".caution p")) }
 
 pub fn number_in(tab: BrowserTab, selector: Str, attribute: Str) -> F64 {
   tab.attribute(css(selector), attribute)?.to_float() else panic("{selector} has no {attribute}")
@@ -67,8 +87,10 @@ pub fn pin(tab: BrowserTab, name: Str) {
 
 pub fn cards(tab: BrowserTab) -> List<Text> { tab.texts(css(".finalists li")) }
 
-// Expects every row of the three lists, their counts and the plot's dots to be the model's.
+// Expects every row of the three lists, their counts, the plot's dots and the warnings to be the
+// model's.
 pub fn expect_lists(tab: BrowserTab, choices: Choices) {
+  expect warnings(tab) == model.warnings(choices)
   ranking = model.ranking(choices)
   expect counts(tab)
     == model.lists.map(list => "{ranking.count(row => row.list == list)}").join(" ")

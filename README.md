@@ -116,7 +116,8 @@ it never panics, or what a view puts on the screen.
 - Adding, removing, moving or renaming a step, setting its temperature and choosing the bond each
   make just that change. Only the last changes which step is the bond. They do nothing only if the
   step or its new place doesn't exist, the process is full, or the step to remove is the bond.
-- A process counts as having cooled just when some step from the bond on is at 30 °C or below.
+- A process has the warning about cooling just when no step from the bond on is at 30 °C or below,
+  and the other just when the bonded pair meets no temperature but the bond's.
 - A limit goes where it's put, as far as the end of the plot. At the opposite limit it stops if it's
   moved by the keys, and trades places if it's dragged. The other axis stays as it was.
 - The finalists are just the pinned glasses of the catalog, in the ranking's order, whatever their

@@ -5,7 +5,7 @@ import ./rules/faults { Fault }
 import ./rules/glass { Density }
 import ./rules/limits { Edge, Limits }
 import ./rules/mismatch { Worst }
-import ./rules/process { Process, Step }
+import ./rules/process { Process, Step, Warning }
 import ./rules/screening { Finding }
 import ./study { Study }
 
@@ -26,6 +26,14 @@ pub fn ppm(amount: Ppm) -> Text { "{amount} ppm".replace("-", "−") }
 
 pub fn step_name(step: Step) -> Text {
   if step.name.is_blank() { "Unnamed step" } else { step.name }
+}
+
+pub fn warning(kind: Warning) -> Str {
+  match kind {
+    :never_changes => "The temperature never changes after the bond, so these matches mean nothing."
+    :never_cools =>
+      "The bonded pair never cools to room temperature, so these matches may look better than they are."
+  }
 }
 
 pub fn limit(limits: Limits, edge: Edge) -> Text {

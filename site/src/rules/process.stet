@@ -68,11 +68,23 @@ pub fn Process.hottest(self) -> Step {
   @steps.max_by(step => step.celsius) else panic("a process has a bonding step")
 }
 
-// A process that stays hot leaves out the shrinking that does most of the harm.
-pub fn Process.cools_after_bond(self) -> Bool {
-  claim result == any i in @bond..@steps.size { @steps[i].celsius <= 30 }
+// Why the matches for a process can't be taken at their word. One that stays at the bond has no
+// mismatch at all, and one that stays hot leaves out the shrinking that does most of the harm.
+pub type Warning = never_changes | never_cools
 
-  @bonded_span().low <= warm_room_celsius
+pub fn Process.warnings(self) -> List<Warning> {
+  claim result.has(:never_changes) == every celsius: Int {
+    if @passes_through(celsius) { celsius == @steps[@bond].celsius }
+  }
+
+  claim result.has(:never_cools) == every i in @bond..@steps.size { @steps[i].celsius > 30 }
+
+  span = @bonded_span()
+  prove @passes_through(span.low) and @passes_through(span.high)
+  var warnings = List<Warning>()
+  if span.low == span.high { warnings.push(:never_changes) }
+  if span.low > warm_room_celsius { warnings.push(:never_cools) }
+  warnings
 }
 
 pub fn Process.is_full(self) -> Bool { @steps.size == max_steps }

@@ -44,6 +44,6 @@ test "a full process takes no more steps" {
 }
 
 test "cooling before the bond doesn't count as cooling after it" {
-  expect not process_of([20, 300, 31], bond: 1).cools_after_bond()
-  expect process_of([20, 300, 30, 200], bond: 1).cools_after_bond()
+  expect process_of([20, 300, 31], bond: 1).warnings() == [:never_cools]
+  expect process_of([20, 300, 30, 200], bond: 1).warnings().is_empty()
 }

@@ -3,7 +3,7 @@ import icons { Icon }
 import extra/sortable { Sortable }
 import widgets/toasts
 import ../rules/curve { Celsius, Span, max_celsius, min_celsius }
-import ../rules/process { Step, max_steps, room_celsius }
+import ../rules/process { Step, Warning, max_steps, room_celsius }
 import ../state
 import ../words
 import ./profile { Profile }
@@ -42,7 +42,7 @@ pub view ProcessEditor() {
       "Mismatch counts over {words.range(@process.bonded_span())}. "
       "A glass has to stay hard at {words.degrees(@process.hottest().celsius)}."
     </p>
-    if not @process.cools_after_bond() { <CoolingWarning/> }
+    for warning in @process.warnings() { <Caution warning={warning}/> }
   </section>
 }
 
@@ -97,12 +97,10 @@ view StepFields(step: Step) {
   </div>
 }
 
-view CoolingWarning() {
+view Caution(warning: Warning) {
   <div class="caution" role="status">
-    <p>
-      "The bonded pair never cools to room temperature, so these matches may look better than they are."
-    </p>
-    if not @process.is_full() {
+    <p>{words.warning(warning)}</p>
+    if warning == :never_cools and not @process.is_full() {
       <button class="small" on.click={add_step("Cool")}>
         "Cool to {words.degrees(room_celsius)}"
       </button>

@@ -2,7 +2,7 @@ import test_tabs { BrowserTab, css, open_tab }
 import ../catalog/glasses
 import ../catalog/partners { Partner }
 import ../model { Choices }
-import ./reading { Ruler, cards, enter, number_in, open_list, pin, points_of, ruler }
+import ./reading { Ruler, cards, enter, load, number_in, open_list, pin, points_of, ruler }
 
 with test_tabs
 
@@ -260,4 +260,35 @@ test "on every chart, the keys go from end to end, and the reading ends as the f
     tab.press("tab")
     expect cards(tab) == verdicts
   }
+}
+
+fn notes(tab: BrowserTab) -> List<Text> { tab.texts(css(".line-notes p")) }
+
+// Whether the note at this position, from 1, begins with a dashed key. It's told by the room that
+// the key takes before the name.
+fn has_key(tab: BrowserTab, nth: Int) -> Bool {
+  note = ".line-notes p:nth-child({nth})"
+  tab.bounding_box(css("{note} strong")).x > tab.bounding_box(css(note)).x
+}
+
+test "on Kovar, Umber has its lines and key, and Egret says why it has neither" {
+  tab = open_tab("/")
+  kovar = Choices { partner: :kovar, steps: [470, 20, 150, -55], bond: 0, tolerance: 300 }
+  load(tab, kovar, pinned: ["Egret 36", "Umber 52"])
+  expect notes(tab) == [
+    "Egret 36: Measured from −60 to 300 °C, but the process needs −55 to 470 °C. "
+      + "There's no line because it wasn't measured at 470 °C.",
+    "Umber 52: Measured from 20 to 520 °C, but the process needs −55 to 470 °C.",
+  ]
+  expect not has_key(tab, 1) and has_key(tab, 2)
+  for chart in ["#expansion", "#mismatch"] {
+    expect points_of(tab, "{trace_of(chart, "Umber 52")}.dashed polyline").size > 1
+  }
+}
+
+test "a partner that wasn't measured at the bond is named as why there's no line of mismatch" {
+  tab = open_tab("/")
+  load(tab, Choices { partner: :polyimide, steps: [470, 20], bond: 0 }, pinned: ["Aster 33"])
+  expect notes(tab)[0]
+    .ends_with("There's no line of mismatch because polyimide wasn't measured at 470 °C.")
 }

@@ -292,3 +292,53 @@ test "a partner that wasn't measured at the bond is named as why there's no line
   expect notes(tab)[0]
     .ends_with("There's no line of mismatch because polyimide wasn't measured at 470 °C.")
 }
+
+// A line of one point can't be seen.
+fn has_line(tab: BrowserTab, chart: Str, name: Str) -> Bool {
+  strokes = "{trace_of(chart, name)} polyline"
+  List
+    .filled_by(tab.count(css(strokes)), i => points_of(tab, "{strokes}:nth-of-type({i + 1})"))
+    .any(points => points.size > 1)
+}
+
+// Polyimide's measurements end at 460 °C, and Egret's at 300 °C. Kestrel softens at 525 °C.
+test "a key stands for a line that's drawn, and each line that's missing is explained" {
+  set_time_limit(2m)
+  partner = each(Partner.silicon, Partner.polyimide)
+  (axis, charts) =
+    each(("By temperature", ["#expansion", "#mismatch"][..]), ("Step by step", ["#history"][..]))
+  tab = open_tab("/")
+  tab.click(axis)
+  processes: List<List<Int>> = [
+    [250, 20],
+    [470, 20],
+    [559, 20],
+    [300, 400],
+    [300, 300, 400],
+    [460, 500],
+    [20],
+    [470, 470],
+  ]
+  for steps in processes {
+    choices = Choices { partner, steps, bond: 0 }
+    names: List<Text> = ["Aster 33", "Egret 36", "Kestrel 33"]
+    load(tab, choices, pinned: names)
+    shown = notes(tab)
+    for row in model.ranking(choices).filter(it => names.has(it.glass.name)) {
+      drawn = charts.count(chart => has_line(tab, chart, row.glass.name))
+      position = shown.find_where(note => note.starts_with(row.glass.name))
+      note = position.map(i => shown[i]) else ""
+      is_dashed = drawn > 0 and row.list != "Passed"
+      expect (position is some(i) and has_key(tab, i + 1)) == is_dashed
+      expect note.contains("There's no line") == (drawn < charts.size)
+      for (material, curve) in [("it", row.glass.curve), ("polyimide", partner.curve())] {
+        expect note.contains("because {material} wasn't measured at {steps[0]} °C.")
+          == (model.growth_at(curve, choices, steps[0]) is none)
+      }
+    }
+
+    if axis == "By temperature" {
+      expect tab.is_visible(css(".partner-key")) == has_line(tab, "#expansion", partner.label)
+    }
+  }
+}

@@ -67,6 +67,8 @@ The brief leaves some things open, and this is how they were decided:
 - The brief ranks without a cutoff. "Mismatch allowed" adds one, and leaving it blank takes it away.
 - A process has up to 12 steps, in whole degrees from −100 to 900 °C. How long a step lasts plays no
   part.
+- A finalist that's missing from a chart says why, and names each material that wasn't measured at
+  the bond. A line of one point counts as missing. Only a line that's drawn has a key.
 - There's one saved study. One that can't be read gives way to the first example without a word. A
   pinned glass that's since been renamed in the catalog keeps its place among the five, unseen,
   until "Unpin all".

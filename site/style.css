@@ -157,8 +157,9 @@ html, body { background: var(--desk) }
 .allowed-key::before { width: 14px; height: 11px; background: var(--passed); opacity: .2 }
 .worst-key::before { width: 7px; height: 7px; border-radius: 50%; background: currentColor }
 
+.line-notes { margin-top: 8px }
 .line-notes:empty { display: none }
-.line-notes p::before { content: ""; display: inline-block; width: 18px; margin: 0 6px 3px 0; border-top: 2px dashed var(--ink) }
+.dashed-key::before { content: ""; display: inline-block; width: 18px; margin: 0 6px 3px 0; border-top: 2px dashed var(--ink) }
 
 .trace polyline { fill: none; stroke: var(--ink); stroke-width: 2; stroke-linecap: round; stroke-linejoin: round }
 .trace.dashed polyline { stroke-dasharray: 5 5 }

@@ -101,3 +101,29 @@ fn sentence(fault: Fault, partner: Partner) -> Text {
 fn shortfall(measured: Span, needed: Span) -> Text {
   "{range(measured)}, but the process needs {range(needed)}"
 }
+
+// Why a glass is missing from a chart. Every line starts from the bond, and a line of mismatch
+// needs the partner's curve as well as the glass's.
+pub fn why_no_line(glass: Curve, study: Study) -> Text {
+  var sentences = List<Text>()
+  if gap_at_bond(glass, study.process) is some(gap) {
+    sentences.push("There's no line because it {gap}.")
+  } else if study.process.warnings().has(:never_changes) {
+    sentences.push("There's no line because the temperature never changes after the bond.")
+  }
+
+  if gap_at_bond(study.partner.curve(), study.process) is some(gap) {
+    sentences.push("There's no line of mismatch because {study.partner.noun()} {gap}.")
+  }
+
+  sentences.join(" ")
+}
+
+// What keeps a curve from being followed away from the bond, if anything does.
+fn gap_at_bond(curve: Curve, process: Process) -> Text? {
+  (bonded_at, needed) = (process.bonding().celsius, process.bonded_span())
+  if not curve.measured().has(bonded_at) { return "wasn't measured at {degrees(bonded_at)}" }
+  known = try curve.measured().shared_with(needed)
+  if known == needed or known.low < known.high { return none }
+  "wasn't measured beyond the bond at {degrees(bonded_at)}"
+}

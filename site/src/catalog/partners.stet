@@ -13,6 +13,9 @@ pub table Partner  | label: Str         | use: Str {
   steel            | "Stainless steel"  | "Foil substrates and frames"
 }
 
+// The label as it's written in the middle of a sentence. Kovar is a trade name.
+pub fn Partner.noun(self) -> Text { if self == :kovar { @label } else { @label.lower_ascii() } }
+
 const curves: List<Curve> = Partner.all.map(partner => invent_curve(partner))
 
 pub fn Partner.curve(self) -> Curve { curves[Int(self)] }

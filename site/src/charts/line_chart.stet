@@ -14,6 +14,9 @@ pub data Line {
   marks: List<Sample> = [],
 }
 
+// A stroke of one point can't be seen.
+pub fn Line.is_drawn(self) -> Bool { @strokes.any(stroke => stroke.size > 1) }
+
 // `allowed` is a band to shade on both sides of zero. `cursor` is the x at which to draw a rule,
 // and `on.point` has the x that the pointer is at. An arrow key moves it by `key_step`.
 pub view LineChart(

@@ -22,6 +22,16 @@ pub fn Span.has(self, celsius: Int) -> Bool { @low <= celsius <= @high }
 
 pub fn Span.contains(self, other: Span) -> Bool { @low <= other.low and other.high <= @high }
 
+pub fn Span.shared_with(self, other: Span) -> Span? {
+  claim every celsius: Int {
+    (result is some(shared) and shared.has(celsius)) == (@has(celsius) and other.has(celsius))
+  }
+
+  (low, high) = (max(@low, other.low), min(@high, other.high))
+  if low > high { return none }
+  Span { low, high }
+}
+
 // The first reading was taken at `start`. Between two readings, the curve is a straight line.
 pub data Curve { start: Celsius, readings: List<Reading> } where 2 <= readings.size <= 101
 

@@ -70,22 +70,8 @@ pub view Comparison() {
           />
         }
       </tabs.Panel>
-      <LineNotes/>
     }
   </section>
-}
-
-// Says why each dashed line is dashed, or missing.
-view LineNotes() {
-  <div class="line-notes">
-    for finalist in state.finalists key finalist.finding.glass.name {
-      if finalist.finding.verdict is :passed(_) { continue }
-      <p class="hint" data-color={finalist.color}>
-        <strong>"{finalist.finding.glass.name}: "</strong>
-        {words.reason(finalist.finding, state.study)}
-      </p>
-    }
-  </div>
 }
 
 // While a chart is being read, the card has the mismatch there in place of the verdict.

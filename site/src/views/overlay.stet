@@ -9,14 +9,15 @@ import ../rules/mismatch { Pair }
 import ../rules/process { Step }
 import ../rules/screening { Demands }
 import ../words
+import ./line_notes { LineNotes }
 
 // `pointed` is the temperature that the pointer or the arrow keys are at, in either chart.
 pub view ByTemperature(finalists: [Finalist], demands: Demands, partner: Str, edit pointed: Int?) {
   live span = demands.process.bonded_span()
   live domain = domain_for(@span)
   live cursor = @pointed.map(celsius => F64(celsius))
-  live expansions =
-    [partner_line(partner, demands)] + finalists.map(it => expansion_line(it, demands))
+  live partner_expansion = partner_line(partner, demands)
+  live expansions = finalists.map(it => expansion_line(it, demands))
   live mismatches = finalists.map(it => mismatch_line(it, demands))
 
   fn point_at(x: F64?) {
@@ -26,12 +27,13 @@ pub view ByTemperature(finalists: [Finalist], demands: Demands, partner: Str, ed
   <div class="overlay">
     <figure>
       <figcaption>
-        "Change of length since the bond " <span class="partner-key">{partner}</span>
+        "Change of length since the bond "
+        if @partner_expansion.is_drawn() { <span class="partner-key">{partner}</span> }
       </figcaption>
       <LineChart
         id="expansion"
         aria-label="Change of length against temperature"
-        lines={@expansions}
+        lines={[@partner_expansion] + @expansions}
         domain={@domain}
         ticks={temperature_ticks}
         x_title="Temperature, °C"
@@ -56,6 +58,7 @@ pub view ByTemperature(finalists: [Finalist], demands: Demands, partner: Str, ed
       />
     </figure>
   </div>
+  <LineNotes finalists={finalists} lines={@expansions + @mismatches}/>
 }
 
 pub view ByStep(finalists: [Finalist], demands: Demands, edit pointed: Int?) {
@@ -71,27 +74,28 @@ pub view ByStep(finalists: [Finalist], demands: Demands, edit pointed: Int?) {
 
   if @legs.is_empty() {
     <p class="empty">"No step comes after the bond."</p>
-    return
+  } else {
+    <div class="overlay">
+      <figure>
+        <MismatchCaption demands={demands}/>
+        <LineChart
+          id="history"
+          aria-label="Mismatch at each step from the bond on"
+          lines={@lines}
+          domain={(0.0, F64(@legs.size))}
+          ticks={step_ticks(@steps, _)}
+          x_title="Steps from the bond on, °C"
+          y_title={mismatch_title}
+          allowed={demands.tolerance}
+          cursor={if @pointed is none { none } else { @cursor }}
+          key_step={0.01}
+          aria-valuetext={@pointed.map(words.degrees)}
+          on.point={point_at(value)}
+        />
+      </figure>
+    </div>
   }
-  <div class="overlay">
-    <figure>
-      <MismatchCaption demands={demands}/>
-      <LineChart
-        id="history"
-        aria-label="Mismatch at each step from the bond on"
-        lines={@lines}
-        domain={(0.0, F64(@legs.size))}
-        ticks={step_ticks(@steps, _)}
-        x_title="Steps from the bond on, °C"
-        y_title={mismatch_title}
-        allowed={demands.tolerance}
-        cursor={if @pointed is none { none } else { @cursor }}
-        key_step={0.01}
-        aria-valuetext={@pointed.map(words.degrees)}
-        on.point={point_at(value)}
-      />
-    </figure>
-  </div>
+  <LineNotes finalists={finalists} lines={@lines}/>
 }
 
 const mismatch_title = "← squeezed · ppm · stretched →"

@@ -75,8 +75,10 @@ test "a glass that wasn't measured at the bond has no line, and a note says why"
   open_list(tab, "Untested")
   pin(tab, "Egret 36")
   expect tab.attribute(css("#mismatch polyline"), "points") == ""
-  expect tab.texts(css(".line-notes p"))
-    == ["Egret 36: Measured from −60 to 300 °C, but the process needs −40 to 380 °C."]
+  expect notes(tab) == [
+    "Egret 36: Measured from −60 to 300 °C, but the process needs −40 to 380 °C. "
+      + "There's no line because it wasn't measured at 380 °C.",
+  ]
 }
 
 test "pointing at a chart reads off each finalist's mismatch" {
@@ -341,4 +343,14 @@ test "a key stands for a line that's drawn, and each line that's missing is expl
       expect tab.is_visible(css(".partner-key")) == has_line(tab, "#expansion", partner.label)
     }
   }
+}
+
+test "a line that would be only a point says why" {
+  tab = open_tab("/")
+  load(tab, Choices { steps: [300, 400], bond: 0 }, pinned: ["Egret 36"])
+  expect notes(tab)[0]
+    .ends_with("There's no line because it wasn't measured beyond the bond at 300 °C.")
+  load(tab, Choices { steps: [300], bond: 0 }, pinned: ["Egret 36"])
+  expect notes(tab)
+    == ["Egret 36: There's no line because the temperature never changes after the bond."]
 }

@@ -27,3 +27,28 @@ test "on a phone, the labels of twelve steps don't touch" {
   tab.click("Step by step")
   expect touching(tab, "#history text") == []
 }
+
+// Fused silica on steel, with the most that can be allowed, has the longest figures on a y axis.
+test "no two labels of any chart touch, whatever the window, the steps and their names" {
+  set_time_limit(3m)
+  tab = open_tab("/")
+  tab.resize(each(320, 360, 800, 1280), 800)
+  tab.click("Step by step")
+  for count in [2, 3, 5, 8, 12] {
+    for name in ["", "Cool", "WWWW", "WWWWWWWWWWW", "陽極接合と冷却", "Anodic bond, under vacuum"] {
+      steps = List.filled_by(count, i => if i % 2 == 0 { 740 - i } else { -100 + i })
+      choices = Choices { partner: :steel, steps, bond: 0, tolerance: 20_000 }
+      load(tab, choices, pinned: ["Wren 5"], step_name: name)
+      expect touching(tab, "#history text") == []
+
+      // Labels are left out only if need be, and never at the ends.
+      labels = tab.texts(css("#history .x-axis .tick"))
+      expect labels.size * 2 >= min(count, 10)
+      expect labels[0].ends_with("740")
+      expect labels[labels.size - 1].ends_with(model.signed(steps[count - 1]))
+    }
+  }
+
+  tab.click("By temperature")
+  expect touching(tab, ".chart text") == []
+}

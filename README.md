@@ -69,6 +69,8 @@ The brief leaves some things open, and this is how they were decided:
   part.
 - A finalist that's missing from a chart says why, and names each material that wasn't measured at
   the bond. A line of one point counts as missing. Only a line that's drawn has a key.
+- The labels of "Step by step" never touch. Names are left out first, and then temperatures between
+  the first and the last.
 - There's one saved study. One that can't be read gives way to the first example without a word. A
   pinned glass that's since been renamed in the catalog keeps its place among the five, unseen,
   until "Unpin all".

@@ -25,7 +25,9 @@ pub view XAxis(plot: Plot, ticks: [Tick], title: Str) {
   <g class="axis x-axis" aria-hidden="true">
     for i, tick in ticks key i {
       <line x1={tick.pixel} x2={tick.pixel} y1={area.top} y2={area.bottom}/>
-      <text class="tick" x={tick.pixel} y={area.bottom + 14.0}>{tick.label}</text>
+      if not tick.label.is_empty() {
+        <text class="tick" x={tick.pixel} y={area.bottom + 14.0}>{tick.label}</text>
+      }
     }
     <text class="title" x={(area.left + area.right) / 2.0} y={area.bottom + 31.0}>{title}</text>
   </g>

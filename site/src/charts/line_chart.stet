@@ -34,7 +34,7 @@ pub view LineChart(
   var extent = chart.first_extent
   live plot = Plot(
     @extent,
-    Margins { left: 56.0, bottom: 38.0, top: 4.0 },
+    Margins { left: 66.0, bottom: 38.0, top: 4.0 },
     domain,
     heights_for(lines, allowed),
   )

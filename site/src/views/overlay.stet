@@ -1,12 +1,12 @@
 // The finalists' curves, drawn over one another.
 import ../charts/line_chart { Line, LineChart }
 import ../charts/plot { Scale, Tick }
+import ../charts/step_labels
 import ../charts/timeline { Leg }
 import ../charts/traces { Sample }
 import ../rules/curve { Span }
 import ../rules/finalists { Finalist }
 import ../rules/mismatch { Pair }
-import ../rules/process { Step }
 import ../rules/screening { Demands }
 import ../words
 import ./line_notes { LineNotes }
@@ -83,7 +83,7 @@ pub view ByStep(finalists: [Finalist], demands: Demands, edit pointed: Int?) {
           aria-label="Mismatch at each step from the bond on"
           lines={@lines}
           domain={(0.0, F64(@legs.size))}
-          ticks={step_ticks(@steps, _)}
+          ticks={step_labels.ticks(@steps, _)}
           x_title="Steps from the bond on, °C"
           y_title={mismatch_title}
           allowed={demands.tolerance}
@@ -117,19 +117,6 @@ fn domain_for(span: Span) -> (F64, F64) {
 }
 
 fn temperature_ticks(scale: Scale) -> List<Tick> { scale.ticks(48.0, words.signed) }
-
-// A step's name is left out where there's no room for it.
-fn step_ticks(steps: [Step], scale: Scale) -> List<Tick> {
-  letters_that_fit = (scale.pixel(1.0) - scale.pixel(0.0)) / 10.0
-  List.filled_by(steps.size, i => {
-    short = words.signed(steps[i].celsius)
-    long = "{steps[i].name} {short}".trim()
-    Tick {
-      pixel: scale.pixel(F64(i)),
-      label: if F64(long.char_count()) <= letters_that_fit { long } else { short },
-    }
-  })
-}
 
 pub fn pair_for(finalist: Finalist, demands: Demands) -> Pair {
   Pair {

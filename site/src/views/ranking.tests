@@ -1,5 +1,7 @@
-import test_tabs { css, open_tab, role }
-import ./reading { counts, enter, names, open_list, row_of }
+import test_tabs { BrowserTab, css, in_row, open_tab, role }
+import ../model { Choices }
+import ../rules/limits { Limits }
+import ./reading { counts, enter, load, names, open_list, row_of }
 
 with test_tabs
 
@@ -103,4 +105,34 @@ test "sorting by another column keeps each glass's rank" {
   tab = open_tab("/")
   tab.click(role(:button, "GPa"))
   expect tab.texts(css(".glasses tbody tr"))[0].starts_with("11 Larch 29")
+}
+
+const box = Limits { min_density: 2.4, max_density: 3.0, min_stiffness: 60, max_stiffness: 80 }
+
+// Here a glass can have five faults.
+const crowded = Choices { partner: :polyimide, steps: [559, 20], bond: 0, limits: box }
+
+// The height of each row, and the room that the table has for them under its headings.
+fn heights(tab: BrowserTab) -> (List<F64>, F64) {
+  rows = tab.bounding_boxes(css(".glasses tbody tr"))
+  table = tab.bounding_box(css(".glasses"))
+  (rows.map(row => row.height), table.y + table.height - rows[0].y)
+}
+
+test "long reasons leave room for four rows, and every fault is a click away" {
+  tab = open_tab("/")
+  tab.resize(1280, 800)
+  load(tab, crowded)
+  open_list(tab, "Failed")
+  (rows, room) = heights(tab)
+  expect rows[..4].sum() <= room
+  expect tab.texts(css(".glasses tbody tr:first-child strong"))
+    == ["Softens at 525 °C, and the process reaches 559 °C."]
+
+  tab.click(in_row("Kestrel 33", "3 more faults"))
+  expect tab.texts(css(".verdict")) == [
+    "Failed. Softens at 525 °C, and the process reaches 559 °C. "
+      + "Measured from −80 to 510 °C, but the process needs 20 to 559 °C. "
+      + "Polyimide was measured from 0 to 460 °C, but the process needs 20 to 559 °C. Too light.",
+  ]
 }

@@ -2,7 +2,7 @@ import random
 import test_tabs { BrowserTab, css, open_tab }
 import ./catalog/partners { Partner }
 import ./model { Choices }
-import ./views/reading { choices_on, enter, expect_lists, open_list }
+import ./views/reading { choices_on, enter, expect_lists, load, open_list }
 
 with test_tabs
 
@@ -16,6 +16,30 @@ test "the page and its three lists fit a phone, a tablet and a laptop" {
       expect not tab.overflows_horizontally(css(".glasses"))
     }
   }
+}
+
+// The places where a plain space, at which a line may break, parts a number from its unit.
+fn loose_units(tab: BrowserTab) -> List<Text> {
+  pieces = tab.screen().split(' ').list()
+  var loose = List<Text>()
+  for i in 1..pieces.size {
+    is_unit = ["°C", "ppm", "g/cm³", "GPa"].any(unit => pieces[i].starts_with(unit))
+    if is_unit and pieces[i - 1].bytes.last() is some(last) and last.is_digit() {
+      loose.push("{pieces[i - 1]} {pieces[i]}")
+    }
+  }
+
+  loose
+}
+
+test "nowhere can a line break between a number and its unit" {
+  tab = open_tab("/")
+  load(tab, Choices {}, pinned: ["Osprey 33", "Fulmar 40", "Vesper 36", "Juniper 49", "Egret 36"])
+  tab.press_in("Maximum density", "left")
+  open_list(tab, each(model.lists))
+  expect loose_units(tab) == []
+  tab.click(css(".glasses tbody tr:nth-child(2) .name"))
+  expect loose_units(tab) == []
 }
 
 test "random use never breaks the page, and leaves the lists right for what's chosen" {

@@ -18,7 +18,11 @@ pub data Choices {
 // A mismatch in tenths of a ppm, which is positive where the glass is stretched.
 pub data Peak { tenths: Int, celsius: Int }
 
-pub data Row { glass: Glass, list: Text, worst: Peak?, why: Text }
+pub data Row { glass: Glass, list: Text, worst: Peak?, faults: List<Text> }
+
+pub fn Row.why(self) -> Text {
+  if @faults.is_empty() { "Stays hard, and is within every limit." } else { @faults.join(" ") }
+}
 
 pub const lists: List<Text> = ["Passed", "Failed", "Untested"]
 
@@ -67,12 +71,9 @@ fn row_for(glass: Glass, choices: Choices) -> Row {
   if glass.stiffness < choices.limits.min_stiffness { why.push("Too flexible.") }
   if glass.stiffness > choices.limits.max_stiffness { why.push("Too stiff.") }
 
-  if why.is_empty() {
-    return Row { glass, list: "Passed", worst, why: "Stays hard, and is within every limit." }
-  }
-
+  if why.is_empty() { return Row { glass, list: "Passed", worst, faults: [] } }
   list = if softens or gaps.is_empty() { "Failed" } else { "Untested" }
-  Row { glass, list, worst, why: why.join(" ") }
+  Row { glass, list, worst, faults: why }
 }
 
 fn gaps_in(curve: Curve, opening: Str, choices: Choices) -> List<Text> {

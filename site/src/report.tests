@@ -18,7 +18,7 @@ fn expected_rows(choices: Choices) -> List<List<Text>> {
     row.worst.map(peak => "{peak.celsius}") else "",
     "{row.glass.density}",
     "{row.glass.stiffness}",
-    row.why,
+    row.why(),
   ])
 }
 

@@ -1,4 +1,5 @@
 import test_tabs { BrowserTab, css, in_row, open_tab, role }
+import ../catalog/partners { Partner }
 import ../model { Choices }
 import ../rules/limits { Limits }
 import ./reading { counts, enter, load, names, open_list, row_of }
@@ -135,4 +136,26 @@ test "long reasons leave room for four rows, and every fault is a click away" {
       + "Measured from −80 to 510 °C, but the process needs 20 to 559 °C. "
       + "Polyimide was measured from 0 to 460 °C, but the process needs 20 to 559 °C. Too light.",
   ]
+}
+
+test "on a laptop, any four rows of any list fit, and the deciding fault stands out" {
+  set_time_limit(3m)
+  tab = open_tab("/")
+  tab.resize(1280, 800)
+  partner = each(Partner.silicon, Partner.polyimide, Partner.gallium_arsenide)
+  for (bond, coldest) in [(380, -40), (300, 20), (559, 20), (610, -100)] {
+    for limits in [Limits {}, box] {
+      choices = Choices { partner, steps: [bond, coldest], bond: 0, tolerance: 100, limits }
+      load(tab, choices)
+      for list in model.lists {
+        expected = model.ranking(choices).filter(row => row.list == list)
+        if expected.is_empty() { continue }
+        open_list(tab, list)
+        (rows, room) = heights(tab)
+        expect rows.all(height => height * 4.0 <= room)
+        expect tab.texts(css(".glasses tbody strong"))
+          == expected.filter_map(row => row.faults.first().map(it => Text(it)))
+      }
+    }
+  }
 }

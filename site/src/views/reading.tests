@@ -111,8 +111,8 @@ fn as_shown(row: Row, rank: Int) -> Text {
   mismatch = row.worst.map(peak => "{peak.size()} ppm {strain_of(peak)}") else "—"
   match row.list {
     "Passed" => "{rank} {glass} {mismatch} {row.glass.density} {row.glass.stiffness}"
-    "Failed" => "{glass} {mismatch} {row.why}"
-    else => "{glass} {row.why}"
+    "Failed" => "{glass} {mismatch} {row.why()}"
+    else => "{glass} {row.why()}"
   }
 }
 

@@ -40,7 +40,7 @@ fn row_for(finding: Finding, study: Study) -> List<Text> {
     worst.map(it => "{it.celsius}") else "",
     "{glass.density}",
     "{glass.stiffness}",
-    words.reason(finding, study),
+    words.with_plain_spaces(words.reason(finding, study)),
   ]
 }
 
@@ -48,10 +48,11 @@ fn write_study(edit sheet: csv.Writer, study: Study) {
   sheet.write_row(["Partner", study.partner.label])
   for i, step in study.process.steps {
     role = if i == study.process.bond { "Bonding step" } else { "Step" }
-    sheet.write_row([role, "{words.step_name(step)} at {words.degrees(step.celsius)}"])
+    degrees = words.with_plain_spaces(words.degrees(step.celsius))
+    sheet.write_row([role, "{words.step_name(step)} at {degrees}"])
   }
 
   sheet.write_row(["Mismatch allowed", study.tolerance.map(ppm => "{ppm} ppm") else "Any"])
-  sheet.write_row(["Limits", words.box(study.limits)])
+  sheet.write_row(["Limits", words.with_plain_spaces(words.box(study.limits))])
   sheet.write_row(["Source", "All the data is made up."])
 }

@@ -15,14 +15,28 @@ pub fn signed(number: Int) -> Text { "{number}".replace("-", "−") }
 // Reads a whole number, with either kind of minus sign.
 pub fn read_whole(typed: Str) -> Int? { typed.trim().replace("−", "-").to_int() }
 
-pub fn degrees(celsius: Int) -> Text { "{signed(celsius)} °C" }
+const unbreakable_space = "\u{a0}"
+
+// A line never breaks between a number and its unit.
+fn quantity(number: Str, unit: Str) -> Text { "{number}{unbreakable_space}{unit}" }
+
+// For text that isn't laid out in lines, such as a file's or a control's name.
+pub fn with_plain_spaces(text: Str) -> Text { text.replace(unbreakable_space, " ") }
+
+pub fn degrees(celsius: Int) -> Text { quantity(signed(celsius), "°C") }
 
 pub fn range(span: Span) -> Text {
   if span.low == span.high { return degrees(span.low) }
   "{signed(span.low)} to {degrees(span.high)}"
 }
 
-pub fn ppm(amount: Ppm) -> Text { "{amount} ppm".replace("-", "−") }
+pub fn ppm(amount: Ppm) -> Text { quantity("{amount}".replace("-", "−"), "ppm") }
+
+pub fn whole_ppm(amount: Int) -> Text { quantity("{amount}", "ppm") }
+
+pub fn density(amount: Density) -> Text { quantity("{amount}", "g/cm³") }
+
+pub fn stiffness(amount: Int) -> Text { quantity("{amount}", "GPa") }
 
 pub fn step_name(step: Step) -> Text {
   if step.name.is_blank() { "Unnamed step" } else { step.name }
@@ -31,14 +45,13 @@ pub fn step_name(step: Step) -> Text {
 pub fn warning(kind: Warning) -> Str {
   match kind {
     :never_changes => "The temperature never changes after the bond, so these matches mean nothing."
-    :never_cools =>
-      "The bonded pair never cools to room temperature, so these matches may look better than they are."
+    :never_cools => "The bonded pair never cools to room temperature, so these matches may look better than they are."
   }
 }
 
 pub fn limit(limits: Limits, edge: Edge) -> Text {
   notch = limits.notch(edge)
-  if edge.is_density() { "{Density.units(notch)} g/cm³" } else { "{notch} GPa" }
+  if edge.is_density() { density(Density.units(notch)) } else { stiffness(notch) }
 }
 
 pub fn box(limits: Limits) -> Text {
@@ -93,7 +106,7 @@ fn sentence(fault: Fault, partner: Partner) -> Text {
     :glass_unmeasured(measured, needed) => "Measured from {shortfall(measured, needed)}."
     :partner_unmeasured(measured, needed) =>
       "{partner.label} was measured from {shortfall(measured, needed)}."
-    :mismatch_over(allowed) => "Mismatch is over {allowed.to_int(:down)} ppm."
+    :mismatch_over(allowed) => "Mismatch is over {whole_ppm(allowed.to_int(:down))}."
     :beyond(edge) => "{edge.complaint}."
   }
 }

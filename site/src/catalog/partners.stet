@@ -14,7 +14,9 @@ pub table Partner  | label: Str         | use: Str {
 }
 
 // The label as it's written in the middle of a sentence. Kovar is a trade name.
-pub fn Partner.noun(self) -> Text { if self == :kovar { @label } else { @label.lower_ascii() } }
+pub fn Partner.noun(self) -> Text {
+  if self == :kovar { @label } else { @label.lower_ascii() }
+}
 
 const curves: List<Curve> = Partner.all.map(partner => invent_curve(partner))
 

@@ -10,7 +10,10 @@ const least_gap_pixels = 8.0
 pub fn ticks(steps: [Step], scale: Scale) -> List<Tick> {
   var placed = List.filled_by(steps.size, i => Tick { pixel: scale.pixel(F64(i)), label: "" })
   order = List.filled_by(steps.size, i => i).sorted_by(i => 0 < i < steps.size - 1)
-  for i in order { label_if_room(edit placed, i, words.signed(steps[i].celsius)) }
+  for i in order {
+    label_if_room(edit placed, i, words.signed(steps[i].celsius))
+  }
+
   for i in order {
     label_if_room(edit placed, i, "{steps[i].name} {words.signed(steps[i].celsius)}".trim())
   }
@@ -40,9 +43,9 @@ fn edges(placed: [Tick], position: Int, label: Str) -> (F64, F64) {
 
 // Markup can't measure text, so this allows for a wide font at a chart's 11 pixels.
 table most_pixels(letter: Char) -> F64 {
-  ' ' => 4.0
+  ' '                                    => 4.0
   'm' or 'w' or 'M' or 'W' or '@' or '%' => 11.0
-  '0'..='9' or 'a'..='z' => 7.0
-  '!'..='~' or '−' => 9.5
-  else => 16.0
+  '0'..='9' or 'a'..='z'                 => 7.0
+  '!'..='~' or '−'                       => 9.5
+  else                                   => 16.0
 }

@@ -47,8 +47,8 @@ view Figures(finding: Finding) {
         <dd>"—"</dd>
       }
     </div>
-    <div><dt>"Density"</dt><dd>"{finding.glass.density} g/cm³"</dd></div>
-    <div><dt>"Stiffness"</dt><dd>"{finding.glass.stiffness} GPa"</dd></div>
+    <div><dt>"Density"</dt><dd>{words.density(finding.glass.density)}</dd></div>
+    <div><dt>"Stiffness"</dt><dd>{words.stiffness(finding.glass.stiffness)}</dd></div>
   </dl>
 }
 

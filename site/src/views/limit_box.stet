@@ -26,7 +26,7 @@ pub view LimitBox(
       aria-valuemin={least}
       aria-valuemax={most}
       aria-valuenow={limits.notch(edge)}
-      aria-valuetext={words.limit(limits, edge)}
+      aria-valuetext={words.with_plain_spaces(words.limit(limits, edge))}
       on.pointerdown={on.grab(([edge], event))}
       on.keydown={
         step = chart.arrow_step(event) else return

@@ -104,7 +104,7 @@ view MismatchCaption(demands: Demands) {
   <figcaption>
     "Mismatch in the glass "
     if demands.tolerance is some(limit) {
-      <span class="allowed-key">"±{limit.to_int(:down)} ppm allowed"</span>
+      <span class="allowed-key">"±{words.whole_ppm(limit.to_int(:down))} allowed"</span>
     }
     <span class="worst-key">"Worst"</span>
   </figcaption>

@@ -37,7 +37,7 @@ test "the curves meet at the bond, and each shrinks by its own amount" {
 test "the mismatch is drawn with its worst point, and the band that's allowed" {
   tab = open_tab("/")
   enter(tab, "Mismatch allowed", "70")
-  expect tab.is_visible("±70 ppm allowed")
+  expect tab.is_visible("±70\u{a0}ppm allowed")
   expect ends_of(tab, "#mismatch", "Alder 34") == [(-40, 63), (380, 0)]
   expect read_off(tab, "#mismatch", worst_mark(tab, "#mismatch", "Osprey 33")) == (110, -48)
 

@@ -102,7 +102,7 @@ view Caution(warning: Warning) {
     <p>{words.warning(warning)}</p>
     if warning == :never_cools and not @process.is_full() {
       <button class="small" on.click={add_step("Cool")}>
-        "Cool to {words.degrees(room_celsius)}"
+        "Cool to {words.with_plain_spaces(words.degrees(room_celsius))}"
       </button>
     }
   </div>

@@ -65,7 +65,7 @@ test "a step that's moved after the bond counts toward the mismatch" {
 test "a temperature that can't be used is turned down, with the reason" {
   tab = open_tab("/")
   enter(tab, "Temperature of step 2", each("", "hot", "901", "-101", "20.5"))
-  expect tab.is_visible("A temperature has to be a whole number from −100 to 900 °C.")
+  expect tab.is_visible("A temperature has to be a whole number from −100 to 900\u{a0}°C.")
   expect temperatures(tab) == "520 380 20 260 -40"
   expect counts(tab) == "11 28 9"
 }

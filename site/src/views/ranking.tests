@@ -97,7 +97,7 @@ test "an allowance that makes no sense changes nothing" {
   typed = each("-5", "0", "lots", "1.5")
   tab = open_tab("/")
   enter(tab, "Mismatch allowed", typed)
-  expect tab.is_visible("Allow a whole number from 1 to 20000 ppm, or leave it blank.")
+  expect tab.is_visible("Allow a whole number from 1 to 20000\u{a0}ppm, or leave it blank.")
   expect tab.value("Mismatch allowed") == "200"
   expect counts(tab) == "11 28 9"
 }

@@ -25,7 +25,7 @@ fn set_tolerance(typed: Str) {
     state.change(study => study.tolerance = ppm)
   } else {
     toasts.show(
-      "Allow a whole number from 1 to {max_tolerance} ppm, or leave it blank.",
+      "Allow a whole number from 1 to {words.whole_ppm(max_tolerance)}, or leave it blank.",
       kind: :error,
     )
   }
@@ -45,7 +45,7 @@ pub view ToleranceField() {
       <span>"ppm"</span>
     </div>
     <p class="hint">
-      "100 ppm is a tenth of a millimeter in a meter. Leave it blank to allow any."
+      "{words.whole_ppm(100)} is a tenth of a millimeter in a meter. Leave it blank to allow any."
     </p>
   </section>
 }

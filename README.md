@@ -71,6 +71,8 @@ The brief leaves some things open, and this is how they were decided:
   the bond. A line of one point counts as missing. Only a line that's drawn has a key.
 - The labels of "Step by step" never touch. Names are left out first, and then temperatures between
   the first and the last.
+- A row's deciding fault is in bold. If its reason is over 100 letters, the other faults give way to
+  a link to the sheet, so that four rows fit on a laptop. No line breaks between a number and its unit.
 - There's one saved study. One that can't be read gives way to the first example without a word. A
   pinned glass that's since been renamed in the catalog keeps its place among the five, unseen,
   until "Unpin all".

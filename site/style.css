@@ -104,9 +104,10 @@ html, body { background: var(--desk) }
 .panel [role=tabpanel] { padding: 0; margin: 0 }
 .ranking .glasses { height: 350px; --row-background: var(--panel) }
 .ranking .glasses :is(td, th) { padding: 4px 8px }
-.glasses .name { min-height: 0; padding: 0; font-weight: 600; line-height: inherit; text-align: start }
+.glasses .name { min-height: 0; padding: 0; font-weight: 600; line-height: inherit; text-align: start; white-space: nowrap }
 .glasses .name:hover { color: var(--primary-text); text-decoration: underline; background: none }
 .ranking .glasses .wrap { min-width: 0; font-size: 12.5px; line-height: 1.3 }
+.glasses .more { min-height: 0; padding: 0; font: inherit; white-space: nowrap }
 .two-lines { display: grid; line-height: 1.25 }
 .two-lines small { font-size: 11.5px; color: var(--muted-foreground) }
 

@@ -93,9 +93,15 @@ pub fn reason(finding: Finding, study: Study) -> Text {
       }
   }
 
-  found = faults.of(finding, study.demands())
-  if found.is_empty() { return no_fault }
-  found.map(fault => sentence(fault, study.partner)).join(" ")
+  found = sentences(finding, study)
+  if found.is_empty() { no_fault } else { found.join(" ") }
+}
+
+// One for each fault, of which the first put the glass on its list.
+pub fn sentences(finding: Finding, study: Study) -> List<Text> {
+  claim result == faults.of(finding, study.demands()).map(fault => sentence(fault, study.partner))
+
+  faults.of(finding, study.demands()).map(fault => sentence(fault, study.partner))
 }
 
 const no_fault = "Stays hard, and is within every limit."
@@ -118,18 +124,18 @@ fn shortfall(measured: Span, needed: Span) -> Text {
 // Why a glass is missing from a chart. Every line starts from the bond, and a line of mismatch
 // needs the partner's curve as well as the glass's.
 pub fn why_no_line(glass: Curve, study: Study) -> Text {
-  var sentences = List<Text>()
+  var causes = List<Text>()
   if gap_at_bond(glass, study.process) is some(gap) {
-    sentences.push("There's no line because it {gap}.")
+    causes.push("There's no line because it {gap}.")
   } else if study.process.warnings().has(:never_changes) {
-    sentences.push("There's no line because the temperature never changes after the bond.")
+    causes.push("There's no line because the temperature never changes after the bond.")
   }
 
   if gap_at_bond(study.partner.curve(), study.process) is some(gap) {
-    sentences.push("There's no line of mismatch because {study.partner.noun()} {gap}.")
+    causes.push("There's no line of mismatch because {study.partner.noun()} {gap}.")
   }
 
-  sentences.join(" ")
+  causes.join(" ")
 }
 
 // What keeps a curve from being followed away from the bond, if anything does.

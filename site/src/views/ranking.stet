@@ -19,7 +19,8 @@ data Row {
   strain: Text,
   density: Density,
   stiffness: Int,
-  reason: Text,
+  deciding_fault: Text,
+  other_faults: List<Text>,
 }
 
 Row is fields.Fields
@@ -74,6 +75,7 @@ view GlassTable(outcome: Outcome) {
         </div>
         "pin" => <PinButton name={row.name}/>
         "mismatch" => <MismatchCell row={row}/>
+        "deciding_fault" => <ReasonCell row={row}/>
         else => "{@table.cell_text(row, field)}"
       }
     }
@@ -88,8 +90,29 @@ view MismatchCell(row: Row) {
   }
 }
 
+// A longer reason would crowd the other rows out of sight.
+const most_reason_letters = 100
+
+// The faults that there's no room for are on the glass's sheet.
+view ReasonCell(row: Row) {
+  others = row.other_faults.join(" ")
+
+  <strong>{row.deciding_fault}</strong>
+  if others.is_empty() { return }
+  " "
+  if row.deciding_fault.char_count() + others.char_count() < most_reason_letters {
+    <span class="muted">{others}</span>
+  } else {
+    <button class="link more" on.click={glass_sheet.open(row.name)}>
+      {row.other_faults.size.with_noun("more fault", "more faults")}
+    </button>
+  }
+}
+
 fn row_for(finding: Finding, rank: Int) -> Row {
   worst = finding.verdict.worst()
+  var faults = words.sentences(finding, state.study)
+  deciding_fault = if faults.is_empty() { "" } else { faults.remove(0) }
   Row {
     rank,
     name: finding.glass.name,
@@ -98,14 +121,15 @@ fn row_for(finding: Finding, rank: Int) -> Row {
     strain: worst.map(words.strain) else "",
     density: finding.glass.density,
     stiffness: finding.glass.stiffness,
-    reason: words.reason(finding, state.study),
+    deciding_fault,
+    other_faults: faults,
   }
 }
 
 fn columns_for(outcome: Outcome) -> List<Column> {
   name = column("name", "Glass")
   mismatch = column("mismatch", "Worst mismatch")
-  reason = column("reason", "Why", sortable: false, cell_class: "wrap")
+  reason = column("deciding_fault", "Why", sortable: false, cell_class: "wrap")
   pin = column("pin", "Pin", cell_class: "pin-cell", has_data: false)
   match outcome {
     :passed => [

@@ -78,7 +78,10 @@ test "when both curves fall short, the reason names both" {
   open_list(tab, "Untested")
   expect row_of(tab, "Cirrus 33")
     == "Cirrus 33 Alkali-free "
-      + "Measured from 20 to 640 °C, but the process needs −40 to 380 °C. "
+      + "Measured from 20 to 640 °C, but the process needs −40 to 380 °C. 1 more fault"
+  tab.click(in_row("Cirrus 33", "1 more fault"))
+  expect tab.texts(css(".verdict")).join("")
+    == "Untested. Measured from 20 to 640 °C, but the process needs −40 to 380 °C. "
       + "Polyimide was measured from 0 to 460 °C, but the process needs −40 to 380 °C."
 }
 

@@ -111,9 +111,15 @@ fn as_shown(row: Row, rank: Int) -> Text {
   mismatch = row.worst.map(peak => "{peak.size()} ppm {strain_of(peak)}") else "—"
   match row.list {
     "Passed" => "{rank} {glass} {mismatch} {row.glass.density} {row.glass.stiffness}"
-    "Failed" => "{glass} {mismatch} {row.why()}"
-    else => "{glass} {row.why()}"
+    "Failed" => "{glass} {mismatch} {reason_in_row(row)}"
+    else => "{glass} {reason_in_row(row)}"
   }
+}
+
+// A reason of over 100 letters gives way to its deciding fault, and a count of the rest.
+fn reason_in_row(row: Row) -> Text {
+  if row.why().char_count() <= 100 { return row.why() }
+  "{row.faults[0]} {row.faults.size - 1} more {if row.faults.size == 2 { "fault" } else { "faults" }}"
 }
 
 fn strain_of(peak: Peak) -> Text {

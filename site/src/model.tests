@@ -18,7 +18,14 @@ pub data Choices {
 // A mismatch in tenths of a ppm, which is positive where the glass is stretched.
 pub data Peak { tenths: Int, celsius: Int }
 
-pub data Row { glass: Glass, list: Text, worst: Peak?, faults: List<Text> }
+pub data Row {
+  glass: Glass,
+  list: Text,
+  worst: Peak?,
+  stretch: Peak?,
+  squeeze: Peak?,
+  faults: List<Text>,
+}
 
 pub fn Row.why(self) -> Text {
   if @faults.is_empty() { "Stays hard, and is within every limit." } else { @faults.join(" ") }
@@ -54,7 +61,10 @@ fn row_for(glass: Glass, choices: Choices) -> Row {
   softens = hottest >= glass.softens_at
   gaps = gaps_in(glass.curve, "Measured", choices)
     + gaps_in(choices.partner.curve(), "{choices.partner.label} was measured", choices)
-  worst: Peak? = if softens or not gaps.is_empty() { none } else { worst_of(glass, choices) }
+  met: List<Peak> = if softens or not gaps.is_empty() { [] } else { walk(glass, choices) }
+  worst = largest(met)
+  stretch = largest(met.filter(peak => peak.tenths > 0))
+  squeeze = largest(met.filter(peak => peak.tenths < 0))
 
   var why = List<Text>()
   if softens {
@@ -71,9 +81,15 @@ fn row_for(glass: Glass, choices: Choices) -> Row {
   if glass.stiffness < choices.limits.min_stiffness { why.push("Too flexible.") }
   if glass.stiffness > choices.limits.max_stiffness { why.push("Too stiff.") }
 
-  if why.is_empty() { return Row { glass, list: "Passed", worst, faults: [] } }
-  list = if softens or gaps.is_empty() { "Failed" } else { "Untested" }
-  Row { glass, list, worst, faults: why }
+  list = if why.is_empty() {
+    "Passed"
+  } else if softens or gaps.is_empty() {
+    "Failed"
+  } else {
+    "Untested"
+  }
+
+  Row { glass, list, worst, stretch, squeeze, faults: why }
 }
 
 fn gaps_in(curve: Curve, opening: Str, choices: Choices) -> List<Text> {
@@ -83,22 +99,23 @@ fn gaps_in(curve: Curve, opening: Str, choices: Choices) -> List<Text> {
   ["{opening} from {measured}, but the process needs {range(bonded[0], bonded[bonded.size - 1])}."]
 }
 
-// Walks from each step to the next, a degree at a time. Of two equal peaks, it takes the colder.
-fn worst_of(glass: Glass, choices: Choices) -> Peak {
+// The mismatch on the way from each step to the next, a degree at a time.
+fn walk(glass: Glass, choices: Choices) -> List<Peak> {
   var celsius = choices.steps[choices.bond]
-  var worst = Peak { tenths: 0, celsius }
+  var met: List<Peak> = [Peak { tenths: 0, celsius }]
   for next in choices.steps[choices.bond..] {
     while celsius != next {
       celsius += if next > celsius { 1 } else { -1 }
       tenths = mismatch_at(glass, choices, celsius) else panic("both curves were measured")
-      if (tenths.abs(), -celsius) > (worst.tenths.abs(), -worst.celsius) {
-        worst = Peak { tenths, celsius }
-      }
+      met.push(Peak { tenths, celsius })
     }
   }
 
-  worst
+  met
 }
+
+// Of two equal peaks, it takes the colder.
+fn largest(met: [Peak]) -> Peak? { met.max_by(peak => (peak.tenths.abs(), -peak.celsius)) }
 
 // These three are in tenths of a ppm.
 pub fn mismatch_at(glass: Glass, choices: Choices, celsius: Int) -> Int? {

@@ -4,7 +4,7 @@ import ./rules/curve { Curve, Ppm, Span }
 import ./rules/faults { Fault }
 import ./rules/glass { Density }
 import ./rules/limits { Edge, Limits }
-import ./rules/mismatch { Worst }
+import ./rules/mismatch { Peaks, Worst }
 import ./rules/process { Process, Step, Warning }
 import ./rules/screening { Finding }
 import ./study { Study }
@@ -67,12 +67,20 @@ pub fn strain(worst: Worst) -> Text {
   "{if worst.mismatch > 0 { "stretched" } else { "squeezed" }} at {degrees(worst.celsius)}"
 }
 
+// The stretch that the word "squeezed" would hide.
+pub fn also_stretched(peaks: Peaks) -> Text? {
+  claim (result is not none) == (peaks.worst().mismatch < 0 and peaks.highest.mismatch > 0)
+
+  if peaks.worst().mismatch >= 0 { return none }
+  "also stretched {ppm((try peaks.stretch()).size())}"
+}
+
 // Glass cracks far sooner when it's stretched, so the harm is to be told that it's squeezed. A
 // glass that shrinks more than its partner is held back by it, and so is stretched.
 pub proof fn shrinking_more_stretches(glass: Curve, partner: Curve, process: Process) {
   spec bonded_at = process.steps[process.bond].celsius
 
-  claim if mismatch.worst(glass, partner, process) is some(worst) {
+  claim if mismatch.peaks(glass, partner, process)?.worst() is some(worst) {
     glass.change(worst.celsius, bonded_at) is some(glass_shrinks)
       and partner.change(worst.celsius, bonded_at) is some(partner_shrinks)
       and strain(worst).starts_with("stretched") == (glass_shrinks > partner_shrinks)
@@ -99,8 +107,6 @@ pub fn reason(finding: Finding, study: Study) -> Text {
 
 // One for each fault, of which the first put the glass on its list.
 pub fn sentences(finding: Finding, study: Study) -> List<Text> {
-  claim result == faults.of(finding, study.demands()).map(fault => sentence(fault, study.partner))
-
   faults.of(finding, study.demands()).map(fault => sentence(fault, study.partner))
 }
 

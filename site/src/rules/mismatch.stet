@@ -1,5 +1,5 @@
 // How far a glass and its partner drift apart in length, once they've been bonded.
-import ./curve { Curve, Ppm }
+import ./curve { Curve, Ppm, Span }
 import ./process { Process }
 
 // A glass and its partner, which are the same length at the temperature where they were bonded.
@@ -31,7 +31,7 @@ pub spec fn are_measured_over(glass: Curve, partner: Curve, process: Process) ->
     and partner.measured().contains(process.bonded_span())
 }
 
-// The largest mismatch of a process, in either direction, and the temperature where it comes.
+// The largest mismatch, in one direction or in either, and the temperature where it comes.
 // Its bound follows from that of the four readings that a mismatch is made of.
 pub data Worst { mismatch: Ppm, celsius: Int } where -400_000 <= mismatch <= 400_000
 
@@ -41,9 +41,65 @@ pub fn Worst.size(self) -> Ppm {
   @mismatch.abs()
 }
 
-// Returns none if the process takes the bonded pair outside either curve's measured range. If the
-// worst is reached more than once, this gives the coldest place.
-pub fn worst(glass: Curve, partner: Curve, process: Process) -> Worst? {
+// How far the mismatch goes each way. It's zero at the bond, so both can't be on one side of that.
+pub type Peaks { pub readonly highest: Worst, pub readonly lowest: Worst }
+  claim @lowest.mismatch <= 0 <= @highest.mismatch
+
+pub fn Peaks.stretch(self) -> Worst? {
+  if @highest.mismatch > 0 { @highest } else { none }
+}
+
+pub fn Peaks.squeeze(self) -> Worst? {
+  if @lowest.mismatch < 0 { @lowest } else { none }
+}
+
+pub fn Peaks.worst(self) -> Worst {
+  claim result.size() == max(@stretch()?.size() else 0, @squeeze()?.size() else 0)
+
+  if @highest.size() == @lowest.size() {
+    return if @highest.celsius < @lowest.celsius { @highest } else { @lowest }
+  }
+
+  if @highest.size() > @lowest.size() { @highest } else { @lowest }
+}
+
+// Whether the pair has these peaks within the span, and none that's further out, or as far out and
+// colder.
+spec fn Pair.has_peaks(self, span: Span, highest: Worst, lowest: Worst) -> Bool {
+  span.has(highest.celsius)
+    and @mismatch_at(highest.celsius) == highest.mismatch
+    and span.has(lowest.celsius)
+    and @mismatch_at(lowest.celsius) == lowest.mismatch
+    and every celsius: Int {
+      if span.has(celsius) and @mismatch_at(celsius) is some(ppm) {
+        lowest.mismatch <= ppm <= highest.mismatch
+          and (celsius >= highest.celsius or ppm < highest.mismatch)
+          and (celsius >= lowest.celsius or ppm > lowest.mismatch)
+      }
+    }
+}
+
+fn Pair.peaks_over(self, span: Span) -> Peaks? {
+  proved require span.has(@bonded_at)
+  claim (result is not none) == (@is_measured_at(span.low) and @is_measured_at(span.high))
+  claim if result is some(found) { @has_peaks(span, found.highest, found.lowest) }
+
+  if not @is_measured_at(span.low) or not @is_measured_at(span.high) { return none }
+  first = try @mismatch_at(span.low)
+  var highest = Worst { mismatch: first, celsius: span.low }, lowest = highest
+  for celsius in span.low + 1..span.high + 1 {
+    invariant @has_peaks(Span { low: span.low, high: celsius - 1 }, highest, lowest)
+
+    mismatch = try @mismatch_at(celsius)
+    if mismatch > highest.mismatch { highest = Worst { mismatch, celsius } }
+    if mismatch < lowest.mismatch { lowest = Worst { mismatch, celsius } }
+  }
+
+  Peaks { highest, lowest }
+}
+
+// Returns none if the process takes the bonded pair outside either curve's measured range.
+pub fn peaks(glass: Curve, partner: Curve, process: Process) -> Peaks? {
   spec bonded = Pair { glass, partner, bonded_at: process.steps[process.bond].celsius }
 
   claim (result is not none) == are_measured_over(glass, partner, process)
@@ -53,12 +109,17 @@ pub fn worst(glass: Curve, partner: Curve, process: Process) -> Worst? {
     }
   }
 
-  // The pair really meets this mismatch, and never a larger one, or as large a one that's colder.
   claim if result is some(found) {
+    bonded.has_peaks(process.bonded_span(), found.highest, found.lowest)
+  }
+
+  // The pair really meets the worst mismatch, and never a larger one, or as large a one that's
+  // colder.
+  claim if result?.worst() is some(found) {
     process.passes_through(found.celsius) and bonded.mismatch_at(found.celsius) == found.mismatch
   }
 
-  claim if result is some(found) {
+  claim if result?.worst() is some(found) {
     every celsius: Int {
       if process.passes_through(celsius) and bonded.mismatch_at(celsius) is some(ppm) {
         -found.size() <= ppm <= found.size()
@@ -67,31 +128,30 @@ pub fn worst(glass: Curve, partner: Curve, process: Process) -> Worst? {
     }
   }
 
-  pair = Pair { glass, partner, bonded_at: process.bonding().celsius }
   span = process.bonded_span()
 
   // The pair reaches both ends of the span, so a curve that misses either one misses the process.
   prove process.passes_through(span.low) and process.passes_through(span.high)
-  if not glass.measured().contains(span) or not partner.measured().contains(span) { return none }
-
-  var largest = Worst { mismatch: try pair.mismatch_at(span.low), celsius: span.low }
-  for celsius in span.low..span.high + 1 {
-    invariant span.has(largest.celsius) and largest.celsius <= celsius
-    invariant every seen in span.low..celsius {
-      if pair.mismatch_at(seen) is some(ppm) {
-        -largest.size() <= ppm <= largest.size()
-          and if seen < largest.celsius { -largest.size() < ppm < largest.size() }
-      }
-    }
-
-    mismatch = try pair.mismatch_at(celsius)
-    if mismatch.abs() > largest.size() { largest = Worst { mismatch, celsius } }
-  }
-
-  largest
+  Pair { glass, partner, bonded_at: process.bonding().celsius }.peaks_over(span)
 }
 
-// `worst` only looks at whole degrees. This shows that it misses nothing between them, at any
+// The harm to avoid is that a stretch, which is what cracks glass, goes unreported. Wherever the
+// glass has shrunk more than its partner, its greatest stretch is at least the difference.
+pub proof fn no_stretch_is_hidden(glass: Curve, partner: Curve, process: Process, celsius: Int) {
+  require process.passes_through(celsius)
+
+  spec bonded_at = process.steps[process.bond].celsius
+
+  claim if peaks(glass, partner, process) is some(found) {
+    glass.change(celsius, bonded_at) is some(glass_shrinks)
+      and partner.change(celsius, bonded_at) is some(partner_shrinks)
+      and if glass_shrinks > partner_shrinks {
+        found.stretch() is some(stretch) and stretch.size() >= glass_shrinks - partner_shrinks
+      }
+  }
+}
+
+// `peaks` only looks at whole degrees. This shows that it misses nothing between them, at any
 // fraction `part / parts` of the way from one to the next. Both sides are multiplied by `parts`.
 pub proof fn nothing_worse_between_degrees(
   glass: Curve,
@@ -103,14 +163,14 @@ pub proof fn nothing_worse_between_degrees(
 ) {
   require process.passes_through(celsius) and process.passes_through(celsius + 1)
   require 0 < part < parts
-  claim if worst(glass, partner, process) is some(found) {
+  claim if peaks(glass, partner, process)?.worst() is some(found) {
     bonded_at = process.bonding().celsius
     gap = partner.scaled_at(celsius, part, parts) - glass.scaled_at(celsius, part, parts)
     gap_at_bond = partner.scaled_at(bonded_at, 0, parts) - glass.scaled_at(bonded_at, 0, parts)
     -found.size().units * parts <= gap - gap_at_bond <= found.size().units * parts
   }
 
-  if worst(glass, partner, process) is some(found) {
+  if peaks(glass, partner, process)?.worst() is some(found) {
     pair = Pair { glass, partner, bonded_at: process.bonding().celsius }
     if pair.mismatch_at(celsius) is some(below) and pair.mismatch_at(celsius + 1) is some(above) {
       // Each curve is straight from one whole degree to the next.
@@ -121,7 +181,7 @@ pub proof fn nothing_worse_between_degrees(
       // The partner's length at the bond scales just as the glass's does.
       curve.scales_whole_degrees(partner, pair.bonded_at, parts)
 
-      // So the mismatch here is a blend of two that `worst` has looked at.
+      // So the mismatch here is a blend of two that `peaks` has looked at.
       prove partner.scaled_at(celsius, part, parts) - glass.scaled_at(celsius, part, parts) - (
         partner.scaled_at(pair.bonded_at, 0, parts) - glass.scaled_at(pair.bonded_at, 0, parts)
       ) == below.units * (parts - part) + above.units * part

@@ -6,6 +6,10 @@ const straight = Curve { start: 0, readings: [0, 100, 200, 300, 400] }
 // This agrees with `straight` at both ends, and sags by 60 ppm at 20 °C.
 const sagging = Curve { start: 0, readings: [0, 70, 140, 280, 400] }
 
+fn worst(glass: Curve, partner: Curve, process: Process) -> Worst? {
+  peaks(glass, partner, process)?.worst()
+}
+
 test "the worst mismatch can lie between two steps that both match" {
   expect worst(sagging, straight, process_of([40, 0])) == Worst { mismatch: 60.0, celsius: 20 }
   expect worst(straight, sagging, process_of([40, 0])) == Worst { mismatch: -60.0, celsius: 20 }
@@ -29,6 +33,15 @@ test "one degree outside either curve leaves no answer" {
     expect worst(short, straight, steps) is none
     expect worst(straight, short, steps) is none
   }
+}
+
+test "of equal stretches or squeezes, the coldest is given, and is the worst" {
+  wavy = Curve { start: 0, readings: [-7, 107, 193, 307, 400] }
+  found = peaks(wavy, straight, process_of([40, 0])) else panic("both curves cover the process")
+  expect found.stretch() == Worst { mismatch: 7.0, celsius: 0 }
+  expect found.squeeze() == Worst { mismatch: -7.0, celsius: 10 }
+  expect found.worst() == found.stretch()
+  expect worst(straight, wavy, process_of([40, 0])) == Worst { mismatch: -7.0, celsius: 0 }
 }
 
 // A plain model of a curve, in floating point, for any temperature from 0 to 40 °C.

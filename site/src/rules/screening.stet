@@ -2,7 +2,7 @@
 import ./curve { Curve, Ppm }
 import ./glass { Glass }
 import ./limits { Limits }
-import ./mismatch { Pair, Worst }
+import ./mismatch { Pair, Peaks, Worst }
 import ./process { Process }
 
 // What a glass is judged against. With no `tolerance`, any mismatch is accepted.
@@ -15,7 +15,7 @@ pub fn Demands.tolerates(self, worst: Worst) -> Bool {
 }
 
 // A glass is `rejected` for its mismatch, its density or its stiffness.
-pub type Verdict = passed(Worst) | rejected(Worst) | softens | unmeasured
+pub type Verdict = passed(Peaks) | rejected(Peaks) | softens | unmeasured
 
 pub table Outcome | label: Str {
   passed          | "Passed"
@@ -31,12 +31,14 @@ pub fn Verdict.outcome(self) -> Outcome {
   }
 }
 
-pub fn Verdict.worst(self) -> Worst? {
+pub fn Verdict.peaks(self) -> Peaks? {
   match self {
-    :passed(worst) | :rejected(worst) => worst
+    :passed(peaks) | :rejected(peaks) => peaks
     :softens | :unmeasured => none
   }
 }
+
+pub fn Verdict.worst(self) -> Worst? { @peaks()?.worst() }
 
 pub fn judge(glass: Glass, demands: Demands) -> Verdict {
   spec stays_hard = every step in demands.process.steps { step.celsius < glass.softens_at }
@@ -45,7 +47,7 @@ pub fn judge(glass: Glass, demands: Demands) -> Verdict {
   claim (result is :softens) == not stays_hard
   claim (result.outcome() == :untested) == (stays_hard and not is_measured)
   claim if stays_hard {
-    result.worst() == mismatch.worst(glass.curve, demands.partner, demands.process)
+    result.peaks() == mismatch.peaks(glass.curve, demands.partner, demands.process)
   }
 
   claim if result.worst() is some(worst) {
@@ -53,11 +55,11 @@ pub fn judge(glass: Glass, demands: Demands) -> Verdict {
   }
 
   if demands.process.hottest().celsius >= glass.softens_at { return :softens }
-  worst = mismatch.worst(glass.curve, demands.partner, demands.process) else return :unmeasured
-  if demands.tolerates(worst) and demands.limits.admits(glass) {
-    :passed(worst)
+  peaks = mismatch.peaks(glass.curve, demands.partner, demands.process) else return :unmeasured
+  if demands.tolerates(peaks.worst()) and demands.limits.admits(glass) {
+    :passed(peaks)
   } else {
-    :rejected(worst)
+    :rejected(peaks)
   }
 }
 

@@ -27,10 +27,10 @@ fn demands_of(temperatures: [Celsius], bond: Size = 0) -> Demands {
 }
 
 test "a mismatch of exactly the tolerance passes" {
-  expect judge(sample("A", 35), demands_of([100, 0]))
-    == :passed(Worst { mismatch: 50.0, celsius: 0 })
-  expect judge(sample("B", 24), demands_of([100, 16]))
-    == :rejected(Worst { mismatch: -50.4, celsius: 16 })
+  expect judge(sample("A", 35), demands_of([100, 0])) is :passed(at_limit)
+    and at_limit.worst() == Worst { mismatch: 50.0, celsius: 0 }
+  expect judge(sample("B", 24), demands_of([100, 16])) is :rejected(over)
+    and over.worst() == Worst { mismatch: -50.4, celsius: 16 }
 }
 
 test "with no tolerance, any mismatch passes" {

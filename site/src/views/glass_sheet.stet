@@ -3,6 +3,7 @@ import icons { Icon }
 import widgets/dialog
 import ../rules/curve { Span, max_celsius, min_celsius }
 import ../rules/glass { Glass, Ingredient }
+import ../rules/mismatch { Worst }
 import ../rules/screening { Finding }
 import ../state
 import ../words
@@ -47,9 +48,25 @@ view Figures(finding: Finding) {
         <dd>"—"</dd>
       }
     </div>
+    if finding.verdict.peaks() is some(peaks) {
+      <Greatest label="Greatest stretch" peak={peaks.stretch()} if_none="Never stretched"/>
+      <Greatest label="Greatest squeeze" peak={peaks.squeeze()} if_none="Never squeezed"/>
+    }
     <div><dt>"Density"</dt><dd>{words.density(finding.glass.density)}</dd></div>
     <div><dt>"Stiffness"</dt><dd>{words.stiffness(finding.glass.stiffness)}</dd></div>
   </dl>
+}
+
+view Greatest(label: Str, peak: Worst?, if_none: Str) {
+  <div>
+    <dt>{label}</dt>
+    if peak is some(greatest) {
+      <dd>{words.ppm(greatest.size())}</dd>
+      <dd class="hint">"at {words.degrees(greatest.celsius)}"</dd>
+    } else {
+      <dd>{if_none}</dd>
+    }
+  </div>
 }
 
 // Each of the glass's ranges is drawn just above what the process asks of it.

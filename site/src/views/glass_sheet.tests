@@ -1,5 +1,5 @@
 import test_tabs { css, open_tab }
-import ./reading { cards }
+import ./reading { cards, open_example }
 
 with test_tabs
 
@@ -7,8 +7,15 @@ test "a glass's name opens its sheet" {
   tab = open_tab("/")
   tab.click("Alder 34")
   expect tab.texts(css(".verdict")) == ["Passed. Stays hard, and is within every limit."]
-  expect tab.texts(css(".figures dd"))
-    == ["63.0 ppm", "stretched at −40 °C", "2.56 g/cm³", "78 GPa"]
+  expect tab.texts(css(".figures dd")) == [
+    "63.0 ppm",
+    "stretched at −40 °C",
+    "63.0 ppm",
+    "at −40 °C",
+    "Never squeezed",
+    "2.56 g/cm³",
+    "78 GPa",
+  ]
   expect tab.texts(css(".ranges > div")) == [
     "Measured −60 to 550 °C",
     "Once bonded −40 to 380 °C",
@@ -43,4 +50,19 @@ test "a dot opens its glass's sheet, where it can be pinned" {
   tab.click("Close")
   expect cards(tab) == ["Plover 58 Untested"]
   expect tab.attribute(css(".ring"), "cx") == tab.attribute(css(`.dot[data-tip^="Plover"]`), "cx")
+}
+
+test "a sheet has the greatest stretch and the greatest squeeze" {
+  tab = open_tab("/")
+  open_example(tab, :window)
+  for (name, stretch, squeeze) in [
+    ("Kelp 50", "61.0 ppm at 150 °C", "130.0 ppm at −55 °C"),
+    ("Bramble 53", "126.0 ppm at 110 °C", "102.0 ppm at 420 °C"),
+    ("Quill 50", "Never stretched", "195.0 ppm at −55 °C"),
+  ] {
+    tab.click(name)
+    expect tab.texts(css(".figures > div"))[1..3]
+      == ["Greatest stretch {stretch}", "Greatest squeeze {squeeze}"]
+    tab.click("Close")
+  }
 }

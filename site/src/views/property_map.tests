@@ -56,7 +56,7 @@ test "dragging an edge narrows the ranking as it goes, and the glasses shut out 
   expect names(tab) == ["Birch 35", "Kestrel 33", "Iris 36", "Dunlin 37"]
   open_list(tab, "Failed")
   expect row_of(tab, "Aster 33").ends_with("°C Too dense.")
-  expect row_of(tab, "Osprey 33").ends_with("°C Too flexible.")
+  expect row_of(tab, "Osprey 33").ends_with("°C also stretched 16.0 ppm Too flexible.")
   expect row_of(tab, "Fulmar 40").ends_with("°C Mismatch is over 200 ppm. Too dense.")
 }
 

@@ -17,6 +17,7 @@ data Row {
   family: Text,
   mismatch: Ppm?,
   strain: Text,
+  also_stretched: Text?,
   density: Density,
   stiffness: Int,
   deciding_fault: Text,
@@ -84,7 +85,11 @@ view GlassTable(outcome: Outcome) {
 
 view MismatchCell(row: Row) {
   if row.mismatch is some(size) {
-    <div class="two-lines"><span>{words.ppm(size)}</span><small>{row.strain}</small></div>
+    <div class="two-lines">
+      <span>{words.ppm(size)}</span>
+      <small>{row.strain}</small>
+      if row.also_stretched is some(note) { <small>{note}</small> }
+    </div>
   } else {
     <span class="muted">"—"</span>
   }
@@ -119,6 +124,7 @@ fn row_for(finding: Finding, rank: Int) -> Row {
     family: finding.glass.family,
     mismatch: worst?.size(),
     strain: worst.map(words.strain) else "",
+    also_stretched: finding.verdict.peaks().map(words.also_stretched) else none,
     density: finding.glass.density,
     stiffness: finding.glass.stiffness,
     deciding_fault,

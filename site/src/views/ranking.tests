@@ -2,7 +2,7 @@ import test_tabs { BrowserTab, css, in_row, open_tab, role }
 import ../catalog/partners { Partner }
 import ../model { Choices }
 import ../rules/limits { Limits }
-import ./reading { counts, enter, load, names, open_list, row_of }
+import ./reading { counts, enter, load, names, open_example, open_list, row_of }
 
 with test_tabs
 
@@ -11,7 +11,7 @@ test "the glasses that pass are ranked by their worst mismatch" {
   expect counts(tab) == "11 28 9"
   expect tab.texts(css(".glasses tbody tr")) == [
     "1 Aster 33 Alkali-free 40.0 ppm squeezed at 90 °C 2.52 86",
-    "2 Osprey 33 Borosilicate 48.0 ppm squeezed at 110 °C 2.28 61",
+    "2 Osprey 33 Borosilicate 48.0 ppm squeezed at 110 °C also stretched 16.0 ppm 2.28 61",
     "3 Alder 34 Aluminosilicate 63.0 ppm stretched at −40 °C 2.56 78",
     "4 Birch 35 Alkali-free 66.0 ppm stretched at −40 °C 2.43 85",
     "5 Garnet 31 Alkali-free 95.0 ppm squeezed at 10 °C 2.64 81",
@@ -61,6 +61,14 @@ test "another partner has other matches" {
   tab.type("Partner material", "Kovar")
   expect counts(tab) == "2 37 9"
   expect row_of(tab, "Kelp 50") == "1 Kelp 50 Barium crown 134.0 ppm stretched at 150 °C 3.24 79"
+}
+
+test "a squeezed glass says if it's also stretched" {
+  tab = open_tab("/")
+  open_example(tab, :window)
+  expect row_of(tab, "Kelp 50")
+    == "2 Kelp 50 Barium crown 130.0 ppm squeezed at −55 °C also stretched 61.0 ppm 3.24 79"
+  expect row_of(tab, "Quill 50") == "4 Quill 50 Sealing 195.0 ppm squeezed at −55 °C 2.41 62"
 }
 
 test "the partner's curve isn't extended either" {

@@ -3,6 +3,7 @@
 import json
 import test_tabs { BrowserTab, css }
 import ../catalog/partners { Partner }
+import ../examples { Example }
 import ../model { Choices, Peak, Row }
 import ../rules/curve { Celsius }
 import ../rules/glass { Density }
@@ -25,6 +26,11 @@ pub fn row_of(tab: BrowserTab, name: Str) -> Text {
 pub fn enter(tab: BrowserTab, field: Str, text: Str) {
   tab.type(field, text)
   tab.press("enter")
+}
+
+pub fn open_example(tab: BrowserTab, example: Example) {
+  tab.click("Examples")
+  tab.click(example.label)
 }
 
 // Puts a whole study on the page at once, as if another tab had saved it.
@@ -108,7 +114,11 @@ pub fn expect_lists(tab: BrowserTab, choices: Choices) {
 
 fn as_shown(row: Row, rank: Int) -> Text {
   glass = "{row.glass.name} {row.glass.family}"
-  mismatch = row.worst.map(peak => "{peak.size()} ppm {strain_of(peak)}") else "—"
+  var mismatch = row.worst.map(peak => "{peak.size()} ppm {strain_of(peak)}") else "—"
+  if mismatch.contains("squeezed") and row.stretch is some(peak) {
+    mismatch.add(" also stretched {peak.size()} ppm")
+  }
+
   match row.list {
     "Passed" => "{rank} {glass} {mismatch} {row.glass.density} {row.glass.stiffness}"
     "Failed" => "{glass} {mismatch} {reason_in_row(row)}"

@@ -106,7 +106,11 @@ html, body { background: var(--desk) }
 .ranking .glasses :is(td, th) { padding: 4px 8px }
 .glasses .name { min-height: 0; padding: 0; font-weight: 600; line-height: inherit; text-align: start; white-space: nowrap }
 .glasses .name:hover { color: var(--primary-text); text-decoration: underline; background: none }
-.ranking .glasses .wrap { min-width: 0; font-size: 12.5px; line-height: 1.3 }
+
+/* A reason gets all the room that the other columns can spare. */
+.ranking .glasses:has(.wrap) :is(td, th) { padding-inline: 5px }
+.ranking .glasses .wrap { width: 100%; min-width: 0; font-size: 12px; line-height: 1.3 }
+.glasses .two-lines > span { white-space: normal }
 .glasses .more { min-height: 0; padding: 0; font: inherit; white-space: nowrap }
 .two-lines { display: grid; line-height: 1.25 }
 .two-lines small { font-size: 11.5px; color: var(--muted-foreground) }

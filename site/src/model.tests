@@ -24,6 +24,7 @@ pub data Row {
   worst: Peak?,
   stretch: Peak?,
   squeeze: Peak?,
+  at_least: Peak?,
   faults: List<Text>,
 }
 
@@ -33,11 +34,11 @@ pub fn Row.why(self) -> Text {
 
 pub const lists: List<Text> = ["Passed", "Failed", "Untested"]
 
-// The whole catalog, with the closest match first.
+// The whole catalog. Within each list, the closest match comes first.
 pub fn ranking(choices: Choices) -> List<Row> {
   glasses.all
     .map(glass => row_for(glass, choices))
-    .sorted_by(row => (row.worst is none, row.worst?.tenths.abs() else 0))
+    .sorted_by(row => (row.worst else row.at_least)?.tenths.abs() else Int.max_value())
 }
 
 pub fn warnings(choices: Choices) -> List<Text> {
@@ -62,6 +63,7 @@ fn row_for(glass: Glass, choices: Choices) -> Row {
   gaps = gaps_in(glass.curve, "Measured", choices)
     + gaps_in(choices.partner.curve(), "{choices.partner.label} was measured", choices)
   met: List<Peak> = if softens or not gaps.is_empty() { [] } else { walk(glass, choices) }
+  at_least: Peak? = if softens or gaps.is_empty() { none } else { largest(walk(glass, choices)) }
   worst = largest(met)
   stretch = largest(met.filter(peak => peak.tenths > 0))
   squeeze = largest(met.filter(peak => peak.tenths < 0))
@@ -74,6 +76,10 @@ fn row_for(glass: Glass, choices: Choices) -> Row {
   why.extend(gaps)
   if worst is some(peak) and choices.tolerance is some(ppm) and peak.tenths.abs() > ppm * 10 {
     why.push("Mismatch is over {ppm} ppm.")
+  }
+
+  if at_least is some(peak) and choices.tolerance is some(ppm) and peak.tenths.abs() > ppm * 10 {
+    why.push("Mismatch is already over {ppm} ppm.")
   }
 
   if glass.density < choices.limits.min_density { why.push("Too light.") }
@@ -89,7 +95,7 @@ fn row_for(glass: Glass, choices: Choices) -> Row {
     "Untested"
   }
 
-  Row { glass, list, worst, stretch, squeeze, faults: why }
+  Row { glass, list, worst, stretch, squeeze, at_least, faults: why }
 }
 
 fn gaps_in(curve: Curve, opening: Str, choices: Choices) -> List<Text> {
@@ -99,15 +105,16 @@ fn gaps_in(curve: Curve, opening: Str, choices: Choices) -> List<Text> {
   ["{opening} from {measured}, but the process needs {range(bonded[0], bonded[bonded.size - 1])}."]
 }
 
-// The mismatch on the way from each step to the next, a degree at a time.
+// The mismatch on the way from each step to the next, a degree at a time, where it was measured.
 fn walk(glass: Glass, choices: Choices) -> List<Peak> {
   var celsius = choices.steps[choices.bond]
-  var met: List<Peak> = [Peak { tenths: 0, celsius }]
+  var met: List<Peak> = [
+    Peak { tenths: mismatch_at(glass, choices, celsius) else return [], celsius },
+  ]
   for next in choices.steps[choices.bond..] {
     while celsius != next {
       celsius += if next > celsius { 1 } else { -1 }
-      tenths = mismatch_at(glass, choices, celsius) else panic("both curves were measured")
-      met.push(Peak { tenths, celsius })
+      met.push(Peak { tenths: mismatch_at(glass, choices, celsius) else continue, celsius })
     }
   }
 

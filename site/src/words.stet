@@ -6,7 +6,7 @@ import ./rules/glass { Density }
 import ./rules/limits { Edge, Limits }
 import ./rules/mismatch { Peaks, Worst }
 import ./rules/process { Process, Step, Warning }
-import ./rules/screening { Finding }
+import ./rules/screening { Finding, Verdict }
 import ./study { Study }
 
 // A hyphen is too easy to miss in front of a number.
@@ -67,6 +67,16 @@ pub fn strain(worst: Worst) -> Text {
   "{if worst.mismatch > 0 { "stretched" } else { "squeezed" }} at {degrees(worst.celsius)}"
 }
 
+// A mismatch as the lists and the sheet give it: how large it is, and then what it does and where.
+pub fn figure(verdict: Verdict) -> (Text, Text)? {
+  if verdict.worst() is some(worst) { return (ppm(worst.size()), strain(worst)) }
+  known = try verdict.at_least()
+  (
+    "at least {ppm(known.size())}",
+    if known.mismatch == 0 { "no strain so far" } else { strain(known) },
+  )
+}
+
 // The stretch that the word "squeezed" would hide.
 pub fn also_stretched(peaks: Peaks) -> Text? {
   claim (result is not none) == (peaks.worst().mismatch < 0 and peaks.highest.mismatch > 0)
@@ -119,6 +129,8 @@ fn sentence(fault: Fault, partner: Partner) -> Text {
     :partner_unmeasured(measured, needed) =>
       "{partner.label} was measured from {shortfall(measured, needed)}."
     :mismatch_over(allowed) => "Mismatch is over {whole_ppm(allowed.to_int(:down))}."
+    :mismatch_already_over(allowed) =>
+      "Mismatch is already over {whole_ppm(allowed.to_int(:down))}."
     :beyond(edge) => "{edge.complaint}."
   }
 }

@@ -11,6 +11,7 @@ pub type Fault =
   | glass_unmeasured(measured: Span, needed: Span)
   | partner_unmeasured(measured: Span, needed: Span)
   | mismatch_over(allowed: Ppm)
+  | mismatch_already_over(allowed: Ppm)
   | beyond(Edge)
 
 pub spec fn Fault.is_true(self, glass: Glass, demands: Demands) -> Bool {
@@ -22,10 +23,13 @@ pub spec fn Fault.is_true(self, glass: Glass, demands: Demands) -> Bool {
     :partner_unmeasured(measured, needed) =>
       measured == demands.partner.measured() and falls_short(measured, needed, demands.process)
 
-    // A glass that softens or is untested has no figure for its mismatch.
+    // A glass that softens or is untested has no worst mismatch.
     :mismatch_over(allowed) => demands.tolerance == allowed
       and screening.judge(glass, demands).worst() is some(worst)
       and (worst.mismatch > allowed or worst.mismatch < -allowed)
+    :mismatch_already_over(allowed) => demands.tolerance == allowed
+      and screening.judge(glass, demands).at_least() is some(known)
+      and (known.mismatch > allowed or known.mismatch < -allowed)
     :beyond(:min_density) => glass.density < demands.limits.min_density
     :beyond(:max_density) => glass.density > demands.limits.max_density
     :beyond(:min_stiffness) => glass.stiffness < demands.limits.min_stiffness
@@ -56,7 +60,7 @@ pub fn of(finding: Finding, demands: Demands) -> List<Fault> {
     match finding.verdict {
       :passed(_) => result.is_empty()
       :softens => result.first() is some(:softens(_, _))
-      :unmeasured => result.first() is some(:glass_unmeasured(_, _) | :partner_unmeasured(_, _))
+      :unmeasured(_) => result.first() is some(:glass_unmeasured(_, _) | :partner_unmeasured(_, _))
       :rejected(_) => result.first() is some(:mismatch_over(_) | :beyond(_))
     }
   }
@@ -79,6 +83,12 @@ pub fn of(finding: Finding, demands: Demands) -> List<Fault> {
       and finding.verdict.worst() is some(worst)
       and not demands.tolerates(worst) {
     faults.push(:mismatch_over(allowed))
+  }
+
+  if demands.tolerance is some(allowed)
+      and finding.verdict.at_least() is some(known)
+      and not demands.tolerates(known) {
+    faults.push(:mismatch_already_over(allowed))
   }
 
   for edge in Edge.all {

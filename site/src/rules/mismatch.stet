@@ -98,6 +98,19 @@ fn Pair.peaks_over(self, span: Span) -> Peaks? {
   Peaks { highest, lowest }
 }
 
+// Whether the pair really meets this mismatch, and where it was measured never meets a larger one,
+// or as large a one that's colder.
+spec fn Pair.is_worst(self, found: Worst, process: Process) -> Bool {
+  process.passes_through(found.celsius)
+    and @mismatch_at(found.celsius) == found.mismatch
+    and every celsius: Int {
+      if process.passes_through(celsius) and @mismatch_at(celsius) is some(ppm) {
+        -found.size() <= ppm <= found.size()
+          and if celsius < found.celsius { -found.size() < ppm < found.size() }
+      }
+    }
+}
+
 // Returns none if the process takes the bonded pair outside either curve's measured range.
 pub fn peaks(glass: Curve, partner: Curve, process: Process) -> Peaks? {
   spec bonded = Pair { glass, partner, bonded_at: process.steps[process.bond].celsius }
@@ -113,20 +126,7 @@ pub fn peaks(glass: Curve, partner: Curve, process: Process) -> Peaks? {
     bonded.has_peaks(process.bonded_span(), found.highest, found.lowest)
   }
 
-  // The pair really meets the worst mismatch, and never a larger one, or as large a one that's
-  // colder.
-  claim if result?.worst() is some(found) {
-    process.passes_through(found.celsius) and bonded.mismatch_at(found.celsius) == found.mismatch
-  }
-
-  claim if result?.worst() is some(found) {
-    every celsius: Int {
-      if process.passes_through(celsius) and bonded.mismatch_at(celsius) is some(ppm) {
-        -found.size() <= ppm <= found.size()
-          and if celsius < found.celsius { -found.size() < ppm < found.size() }
-      }
-    }
-  }
+  claim if result is some(found) { bonded.is_worst(found.worst(), process) }
 
   span = process.bonded_span()
 
@@ -147,6 +147,49 @@ pub proof fn no_stretch_is_hidden(glass: Curve, partner: Curve, process: Process
       and partner.change(celsius, bonded_at) is some(partner_shrinks)
       and if glass_shrinks > partner_shrinks {
         found.stretch() is some(stretch) and stretch.size() >= glass_shrinks - partner_shrinks
+      }
+  }
+}
+
+// The largest mismatch over those temperatures of the bonded pair at which both curves were
+// measured. If it's reached more than once, this gives the coldest place.
+pub fn at_least(glass: Curve, partner: Curve, process: Process) -> Worst? {
+  spec bonded = Pair { glass, partner, bonded_at: process.steps[process.bond].celsius }
+
+  claim (result is not none)
+    == (glass.at(bonded.bonded_at) is not none and partner.at(bonded.bonded_at) is not none)
+  claim if result is some(found) { bonded.is_worst(found, process) }
+
+  pair = Pair { glass, partner, bonded_at: process.bonding().celsius }
+  if not pair.is_measured_at(pair.bonded_at) { return none }
+  measured = try glass.measured().shared_with(partner.measured())
+  pair.peaks_over(try measured.shared_with(process.bonded_span()))?.worst()
+}
+
+// Whether `longer` has all of a curve's values, and perhaps some beyond its ends.
+spec fn carries_on(longer: Curve, curve: Curve, bonded_at: Int) -> Bool {
+  every celsius: Int {
+    if curve.change(bonded_at, celsius) is some(ppm) { longer.change(bonded_at, celsius) == ppm }
+  }
+}
+
+// The harm to avoid is that a glass is given up for a figure that more measurements would take
+// back. Neither the new figure nor, once the curves cover the process, the worst mismatch is any
+// smaller.
+pub proof fn measuring_further_never_lowers_it(
+  glass: Curve,
+  partner: Curve,
+  longer_glass: Curve,
+  longer_partner: Curve,
+  process: Process,
+) {
+  require carries_on(longer_glass, glass, process.bonding().celsius)
+  require carries_on(longer_partner, partner, process.bonding().celsius)
+  claim if at_least(glass, partner, process) is some(before) {
+    at_least(longer_glass, longer_partner, process) is some(after)
+      and after.size() >= before.size()
+      and if peaks(longer_glass, longer_partner, process) is some(found) {
+        found.worst().size() >= before.size()
       }
   }
 }

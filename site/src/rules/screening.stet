@@ -15,7 +15,7 @@ pub fn Demands.tolerates(self, worst: Worst) -> Bool {
 }
 
 // A glass is `rejected` for its mismatch, its density or its stiffness.
-pub type Verdict = passed(Peaks) | rejected(Peaks) | softens | unmeasured
+pub type Verdict = passed(Peaks) | rejected(Peaks) | softens | unmeasured(at_least: Worst?)
 
 pub table Outcome | label: Str {
   passed          | "Passed"
@@ -27,18 +27,22 @@ pub fn Verdict.outcome(self) -> Outcome {
   match self {
     :passed(_) => :passed
     :rejected(_) | :softens => :failed
-    :unmeasured => :untested
+    :unmeasured(_) => :untested
   }
 }
 
 pub fn Verdict.peaks(self) -> Peaks? {
   match self {
     :passed(peaks) | :rejected(peaks) => peaks
-    :softens | :unmeasured => none
+    :softens | :unmeasured(_) => none
   }
 }
 
 pub fn Verdict.worst(self) -> Worst? { @peaks()?.worst() }
+
+pub fn Verdict.at_least(self) -> Worst? {
+  if self is :unmeasured(known) { known } else { none }
+}
 
 pub fn judge(glass: Glass, demands: Demands) -> Verdict {
   spec stays_hard = every step in demands.process.steps { step.celsius < glass.softens_at }
@@ -50,12 +54,21 @@ pub fn judge(glass: Glass, demands: Demands) -> Verdict {
     result.peaks() == mismatch.peaks(glass.curve, demands.partner, demands.process)
   }
 
+  claim result.at_least()
+    == if stays_hard and not is_measured {
+      mismatch.at_least(glass.curve, demands.partner, demands.process)
+    } else {
+      none
+    }
+
   claim if result.worst() is some(worst) {
     (result.outcome() == :passed) == (demands.tolerates(worst) and demands.limits.admits(glass))
   }
 
   if demands.process.hottest().celsius >= glass.softens_at { return :softens }
-  peaks = mismatch.peaks(glass.curve, demands.partner, demands.process) else return :unmeasured
+  peaks = mismatch.peaks(glass.curve, demands.partner, demands.process)
+    else return :unmeasured(mismatch.at_least(glass.curve, demands.partner, demands.process))
+
   if demands.tolerates(peaks.worst()) and demands.limits.admits(glass) {
     :passed(peaks)
   } else {
@@ -87,7 +100,7 @@ pub proof fn a_pass_can_be_trusted(glass: Glass, demands: Demands, celsius: Int)
 pub data Finding { glass: Glass, verdict: Verdict }
 
 // Smaller mismatches come first, and glasses with no figure come last.
-fn Finding.sort_key(self) -> Int { @verdict.worst()?.size().units else Int.max_value() }
+fn sort_key(figure: Worst?) -> Int { figure?.size().units else Int.max_value() }
 
 // Judges every glass, and puts the closest match first. Ties keep the catalog's order.
 pub fn screen(catalog: [Glass], demands: Demands) -> List<Finding> {
@@ -95,15 +108,15 @@ pub fn screen(catalog: [Glass], demands: Demands) -> List<Finding> {
 
   claim is_permutation(result, judged)
   claim is_ranked(result)
-  claim keeps_ties(result, judged, (a, b) => is_closer(a, b))
+  claim keeps_ties(result, judged, (a, b) => is_closer(a.verdict.worst(), b.verdict.worst()))
 
   var findings = catalog.map(glass => Finding { glass, verdict: judge(glass, demands) })
-  findings.sort_by(finding => finding.sort_key())
+  findings.sort_by(finding => sort_key(finding.verdict.worst()))
   findings
 }
 
-spec fn is_closer(a: Finding, b: Finding) -> Bool {
-  a.verdict.worst() is some(near) and if b.verdict.worst() is some(far) { near.size() < far.size() }
+spec fn is_closer(a: Worst?, b: Worst?) -> Bool {
+  a is some(near) and if b is some(far) { near.size() < far.size() }
 }
 
 spec fn is_ranked(findings: [Finding]) -> Bool {
@@ -116,12 +129,35 @@ spec fn is_ranked(findings: [Finding]) -> Bool {
   }
 }
 
-// One of the three lists that the page shows.
-pub fn listed_under(findings: [Finding], outcome: Outcome) -> List<Finding> {
-  claim every finding in result { finding.verdict.outcome() == outcome }
-  claim if is_ranked(findings) { is_ranked(result) }
-
+spec fn with_outcome(findings: [Finding], outcome: Outcome) -> [Finding] {
   findings.filter(finding => finding.verdict.outcome() == outcome)
+}
+
+// One of the three lists that the page shows. The untested have no worst mismatch to be ranked by,
+// so they go by what's known of it.
+pub fn listed_under(findings: [Finding], outcome: Outcome) -> List<Finding> {
+  spec members = with_outcome(findings, outcome)
+
+  claim every finding in result { finding.verdict.outcome() == outcome }
+  claim is_permutation(result, members)
+  claim if is_ranked(findings) { is_ranked(result) }
+  claim if outcome == :untested {
+    keeps_ties(result, members, (a, b) => is_closer(a.verdict.at_least(), b.verdict.at_least()))
+      and every later in 0..result.size {
+        every earlier in 0..later {
+          not is_closer(result[later].verdict.at_least(), result[earlier].verdict.at_least())
+        }
+      }
+  } else {
+    result == members
+  }
+
+  var listed = findings.filter(finding => finding.verdict.outcome() == outcome)
+  if outcome == :untested {
+    listed.sort_by(finding => sort_key(finding.verdict.at_least()))
+  }
+
+  listed
 }
 
 // Between them, the three lists have each glass just as often as the catalog does.
@@ -133,12 +169,20 @@ pub proof fn every_glass_is_listed_once(catalog: [Glass], demands: Demands, glas
     == catalog.count(it => it == glass)
 
   lists_share_out(findings, glass)
+  sorting_loses_none(findings, :passed, glass)
+  sorting_loses_none(findings, :failed, glass)
+  sorting_loses_none(findings, :untested, glass)
+}
+
+proof fn sorting_loses_none(findings: [Finding], outcome: Outcome, glass: Glass) {
+  claim listed_under(findings, outcome).count(it => it.glass == glass)
+    == with_outcome(findings, outcome).count(it => it.glass == glass)
 }
 
 proof fn lists_share_out(findings: [Finding], glass: Glass) {
-  claim listed_under(findings, :passed).count(it => it.glass == glass)
-      + listed_under(findings, :failed).count(it => it.glass == glass)
-      + listed_under(findings, :untested).count(it => it.glass == glass)
+  claim with_outcome(findings, :passed).count(it => it.glass == glass)
+      + with_outcome(findings, :failed).count(it => it.glass == glass)
+      + with_outcome(findings, :untested).count(it => it.glass == glass)
     == findings.count(it => it.glass == glass)
 
   if findings.size > 0 { lists_share_out(findings[1..], glass) }

@@ -44,7 +44,7 @@ test "a glass softens on reaching its softening point, even before the bond" {
 
 test "a glass that softens fails, whether or not its curve reaches that far" {
   expect judge(sample("A", 30, softens_at: 120), demands_of([150, 0])) == :softens
-  expect judge(sample("A", 30, softens_at: 160), demands_of([150, 0])) == :unmeasured
+  expect judge(sample("A", 30, softens_at: 160), demands_of([150, 0])) == :unmeasured(none)
 }
 
 test "a glass on the edge of the limits passes, and one beyond it fails" {
@@ -60,7 +60,7 @@ test "a glass on the edge of the limits passes, and one beyond it fails" {
 
 test "an untested glass stays untested outside the limits" {
   demands = Demands { ..demands_of([101, 0]), limits: Limits { max_density: 2.1 } }
-  expect judge(sample("A", 30), demands) == :unmeasured
+  expect judge(sample("A", 30), demands) == :unmeasured(none)
 }
 
 test "the lists are ranked by the size of the mismatch, and ties keep their order" {
@@ -77,6 +77,24 @@ test "the lists are ranked by the size of the mismatch, and ties keep their orde
   expect Outcome.all.map(
     outcome => listed_under(findings, outcome).map(it => it.glass.name).join(" ")
   ) == ["Best Over Under", "Near Far Soft", "Short"]
+}
+
+fn cut_short(glass: Glass, readings: Size) -> Glass {
+  Glass { ..glass, curve: Curve { start: 0, readings: glass.curve.readings[..readings] } }
+}
+
+test "the untested go by what's known of their mismatch, and ties keep their order" {
+  catalog = [
+    cut_short(sample("Unknown", 30), 3),
+    cut_short(sample("Far", 10), 9),
+    cut_short(sample("Over", 33), 9),
+    cut_short(sample("Blank", 30), 2),
+    cut_short(sample("Under", 27), 9),
+    cut_short(sample("Level", 30), 9),
+  ]
+  untested = listed_under(screen(catalog, demands_of([50, 100, 0])), :untested)
+  expect untested.map(it => it.glass.name).join(" ") == "Level Over Under Far Unknown Blank"
+  expect untested[3].verdict.at_least() == Worst { mismatch: -100.0, celsius: 0 }
 }
 
 test "an empty catalog has no findings" { expect screen([], demands_of([100, 0])).is_empty() }

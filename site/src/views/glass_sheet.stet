@@ -41,9 +41,9 @@ view Figures(finding: Finding) {
   <dl class="figures">
     <div>
       <dt>"Worst mismatch"</dt>
-      if finding.verdict.worst() is some(worst) {
-        <dd>{words.ppm(worst.size())}</dd>
-        <dd class="hint">{words.strain(worst)}</dd>
+      if words.figure(finding.verdict) is some((size, strain)) {
+        <dd>{size}</dd>
+        <dd class="hint">{strain}</dd>
       } else {
         <dd>"—"</dd>
       }

@@ -1,5 +1,5 @@
 import test_tabs { css, open_tab }
-import ./reading { cards, open_example }
+import ./reading { cards, open_example, open_list }
 
 with test_tabs
 
@@ -65,4 +65,17 @@ test "a sheet has the greatest stretch and the greatest squeeze" {
       == ["Greatest stretch {stretch}", "Greatest squeeze {squeeze}"]
     tab.click("Close")
   }
+}
+
+test "a sheet has what's known of an untested glass, and no figure for one that softens" {
+  (list, name, mismatch) = each(
+    ("Untested", "Cirrus 33", "at least 33.0 ppm squeezed at 120 °C"),
+    ("Untested", "Egret 36", "—"),
+    ("Failed", "Vesper 36", "—"),
+  )
+  tab = open_tab("/")
+  open_list(tab, list)
+  tab.click(name)
+  expect tab.texts(css(".figures dt")) == ["Worst mismatch", "Density", "Stiffness"]
+  expect tab.texts(css(".figures > div"))[0] == "Worst mismatch {mismatch}"
 }

@@ -16,6 +16,7 @@ data Row {
   name: Text,
   family: Text,
   mismatch: Ppm?,
+  figure: Text,
   strain: Text,
   also_stretched: Text?,
   density: Density,
@@ -84,9 +85,9 @@ view GlassTable(outcome: Outcome) {
 }
 
 view MismatchCell(row: Row) {
-  if row.mismatch is some(size) {
+  if row.mismatch is not none {
     <div class="two-lines">
-      <span>{words.ppm(size)}</span>
+      <span>{row.figure}</span>
       <small>{row.strain}</small>
       if row.also_stretched is some(note) { <small>{note}</small> }
     </div>
@@ -115,15 +116,16 @@ view ReasonCell(row: Row) {
 }
 
 fn row_for(finding: Finding, rank: Int) -> Row {
-  worst = finding.verdict.worst()
+  (figure, strain) = words.figure(finding.verdict) else ("", "")
   var faults = words.sentences(finding, state.study)
   deciding_fault = if faults.is_empty() { "" } else { faults.remove(0) }
   Row {
     rank,
     name: finding.glass.name,
     family: finding.glass.family,
-    mismatch: worst?.size(),
-    strain: worst.map(words.strain) else "",
+    mismatch: (finding.verdict.worst() else finding.verdict.at_least())?.size(),
+    figure,
+    strain,
     also_stretched: finding.verdict.peaks().map(words.also_stretched) else none,
     density: finding.glass.density,
     stiffness: finding.glass.stiffness,
@@ -146,8 +148,7 @@ fn columns_for(outcome: Outcome) -> List<Column> {
       column("stiffness", "GPa"),
       pin,
     ]
-    :failed => [name, mismatch, reason, pin]
-    :untested => [name, reason, pin]
+    :failed | :untested => [name, mismatch, reason, pin]
   }
 }
 

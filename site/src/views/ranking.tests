@@ -38,9 +38,63 @@ test "an untested glass says which measurements it has" {
   tab = open_tab("/")
   open_list(tab, "Untested")
   expect row_of(tab, "Cirrus 33")
-    == "Cirrus 33 Alkali-free Measured from 20 to 640 °C, but the process needs −40 to 380 °C."
+    == "Cirrus 33 Alkali-free at least 33.0 ppm squeezed at 120 °C "
+      + "Measured from 20 to 640 °C, but the process needs −40 to 380 °C."
   expect row_of(tab, "Egret 36")
-    == "Egret 36 Alkali-free Measured from −60 to 300 °C, but the process needs −40 to 380 °C."
+    == "Egret 36 Alkali-free — Measured from −60 to 300 °C, but the process needs −40 to 380 °C."
+}
+
+test "the untested are ranked by what's known, and say if that's already too much" {
+  tab = open_tab("/")
+  open_list(tab, "Untested")
+  expect names(tab).join(", ")
+    == "Cirrus 33, Juniper 49, Umber 52, Gannet 100, Egret 36, Merlin 36, Cedar 92, Jasper 73, Plover 58"
+  expect figures(tab) == [
+    "at least 33.0 ppm squeezed at 120 °C",
+    "at least 562.0 ppm stretched at 0 °C",
+    "at least 644.0 ppm stretched at 20 °C",
+    "at least 2424.0 ppm stretched at 20 °C",
+    "—",
+    "—",
+    "—",
+    "—",
+    "—",
+  ]
+  expect names(tab).filter(name => row_of(tab, name).ends_with("Mismatch is already over 200 ppm."))
+    == ["Juniper 49", "Umber 52", "Gannet 100"]
+}
+
+fn figures(tab: BrowserTab) -> List<Text> { tab.texts(css(".glasses tbody tr > :nth-child(2)")) }
+
+test "an untested glass that's just at the allowance isn't over it, and stays untested if it is" {
+  tab = open_tab("/")
+  open_list(tab, "Untested")
+  enter(tab, "Mismatch allowed", "33")
+  expect row_of(tab, "Cirrus 33").ends_with("the process needs −40 to 380 °C.")
+  enter(tab, "Mismatch allowed", "32")
+  expect row_of(tab, "Cirrus 33").ends_with("−40 to 380 °C. Mismatch is already over 32 ppm.")
+}
+
+test "what's known stops where the partner's measurements do" {
+  tab = open_tab("/")
+  open_example(tab, :carrier)
+  enter(tab, "Temperature of step 5", "-20")
+  expect counts(tab) == "0 3 45"
+  open_list(tab, "Untested")
+  expect names(tab)[..3] == ["Alder 34", "Mallow 36", "Iris 36"]
+  expect figures(tab)[..3] == [
+    "at least 156.0 ppm stretched at 430 °C",
+    "at least 160.0 ppm stretched at 0 °C",
+    "at least 170.0 ppm stretched at 0 °C",
+  ]
+}
+
+test "a glass that was measured only at the bond has no strain so far" {
+  tab = open_tab("/")
+  load(tab, Choices { steps: [300, 400], bond: 0 })
+  open_list(tab, "Untested")
+  expect row_of(tab, "Egret 36")
+    .starts_with("Egret 36 Alkali-free at least 0.0 ppm no strain so far")
 }
 
 test "each glass is on exactly one list, whatever the partner" {
@@ -85,7 +139,7 @@ test "when both curves fall short, the reason names both" {
   tab.type("Partner material", "Polyimide")
   open_list(tab, "Untested")
   expect row_of(tab, "Cirrus 33")
-    == "Cirrus 33 Alkali-free "
+    == "Cirrus 33 Alkali-free at least 74.0 ppm squeezed at 250 °C "
       + "Measured from 20 to 640 °C, but the process needs −40 to 380 °C. 1 more fault"
   tab.click(in_row("Cirrus 33", "1 more fault"))
   expect tab.texts(css(".verdict")).join("")

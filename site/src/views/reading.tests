@@ -119,10 +119,14 @@ fn as_shown(row: Row, rank: Int) -> Text {
     mismatch.add(" also stretched {peak.size()} ppm")
   }
 
+  if row.at_least is some(peak) {
+    mismatch =
+      "at least {peak.size()} ppm {strain_of(peak)}{if peak.tenths == 0 { " so far" } else { "" }}"
+  }
+
   match row.list {
     "Passed" => "{rank} {glass} {mismatch} {row.glass.density} {row.glass.stiffness}"
-    "Failed" => "{glass} {mismatch} {reason_in_row(row)}"
-    else => "{glass} {reason_in_row(row)}"
+    else => "{glass} {mismatch} {reason_in_row(row)}"
   }
 }
 

@@ -18,6 +18,10 @@ pub fn as_csv(study: Study, findings: [Finding]) -> Text {
     "Density (g/cm³)",
     "Stiffness (GPa)",
     "Why",
+    "Direction",
+    "Greatest stretch (ppm)",
+    "Greatest squeeze (ppm)",
+    "At least (ppm)",
   ])
   for outcome in Outcome.all {
     for finding in screening.listed_under(findings, outcome) {
@@ -31,7 +35,7 @@ pub fn as_csv(study: Study, findings: [Finding]) -> Text {
 }
 
 fn row_for(finding: Finding, study: Study) -> List<Text> {
-  (glass, worst) = (finding.glass, finding.verdict.worst())
+  (glass, worst, peaks) = (finding.glass, finding.verdict.worst(), finding.verdict.peaks())
   [
     glass.name,
     glass.family,
@@ -41,6 +45,10 @@ fn row_for(finding: Finding, study: Study) -> List<Text> {
     "{glass.density}",
     "{glass.stiffness}",
     words.with_plain_spaces(words.reason(finding, study)),
+    worst.map(it => Text(words.direction(it))) else "",
+    peaks.map(it => "{it.highest.size()}") else "",
+    peaks.map(it => "{it.lowest.size()}") else "",
+    finding.verdict.at_least().map(it => "{it.size()}") else "",
   ]
 }
 
@@ -52,6 +60,7 @@ fn write_study(edit sheet: csv.Writer, study: Study) {
     sheet.write_row([role, "{words.step_name(step)} at {degrees}"])
   }
 
+  for warning in study.process.warnings() { sheet.write_row(["Warning", words.warning(warning)]) }
   sheet.write_row(["Mismatch allowed", study.tolerance.map(ppm => "{ppm} ppm") else "Any"])
   sheet.write_row(["Limits", words.with_plain_spaces(words.box(study.limits))])
   sheet.write_row(["Source", "All the data is made up."])

@@ -1,11 +1,12 @@
 import test_tabs { open_tab }
 import ./catalog/glasses
 import ./catalog/partners { Partner }
+import ./examples { Example }
 import ./model { Choices }
 import ./rules/limits { Limits }
 import ./rules/process { process_of }
 import ./study { Tolerance }
-import ./views/reading { enter }
+import ./views/reading { enter, load }
 
 // The cells that the model expects for each glass, in the file's order.
 fn expected_rows(choices: Choices) -> List<List<Text>> {
@@ -19,7 +20,19 @@ fn expected_rows(choices: Choices) -> List<List<Text>> {
     "{row.glass.density}",
     "{row.glass.stiffness}",
     row.why(),
+    direction_of(row.worst?.tenths else 0),
+    row.stretch?.size() else if row.worst is none { "" } else { "0.0" },
+    row.squeeze?.size() else if row.worst is none { "" } else { "0.0" },
+    row.at_least?.size() else "",
   ])
+}
+
+fn direction_of(tenths: Int) -> Text {
+  if tenths == 0 { "" } else if tenths < 0 { "squeezed" } else { "stretched" }
+}
+
+fn warnings_in(rows: [List<Text>]) -> List<Text> {
+  rows.filter(row => row[0] == "Warning").map(row => row[1])
 }
 
 test "the download has every glass, and then the study" with test_tabs {
@@ -30,8 +43,9 @@ test "the download has every glass, and then the study" with test_tabs {
   lines = file.text().replace(`"`, "").lines().map(line => Text(line))
   expect file.name == "glasses-for-silicon.csv"
   expect lines[1]
-    == "Aster 33,Alkali-free,Passed,40.0,90,2.52,86,Stays hard, and is within every limit."
-  expect lines[3] == "Alder 34,Aluminosilicate,Failed,63.0,-40,2.56,78,Mismatch is over 50 ppm."
+    == "Aster 33,Alkali-free,Passed,40.0,90,2.52,86,Stays hard, and is within every limit.,squeezed,0.0,40.0,"
+  expect lines[3]
+    == "Alder 34,Aluminosilicate,Failed,63.0,-40,2.56,78,Mismatch is over 50 ppm.,stretched,63.0,0.0,"
   expect lines[48].starts_with("Plover 58,Lanthanum,Untested,,,4.01,101,Measured from")
   expect lines[50..53]
     == ["Partner,Silicon", "Step,Anneal at 520 °C", "Bonding step,Anodic bond at 380 °C"]
@@ -39,7 +53,8 @@ test "the download has every glass, and then the study" with test_tabs {
 
   rows = csv.rows(file.text(), ',')
   expect rows[0].join("|")
-    == "Glass|Family|Outcome|Worst mismatch (ppm)|At (°C)|Density (g/cm³)|Stiffness (GPa)|Why"
+    == "Glass|Family|Outcome|Worst mismatch (ppm)|At (°C)|Density (g/cm³)|Stiffness (GPa)|Why|"
+      + "Direction|Greatest stretch (ppm)|Greatest squeeze (ppm)|At least (ppm)"
   for i, expected in expected_rows(Choices { tolerance: 50 }) { expect rows[i + 1] == expected }
   expect rows[49..].map(row => row.join("|")) == [
     "",
@@ -88,6 +103,7 @@ test "for any study, each of the file's rows is the model's" (
   rows = csv.rows(as_csv(chosen, screening.screen(glasses.all, chosen.demands())), ',')
   for i, expected in expected_rows(choices) { expect rows[i + 1] == expected }
   expect rows[49] == [""]
+  expect warnings_in(rows) == model.warnings(choices)
 }
 
 test "a step's name stays in its cell, and isn't run as a formula" {
@@ -98,4 +114,32 @@ test "a step's name stays in its cell, and isn't run as a formula" {
   expect rows[3] == ["Bonding step", `Seal, "hot" at 300 °C`]
   expect rows[4] == ["Step", "'=1+1 at 20 °C"]
   expect rows[5] == ["Mismatch allowed", "Any"]
+}
+
+test "the last four cells have the direction, the stretch, the squeeze and what's known" {
+  (example, name, cells) = each(
+    (Example.window, "Kelp 50", "squeezed|61.0|130.0|"),
+    (Example.window, "Quill 50", "squeezed|0.0|195.0|"),
+    (Example.microdisplay, "Cirrus 33", "|||33.0"),
+    (Example.microdisplay, "Vesper 36", "|||"),
+  )
+  chosen = example.study()
+  rows = csv.rows(as_csv(chosen, screening.screen(glasses.all, chosen.demands())), ',')
+  expect rows.first_where(row => row[0] == name).map(row => row[8..].join("|")) == cells
+}
+
+test "the file has each warning that the page shows" with test_tabs {
+  (choices, count) = each(
+    (Choices { bond: 4 }, 1),
+    (Choices { steps: [20, 20], bond: 0 }, 1),
+    (Choices { steps: [20, 21], bond: 0 }, 0),
+    (Choices { steps: [380, 260], bond: 0 }, 1),
+    (Choices { steps: [380], bond: 0 }, 2),
+  )
+  tab = open_tab("/")
+  load(tab, choices)
+  tab.click("Download CSV")
+  rows = csv.rows(tab.downloads()[0].text(), ',')
+  expect warnings_in(rows) == reading.warnings(tab) and warnings_in(rows).size == count
+  for i, expected in expected_rows(choices) { expect rows[i + 1] == expected }
 }

@@ -58,13 +58,21 @@ pub fn box(limits: Limits) -> Text {
   "{limits.min_density} to {limit(limits, :max_density)}, {limits.min_stiffness} to {limit(limits, :max_stiffness)}"
 }
 
+// Blank if there's no mismatch.
+pub fn direction(worst: Worst) -> Str {
+  claim (result == "stretched") == (worst.mismatch > 0)
+  claim (result == "squeezed") == (worst.mismatch < 0)
+
+  if worst.mismatch > 0 { "stretched" } else if worst.mismatch < 0 { "squeezed" } else { "" }
+}
+
 // What the worst mismatch does to the glass, and where.
 pub fn strain(worst: Worst) -> Text {
   claim result.starts_with("stretched") == (worst.mismatch > 0)
   claim result.starts_with("squeezed") == (worst.mismatch < 0)
 
   if worst.mismatch == 0 { return "no strain" }
-  "{if worst.mismatch > 0 { "stretched" } else { "squeezed" }} at {degrees(worst.celsius)}"
+  "{direction(worst)} at {degrees(worst.celsius)}"
 }
 
 // A mismatch as the lists and the sheet give it: how large it is, and then what it does and where.

@@ -169,6 +169,8 @@ pub proof fn every_glass_is_listed_once(catalog: [Glass], demands: Demands, glas
     == catalog.count(it => it == glass)
 
   lists_share_out(findings, glass)
+
+  // Each list has the findings with its outcome, whatever order it puts them in.
   sorting_loses_none(findings, :passed, glass)
   sorting_loses_none(findings, :failed, glass)
   sorting_loses_none(findings, :untested, glass)

@@ -72,7 +72,11 @@ The brief leaves some things open, and this is how they were decided:
 - The labels of "Step by step" never touch. Names are left out first, and then temperatures between
   the first and the last.
 - A row's deciding fault is in bold. If its reason is over 100 letters, the other faults give way to
-  a link to the sheet, so that four rows fit on a laptop. No line breaks between a number and its unit.
+  a link to the sheet, so that four rows fit on a laptop.
+- No line breaks between a number and its unit.
+- An "at least" figure of zero has no direction, and reads "no strain so far".
+- Finalists with no worst mismatch come last, in the catalog's order, even if they're untested and
+  have an "at least" figure.
 - There's one saved study. One that can't be read gives way to the first example without a word. A
   pinned glass that's since been renamed in the catalog keeps its place among the five, unseen,
   until "Unpin all".
@@ -90,17 +94,24 @@ it never panics, or what a view puts on the screen.
   "stretched" just when it has shrunk more than its partner at its worst mismatch, and "squeezed"
   just when it has shrunk less. At other temperatures it may be the opposite.
 - The worst mismatch is one that the bonded pair really meets, and it meets none that's larger, even
-  at a fraction of a degree. There's no figure just when a curve doesn't cover the process.
+  at a fraction of a degree. There's none just when a curve doesn't cover the process.
+- The pair really meets its greatest stretch and squeeze, and none that's greater at any whole
+  degree. The worst mismatch is the larger of the two. Each is at its coldest place.
+- There's an "also stretched" just when the worst mismatch is a squeeze and there's a stretch too.
+- An "at least" figure is the largest mismatch at a whole degree that the pair meets and both curves
+  cover, at its coldest place. There's none just when a curve misses the bond. If either curve or
+  both are measured further, neither the new figure nor the worst mismatch is smaller.
 
 **The three lists** (rules/screening, rules/faults, study, words)
 
 - Turning a study into the rules' demands keeps its process, limits and mismatch allowed.
-- Each glass gets the verdict that the four rules above give it.
+- Each glass gets the verdict that the four rules above give it. Only an untested one can have an
+  "at least" figure.
 - A glass that has passed is inside the plot's limits. It's below its softening point, was measured,
   and is within the mismatch allowed, at every whole degree that the bonded pair goes through.
 - The three lists together have each glass just as often as the catalog does. In each, the smallest
-  mismatch comes first, and glasses with no figure come last. The ranking that they're taken from
-  keeps ties in the catalog's order.
+  mismatch or "at least" figure comes first, and glasses with no figure come last. The ranking that
+  they're taken from keeps ties in the catalog's order, and the lists keep ties in the ranking's.
 - The reason of a failed or untested glass has a sentence for each fault that it has, and for no
   other. The first is one that put it on its list. Mismatch counts as a fault only for a glass that
   has a figure for it. The faults' figures are right too, but how a sentence words and quotes them is
@@ -140,13 +151,15 @@ checked wherever they aren't proved.
 
 Everything else: reading the catalog, inventing its curves and finding a partner's, passing what you
 type and click to the rules, the words and figures on the page, drawing, dragging, saving, undo and
-the CSV file.
+the CSV file. So is why a line is missing. That labels don't touch rests on a generous guess at each
+letter's width, and like the four rows it's measured only in Chromium, with the fonts at hand.
 
 site/src/model.tests is a plain model of the rules above. It shares the catalog with the page, and
 none of the rules' code, so keep the two apart. Tests compare it with:
 
-- all 48 rows of the CSV file, for generated studies
-- every row of the three lists, after random use and after each of a series of random edits
+- all 48 rows of the CSV file and its warnings, for generated studies
+- every row of the three lists and the warnings, after random use and after each of a series of
+  random edits
 - every point of the finalists' lines in all three charts, for a process that leaves their ranges
 
 Other page tests expect figures that were worked out separately, in exact fractions.
@@ -158,7 +171,7 @@ Other page tests expect figures that were worked out separately, in exact fracti
 | rules/ | Curves, processes, mismatch, limits, verdicts and faults, with no page in them |
 | catalog/ | The glasses, in glasses.csv, and the partners |
 | study.stet, state.stet | What the researcher has chosen, and its saving and undo |
-| charts/ | Scales, axes and lines |
+| charts/ | Scales, axes, labels and lines |
 | views/ | The page's panels |
 
 The page uses Stet's look, data table, sortable list and its drag helper, tabs, menus, dialog,

@@ -1,8 +1,8 @@
 # Matching Glass Finder
 
 Glass that's bonded to another material can crack if the two shrink differently as they cool. This
-page screens a catalog of 48 glasses against a partner material and a heating process. **All the
-data is made up,** so don't choose a real glass by it.
+page screens a catalog of 48 glasses against a partner material and a heating process. **The
+catalog's data is made up,** so don't choose a real glass by it.
 
 1. Pick the partner. Type or drag the heating steps, and mark the one where the parts are bonded.
 2. Read the ranking. A glass that has failed or is untested says why, and its name opens its sheet.
@@ -10,8 +10,10 @@ data is made up,** so don't choose a real glass by it.
    gives up a drag. A new box that's too small to hold a dot is taken for a slip, and ignored.
 4. Pin up to five finalists, and compare their curves by temperature or step by step. Point at a
    chart, or tab to it and use the arrow keys, to read off each one's mismatch.
+5. Under "My materials", add glasses and partners of your own, or copy one and measure it further.
 
-The browser saves one study, which all its tabs share, so an example asks before it replaces yours.
+The browser saves one study and your materials, which all its tabs share. So an example asks before
+it replaces your study, and it leaves your materials alone.
 What you type counts once you press Enter or leave the field. Each change can be undone, by Ctrl+Z
 from a field too, until the page is reloaded or another tab changes the study. During a drag, nothing
 else changes it. The lists download as CSV.
@@ -24,18 +26,15 @@ Chromium.
     stet prove
     stet release        # writes the site to site/dist
 
-## A question for the owner
-
-**Should an untested glass say "also stretched" too?** It doesn't, since only a glass with a worst
-mismatch has a greatest stretch. In the Kovar example, Umber 52 is "at least 111.0 ppm" and
-"squeezed", and only its chart shows that it's stretched by 80 ppm where it was measured.
-
 ## Its rules
 
 - **Mismatch** is the partner's change of length since the bond, less the glass's, in parts per
   million. It counts from the bonding temperature through every later step, and at every
-  temperature between them. A curve is straight between its readings, which are 10 °C apart.
-- **A curve is never extended** beyond its measured range.
+  temperature between them.
+- **A curve** has, at each whole degree, the value of the straight line between the neighboring
+  readings, to the nearest 0.1 ppm, with halves going toward the longer. It's straight between whole
+  degrees. The catalog's readings are 10 °C apart, and yours can be at any spacing.
+- **A curve is never extended** beyond its measured range, from its coldest reading to its hottest.
 - **Every glass is on exactly one list.** The first of these that applies decides which:
   1. *Failed,* if any step reaches its softening point.
   2. *Untested,* if the bonded pair leaves the measured range of its curve or the partner's.
@@ -49,11 +48,33 @@ mismatch has a greatest stretch. In the Kovar example, Umber 52 is "at least 111
   bonded pair at which both curves were measured. Measuring further could never make it smaller.
   There's none if either material wasn't measured at the bond. The untested list has the smallest
   figure first and those with none last, with ties in the catalog's order. A figure that's over the
-  allowance is a fault, but the glass stays untested.
+  allowance is a fault, but the glass stays untested. If it's "squeezed", and is stretched at a
+  measured temperature, its row and its sheet add "also stretched at least", and the CSV file doesn't.
 - **A glass that softens has no figure** of any kind.
 - **The CSV file** has each glass's whole reason, and then the direction of its worst mismatch
   (blank at zero), its greatest stretch and squeeze (0.0 if there's none) and its "at least" figure.
   An untested glass fills only the last. The study's rows include each warning that the page shows.
+
+**My materials**
+
+- You can add, edit and remove up to 20 glasses and 10 partners, and copy any material. The
+  catalog's own never change. Each of these changes is one step to undo.
+- A name has 1 to 30 characters, without its outer spaces. No two glasses share one, whatever the
+  capitals, and nor do two partners. That includes the catalog's.
+- A glass has a density of 2.00 to 4.20 g/cm³, a whole stiffness of 40 to 110 GPa and a whole
+  softening point of 0 to 2000 °C. Its family is "My glass", and it has no composition.
+- There are two or more readings, in any order. A line has two numbers, with a tab, a comma, a
+  semicolon or spaces between them: a whole temperature from −100 to 900 °C that no other line has,
+  and a change of length from any zero, within ±100000 ppm, with one decimal at most. Blank lines
+  are skipped, and so is a first line that begins with a letter.
+- If anything is wrong, nothing is saved. The form keeps what you typed, and says what's wrong and
+  where, counting every line.
+- Yours are judged by the same rules as the catalog's. In ties and in the choice of partner they
+  follow the catalog's, in the order added, which editing doesn't change.
+- Every pin and the chosen partner name a material that exists. They follow a new name, removing a
+  glass frees its pin, and removing the chosen partner is refused. Adding a partner doesn't choose
+  it, and no change to one glass touches another's verdict, figures or pin.
+- Your materials change only when you edit or remove them, undo or redo.
 
 The brief leaves some things open, and this is how they were decided:
 
@@ -72,14 +93,12 @@ The brief leaves some things open, and this is how they were decided:
 - The labels of "Step by step" never touch. Names are left out first, and then temperatures between
   the first and the last.
 - A row's deciding fault is in bold. If its reason is over 100 letters, the other faults give way to
-  a link to the sheet, so that four rows fit on a laptop.
+  a link to the sheet, so that four rows fit on a laptop. On a phone, a reason has the row's width.
 - No line breaks between a number and its unit.
 - An "at least" figure of zero has no direction, and reads "no strain so far".
 - Finalists with no worst mismatch come last, in the catalog's order, even if they're untested and
   have an "at least" figure.
-- There's one saved study. One that can't be read gives way to the first example without a word. A
-  pinned glass that's since been renamed in the catalog keeps its place among the five, unseen,
-  until "Unpin all".
+- There's one saved study. One that can't be read gives way to the first example without a word.
 
 ## What's proved
 

@@ -23,7 +23,7 @@ view Page() {
       <hgroup>
         <h1>"Matching Glass Finder"</h1>
         <p>
-          "Find a glass that shrinks in step with what it's bonded to. All the data is made up."
+          "Find a glass that shrinks in step with what it's bonded to. The catalog's data is made up."
         </p>
       </hgroup>
       <Toolbar/>

@@ -18,6 +18,10 @@ test "the page and its three lists fit a phone, a tablet and a laptop" {
   }
 }
 
+test "the page says whose data is made up" {
+  expect open_tab("/").texts(css(".masthead p"))[0].ends_with(" The catalog's data is made up.")
+}
+
 // The places where a plain space, at which a line may break, parts a number from its unit.
 fn loose_units(tab: BrowserTab) -> List<Text> {
   pieces = tab.screen().split(' ').list()

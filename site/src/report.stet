@@ -63,5 +63,5 @@ fn write_study(edit sheet: csv.Writer, study: Study) {
   for warning in study.process.warnings() { sheet.write_row(["Warning", words.warning(warning)]) }
   sheet.write_row(["Mismatch allowed", study.tolerance.map(ppm => "{ppm} ppm") else "Any"])
   sheet.write_row(["Limits", words.with_plain_spaces(words.box(study.limits))])
-  sheet.write_row(["Source", "All the data is made up."])
+  sheet.write_row(["Source", "The catalog's data is made up."])
 }

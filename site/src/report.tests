@@ -66,7 +66,7 @@ test "the download has every glass, and then the study" with test_tabs {
     "Step|Cold test at −40 °C",
     "Mismatch allowed|50 ppm",
     "Limits|2.00 to 4.20 g/cm³, 40 to 110 GPa",
-    "Source|All the data is made up.",
+    "Source|The catalog's data is made up.",
   ]
 }
 

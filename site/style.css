@@ -110,7 +110,7 @@ html, body { background: var(--desk) }
 /* A reason gets all the room that the other columns can spare. */
 .ranking .glasses:has(.wrap) :is(td, th) { padding-inline: 5px }
 .ranking .glasses .wrap { width: 100%; min-width: 0; font-size: 12px; line-height: 1.3 }
-.glasses .two-lines > span { white-space: normal }
+.glasses .two-lines > span, .glasses:has(.wrap) .also { white-space: normal; text-wrap: balance }
 .glasses .more { min-height: 0; padding: 0; font: inherit; white-space: nowrap }
 .two-lines { display: grid; line-height: 1.25 }
 .two-lines small { font-size: 11.5px; color: var(--muted-foreground) }

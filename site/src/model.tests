@@ -25,6 +25,7 @@ pub data Row {
   stretch: Peak?,
   squeeze: Peak?,
   at_least: Peak?,
+  stretch_at_least: Peak?,
   faults: List<Text>,
 }
 
@@ -63,7 +64,9 @@ fn row_for(glass: Glass, choices: Choices) -> Row {
   gaps = gaps_in(glass.curve, "Measured", choices)
     + gaps_in(choices.partner.curve(), "{choices.partner.label} was measured", choices)
   met: List<Peak> = if softens or not gaps.is_empty() { [] } else { walk(glass, choices) }
-  at_least: Peak? = if softens or gaps.is_empty() { none } else { largest(walk(glass, choices)) }
+  known: List<Peak> = if softens or gaps.is_empty() { [] } else { walk(glass, choices) }
+  at_least = largest(known)
+  stretch_at_least = largest(known.filter(peak => peak.tenths > 0))
   worst = largest(met)
   stretch = largest(met.filter(peak => peak.tenths > 0))
   squeeze = largest(met.filter(peak => peak.tenths < 0))
@@ -95,7 +98,7 @@ fn row_for(glass: Glass, choices: Choices) -> Row {
     "Untested"
   }
 
-  Row { glass, list, worst, stretch, squeeze, at_least, faults: why }
+  Row { glass, list, worst, stretch, squeeze, at_least, stretch_at_least, faults: why }
 }
 
 fn gaps_in(curve: Curve, opening: Str, choices: Choices) -> List<Text> {

@@ -120,6 +120,7 @@ test "the last four cells have the direction, the stretch, the squeeze and what'
   (example, name, cells) = each(
     (Example.window, "Kelp 50", "squeezed|61.0|130.0|"),
     (Example.window, "Quill 50", "squeezed|0.0|195.0|"),
+    (Example.window, "Umber 52", "|||111.0"),
     (Example.microdisplay, "Cirrus 33", "|||33.0"),
     (Example.microdisplay, "Vesper 36", "|||"),
   )

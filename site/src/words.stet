@@ -4,7 +4,7 @@ import ./rules/curve { Curve, Ppm, Span }
 import ./rules/faults { Fault }
 import ./rules/glass { Density }
 import ./rules/limits { Edge, Limits }
-import ./rules/mismatch { Peaks, Worst }
+import ./rules/mismatch { Worst }
 import ./rules/process { Process, Step, Warning }
 import ./rules/screening { Finding, Verdict }
 import ./study { Study }
@@ -86,11 +86,17 @@ pub fn figure(verdict: Verdict) -> (Text, Text)? {
 }
 
 // The stretch that the word "squeezed" would hide.
-pub fn also_stretched(peaks: Peaks) -> Text? {
-  claim (result is not none) == (peaks.worst().mismatch < 0 and peaks.highest.mismatch > 0)
+pub fn also_stretched(verdict: Verdict) -> Text? {
+  claim (result is not none) == (
+    (verdict.peaks() else verdict.known_peaks()) is some(found)
+      and found.worst().mismatch < 0
+      and found.highest.mismatch > 0
+  )
 
+  peaks = try (verdict.peaks() else verdict.known_peaks())
   if peaks.worst().mismatch >= 0 { return none }
-  "also stretched {ppm((try peaks.stretch()).size())}"
+  size = ppm((try peaks.stretch()).size())
+  if verdict is :unmeasured(_) { "also stretched at least {size}" } else { "also stretched {size}" }
 }
 
 // Glass cracks far sooner when it's stretched, so the harm is to be told that it's squeezed. A

@@ -151,19 +151,22 @@ pub proof fn no_stretch_is_hidden(glass: Curve, partner: Curve, process: Process
   }
 }
 
-// The largest mismatch over those temperatures of the bonded pair at which both curves were
-// measured. If it's reached more than once, this gives the coldest place.
-pub fn at_least(glass: Curve, partner: Curve, process: Process) -> Worst? {
+// The peaks over those temperatures of the bonded pair at which both curves were measured.
+pub fn known_peaks(glass: Curve, partner: Curve, process: Process) -> Peaks? {
   spec bonded = Pair { glass, partner, bonded_at: process.steps[process.bond].celsius }
 
   claim (result is not none)
     == (glass.at(bonded.bonded_at) is not none and partner.at(bonded.bonded_at) is not none)
-  claim if result is some(found) { bonded.is_worst(found, process) }
+  claim if result is some(found) {
+    bonded.has_peaks(process.bonded_span(), found.highest, found.lowest)
+  }
+
+  claim if result is some(found) { bonded.is_worst(found.worst(), process) }
 
   pair = Pair { glass, partner, bonded_at: process.bonding().celsius }
   if not pair.is_measured_at(pair.bonded_at) { return none }
   measured = try glass.measured().shared_with(partner.measured())
-  pair.peaks_over(try measured.shared_with(process.bonded_span()))?.worst()
+  pair.peaks_over(try measured.shared_with(process.bonded_span()))
 }
 
 // Whether `longer` has all of a curve's values, and perhaps some beyond its ends.
@@ -175,7 +178,7 @@ spec fn carries_on(longer: Curve, curve: Curve, bonded_at: Int) -> Bool {
 
 // The harm to avoid is that a glass is given up for a figure that more measurements would take
 // back. Neither the new figure nor, once the curves cover the process, the worst mismatch is any
-// smaller.
+// smaller, and the same goes for the stretch.
 pub proof fn measuring_further_never_lowers_it(
   glass: Curve,
   partner: Curve,
@@ -185,13 +188,17 @@ pub proof fn measuring_further_never_lowers_it(
 ) {
   require carries_on(longer_glass, glass, process.bonding().celsius)
   require carries_on(longer_partner, partner, process.bonding().celsius)
-  claim if at_least(glass, partner, process) is some(before) {
-    at_least(longer_glass, longer_partner, process) is some(after)
-      and after.size() >= before.size()
+  claim if known_peaks(glass, partner, process) is some(before) {
+    known_peaks(longer_glass, longer_partner, process) is some(after)
+      and after.is_no_less_than(before)
       and if peaks(longer_glass, longer_partner, process) is some(found) {
-        found.worst().size() >= before.size()
+        found.is_no_less_than(before)
       }
   }
+}
+
+spec fn Peaks.is_no_less_than(self, other: Peaks) -> Bool {
+  @worst().size() >= other.worst().size() and @highest.mismatch >= other.highest.mismatch
 }
 
 // `peaks` only looks at whole degrees. This shows that it misses nothing between them, at any

@@ -15,7 +15,7 @@ pub fn Demands.tolerates(self, worst: Worst) -> Bool {
 }
 
 // A glass is `rejected` for its mismatch, its density or its stiffness.
-pub type Verdict = passed(Peaks) | rejected(Peaks) | softens | unmeasured(at_least: Worst?)
+pub type Verdict = passed(Peaks) | rejected(Peaks) | softens | unmeasured(known: Peaks?)
 
 pub table Outcome | label: Str {
   passed          | "Passed"
@@ -40,9 +40,12 @@ pub fn Verdict.peaks(self) -> Peaks? {
 
 pub fn Verdict.worst(self) -> Worst? { @peaks()?.worst() }
 
-pub fn Verdict.at_least(self) -> Worst? {
+// How far an untested glass's mismatch goes where it was measured.
+pub fn Verdict.known_peaks(self) -> Peaks? {
   if self is :unmeasured(known) { known } else { none }
 }
+
+pub fn Verdict.at_least(self) -> Worst? { @known_peaks()?.worst() }
 
 pub fn judge(glass: Glass, demands: Demands) -> Verdict {
   spec stays_hard = every step in demands.process.steps { step.celsius < glass.softens_at }
@@ -54,9 +57,9 @@ pub fn judge(glass: Glass, demands: Demands) -> Verdict {
     result.peaks() == mismatch.peaks(glass.curve, demands.partner, demands.process)
   }
 
-  claim result.at_least()
+  claim result.known_peaks()
     == if stays_hard and not is_measured {
-      mismatch.at_least(glass.curve, demands.partner, demands.process)
+      mismatch.known_peaks(glass.curve, demands.partner, demands.process)
     } else {
       none
     }
@@ -67,7 +70,7 @@ pub fn judge(glass: Glass, demands: Demands) -> Verdict {
 
   if demands.process.hottest().celsius >= glass.softens_at { return :softens }
   peaks = mismatch.peaks(glass.curve, demands.partner, demands.process)
-    else return :unmeasured(mismatch.at_least(glass.curve, demands.partner, demands.process))
+    else return :unmeasured(mismatch.known_peaks(glass.curve, demands.partner, demands.process))
 
   if demands.tolerates(peaks.worst()) and demands.limits.admits(glass) {
     :passed(peaks)

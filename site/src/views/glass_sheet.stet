@@ -44,6 +44,12 @@ view Figures(finding: Finding) {
       if words.figure(finding.verdict) is some((size, strain)) {
         <dd>{size}</dd>
         <dd class="hint">{strain}</dd>
+
+        // Any other glass has its greatest stretch just below.
+        if finding.verdict is :unmeasured(_)
+            and words.also_stretched(finding.verdict) is some(note) {
+          <dd class="hint">{note}</dd>
+        }
       } else {
         <dd>"—"</dd>
       }

@@ -89,7 +89,7 @@ view MismatchCell(row: Row) {
     <div class="two-lines">
       <span>{row.figure}</span>
       <small>{row.strain}</small>
-      if row.also_stretched is some(note) { <small>{note}</small> }
+      if row.also_stretched is some(note) { <small class="also">{note}</small> }
     </div>
   } else {
     <span class="muted">"—"</span>
@@ -126,7 +126,7 @@ fn row_for(finding: Finding, rank: Int) -> Row {
     mismatch: (finding.verdict.worst() else finding.verdict.at_least())?.size(),
     figure,
     strain,
-    also_stretched: finding.verdict.peaks().map(words.also_stretched) else none,
+    also_stretched: words.also_stretched(finding.verdict),
     density: finding.glass.density,
     stiffness: finding.glass.stiffness,
     deciding_fault,

@@ -125,6 +125,21 @@ test "a squeezed glass says if it's also stretched" {
   expect row_of(tab, "Quill 50") == "4 Quill 50 Sealing 195.0 ppm squeezed at −55 °C 2.41 62"
 }
 
+test "an untested glass that's squeezed says if it's also stretched where it was measured" {
+  tab = open_tab("/")
+  open_example(tab, :window)
+  open_list(tab, "Untested")
+  for (name, figure) in [
+    ("Umber 52", "at least 111.0 ppm squeezed at 410 °C also stretched at least 80.0 ppm"),
+    ("Juniper 49", "at least 132.0 ppm squeezed at 0 °C"),
+  ] {
+    expect row_of(tab, name).contains(" {figure} Measured from")
+    tab.click(name)
+    expect tab.texts(css(".figures > div"))[0] == "Worst mismatch {figure}"
+    tab.click("Close")
+  }
+}
+
 test "the partner's curve isn't extended either" {
   tab = open_tab("/")
   tab.type("Partner material", "Polyimide")
@@ -139,7 +154,7 @@ test "when both curves fall short, the reason names both" {
   tab.type("Partner material", "Polyimide")
   open_list(tab, "Untested")
   expect row_of(tab, "Cirrus 33")
-    == "Cirrus 33 Alkali-free at least 74.0 ppm squeezed at 250 °C "
+    == "Cirrus 33 Alkali-free at least 74.0 ppm squeezed at 250 °C also stretched at least 8.0 ppm "
       + "Measured from 20 to 640 °C, but the process needs −40 to 380 °C. 1 more fault"
   tab.click(in_row("Cirrus 33", "1 more fault"))
   expect tab.texts(css(".verdict")).join("")

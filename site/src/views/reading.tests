@@ -122,6 +122,9 @@ fn as_shown(row: Row, rank: Int) -> Text {
   if row.at_least is some(peak) {
     mismatch =
       "at least {peak.size()} ppm {strain_of(peak)}{if peak.tenths == 0 { " so far" } else { "" }}"
+    if peak.tenths < 0 and row.stretch_at_least is some(stretch) {
+      mismatch.add(" also stretched at least {stretch.size()} ppm")
+    }
   }
 
   match row.list {

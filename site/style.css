@@ -274,4 +274,12 @@ html, body { background: var(--desk) }
   .ranking .glasses small { white-space: normal; text-wrap: balance }
   .ranking .glasses th, .ranking .glasses th * { white-space: normal }
   .ranking .glasses th button svg { display: none }
+
+  /* A reason goes under the rest of its row, and has the whole width. */
+  .ranking .glasses:has(.wrap) tr { display: grid; grid-template-columns: minmax(0, 2fr) minmax(0, 3fr) 36px; align-items: center }
+  .ranking .glasses:has(.wrap) tbody tr { border-bottom: 1px solid var(--border) }
+  .ranking .glasses:has(.wrap) th { width: auto; align-self: stretch; align-content: center }
+  .ranking .glasses:has(.wrap) td { width: auto; height: auto; border: 0 }
+  .ranking .glasses td.wrap { grid-area: 2 / 1 / auto / -1; padding-top: 0 }
+  .ranking .glasses:has(.wrap) th:nth-child(3) { display: none }
 }

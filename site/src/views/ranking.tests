@@ -239,3 +239,26 @@ test "on a laptop, any four rows of any list fit, and the deciding fault stands 
     }
   }
 }
+
+// A reason's lines are 15.6 pixels apart.
+test "on a phone, a reason has its row's width, and takes four lines at most" {
+  tab = open_tab("/")
+  tab.resize(360, 800)
+  kovar = Choices { partner: :kovar, steps: [470, 20, 150, -55], bond: 0, tolerance: 300 }
+  for choices in [
+    kovar,
+    crowded,
+    Choices { partner: :gallium_arsenide, steps: [610, -100], bond: 0 },
+  ] {
+    load(tab, choices)
+    for list in ["Failed", "Untested"] {
+      open_list(tab, list)
+      rows = tab.bounding_boxes(css(".glasses tbody tr"))
+      reasons = tab.bounding_boxes(css(".glasses tbody .wrap"))
+      expect reasons.size == rows.size
+      for i, reason in reasons {
+        expect reason.width == rows[i].width and reason.height < 4.5 * 15.6
+      }
+    }
+  }
+}

@@ -2,7 +2,7 @@
 // catalog, but calls nothing in rules/ or words.stet, so that a slip there isn't repeated here.
 import ./catalog/glasses
 import ./catalog/partners { Partner }
-import ./rules/curve { Curve }
+import ./rules/curve { Curve, Reading }
 import ./rules/glass { Glass }
 import ./rules/limits { Limits }
 
@@ -103,8 +103,9 @@ fn row_for(glass: Glass, choices: Choices) -> Row {
 
 fn gaps_in(curve: Curve, opening: Str, choices: Choices) -> List<Text> {
   bonded = choices.steps[choices.bond..].sorted()
-  if bonded.all(celsius => length_at(curve, celsius) is not none) { return [] }
-  measured = range(curve.start, curve.start + 10 * (curve.readings.size - 1))
+  if bonded.all(celsius => length_at(curve.readings, celsius) is not none) { return [] }
+  taken_at = curve.readings.map(reading => Int(reading.celsius)).sorted()
+  measured = range(taken_at[0], taken_at[taken_at.size - 1])
   ["{opening} from {measured}, but the process needs {range(bonded[0], bonded[bonded.size - 1])}."]
 }
 
@@ -134,14 +135,23 @@ pub fn mismatch_at(glass: Glass, choices: Choices, celsius: Int) -> Int? {
 }
 
 pub fn growth_at(curve: Curve, choices: Choices, celsius: Int) -> Int? {
-  (try length_at(curve, celsius)) - (try length_at(curve, choices.steps[choices.bond]))
+  (try length_at(curve.readings, celsius))
+    - (try length_at(curve.readings, choices.steps[choices.bond]))
 }
 
-fn length_at(curve: Curve, celsius: Int) -> Int? {
-  degrees = celsius - curve.start
-  below = try curve.readings.get(degrees.floor_div(10))
-  above = try curve.readings.get(degrees.ceil_div(10))
-  below * (10 - degrees % 10) + above * (degrees % 10)
+// The readings may be in any order.
+pub fn length_at(readings: [Reading], celsius: Int) -> Int? {
+  var down = 2000, up = 2000, below = 0, above = 0
+  for reading in readings {
+    away = reading.celsius - celsius
+    if 0 <= -away < down { (down, below) = (-away, reading.ppm.units) }
+    if 0 <= away < up { (up, above) = (away, reading.ppm.units) }
+  }
+
+  if down == 2000 or up == 2000 { return none }
+  if down == 0 { return below }
+  (line, width) = (below * up + above * down, up + down)
+  line.floor_div(width) + if 2 * line.floor_mod(width) >= width { 1 } else { 0 }
 }
 
 pub fn Peak.size(self) -> Text { "{@tenths.abs() / 10}.{@tenths.abs() % 10}" }

@@ -87,11 +87,10 @@ pub fn figure(verdict: Verdict) -> (Text, Text)? {
 
 // The stretch that the word "squeezed" would hide.
 pub fn also_stretched(verdict: Verdict) -> Text? {
-  claim (result is not none) == (
-    (verdict.peaks() else verdict.known_peaks()) is some(found)
+  claim (result is not none)
+    == ((verdict.peaks() else verdict.known_peaks()) is some(found)
       and found.worst().mismatch < 0
-      and found.highest.mismatch > 0
-  )
+      and found.highest.mismatch > 0)
 
   peaks = try (verdict.peaks() else verdict.known_peaks())
   if peaks.worst().mismatch >= 0 { return none }

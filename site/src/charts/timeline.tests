@@ -1,8 +1,8 @@
-import ../rules/curve { Celsius, Curve }
+import ../rules/curve { Celsius, every_ten_degrees }
 import ../rules/process { process_of }
 
-const level = Curve { start: -100, readings: List.filled(30, 0) }
-const short = Curve { start: 20, readings: [0, 10, 20] }
+const level = every_ten_degrees(-100, List.filled(30, 0))
+const short = every_ten_degrees(20, [0, 10, 20])
 
 test "a line breaks off while the process is outside the measured range" {
   pair = Pair { glass: short, partner: level, bonded_at: 40 }

@@ -1,4 +1,6 @@
-const bent = Curve { start: 0, readings: [0, 10, 20, 50] }
+import ../rules/curve { every_ten_degrees }
+
+const bent = every_ten_degrees(0, [0, 10, 20, 50])
 
 fn written(line: [Corner]) -> Text {
   by_temperature(line).map(it => "{it.x.to_fixed(2)}:{it.ppm}").join(" ")

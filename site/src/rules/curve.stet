@@ -2,18 +2,17 @@
 
 pub const min_celsius = -100
 pub const max_celsius = 900
-
-// The laboratory takes a reading every ten degrees.
-pub const reading_interval = 10
+pub const max_ppm = 100_000
 
 pub type Celsius = Int where min_celsius <= it <= max_celsius
 
-// A change of length, in parts per million. Readings are whole numbers and ten degrees apart, so
-// one decimal place holds the value at any whole degree exactly, and nothing is ever rounded.
+// A change of length, in parts per million.
 pub type Ppm = Decimal(1)
 
-// A change of length in whole ppm, from any reference length that's the same for the whole curve.
-pub type Reading = Int where -100_000 <= it <= 100_000
+// A change of length from any zero that's the same for the whole curve.
+pub type Length = Ppm where -max_ppm * 10 <= it.units <= max_ppm * 10
+
+pub data Reading { celsius: Celsius, ppm: Length }
 
 // The temperatures from `low` to `high`, with both ends included.
 pub data Span { low: Int, high: Int } where low <= high
@@ -32,41 +31,75 @@ pub fn Span.shared_with(self, other: Span) -> Span? {
   Span { low, high }
 }
 
-// The first reading was taken at `start`. Between two readings, the curve is a straight line.
-pub data Curve { start: Celsius, readings: List<Reading> } where 2 <= readings.size <= 101
+// The readings go from the coldest to the hottest, at any spacing.
+pub type Curve { pub readonly readings: List<Reading> } where readings.size >= 2
+  claim every later in 0..@readings.size {
+    every earlier in 0..later { @readings[earlier].celsius < @readings[later].celsius }
+  }
 
-spec fn Curve.taken_at(self, reading: Int) -> Int { @start + reading * 10 }
+// Takes readings in any order. It returns none if there's only one, or if two share a temperature.
+pub fn Curve.of(readings: [Reading]) -> Curve? {
+  claim (result is not none)
+    == (readings.size >= 2 and every later in 0..readings.size {
+      every earlier in 0..later { readings[earlier].celsius != readings[later].celsius }
+    })
+
+  claim if result is some(curve) { is_permutation(curve.readings, readings) }
+
+  sorted = readings.sorted_by(reading => reading.celsius)
+  if sorted.size < 2 { return none }
+  for i in 1..sorted.size {
+    if sorted[i - 1].celsius == sorted[i].celsius { return none }
+  }
+
+  Curve { readings: sorted }
+}
 
 pub fn Curve.measured(self) -> Span {
-  claim result.low == @taken_at(0) and result.high == @taken_at(@readings.size - 1)
+  claim every reading in @readings { result.has(reading.celsius) }
+  claim any reading in @readings { reading.celsius == result.low }
+  claim any reading in @readings { reading.celsius == result.high }
 
-  Span { low: @start, high: @start + (@readings.size - 1) * reading_interval }
+  Span { low: @readings[0].celsius, high: @readings[@readings.size - 1].celsius }
 }
 
 // This is the only way that a curve is read, and it has no answer outside the measured range.
 pub fn Curve.at(self, celsius: Int) -> Ppm? {
-  claim (result is none) == (celsius < @taken_at(0) or celsius > @taken_at(@readings.size - 1))
   claim (result is none) == not @measured().has(celsius)
 
   // The curve goes through every reading.
-  claim every i, reading in @readings {
-    if celsius == @start + i * reading_interval { result == some(Ppm.units(reading * 10)) }
+  claim every reading in @readings {
+    if celsius == reading.celsius { result == some(reading.ppm) }
   }
 
-  // Between two readings, each one counts for more the nearer it is.
   claim every i in 1..@readings.size {
-    (below, above) = (@taken_at(i - 1), @taken_at(i))
-    if below <= celsius <= above {
-      result is some(ppm)
-        and ppm.units == @readings[i - 1] * (above - celsius) + @readings[i] * (celsius - below)
+    if @readings[i - 1].celsius <= celsius <= @readings[i].celsius {
+      result is some(ppm) and is_nearest_to_line(ppm, @readings[i - 1], @readings[i], celsius)
     }
   }
 
-  if not @measured().has(celsius) { return none }
-  index = (celsius - @start) / reading_interval
-  past = (celsius - @start) % reading_interval
-  if past == 0 { return Ppm.units(@readings[index] * 10) }
-  Ppm.units(@readings[index] * 10 + (@readings[index + 1] - @readings[index]) * past)
+  next = @readings.partition_point(reading => reading.celsius < celsius)
+  above = try @readings.get(next)
+  if above.celsius == celsius { return above.ppm }
+  if next == 0 { return none }
+  on_line(@readings[next - 1], above, celsius)
+}
+
+// Whether `ppm` is the tenth that's nearest to the straight line between two readings, or the
+// longer of two that are as near. On the line, each reading counts for more the nearer it is.
+spec fn is_nearest_to_line(ppm: Ppm, below: Reading, above: Reading, celsius: Int) -> Bool {
+  width = above.celsius - below.celsius
+  line = below.ppm.units * (above.celsius - celsius) + above.ppm.units * (celsius - below.celsius)
+  -width < 2 * (ppm.units * width - line) <= width
+}
+
+fn on_line(below: Reading, above: Reading, celsius: Int) -> Ppm {
+  proved require below.celsius < celsius < above.celsius
+  claim is_nearest_to_line(result, below, above, celsius)
+  claim min(below.ppm, above.ppm) <= result <= max(below.ppm, above.ppm)
+
+  (rise, width) = (above.ppm.units - below.ppm.units, above.celsius - below.celsius)
+  Ppm.units(below.ppm.units + (2 * rise * (celsius - below.celsius) + width).floor_div(2 * width))
 }
 
 // How much the material grows on the way from one temperature to another. Shrinking is negative.
@@ -80,24 +113,8 @@ pub fn Curve.change(self, from: Int, to: Int) -> Ppm? {
   (try @at(to)) - (try @at(from))
 }
 
-// The curve at `part / parts` of a degree above `celsius`, in tenths of a ppm. It's multiplied by
-// `parts`, which keeps it whole.
+// The curve at `part / parts` of a degree above `celsius`, in tenths of a ppm. It's straight from
+// one whole degree to the next. The value is multiplied by `parts`, which keeps it whole.
 pub spec fn Curve.scaled_at(self, celsius: Int, part: Int, parts: Int) -> Int {
-  index = (celsius - @start) / reading_interval
-  parts_past = (celsius - @start) % reading_interval * parts + part
-  if parts_past == 0 { return @readings[index] * 10 * parts }
-  @readings[index] * 10 * parts + (@readings[index + 1] - @readings[index]) * parts_past
-}
-
-pub proof fn scales_whole_degrees(curve: Curve, celsius: Int, parts: Int) {
-  claim if curve.at(celsius) is some(ppm) {
-    curve.scaled_at(celsius, 0, parts) == ppm.units * parts
-  }
-}
-
-pub proof fn is_straight_between_degrees(curve: Curve, celsius: Int, part: Int, parts: Int) {
-  require 0 < part < parts
-  claim if curve.at(celsius) is some(below) and curve.at(celsius + 1) is some(above) {
-    curve.scaled_at(celsius, part, parts) == below.units * (parts - part) + above.units * part
-  }
+  (@at(celsius)?.units else 0) * (parts - part) + (@at(celsius + 1)?.units else 0) * part
 }

@@ -1,4 +1,16 @@
-fn bent_curve() -> Curve { Curve { start: -10, readings: [-30, 0, 45, 41] } }
+import ../model
+
+// A curve like the catalog's, from readings in whole ppm.
+pub fn every_ten_degrees(start: Int, lengths: [Int]) -> Curve {
+  curve_of(List.filled_by(lengths.size, i => (start + 10 * i, Ppm.units(10 * lengths[i]))))
+}
+
+pub fn curve_of(readings: [(Int, Ppm)]) -> Curve {
+  Curve.of(readings.map(((celsius, ppm)) => Reading { celsius, ppm }))
+    else panic("the test's curve is valid")
+}
+
+fn bent_curve() -> Curve { every_ten_degrees(-10, [-30, 0, 45, 41]) }
 
 test "a curve is straight between its readings" {
   expect bent_curve().at(-7) == some(-21.0)
@@ -13,4 +25,31 @@ test "a curve reaches both ends of its measured range, and no further" {
   expect bent_curve().at(20) == some(41.0)
   expect bent_curve().at(-11) is none
   expect bent_curve().at(21) is none
+}
+
+test "readings can come in any order and at any spacing, and none is stepped over" {
+  spike = curve_of([(400, 0.0), (123, -250.0), (0, 0.0), (124, 0.0), (122, 0.0)])
+  expect spike.measured() == Span { low: 0, high: 400 }
+  expect [122, 123, 124].filter_map(celsius => spike.at(celsius)) == [0.0, -250.0, 0.0]
+}
+
+test "a half goes toward the longer, whatever the zero and the slope" {
+  expect curve_of([(0, 0.0), (400, 10.0)]).at(2) == some(0.1)
+  expect curve_of([(0, -100.0), (400, -90.0)]).at(2) == some(-99.9)
+  expect curve_of([(0, 0.0), (400, -10.0)]).at(2) == some(0.0)
+  expect curve_of([(0, 0.0), (400, -10.0)]).at(3) == some(-0.1)
+  expect curve_of([(0, 0.0), (400, 10.0)]).at(1) == some(0.0)
+}
+
+test "a curve needs two readings, each at a temperature of its own" {
+  (cold, hot) = (Reading { celsius: 20, ppm: 0.0 }, Reading { celsius: 30, ppm: 5.0 })
+  expect Curve.of([]) is none and Curve.of([cold]) is none
+  expect Curve.of([cold, hot, Reading { ..cold, ppm: 1.0 }]) is none
+}
+
+test "at each degree, any curve is the model's" (readings: List<Reading>) {
+  curve = Curve.of(readings) else return
+  for celsius in -101..=901 {
+    expect curve.at(celsius)?.units == model.length_at(readings, celsius)
+  }
 }

@@ -18,8 +18,11 @@ pub fn Pair.mismatch_at(self, celsius: Int) -> Ppm? {
       and ppm == (partner_now - partner_then) - (glass_now - glass_then)
   }
 
-  (try @partner.change(@bonded_at, celsius)) - (try @glass.change(@bonded_at, celsius))
+  (try @gap_at(celsius)) - (try @gap_at(@bonded_at))
 }
+
+// Each curve has its own zero, so only a change in this means anything.
+fn Pair.gap_at(self, celsius: Int) -> Ppm? { (try @partner.at(celsius)) - (try @glass.at(celsius)) }
 
 pub fn Pair.is_measured_at(self, celsius: Int) -> Bool {
   @glass.measured().has(celsius) and @partner.measured().has(celsius)
@@ -85,12 +88,15 @@ fn Pair.peaks_over(self, span: Span) -> Peaks? {
   claim if result is some(found) { @has_peaks(span, found.highest, found.lowest) }
 
   if not @is_measured_at(span.low) or not @is_measured_at(span.high) { return none }
+
+  // Reading a curve takes a search, so the bond is read just once.
+  gap_at_bond = try @gap_at(@bonded_at)
   first = try @mismatch_at(span.low)
   var highest = Worst { mismatch: first, celsius: span.low }, lowest = highest
   for celsius in span.low + 1..span.high + 1 {
     invariant @has_peaks(Span { low: span.low, high: celsius - 1 }, highest, lowest)
 
-    mismatch = try @mismatch_at(celsius)
+    mismatch = (try @gap_at(celsius)) - gap_at_bond
     if mismatch > highest.mismatch { highest = Worst { mismatch, celsius } }
     if mismatch < lowest.mismatch { lowest = Worst { mismatch, celsius } }
   }
@@ -223,15 +229,7 @@ pub proof fn nothing_worse_between_degrees(
   if peaks(glass, partner, process)?.worst() is some(found) {
     pair = Pair { glass, partner, bonded_at: process.bonding().celsius }
     if pair.mismatch_at(celsius) is some(below) and pair.mismatch_at(celsius + 1) is some(above) {
-      // Each curve is straight from one whole degree to the next.
-      curve.is_straight_between_degrees(glass, celsius, part, parts)
-      curve.is_straight_between_degrees(partner, celsius, part, parts)
-      curve.scales_whole_degrees(glass, pair.bonded_at, parts)
-
-      // The partner's length at the bond scales just as the glass's does.
-      curve.scales_whole_degrees(partner, pair.bonded_at, parts)
-
-      // So the mismatch here is a blend of two that `peaks` has looked at.
+      // Each curve is straight between whole degrees, so this is a blend of two that `peaks` saw.
       prove partner.scaled_at(celsius, part, parts) - glass.scaled_at(celsius, part, parts) - (
         partner.scaled_at(pair.bonded_at, 0, parts) - glass.scaled_at(pair.bonded_at, 0, parts)
       ) == below.units * (parts - part) + above.units * part

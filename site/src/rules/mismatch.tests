@@ -1,10 +1,10 @@
-import ./curve { Reading }
+import ./curve { every_ten_degrees }
 import ./process { process_of }
 
-const straight = Curve { start: 0, readings: [0, 100, 200, 300, 400] }
+const straight = every_ten_degrees(0, [0, 100, 200, 300, 400])
 
 // This agrees with `straight` at both ends, and sags by 60 ppm at 20 °C.
-const sagging = Curve { start: 0, readings: [0, 70, 140, 280, 400] }
+const sagging = every_ten_degrees(0, [0, 70, 140, 280, 400])
 
 fn worst(glass: Curve, partner: Curve, process: Process) -> Worst? {
   peaks(glass, partner, process)?.worst()
@@ -27,7 +27,7 @@ test "steps before the bond add no mismatch, and need no measurements" {
 }
 
 test "one degree outside either curve leaves no answer" {
-  short = Curve { start: 10, readings: [0, 100, 200] }
+  short = every_ten_degrees(10, [0, 100, 200])
   expect worst(short, straight, process_of([30, 10])) == Worst { mismatch: 0.0, celsius: 10 }
   for steps in [process_of([31, 10]), process_of([30, 9]), process_of([20, 31, 20])] {
     expect worst(short, straight, steps) is none
@@ -36,13 +36,15 @@ test "one degree outside either curve leaves no answer" {
 }
 
 test "of equal stretches or squeezes, the coldest is given, and is the worst" {
-  wavy = Curve { start: 0, readings: [-7, 107, 193, 307, 400] }
+  wavy = every_ten_degrees(0, [-7, 107, 193, 307, 400])
   found = peaks(wavy, straight, process_of([40, 0])) else panic("both curves cover the process")
   expect found.stretch() == Worst { mismatch: 7.0, celsius: 0 }
   expect found.squeeze() == Worst { mismatch: -7.0, celsius: 10 }
   expect found.worst() == found.stretch()
   expect worst(straight, wavy, process_of([40, 0])) == Worst { mismatch: -7.0, celsius: 0 }
 }
+
+type Reading = Int where -100_000 <= it <= 100_000
 
 // A plain model of a curve, in floating point, for any temperature from 0 to 40 °C.
 fn length_at(readings: [Reading], celsius: F64) -> F64 {
@@ -71,8 +73,8 @@ test "it agrees with a walk through the steps, a small part of a degree at a tim
   }
 
   found = worst(
-    Curve { start: 0, readings: glass.map(it => it) },
-    Curve { start: 0, readings: partner.map(it => it) },
+    every_ten_degrees(0, glass.map(it => it)),
+    every_ten_degrees(0, partner.map(it => it)),
     process_of(steps.map(it => it), bond: 1),
   ) else panic("both curves cover the process")
   expect (F64(found.size().units) / 10.0 - largest).abs() < 0.000001

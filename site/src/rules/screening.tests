@@ -1,9 +1,9 @@
-import ./curve { Celsius, Reading }
+import ./curve { Celsius, every_ten_degrees }
 import ./process { process_of }
 
 // A straight curve from 0 to 100 °C.
 fn straight(ppm_per_reading: Int) -> Curve {
-  Curve { start: 0, readings: List.filled_by(11, i => i * ppm_per_reading) }
+  every_ten_degrees(0, List.filled_by(11, i => i * ppm_per_reading))
 }
 
 fn sample(name: Str, ppm_per_reading: Int, softens_at: Celsius = 500) -> Glass {
@@ -69,7 +69,7 @@ test "the lists are ranked by the size of the mismatch, and ties keep their orde
     sample("Far", 10),
     sample("Over", 33),
     sample("Under", 27),
-    Glass { ..sample("Short", 30), curve: Curve { start: 0, readings: [0, 30] } },
+    Glass { ..sample("Short", 30), curve: every_ten_degrees(0, [0, 30]) },
     sample("Near", 40),
     sample("Best", 31),
   ]
@@ -80,7 +80,7 @@ test "the lists are ranked by the size of the mismatch, and ties keep their orde
 }
 
 fn cut_short(glass: Glass, readings: Size) -> Glass {
-  Glass { ..glass, curve: Curve { start: 0, readings: glass.curve.readings[..readings] } }
+  Glass { ..glass, curve: Curve.of(glass.curve.readings[..readings]) else panic("two are left") }
 }
 
 test "the untested go by what's known of their mismatch, and ties keep their order" {

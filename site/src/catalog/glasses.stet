@@ -1,7 +1,7 @@
 // The laboratory's catalog, which is read from glasses.csv as the page is built.
 import csv
 import ../rules/curve { Celsius }
-import ../rules/glass { Density, Glass, Ingredient, Stiffness }
+import ../rules/glass { Density, Glass, Ingredient, SofteningPoint, Stiffness }
 import ./made_up { Coefficient }
 
 // `coefficient` is the glass's at 20 °C, and `rise` is what each hundred degrees adds to it.
@@ -10,7 +10,7 @@ data Entry {
   family: Text,
   density: Density,
   stiffness: Stiffness,
-  softens_at: Celsius,
+  softens_at: SofteningPoint,
   measured_from: Celsius,
   measured_to: Celsius,
   coefficient: Coefficient,
@@ -28,6 +28,7 @@ Entry is csv.Csv
 const source: Str = embed "glasses.csv"
 
 pub const all: List<Glass> = read_catalog(source)
+pub const names: List<Text> = all.map(glass => glass.name)
 
 fn read_catalog(text: Str) -> List<Glass> {
   entries = csv.decode<Entry>(text, ',') catch problem { panic("glasses.csv: {problem}") }

@@ -1,4 +1,5 @@
 // An expansion curve: how a material's length changes with its temperature.
+import json { Json }
 
 pub const min_celsius = -100
 pub const max_celsius = 900
@@ -36,6 +37,8 @@ pub type Curve { pub readonly readings: List<Reading> } where readings.size >= 2
   claim every later in 0..@readings.size {
     every earlier in 0..later { @readings[earlier].celsius < @readings[later].celsius }
   }
+
+pub Curve is Json
 
 // Takes readings in any order. It returns none if there's only one, or if two share a temperature.
 pub fn Curve.of(readings: [Reading]) -> Curve? {

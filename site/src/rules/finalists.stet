@@ -23,7 +23,7 @@ pub Pins is Json
 
 pub fn Pins.new() -> Pins { Pins {} }
 
-spec fn Pins.has(self, name: Str) -> Bool {
+pub spec fn Pins.has(self, name: Str) -> Bool {
   any pin in @all { pin.name == name }
 }
 
@@ -56,6 +56,23 @@ pub fn Pins.toggle(edit self, name: Str) -> Bool {
   }
 
   false
+}
+
+// A glass keeps its pin, and its color, under a new name.
+pub fn Pins.rename(edit self, from: Str, to: Str) {
+  proved require to == from or not @has(to)
+  claim @all.size == old @all.size
+  claim every i, pin in old @all {
+    @all[i] == if pin.name == from { Pin { ..pin, name: to } } else { pin }
+  }
+
+  @all[@all.find_where(pin => pin.name == from) else return].name = to
+}
+
+pub fn Pins.retain(edit self, keeps: fn(Str) -> Bool) {
+  claim @all == (old @all).filter(pin => keeps(pin.name))
+
+  @all.retain(pin => keeps(pin.name))
 }
 
 pub data Finalist { finding: Finding, color: Color }

@@ -6,7 +6,7 @@ fn straight(ppm_per_reading: Int) -> Curve {
   every_ten_degrees(0, List.filled_by(11, i => i * ppm_per_reading))
 }
 
-fn sample(name: Str, ppm_per_reading: Int, softens_at: Celsius = 500) -> Glass {
+fn sample(name: Str, ppm_per_reading: Int, softens_at: Int = 500) -> Glass {
   Glass {
     name,
     family: "Test",

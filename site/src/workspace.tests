@@ -1,0 +1,67 @@
+import json
+import ./examples { Example }
+import ./materials { Refusal }
+import ./rules/curve { curve_of }
+import ./rules/finalists { Pin }
+
+pub fn melt(name: Str, ppm: Int = 1340) -> MyGlass {
+  curve = curve_of([(-50, -170.0), (400, curve.Ppm.units(ppm * 10))])
+  MyGlass { name, density: 2.45, stiffness: 74, softens_at: 971, curve }
+}
+
+// Has my glasses A, B and C.
+fn with_pins(pinned: [Text]) -> Workspace {
+  var mine = Materials(), study = Example.microdisplay.study()
+  for name in ["A", "B", "C"] { mine.save_glass(melt(name), none) }
+  for name in pinned { expect study.pins.toggle(name) }
+  Workspace(study, mine)
+}
+
+fn my_names(workspace: Workspace) -> Text { workspace.mine.glasses.map(it => it.name).join(" ") }
+
+test "a renamed glass keeps its place and its pin" {
+  var workspace = with_pins(["Iris 36", "B", "A"])
+  workspace.save_glass(melt("Z"), "B")
+  expect my_names(workspace) == "A Z C"
+  expect workspace.study.pins.all
+    == [Pin { name: "Iris 36", color: 0 }, Pin { name: "Z", color: 1 }, Pin { name: "A", color: 2 }]
+}
+
+test "removing a glass frees its pin alone, and the catalog's can't be removed" {
+  var workspace = with_pins(["B", "Iris 36"])
+  for name in ["B", "Iris 36"] { workspace.remove_glass(name) }
+  expect my_names(workspace) == "A C"
+  expect workspace.study.pins.all == [Pin { name: "Iris 36", color: 1 }]
+}
+
+test "no two glasses share a name, whatever the capitals" {
+  var workspace = with_pins([])
+  workspace.save_glass(melt("Écume"), none)
+  for name in ["aster 33", "b", "éCUME", "E\u{301}cume"] {
+    expect workspace.save_glass(melt(name), none) fails Refusal.name_taken
+    expect workspace.save_glass(melt(name), "A") fails Refusal.name_taken
+  }
+
+  workspace.save_glass(melt("a"), "A")
+  expect my_names(workspace) == "a B C Écume"
+}
+
+test "a 21st glass is refused, though the 20 can still be edited" {
+  var workspace = with_pins([])
+  for i in 4..=20 { workspace.save_glass(melt("Melt {i}"), none) }
+  expect workspace.save_glass(melt("Melt 21"), none) fails Refusal.too_many
+  workspace.save_glass(melt("Melt 21"), "Melt 20")
+  expect workspace.save_glass(melt("Melt 22"), "Melt 20") fails Refusal.gone
+}
+
+test "a pin that names no glass is freed" {
+  expect with_pins(["Lost", "A"]).study.pins.all == [Pin { name: "A", color: 1 }]
+}
+
+test "saved materials that break a rule aren't read" {
+  saved = json.encode(with_pins([]).mine)
+  expect json.try_decode<Materials>(saved) == with_pins([]).mine
+  for (good, bad) in [(`"B"`, `"a"`), (`"B"`, `"Iris 36"`), ("2.45", "4.21"), ("-50", "401")] {
+    expect json.try_decode<Materials>(saved.replace(good, bad)) is none
+  }
+}

@@ -2,6 +2,7 @@
 // catalog, but calls nothing in rules/ or words.stet, so that a slip there isn't repeated here.
 import ./catalog/glasses
 import ./catalog/partners { Partner }
+import ./materials { MyGlass }
 import ./rules/curve { Curve, Reading }
 import ./rules/glass { Glass }
 import ./rules/limits { Limits }
@@ -13,6 +14,7 @@ pub data Choices {
   bond: Int = 1,
   tolerance: Int? = 200,
   limits: Limits = Limits {},
+  my_glasses: List<MyGlass> = [],
 }
 
 // A mismatch in tenths of a ppm, which is positive where the glass is stretched.
@@ -35,9 +37,18 @@ pub fn Row.why(self) -> Text {
 
 pub const lists: List<Text> = ["Passed", "Failed", "Untested"]
 
-// The whole catalog. Within each list, the closest match comes first.
+// The whole catalog, and then my glasses. Within each list, the closest match comes first.
 pub fn ranking(choices: Choices) -> List<Row> {
-  glasses.all
+  mine = choices.my_glasses.map(it => Glass {
+    name: it.name,
+    family: "My glass",
+    density: it.density,
+    stiffness: it.stiffness,
+    softens_at: it.softens_at,
+    curve: it.curve,
+  })
+
+  (glasses.all + mine)
     .map(glass => row_for(glass, choices))
     .sorted_by(row => (row.worst else row.at_least)?.tenths.abs() else Int.max_value())
 }
@@ -73,7 +84,7 @@ fn row_for(glass: Glass, choices: Choices) -> Row {
 
   var why = List<Text>()
   if softens {
-    why.push("Softens at {signed(glass.softens_at)} °C, and the process reaches {hottest} °C.")
+    why.push("Softens at {signed(glass.softens_at)} °C, and the process reaches {signed(hottest)} °C.")
   }
 
   why.extend(gaps)

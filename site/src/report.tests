@@ -2,11 +2,14 @@ import test_tabs { open_tab }
 import ./catalog/glasses
 import ./catalog/partners { Partner }
 import ./examples { Example }
+import ./materials { MyGlass }
 import ./model { Choices }
+import ./rules/curve { Curve, Reading }
 import ./rules/limits { Limits }
 import ./rules/process { process_of }
 import ./study { Tolerance }
-import ./views/reading { enter, load }
+import ./views/reading { enter, load, materials_of }
+import ./workspace { melt }
 
 // The cells that the model expects for each glass, in the file's order.
 fn expected_rows(choices: Choices) -> List<List<Text>> {
@@ -76,12 +79,15 @@ type Likelies = List<Likely> where 1 <= it.size <= 5
 type Hundredths = Int where 200 <= it <= 420
 type Gigapascals = Int where 40 <= it <= 110
 
+type Few = List<List<Reading>> where it.size <= 3
+
 test "for any study, each of the file's rows is the model's" (
   partner: Partner,
   steps: Likelies,
   bond: u8,
   tolerance: Tolerance?,
   box: ([Hundredths; 2], [Gigapascals; 2])?,
+  pasted: Few,
 ) {
   limits = if box is some((densities, stiffnesses)) {
     Limits {}.with_densities(densities[0], densities[1])
@@ -90,19 +96,22 @@ test "for any study, each of the file's rows is the model's" (
     Limits {}
   }
 
+  curves = pasted.filter_map(readings => Curve.of(readings))
   choices = Choices {
     partner,
     steps: steps.map(it => Int(it)),
     bond: Int(bond) % steps.size,
     tolerance: tolerance.map(it => Int(it)),
     limits,
+    my_glasses: List.filled_by(curves.size, i => MyGlass { ..melt("Melt {i}"), curve: curves[i] }),
   }
 
   process = process_of(steps.map(it => it), bond: choices.bond)
   chosen = Study { partner, process, tolerance, limits }
-  rows = csv.rows(as_csv(chosen, screening.screen(glasses.all, chosen.demands())), ',')
+  findings = screening.screen(materials_of(choices).all_glasses(), chosen.demands())
+  rows = csv.rows(as_csv(chosen, findings), ',')
   for i, expected in expected_rows(choices) { expect rows[i + 1] == expected }
-  expect rows[49] == [""]
+  expect rows[49 + curves.size] == [""]
   expect warnings_in(rows) == model.warnings(choices)
 }
 

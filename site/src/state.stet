@@ -1,25 +1,36 @@
-// The study that's on the page, and what follows from it. It's saved in the browser.
+// The study that's on the page, my materials, and what follows from them. Both are saved in the
+// browser.
 import storage
 import extra/undo
-import ./catalog/glasses
 import ./examples { Example }
+import ./materials { Materials, Refusal }
 import ./rules/screening
 import ./study { Study }
+import ./workspace { Workspace }
 
 // No step is forgotten. A study is small, and an arrow key that's held makes hundreds of steps.
-var history = undo.History<Study>.new(max_steps: Size.largest())
+var history = undo.History<Workspace>.new(max_steps: Size.largest())
 
 // Once another tab has saved, undoing this tab's changes would erase that one's too.
-live saved =
+live saved_study =
   storage.slot("study", Example.microdisplay.study(), on.outside_change: forget_changes())
+
+// These have a slot of their own, so that no study can take them with it: not one that can't be
+// read, nor one from a tab that still has an older page.
+live saved_materials = storage.slot("materials", Materials(), on.outside_change: forget_changes())
+
+live saved = Workspace(@saved_study.value, @mine)
 
 // The study as it would be if the drag that's under way ended here.
 var draft: Study? = none
 
 pub live is_previewing = @draft is not none
-pub live study = @draft else @saved.value
+pub live mine = @saved_materials.value
+pub live workspace = if @draft is some(draft) { Workspace(draft, @mine) } else { @saved }
+pub live study = @workspace.study
 pub live demands = @study.demands()
-pub live findings = screening.screen(glasses.all, @demands)
+live glasses = @mine.all_glasses()
+pub live findings = screening.screen(@glasses, @demands)
 pub live finalists = @study.pins.finalists(@findings)
 pub live can_undo = @history.can_undo()
 pub live can_redo = @history.can_redo()
@@ -28,16 +39,40 @@ pub live can_redo = @history.can_redo()
 // during a drag, which may yet be given up.
 pub fn change(make_change: fn(edit Study)) {
   if @is_previewing { return }
-  var changed = copy @saved.value
+  var changed = copy @saved.study
   make_change(edit changed)
-  if changed == @saved.value { return }
-  @history.record(@saved.value)
-  @saved.set(changed)
+  take_step(Workspace(changed, @mine))
+}
+
+// The same, for a change to my materials.
+pub fn change_mine(make_change: fn(edit Workspace) fails Refusal) {
+  if @is_previewing { return }
+  catch_up()
+  var changed = copy @saved
+  make_change(edit changed)
+  take_step(changed)
+}
+
+// A tab that hasn't yet heard of another's glass would save its own list over it.
+fn catch_up() {
+  @saved_materials.read_again()
+  @saved_study.read_again()
+}
+
+fn take_step(changed: Workspace) {
+  if changed == @saved { return }
+  @history.record(@saved)
+  save(changed)
+}
+
+fn save(changed: Workspace) {
+  if changed.mine != @mine { @saved_materials.set(changed.mine) }
+  if changed.study != @saved_study.value { @saved_study.set(changed.study) }
 }
 
 // Shows a change without saving it, in place of any earlier preview.
 pub fn preview(make_change: fn(edit Study)) {
-  var changed = copy @saved.value
+  var changed = copy @saved.study
   make_change(edit changed)
   @draft = changed
 }
@@ -56,12 +91,14 @@ fn forget_changes() {
 
 pub fn undo_change() {
   if @is_previewing { return }
-  var earlier = copy @saved.value
-  if @history.undo(edit earlier) { @saved.set(earlier) }
+  catch_up()
+  var earlier = copy @saved
+  if @history.undo(edit earlier) { save(earlier) }
 }
 
 pub fn redo_change() {
   if @is_previewing { return }
-  var later = copy @saved.value
-  if @history.redo(edit later) { @saved.set(later) }
+  catch_up()
+  var later = copy @saved
+  if @history.redo(edit later) { save(later) }
 }

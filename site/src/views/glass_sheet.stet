@@ -16,10 +16,16 @@ pub fn open(name: Str) { @opened = name }
 pub view GlassSheet() {
   finding = state.findings.first_where(it => it.glass.name == @opened) else return
   (glass, outcome) = (finding.glass, finding.verdict.outcome())
+  is_mine = state.mine.is_my_glass(glass.name)
 
   <dialog.Dialog class="glass-sheet" aria-label={glass.name} on.close={@opened = none}>
     <header>
-      <hgroup><h2>{glass.name}</h2><p>"{glass.family} glass"</p></hgroup>
+      <hgroup>
+        <h2>{glass.name}</h2>
+        <p>
+          {if is_mine { glass.family } else { "{glass.family} glass" }}
+        </p>
+      </hgroup>
       <PinButton name={glass.name}/>
       <button class="ghost icon small" aria-label="Close" autofocus on.click={@opened = none}>
         <Icon name={icons.x}/>
@@ -32,8 +38,10 @@ pub view GlassSheet() {
     <Figures finding={finding}/>
     <h3>"Temperatures"</h3>
     <Ranges glass={glass}/>
-    <h3>"Composition by weight"</h3>
-    <Composition parts={glass.composition}/>
+    if not glass.composition.is_empty() {
+      <h3>"Composition by weight"</h3>
+      <Composition parts={glass.composition}/>
+    }
   </dialog.Dialog>
 }
 
@@ -80,18 +88,27 @@ view Ranges(glass: Glass) {
   process = state.study.process
   (measured, needed, hottest) =
     (glass.curve.measured(), process.bonded_span(), process.hottest().celsius)
+  scale = up_to(max(max_celsius, glass.softens_at))
 
   <dl class="ranges">
-    <RangeBar label="Measured" span={measured} text={words.range(measured)}/>
-    <RangeBar label="Once bonded" span={needed} text={words.range(needed)} is_process/>
+    <RangeBar label="Measured" span={measured} scale={scale} text={words.range(measured)}/>
+    <RangeBar
+      label="Once bonded"
+      span={needed}
+      scale={scale}
+      text={words.range(needed)}
+      is_process
+    />
     <RangeBar
       label="Stays hard"
       span={up_to(glass.softens_at)}
+      scale={scale}
       text="below {words.degrees(glass.softens_at)}"
     />
     <RangeBar
       label="Heated"
       span={up_to(hottest)}
+      scale={scale}
       text="up to {words.degrees(hottest)}"
       is_process
     />
@@ -100,20 +117,20 @@ view Ranges(glass: Glass) {
 
 fn up_to(celsius: Int) -> Span { Span { low: min_celsius, high: celsius } }
 
-view RangeBar(label: Str, span: Span, text: Str, is_process: Bool = false) {
+view RangeBar(label: Str, span: Span, scale: Span, text: Str, is_process: Bool = false) {
   <div class.of-process={is_process}>
     <dt>{label}</dt>
     <dd class="track">
       <span
-        style.margin-left="{percent_of_scale(span.low - min_celsius)}%"
-        style.width="{percent_of_scale(span.high - span.low)}%"
+        style.margin-left="{percent_of(scale, span.low - scale.low)}%"
+        style.width="{percent_of(scale, span.high - span.low)}%"
       ></span>
     </dd>
     <dd>{text}</dd>
   </div>
 }
 
-fn percent_of_scale(degrees: Int) -> F64 { F64(degrees * 100) / F64(max_celsius - min_celsius) }
+fn percent_of(scale: Span, degrees: Int) -> F64 { F64(degrees * 100) / F64(scale.high - scale.low) }
 
 view Composition(parts: [Ingredient]) {
   <div class="recipe" aria-hidden="true">

@@ -1,5 +1,8 @@
 import test_tabs { css, open_tab }
-import ./reading { cards, open_example, open_list }
+import ../materials { MyGlass }
+import ../model { Choices }
+import ../workspace { melt }
+import ./reading { cards, load, open_example, open_list }
 
 with test_tabs
 
@@ -39,6 +42,22 @@ test "the bars of a sheet are to scale" {
   recipe = tab.bounding_box(css(".recipe"))
   silica = tab.bounding_box(css(".recipe span:first-child"))
   expect (silica.width / recipe.width).to_fixed(2) == "0.63"
+}
+
+test "my glass has no composition, and its bars stay to scale however hot it softens" {
+  softens_at = each(0, 971, 2000)
+  tab = open_tab("/")
+  load(tab, Choices { my_glasses: [MyGlass { ..melt("Melt 7"), softens_at }] })
+  tab.click(css(`.dot[data-tip^="Melt 7"]`))
+  expect tab.texts(css(".glass-sheet :is(h2, hgroup p, h3)"))
+    == ["Melt 7", "My glass", "Temperatures"]
+  expect tab.texts(css(".ranges > div"))[2] == "Stays hard below {softens_at} °C"
+
+  track = tab.bounding_boxes(css(".track"))[0]
+  ends = tab.bounding_boxes(css(".track span")).flat_map(bar => [bar.x, bar.x + bar.width])
+  degrees = F64(max(softens_at, 900) + 100)
+  expect ends.map(x => ((x - track.x) / track.width * degrees - 100.0).round())
+    == [-50.0, 400.0, -40.0, 380.0, -100.0, F64(softens_at), -100.0, 520.0]
 }
 
 test "a dot opens its glass's sheet, where it can be pinned" {

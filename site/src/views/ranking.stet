@@ -3,6 +3,7 @@ import fields
 import extra/data_table { Column, Query, column }
 import widgets/tabs
 import ../catalog/glasses
+import ../materials
 import ../rules/curve { Ppm }
 import ../rules/glass { Density }
 import ../rules/screening { Finding, Outcome }
@@ -57,8 +58,8 @@ view GlassTable(outcome: Outcome) {
   live findings = screening.listed_under(state.findings, outcome)
   live rows = List.filled_by(@findings.size, i => row_for(@findings[i], i + 1))
 
-  // One page holds the whole catalog.
-  var query = Query { page_size: glasses.all.size }
+  // One page holds every glass.
+  var query = Query { page_size: glasses.all.size + materials.max_glasses }
   live table =
     data_table.table(@rows, row => row.name, columns_for(outcome), @query, on.query: @query = value)
 

@@ -2,7 +2,8 @@ import test_tabs { BrowserTab, css, in_row, open_tab, role }
 import ../catalog/partners { Partner }
 import ../model { Choices }
 import ../rules/limits { Limits }
-import ./reading { counts, enter, load, names, open_example, open_list, row_of }
+import ../workspace { melt }
+import ./reading { counts, enter, expect_lists, load, names, open_example, open_list, row_of }
 
 with test_tabs
 
@@ -261,4 +262,16 @@ test "on a phone, a reason has its row's width, and takes four lines at most" {
       }
     }
   }
+}
+
+// Nothing was measured down to −100 °C on polyimide, so they're all on one list.
+test "all 20 of my glasses are listed, and in ties they follow the catalog's in the order added" {
+  my_glasses = List.filled_by(20, i => melt("Melt {20 - i}"))
+  choices = each(
+    Choices { my_glasses },
+    Choices { partner: :polyimide, steps: [-1, -100], bond: 0, my_glasses },
+  )
+  tab = open_tab("/")
+  load(tab, choices)
+  expect_lists(tab, choices)
 }

@@ -4,6 +4,7 @@ import json
 import test_tabs { BrowserTab, css }
 import ../catalog/partners { Partner }
 import ../examples { Example }
+import ../materials { Materials }
 import ../model { Choices, Peak, Row }
 import ../rules/curve { Celsius }
 import ../rules/glass { Density }
@@ -33,7 +34,13 @@ pub fn open_example(tab: BrowserTab, example: Example) {
   tab.click(example.label)
 }
 
-// Puts a whole study on the page at once, as if another tab had saved it.
+pub fn materials_of(choices: Choices) -> Materials {
+  var mine = Materials()
+  for glass in choices.my_glasses { mine.save_glass(glass, none) }
+  mine
+}
+
+// Puts a whole study and my materials on the page at once, as if another tab had saved them.
 pub fn load(tab: BrowserTab, choices: Choices, pinned: [Text] = [], step_name: Str = "") {
   steps = choices.steps.map(celsius => (Text(step_name), Celsius(celsius)))
   var study = Study {
@@ -44,6 +51,7 @@ pub fn load(tab: BrowserTab, choices: Choices, pinned: [Text] = [], step_name: S
   }
 
   for name in pinned { expect study.pins.toggle(name) }
+  tab.store(:local, "materials", json.encode(materials_of(choices)))
   tab.store(:local, "study", json.encode(study))
 }
 

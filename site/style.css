@@ -258,6 +258,29 @@ html, body { background: var(--desk) }
 .ingredients li { display: flex; align-items: center; gap: 5px; margin: 0 }
 .ingredients li::before { content: ""; width: 9px; height: 9px; border-radius: 2px; background: var(--part) }
 
+.glass-sheet footer { display: flex; justify-content: end; gap: 6px; margin: 14px 0 0 }
+
+/* My materials */
+
+.my-materials { grid-column: 1 / -1 }
+.my-materials h3 { flex: 1; margin: 0; font-size: 13px; white-space: nowrap }
+.my-materials h3 small { font-weight: 400; color: var(--muted-foreground) }
+.my-materials > div { display: grid; gap: 6px; padding-top: 8px; border-top: 1px solid var(--border) }
+.my-materials > div > header { display: flex; flex-wrap: wrap; align-items: center; gap: 6px; margin: 0 }
+.my-materials ul { display: grid; grid-template-columns: repeat(auto-fill, minmax(min(280px, 100%), 1fr)); gap: 6px; margin: 0; padding: 0; outline: none }
+.my-materials ul:empty { display: none }
+.my-materials li { display: flex; align-items: center; margin: 0; padding: 4px 2px 4px 10px; border-radius: 6px; background: var(--desk) }
+.my-materials .two-lines { flex: 1 }
+
+.material-form { width: 30rem }
+.material-form form { display: grid; grid-template-columns: minmax(0, 1fr); gap: 12px; margin: 0 }
+.material-form h2 { margin: 0; font-family: var(--font-heading); font-size: 1.5rem }
+.properties { display: grid; grid-template-columns: repeat(auto-fit, minmax(125px, 1fr)); gap: 12px 8px; align-items: start }
+.entry { display: grid; grid-template-columns: minmax(0, 1fr); gap: 4px }
+.entry textarea { height: 11rem; field-sizing: fixed; font-variant-numeric: tabular-nums }
+.entry > div:empty { display: none }
+.problem { margin: 0; font-size: 12.5px; line-height: 1.4; color: var(--failed) }
+
 @media (max-width: 1180px) {
   .results { grid-template-columns: minmax(0, 1fr) }
 }

@@ -5,6 +5,8 @@ import widgets/tooltips
 import ./views/toolbar { Toolbar }
 import ./views/comparison { Comparison }
 import ./views/glass_sheet { GlassSheet }
+import ./views/material_form { MaterialForm }
+import ./views/my_materials { MyMaterials }
 import ./views/process_editor { ProcessEditor }
 import ./views/property_map { PropertyMap }
 import ./views/ranking { Ranking }
@@ -30,9 +32,10 @@ view Page() {
     </header>
     <main>
       <div class="setup"><PartnerPicker/><ProcessEditor/><ToleranceField/></div>
-      <div class="results"><Ranking/><PropertyMap/><Comparison/></div>
+      <div class="results"><Ranking/><PropertyMap/><Comparison/><MyMaterials/></div>
     </main>
     <GlassSheet/>
+    <MaterialForm/>
     <dialog.ConfirmDialog/>
     <toasts.ToastList/>
     <tooltips.Tooltips/>

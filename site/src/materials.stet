@@ -74,8 +74,11 @@ pub fn Materials.is_glass_name_taken(self, name: Str, replacing: Text?) -> Bool 
 
 // Adds a glass, or puts it in the place of the one that's named.
 pub fn Materials.save_glass(edit self, glass: MyGlass, replacing: Text?) {
-  spec has_place =
-    if replacing is some(name) { old @is_my_glass(name) } else { old @glasses.size < 20 }
+  spec has_place = if replacing is some(name) {
+    old @is_my_glass(name)
+  } else {
+    old @glasses.size < 20
+  }
 
   claim succeeds == (has_place and not old @is_glass_name_taken(glass.name, replacing))
   claim if fails { identical(self, old self) }

@@ -84,7 +84,9 @@ fn row_for(glass: Glass, choices: Choices) -> Row {
 
   var why = List<Text>()
   if softens {
-    why.push("Softens at {signed(glass.softens_at)} °C, and the process reaches {signed(hottest)} °C.")
+    why.push(
+      "Softens at {signed(glass.softens_at)} °C, and the process reaches {signed(hottest)} °C."
+    )
   }
 
   why.extend(gaps)

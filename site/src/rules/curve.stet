@@ -34,9 +34,7 @@ pub fn Span.shared_with(self, other: Span) -> Span? {
 
 // The readings go from the coldest to the hottest, at any spacing.
 pub type Curve { pub readonly readings: List<Reading> } where readings.size >= 2
-  claim every later in 0..@readings.size {
-    every earlier in 0..later { @readings[earlier].celsius < @readings[later].celsius }
-  }
+  claim every i in 1..@readings.size { @readings[i - 1].celsius < @readings[i].celsius }
 
 pub Curve is Json
 

@@ -7,18 +7,28 @@ import ../rules/mismatch { Worst }
 import ../rules/screening { Finding }
 import ../state
 import ../words
+import ./material_form
 import ./pin_button { PinButton }
 
 var opened: Text? = none
 
 pub fn open(name: Str) { @opened = name }
 
+pub fn close() { @opened = none }
+
+// Otherwise the sheet of a glass that another tab has removed would come back with the glass.
+task close_once_gone {
+  run while @opened is some(name) and not state.mine.has_glass(name)
+
+  close()
+}
+
 pub view GlassSheet() {
   finding = state.findings.first_where(it => it.glass.name == @opened) else return
   (glass, outcome) = (finding.glass, finding.verdict.outcome())
   is_mine = state.mine.is_my_glass(glass.name)
 
-  <dialog.Dialog class="glass-sheet" aria-label={glass.name} on.close={@opened = none}>
+  <dialog.Dialog class="glass-sheet" aria-label={glass.name} on.close={close()}>
     <header>
       <hgroup>
         <h2>{glass.name}</h2>
@@ -27,7 +37,7 @@ pub view GlassSheet() {
         </p>
       </hgroup>
       <PinButton name={glass.name}/>
-      <button class="ghost icon small" aria-label="Close" autofocus on.click={@opened = none}>
+      <button class="ghost icon small" aria-label="Close" autofocus on.click={close()}>
         <Icon name={icons.x}/>
       </button>
     </header>
@@ -42,6 +52,12 @@ pub view GlassSheet() {
       <h3>"Composition by weight"</h3>
       <Composition parts={glass.composition}/>
     }
+    <footer>
+      <button class="small" on.click={material_form.copy_glass(glass)}>"Copy"</button>
+      if is_mine {
+        <button class="small" on.click={material_form.edit_glass(glass)}>"Edit"</button>
+      }
+    </footer>
   </dialog.Dialog>
 }
 

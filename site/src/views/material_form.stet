@@ -1,0 +1,193 @@
+// The form in which a material of mine is added or edited.
+import widgets/dialog
+import widgets/toasts
+import ../entry { Entry }
+import ../materials { Refusal, max_glasses, max_name_letters }
+import ../rules/glass { Glass, max_softening_point }
+import ../rules/limits { highest_density, highest_stiffness, lowest_density, lowest_stiffness }
+import ../state
+import ../words
+import ./glass_sheet
+
+// `replacing` names the material that's being edited.
+data Opening { entry: Entry, replacing: Text? = none }
+
+var opened: Opening? = none
+
+const no_room = "You can have {max_glasses} glasses of your own. Remove one first."
+
+pub fn add_glass(entry: Entry = Entry {}) {
+  if state.mine.glasses.size == max_glasses { return toasts.show(no_room) }
+  glass_sheet.close()
+  @opened = Opening { entry }
+}
+
+pub fn copy_glass(glass: Glass) {
+  add_glass(entry: Entry { ..Entry.of_glass(glass), name: "" })
+}
+
+pub fn edit_glass(glass: Glass) {
+  glass_sheet.close()
+  @opened = Opening { entry: Entry.of_glass(glass), replacing: glass.name }
+}
+
+pub view MaterialForm() {
+  if @opened is some(opening) { <Form opening={opening}/> }
+}
+
+view Form(opening: Opening) {
+  var entry = copy opening.entry
+  var replacing = copy opening.replacing
+  var has_tried = false
+  var refusal = ""
+
+  live title = @replacing.map(name => "Edit {name}") else "Add a glass"
+  live problems = if @has_tried { problems_in(@entry, @replacing) } else { [] }
+
+  fn save() {
+    (@has_tried, @refusal) = (true, "")
+    if @problems.first() is some(first) { return Window.focus("entry-{first.field.name}") }
+    if state.is_previewing { return }
+    glass = @entry.glass() else panic("the entry has no problems")
+    state.change_mine(it => it.save_glass(glass, @replacing)) catch why { return explain(why) }
+    @opened = none
+    glass_sheet.open(glass.name)
+  }
+
+  // Each of these is another tab's doing.
+  fn explain(why: Refusal) {
+    match why {
+      :name_taken => Window.focus("entry-name")
+      :too_many => @refusal = no_room
+      :gone => {
+        @refusal = "Another tab has renamed or removed it. Save again to add it as a new one."
+        @replacing = none
+      }
+    }
+  }
+
+  // A stray click outside this kind of dialog doesn't throw away what's been typed.
+  <dialog.AlertDialog class="material-form" aria-label={@title} on.close={@opened = none}>
+    <form on.submit={save()}>
+      <h2>{@title}</h2>
+      <TextField field={:name} text={edit @entry.name} problems={@problems} autofocus/>
+      <div class="properties">
+        <TextField
+          field={:density}
+          text={edit @entry.density}
+          problems={@problems}
+          inputmode="decimal"
+        />
+        <TextField
+          field={:stiffness}
+          text={edit @entry.stiffness}
+          problems={@problems}
+          inputmode="numeric"
+        />
+        <TextField
+          field={:softening}
+          text={edit @entry.softens_at}
+          problems={@problems}
+          inputmode="numeric"
+        />
+      </div>
+      <ReadingsField text={edit @entry.readings} problems={@problems}/>
+      if not @refusal.is_empty() { <p class="problem" role="alert">{@refusal}</p> }
+      <footer>
+        <button type="button" on.click={@opened = none}>"Cancel"</button>
+        <button class="primary">"Save"</button>
+      </footer>
+    </form>
+  </dialog.AlertDialog>
+}
+
+table Field | label: Str {
+  name      | "Name"
+  density   | "Density, g/cm³"
+  stiffness | "Stiffness, GPa"
+  softening | "Softening point, °C"
+  readings  | "Readings"
+}
+
+data Problem { field: Field, text: Text }
+
+fn problems_in(entry: Entry, replacing: Text?) -> List<Problem> {
+  var found = List<(Field, Text)>()
+  match entry.read_name() {
+    none => found.push((:name, "A name has to have 1 to {max_name_letters} characters."))
+    some(name) => if state.mine.is_glass_name_taken(name, replacing) {
+      found.push((:name, "Another glass has that name."))
+    }
+  }
+
+  if entry.read_density() is none {
+    found.push(
+      (
+        :density,
+        "The density has to be from {lowest_density} to {words.density(highest_density)}, with two decimals at most.",
+      )
+    )
+  }
+
+  if entry.read_stiffness() is none {
+    found.push(
+      (
+        :stiffness,
+        "The stiffness has to be a whole number from {lowest_stiffness} to {words.stiffness(highest_stiffness)}.",
+      )
+    )
+  }
+
+  if entry.read_softening_point() is none {
+    found.push(
+      (
+        :softening,
+        "The softening point has to be a whole number from 0 to {words.degrees(max_softening_point)}.",
+      )
+    )
+  }
+
+  for text in words.mistakes(entry.readings) { found.push((:readings, text)) }
+  found.map(((field, text)) => Problem { field, text })
+}
+
+view TextField(field: Field, edit text: Text, problems: [Problem], ...input) {
+  <div class="entry">
+    <label for="entry-{field.name}">{field.label}</label>
+    <input
+      id="entry-{field.name}"
+      autocomplete="off"
+      value={edit @text}
+      aria-invalid={problems.any(it => it.field == field)}
+      aria-describedby="problems-{field.name}"
+      ...
+    />
+    <Problems field={field} problems={problems}/>
+  </div>
+}
+
+view ReadingsField(edit text: Text, problems: [Problem]) {
+  <div class="entry">
+    <label for="entry-readings">{Field.readings.label}</label>
+    <p class="hint">
+      "On each line, a temperature in °C and a change of length in ppm, from any zero."
+    </p>
+    <textarea
+      id="entry-readings"
+      spellcheck="false"
+      value={edit @text}
+      aria-invalid={problems.any(it => it.field == :readings)}
+      aria-describedby="problems-readings"
+    ></textarea>
+    <p class="hint tally" role="status">{words.tally(@text)}</p>
+    <Problems field={:readings} problems={problems}/>
+  </div>
+}
+
+view Problems(field: Field, problems: [Problem]) {
+  <div id="problems-{field.name}">
+    for i, problem in problems.filter(it => it.field == field) key i {
+      <p class="problem">{problem.text}</p>
+    }
+  </div>
+}

@@ -1,0 +1,107 @@
+import csv
+import test_tabs { BrowserTab, css, open_tab }
+import ../model { Choices }
+import ../workspace { melt }
+import ./reading { counts, expect_lists, load, names, open_list, row_of }
+
+with test_tabs
+
+// As in the ticket, a slash between spaces stands for a new line.
+const melt_readings = "Temp (°C), dL/L0 (ppm) / 25, 0 / 100, 225 / 175, 480.5 / 250, 755 / 325, 1040 / 400, 1340 / -50, -170"
+
+pub fn type_readings(tab: BrowserTab, readings: Str) {
+  tab.type("Readings", readings.replace(" /", "\n"))
+}
+
+// Opens the form, and fills it in with Melt 7's figures.
+pub fn fill_in_glass(tab: BrowserTab, name: Str = "Melt 7", readings: Str = melt_readings) {
+  tab.click("Add a glass")
+  tab.type("Name", name)
+  tab.type(Field.density.label, "2.45")
+  tab.type(Field.stiffness.label, "74")
+  tab.type(Field.softening.label, "971")
+  type_readings(tab, readings)
+}
+
+// Saves a glass, and closes the sheet that then opens.
+pub fn save_glass(tab: BrowserTab) {
+  tab.click("Save")
+  tab.click("Close")
+}
+
+pub fn tally(tab: BrowserTab) -> Text { tab.texts(css(".tally")).join("") }
+
+pub fn problems(tab: BrowserTab) -> List<Text> { tab.texts(css(".problem")) }
+
+test "a glass that I add is ranked, plotted, compared and downloaded, and I see its sheet" {
+  readings = each(
+    Text(melt_readings),
+    melt_readings.replace(", ", "\t"),
+    "25, -1000 / 100, -775 / 175, -519.5 / 250, -245 / 325, 40 / 400, 340 / -50, -1170",
+  )
+  tab = open_tab("/")
+  fill_in_glass(tab, readings: readings)
+  expect tally(tab) == "7 readings, from −50 to 400 °C."
+  tab.click("Save")
+  expect tab.texts(css(".glass-sheet h2")) == ["Melt 7"]
+  expect tab.texts(css(".figures > div"))[2] == "Greatest squeeze 2.4 ppm at 240 °C"
+  expect tab.texts(css(".ranges > div"))[2] == "Stays hard below 971 °C"
+  tab.click("Close")
+  expect counts(tab) == "12 28 9"
+  expect tab.texts(css(".glasses tbody tr"))[..2] == [
+    "1 Melt 7 My glass 21.0 ppm stretched at 25 °C 2.45 74",
+    "2 Aster 33 Alkali-free 40.0 ppm squeezed at 90 °C 2.52 86",
+  ]
+  expect reading.cards(tab)[0] == "Melt 7 Passed, 21.0 ppm"
+  expect_lists(tab, Choices { my_glasses: [melt("Melt 7")] })
+
+  tab.click("Download CSV")
+  rows = csv.rows(tab.downloads()[0].text(), ',')
+  expect rows[1][..5] == ["Melt 7", "My glass", "Passed", "21.0", "25"] and rows[50] == [""]
+}
+
+test "an edited glass is judged afresh" {
+  tab = open_tab("/")
+  load(tab, Choices { my_glasses: [melt("Melt 7")] })
+  tab.click("Edit Melt 7")
+  tab.type("Readings", tab.value("Readings").replace("-50, -170\n", ""))
+  save_glass(tab)
+  open_list(tab, "Untested")
+  expect counts(tab) == "11 28 10" and names(tab)[0] == "Melt 7"
+  expect row_of(tab, "Melt 7")
+    == "Melt 7 My glass at least 21.0 ppm stretched at 25 °C "
+      + "Measured from 25 to 400 °C, but the process needs −40 to 380 °C."
+
+  tab.click("Undo")
+  tab.click(css(`.dot[data-tip="Melt 7: passed"]`))
+  tab.click("Edit")
+  tab.type(Field.softening.label, "520")
+  save_glass(tab)
+  open_list(tab, "Failed")
+  expect counts(tab) == "11 29 9"
+  expect row_of(tab, "Melt 7")
+    == "Melt 7 My glass — Softens at 520 °C, and the process reaches 520 °C."
+}
+
+test "a copy of an untested glass can be measured further, and the original stays as it was" {
+  tab = open_tab("/")
+  open_list(tab, "Untested")
+  original = row_of(tab, "Cirrus 33")
+  tab.click("Cirrus 33")
+  expect not tab.is_visible("Edit")
+  tab.click("Copy")
+  expect tally(tab) == "63 readings, from 20 to 640 °C." and tab.is_focused("Name")
+  expect tab.value("Readings").starts_with("20, 0\n30, 30\n")
+  tab.type("Name", "Cirrus B")
+  save_glass(tab)
+  expect names(tab)[..2] == ["Cirrus 33", "Cirrus B"]
+  expect row_of(tab, "Cirrus B") == original.replace("33 Alkali-free", "B My glass")
+
+  tab.click("Edit Cirrus B")
+  tab.type("Readings", tab.value("Readings") + "−45; −170")
+  save_glass(tab)
+  expect row_of(tab, "Cirrus 33") == original and counts(tab) == "12 28 9"
+  open_list(tab, "Passed")
+  expect row_of(tab, "Cirrus B")
+    == "1 Cirrus B My glass 33.0 ppm squeezed at 120 °C also stretched 4.9 ppm 2.39 89"
+}

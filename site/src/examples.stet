@@ -51,5 +51,5 @@ fn study_of(
   tolerance: Tolerance? = none,
 ) -> Study {
   process = Process.of(steps, bond) else panic("the example has a bonding step")
-  Study { partner, process, tolerance }
+  Study { partner: :catalog(partner), process, tolerance }
 }

@@ -2,11 +2,14 @@
 import json { Json }
 import unicode
 import ./catalog/glasses
+import ./catalog/partners { Partner }
+import ./partner_choice { PartnerChoice }
 import ./rules/curve { Curve }
 import ./rules/glass { Density, Glass, SofteningPoint }
 import ./rules/limits { highest_density, highest_stiffness, lowest_density, lowest_stiffness }
 
 pub const max_glasses = 20
+pub const max_partners = 10
 pub const max_name_letters = 30
 
 pub type Name = Text where 1 <= it.char_count() <= max_name_letters
@@ -37,16 +40,25 @@ pub fn MyGlass.glass(self) -> Glass {
   }
 }
 
+pub data MyPartner { key name: Name, curve: Curve }
+
 // A material is `gone` if another tab has renamed or removed it while it was being edited.
 pub type Refusal = name_taken | too_many | gone
 
 fn is_same_name(a: Str, b: Str) -> Bool { unicode.name_key(a) == unicode.name_key(b) }
 
 // They're in the order that they were added.
-pub type Materials { pub readonly glasses: List<MyGlass> = [] } where glasses.size <= max_glasses
+pub type Materials {
+  pub readonly glasses: List<MyGlass> = [],
+  pub readonly partners: List<MyPartner> = [],
+} where glasses.size <= max_glasses and partners.size <= max_partners
   claim every i, mine in @glasses {
     (every name in glasses.names { not is_same_name(name, mine.name) })
       and every earlier in 0..i { not is_same_name(@glasses[earlier].name, mine.name) }
+  }
+  claim every i, mine in @partners {
+    (every partner in Partner.all { not is_same_name(partner.label, mine.name) })
+      and every earlier in 0..i { not is_same_name(@partners[earlier].name, mine.name) }
   }
 
 pub Materials is Json
@@ -81,7 +93,7 @@ pub fn Materials.save_glass(edit self, glass: MyGlass, replacing: Text?) {
   }
 
   claim succeeds == (has_place and not old @is_glass_name_taken(glass.name, replacing))
-  claim if fails { identical(self, old self) }
+  claim if fails { identical(self, old self) } else { identical(@partners, old @partners) }
   claim if succeeds and replacing is none { @glasses == old @glasses + [glass] }
   claim if succeeds and replacing is some(name) {
     @glasses.size == old @glasses.size and every i, before in old @glasses {
@@ -100,6 +112,71 @@ pub fn Materials.save_glass(edit self, glass: MyGlass, replacing: Text?) {
 
 pub fn Materials.remove_glass(edit self, name: Str) {
   claim @glasses == (old @glasses).filter(mine => mine.name != name)
+  claim identical(@partners, old @partners)
 
   @glasses.retain(mine => mine.name != name)
+}
+
+pub fn Materials.all_partners(self) -> List<PartnerChoice> {
+  Partner.all.map(partner => PartnerChoice.catalog(partner))
+    + @partners.map(mine => PartnerChoice.mine(mine.name))
+}
+
+fn Materials.is_my_partner(self, name: Str) -> Bool { @partners.any(mine => mine.name == name) }
+
+pub fn Materials.has_partner(self, choice: PartnerChoice) -> Bool {
+  if choice is :mine(name) { @is_my_partner(name) } else { true }
+}
+
+pub fn Materials.curve_of(self, choice: PartnerChoice) -> Curve {
+  require @has_partner(choice)
+  claim match choice {
+    :catalog(partner) => result == partner.curve()
+    :mine(name) => every mine in @partners {
+      if mine.name == name { result == mine.curve }
+    }
+  }
+
+  match choice {
+    :catalog(partner) => partner.curve()
+    :mine(name) => @partners.first_where(mine => mine.name == name)?.curve else panic("it's mine")
+  }
+}
+
+pub fn Materials.is_partner_name_taken(self, name: Str, replacing: Text?) -> Bool {
+  Partner.all.any(other => is_same_name(other.label, name))
+    or @partners.any(other => other.name != replacing and is_same_name(other.name, name))
+}
+
+// Adds a partner, or puts it in the place of the one that's named.
+pub fn Materials.save_partner(edit self, partner: MyPartner, replacing: Text?) {
+  spec has_place = if replacing is some(name) {
+    old @is_my_partner(name)
+  } else {
+    old @partners.size < 10
+  }
+
+  claim succeeds == (has_place and not old @is_partner_name_taken(partner.name, replacing))
+  claim if fails { identical(self, old self) } else { identical(@glasses, old @glasses) }
+  claim if succeeds and replacing is none { @partners == old @partners + [partner] }
+  claim if succeeds and replacing is some(name) {
+    @partners.size == old @partners.size and every i, before in old @partners {
+      @partners[i] == if before.name == name { partner } else { before }
+    }
+  }
+
+  if @is_partner_name_taken(partner.name, replacing) { fail Refusal.name_taken }
+  if replacing is some(name) {
+    @partners[@partners.find_where(mine => mine.name == name) else fail Refusal.gone] = partner
+  } else {
+    if @partners.size == max_partners { fail Refusal.too_many }
+    @partners.push(partner)
+  }
+}
+
+pub fn Materials.remove_partner(edit self, name: Str) {
+  claim @partners == (old @partners).filter(mine => mine.name != name)
+  claim identical(@glasses, old @glasses)
+
+  @partners.retain(mine => mine.name != name)
 }

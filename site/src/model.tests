@@ -2,7 +2,7 @@
 // catalog, but calls nothing in rules/ or words.stet, so that a slip there isn't repeated here.
 import ./catalog/glasses
 import ./catalog/partners { Partner }
-import ./materials { MyGlass }
+import ./materials { MyGlass, MyPartner }
 import ./rules/curve { Curve, Reading }
 import ./rules/glass { Glass }
 import ./rules/limits { Limits }
@@ -15,7 +15,12 @@ pub data Choices {
   tolerance: Int? = 200,
   limits: Limits = Limits {},
   my_glasses: List<MyGlass> = [],
+
+  // If there's one, it's chosen in place of `partner`.
+  my_partner: MyPartner? = none,
 }
+
+fn Choices.partner_curve(self) -> Curve { @my_partner?.curve else @partner.curve() }
 
 // A mismatch in tenths of a ppm, which is positive where the glass is stretched.
 pub data Peak { tenths: Int, celsius: Int }
@@ -72,8 +77,9 @@ pub fn warnings(choices: Choices) -> List<Text> {
 fn row_for(glass: Glass, choices: Choices) -> Row {
   hottest = choices.steps.max() else panic("there's a step")
   softens = hottest >= glass.softens_at
+  partner = choices.my_partner.map(it => Text(it.name)) else Text(choices.partner.label)
   gaps = gaps_in(glass.curve, "Measured", choices)
-    + gaps_in(choices.partner.curve(), "{choices.partner.label} was measured", choices)
+    + gaps_in(choices.partner_curve(), "{partner} was measured", choices)
   met: List<Peak> = if softens or not gaps.is_empty() { [] } else { walk(glass, choices) }
   known: List<Peak> = if softens or gaps.is_empty() { [] } else { walk(glass, choices) }
   at_least = largest(known)
@@ -143,7 +149,7 @@ fn largest(met: [Peak]) -> Peak? { met.max_by(peak => (peak.tenths.abs(), -peak.
 
 // These three are in tenths of a ppm.
 pub fn mismatch_at(glass: Glass, choices: Choices, celsius: Int) -> Int? {
-  (try growth_at(choices.partner.curve(), choices, celsius))
+  (try growth_at(choices.partner_curve(), choices, celsius))
     - (try growth_at(glass.curve, choices, celsius))
 }
 

@@ -1,13 +1,26 @@
 // The three lists as a spreadsheet, with the study that they came from.
 import csv
+import unicode
 import ./rules/screening { Finding, Outcome }
 import ./study { Study }
 import ./words
+import ./workspace { Workspace }
 
 // Excel needs this mark to read the file as UTF-8.
 const byte_order_mark = "\u{feff}"
 
-pub fn as_csv(study: Study, findings: [Finding]) -> Text {
+// A name of mine may have characters that a file's can't.
+pub fn file_name(study: Study) -> Text {
+  if study.partner is :catalog(partner) { return "glasses-for-{partner.name}.csv" }
+  var name = ""
+  for letter in study.partner.label().chars {
+    name.push_char(if unicode.is_word_char(letter) { unicode.lower_char(letter) } else { '_' })
+  }
+
+  "glasses-for-{name}.csv"
+}
+
+pub fn as_csv(workspace: Workspace, findings: [Finding]) -> Text {
   var sheet = csv.Writer.for_people(',')
   sheet.write_row([
     "Glass",
@@ -25,16 +38,16 @@ pub fn as_csv(study: Study, findings: [Finding]) -> Text {
   ])
   for outcome in Outcome.all {
     for finding in screening.listed_under(findings, outcome) {
-      sheet.write_row(row_for(finding, study))
+      sheet.write_row(row_for(finding, workspace))
     }
   }
 
   sheet.write_row([""])
-  write_study(edit sheet, study)
+  write_study(edit sheet, workspace.study)
   byte_order_mark + sheet.take_text()
 }
 
-fn row_for(finding: Finding, study: Study) -> List<Text> {
+fn row_for(finding: Finding, workspace: Workspace) -> List<Text> {
   (glass, worst, peaks) = (finding.glass, finding.verdict.worst(), finding.verdict.peaks())
   [
     glass.name,
@@ -44,7 +57,7 @@ fn row_for(finding: Finding, study: Study) -> List<Text> {
     worst.map(it => "{it.celsius}") else "",
     "{glass.density}",
     "{glass.stiffness}",
-    words.with_plain_spaces(words.reason(finding, study)),
+    words.with_plain_spaces(words.reason(finding, workspace)),
     worst.map(it => Text(words.direction(it))) else "",
     peaks.map(it => "{it.highest.size()}") else "",
     peaks.map(it => "{it.lowest.size()}") else "",
@@ -53,7 +66,7 @@ fn row_for(finding: Finding, study: Study) -> List<Text> {
 }
 
 fn write_study(edit sheet: csv.Writer, study: Study) {
-  sheet.write_row(["Partner", study.partner.label])
+  sheet.write_row(["Partner", study.partner.label()])
   for i, step in study.process.steps {
     role = if i == study.process.bond { "Bonding step" } else { "Step" }
     degrees = words.with_plain_spaces(words.degrees(step.celsius))

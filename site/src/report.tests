@@ -1,14 +1,13 @@
 import test_tabs { open_tab }
-import ./catalog/glasses
 import ./catalog/partners { Partner }
 import ./examples { Example }
-import ./materials { MyGlass }
+import ./materials { Materials, MyGlass, MyPartner }
 import ./model { Choices }
 import ./rules/curve { Curve, Reading }
 import ./rules/limits { Limits }
 import ./rules/process { process_of }
 import ./study { Tolerance }
-import ./views/reading { enter, load, materials_of }
+import ./views/reading { enter, load, workspace_of }
 import ./workspace { melt }
 
 // The cells that the model expects for each glass, in the file's order.
@@ -32,6 +31,11 @@ fn expected_rows(choices: Choices) -> List<List<Text>> {
 
 fn direction_of(tenths: Int) -> Text {
   if tenths == 0 { "" } else if tenths < 0 { "squeezed" } else { "stretched" }
+}
+
+fn rows_for(workspace: Workspace) -> List<List<Text>> {
+  findings = screening.screen(workspace.mine.all_glasses(), workspace.demands())
+  csv.rows(as_csv(workspace, findings), ',')
 }
 
 fn warnings_in(rows: [List<Text>]) -> List<Text> {
@@ -88,6 +92,7 @@ test "for any study, each of the file's rows is the model's" (
   tolerance: Tolerance?,
   box: ([Hundredths; 2], [Gigapascals; 2])?,
   pasted: Few,
+  partners_readings: List<Reading>?,
 ) {
   limits = if box is some((densities, stiffnesses)) {
     Limits {}.with_densities(densities[0], densities[1])
@@ -103,13 +108,11 @@ test "for any study, each of the file's rows is the model's" (
     bond: Int(bond) % steps.size,
     tolerance: tolerance.map(it => Int(it)),
     limits,
+    my_partner: Curve.of(partners_readings else []).map(curve => MyPartner { name: "Foil", curve }),
     my_glasses: List.filled_by(curves.size, i => MyGlass { ..melt("Melt {i}"), curve: curves[i] }),
   }
 
-  process = process_of(steps.map(it => it), bond: choices.bond)
-  chosen = Study { partner, process, tolerance, limits }
-  findings = screening.screen(materials_of(choices).all_glasses(), chosen.demands())
-  rows = csv.rows(as_csv(chosen, findings), ',')
+  rows = rows_for(workspace_of(choices))
   for i, expected in expected_rows(choices) { expect rows[i + 1] == expected }
   expect rows[49 + curves.size] == [""]
   expect warnings_in(rows) == model.warnings(choices)
@@ -119,7 +122,8 @@ test "a step's name stays in its cell, and isn't run as a formula" {
   var process = process_of([300, 20])
   process.rename(0, `Seal, "hot"`)
   process.rename(1, "=1+1")
-  rows = csv.rows(as_csv(Study { partner: :kovar, process, tolerance: none }, []), ',')
+  chosen = Study { partner: :catalog(:kovar), process, tolerance: none }
+  rows = csv.rows(as_csv(Workspace(chosen, Materials()), []), ',')
   expect rows[3] == ["Bonding step", `Seal, "hot" at 300 °C`]
   expect rows[4] == ["Step", "'=1+1 at 20 °C"]
   expect rows[5] == ["Mismatch allowed", "Any"]
@@ -133,8 +137,7 @@ test "the last four cells have the direction, the stretch, the squeeze and what'
     (Example.microdisplay, "Cirrus 33", "|||33.0"),
     (Example.microdisplay, "Vesper 36", "|||"),
   )
-  chosen = example.study()
-  rows = csv.rows(as_csv(chosen, screening.screen(glasses.all, chosen.demands())), ',')
+  rows = rows_for(Workspace(example.study(), Materials()))
   expect rows.first_where(row => row[0] == name).map(row => row[8..].join("|")) == cells
 }
 
@@ -152,4 +155,12 @@ test "the file has each warning that the page shows" with test_tabs {
   rows = csv.rows(tab.downloads()[0].text(), ',')
   expect warnings_in(rows) == reading.warnings(tab) and warnings_in(rows).size == count
   for i, expected in expected_rows(choices) { expect rows[i + 1] == expected }
+}
+
+test "a name of mine stays in its cell, isn't run as a formula, and is safe in the file's name" {
+  my_partner = MyPartner { name: `@Böx/2, "thin"`, curve: Partner.silicon.curve() }
+  workspace = workspace_of(Choices { my_glasses: [melt("=1+1")], my_partner })
+  rows = rows_for(workspace)
+  expect rows[1][0] == "'=1+1" and rows[51] == ["Partner", `'@Böx/2, "thin"`]
+  expect file_name(workspace.study) == "glasses-for-_böx_2___thin_.csv"
 }

@@ -28,7 +28,7 @@ pub live is_previewing = @draft is not none
 pub live mine = @saved_materials.value
 pub live workspace = if @draft is some(draft) { Workspace(draft, @mine) } else { @saved }
 pub live study = @workspace.study
-pub live demands = @study.demands()
+pub live demands = @workspace.demands()
 live glasses = @mine.all_glasses()
 pub live findings = screening.screen(@glasses, @demands)
 pub live finalists = @study.pins.finalists(@findings)

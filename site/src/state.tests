@@ -1,4 +1,6 @@
 import test_tabs { BrowserTab, css, open_blank_tab, open_tab }
+import ./model { Choices }
+import ./rules/limits { Limits }
 import ./views/reading { counts, enter, names, pin }
 
 with test_tabs
@@ -68,6 +70,32 @@ test "a saved study that breaks the rules gives way to the first example" {
   )
   tab.visit("/")
   expect tab.count(css(".step")) == expected
+}
+
+// This is the text that the page saved before it had materials of mine.
+test "a study that the earlier page saved opens as it was" {
+  tab = open_blank_tab()
+  tab.store(
+    :local,
+    "study",
+    `{"partner":"kovar","process":{"steps":[{"id":0,"name":"Frit seal","celsius":470},{"id":1,"name":"Cool","celsius":20},{"id":2,"name":"Burn in","celsius":150},{"id":3,"name":"Cold test","celsius":-55}],"bond":0},"tolerance":300,"limits":{"min_density":2.00,"max_density":4.10,"min_stiffness":40,"max_stiffness":110},"pins":{"all":[{"name":"Quill 50","color":0},{"name":"Kelp 50","color":1}]}}`,
+  )
+  tab.visit("/")
+  for _ in 0..2 {
+    expect reading.choices_on(tab) == Choices {
+      partner: :kovar,
+      steps: [470, 20, 150, -55],
+      bond: 0,
+      tolerance: 300,
+      limits: Limits { max_density: 4.1 },
+    }
+
+    expect tab.value("Name of step 3") == "Burn in" and tab.count(css(".my-materials li")) == 0
+    expect tab.texts(css(`.finalists li[data-color="0"] strong`)) == ["Quill 50"]
+    expect tab.texts(css(".finalists strong")) == ["Kelp 50", "Quill 50"]
+    enter(tab, "Name of step 1", "Seal")
+    tab.reload()
+  }
 }
 
 test "the page goes on working when nothing can be saved" {

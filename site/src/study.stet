@@ -1,7 +1,8 @@
 // A study is everything that the researcher has chosen.
 import json { Json }
 import ./catalog/partners { Partner }
-import ./rules/curve { Ppm }
+import ./partner_choice { PartnerChoice }
+import ./rules/curve { Curve, Ppm }
 import ./rules/finalists { Pins }
 import ./rules/limits { Limits }
 import ./rules/process { Process }
@@ -15,6 +16,25 @@ const one_ppm: Ppm = 1.0
 pub type Tolerance = Int where 1 <= it <= max_tolerance
 
 pub data Study {
+  partner: PartnerChoice,
+  process: Process,
+  tolerance: Tolerance?,
+  limits: Limits = Limits {},
+  pins: Pins = Pins(),
+}
+
+pub Study is Json {
+  is_saved = true
+  version = 2
+
+  fn upgrade(take old: StudyV1) -> Study {
+    StudyV1 { partner, process, tolerance, limits, pins } = take old
+    Study { partner: :catalog(partner), process, tolerance, limits, pins }
+  }
+}
+
+// A study as it was saved when every partner was the catalog's.
+data StudyV1 {
   partner: Partner,
   process: Process,
   tolerance: Tolerance?,
@@ -22,12 +42,10 @@ pub data Study {
   pins: Pins = Pins(),
 }
 
-pub Study is Json
+pub StudyV1 is Json
 
-pub fn Study.demands(self) -> Demands {
-  claim result.partner == @partner.curve()
-    and result.process == @process
-    and result.limits == @limits
+pub fn Study.demands(self, partner: Curve) -> Demands {
+  claim result.partner == partner and result.process == @process and result.limits == @limits
   claim if @tolerance is some(ppm) {
     result.tolerance is some(limit) and limit == ppm * one_ppm
   } else {
@@ -35,7 +53,7 @@ pub fn Study.demands(self) -> Demands {
   }
 
   Demands {
-    partner: @partner.curve(),
+    partner,
     process: @process,
     tolerance: @tolerance.map(ppm => Ppm.units(ppm * 10)),
     limits: @limits,

@@ -1,5 +1,5 @@
 // How the page words its figures and its verdicts.
-import ./catalog/partners { Partner }
+import ./partner_choice { PartnerChoice }
 import ./rules/curve { Curve, Ppm, Span, max_celsius, max_ppm, min_celsius }
 import ./rules/faults { Fault }
 import ./rules/glass { Density }
@@ -8,7 +8,7 @@ import ./rules/mismatch { Worst }
 import ./rules/pasted { Mistake, Pasted }
 import ./rules/process { Process, Step, Warning }
 import ./rules/screening { Finding, Verdict }
-import ./study { Study }
+import ./workspace { Workspace }
 
 // A hyphen is too easy to miss in front of a number.
 pub fn signed(number: Int) -> Text { "{number}".replace("-", "−") }
@@ -113,35 +113,35 @@ pub proof fn shrinking_more_stretches(glass: Curve, partner: Curve, process: Pro
 }
 
 // Why a glass is on the list that it's on, and whatever else would keep it from passing.
-pub fn reason(finding: Finding, study: Study) -> Text {
-  spec demands = study.demands()
+pub fn reason(finding: Finding, workspace: Workspace) -> Text {
+  spec demands = workspace.demands()
 
   claim if finding.verdict == screening.judge(finding.glass, demands) {
     result
       == if finding.verdict is :passed(_) {
         no_fault
       } else {
-        faults.of(finding, demands).map(fault => sentence(fault, study.partner)).join(" ")
+        faults.of(finding, demands).map(fault => sentence(fault, workspace.study.partner)).join(" ")
       }
   }
 
-  found = sentences(finding, study)
+  found = sentences(finding, workspace)
   if found.is_empty() { no_fault } else { found.join(" ") }
 }
 
 // One for each fault, of which the first put the glass on its list.
-pub fn sentences(finding: Finding, study: Study) -> List<Text> {
-  faults.of(finding, study.demands()).map(fault => sentence(fault, study.partner))
+pub fn sentences(finding: Finding, workspace: Workspace) -> List<Text> {
+  faults.of(finding, workspace.demands()).map(fault => sentence(fault, workspace.study.partner))
 }
 
 const no_fault = "Stays hard, and is within every limit."
 
-fn sentence(fault: Fault, partner: Partner) -> Text {
+fn sentence(fault: Fault, partner: PartnerChoice) -> Text {
   match fault {
     :softens(at, hottest) => "Softens at {degrees(at)}, and the process reaches {degrees(hottest)}."
     :glass_unmeasured(measured, needed) => "Measured from {shortfall(measured, needed)}."
     :partner_unmeasured(measured, needed) =>
-      "{partner.label} was measured from {shortfall(measured, needed)}."
+      "{partner.label()} was measured from {shortfall(measured, needed)}."
     :mismatch_over(allowed) => "Mismatch is over {whole_ppm(allowed.to_int(:down))}."
     :mismatch_already_over(allowed) =>
       "Mismatch is already over {whole_ppm(allowed.to_int(:down))}."
@@ -155,7 +155,8 @@ fn shortfall(measured: Span, needed: Span) -> Text {
 
 // Why a glass is missing from a chart. Every line starts from the bond, and a line of mismatch
 // needs the partner's curve as well as the glass's.
-pub fn why_no_line(glass: Curve, study: Study) -> Text {
+pub fn why_no_line(glass: Curve, workspace: Workspace) -> Text {
+  study = workspace.study
   var causes = List<Text>()
   if gap_at_bond(glass, study.process) is some(gap) {
     causes.push("There's no line because it {gap}.")
@@ -163,7 +164,7 @@ pub fn why_no_line(glass: Curve, study: Study) -> Text {
     causes.push("There's no line because the temperature never changes after the bond.")
   }
 
-  if gap_at_bond(study.partner.curve(), study.process) is some(gap) {
+  if gap_at_bond(workspace.partner_curve(), study.process) is some(gap) {
     causes.push("There's no line of mismatch because {study.partner.noun()} {gap}.")
   }
 

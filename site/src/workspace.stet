@@ -1,18 +1,32 @@
 // The study and my materials together, which is what a step of undo brings back.
-import ./materials { Materials, MyGlass }
+import ./materials { Materials, MyGlass, MyPartner }
+import ./rules/curve { Curve }
+import ./rules/screening { Demands }
 import ./study { Study }
 
 pub type Workspace { pub readonly study: Study, pub readonly mine: Materials }
   claim every pin in @study.pins.all { @mine.has_glass(pin.name) }
+  claim @mine.has_partner(@study.partner)
 
-// The two are saved apart, so a study may name a material that's gone. Its pin is then freed.
+// The two are saved apart, so a study may name a material that's gone. A glass's pin is then freed,
+// and a partner gives way to the catalog's first.
 pub fn Workspace.new(take study: Study, take mine: Materials) -> Workspace {
   claim identical(result.mine, mine)
-  claim result.study == Study { ..study, pins: result.study.pins }
+  claim result.study == Study { ..study, pins: result.study.pins, partner: result.study.partner }
+  claim if mine.has_partner(study.partner) { result.study.partner == study.partner }
   claim result.study.pins.all == study.pins.all.filter(pin => mine.has_glass(pin.name))
 
   study.pins.retain(name => mine.has_glass(name))
+  if not mine.has_partner(study.partner) { study.partner = :catalog(:silicon) }
   Workspace { study, mine }
+}
+
+pub fn Workspace.partner_curve(self) -> Curve { @mine.curve_of(@study.partner) }
+
+pub fn Workspace.demands(self) -> Demands {
+  claim result == @study.demands(@mine.curve_of(@study.partner))
+
+  @study.demands(@partner_curve())
 }
 
 // Adds a glass, or puts it in the place of the one that's named, whose pin it keeps.
@@ -39,4 +53,28 @@ pub fn Workspace.remove_glass(edit self, name: Str) {
   if not @mine.is_my_glass(name) { return }
   @mine.remove_glass(name)
   @study.pins.retain(pinned => pinned != name)
+}
+
+// Adds a partner without choosing it, or puts it in the place of the one that's named.
+pub fn Workspace.save_partner(edit self, partner: MyPartner, replacing: Text?) {
+  spec was_chosen = old @study.partner is :mine(name) and name == replacing
+
+  claim if fails { identical(self, old self) }
+  claim if succeeds {
+    @study
+      == if was_chosen { Study { ..old @study, partner: :mine(partner.name) } } else { old @study }
+  }
+
+  @mine.save_partner(partner, replacing)
+  if @study.partner is :mine(name) and name == replacing { @study.partner = :mine(partner.name) }
+}
+
+// Returns false if it's the chosen one, which stays.
+pub fn Workspace.remove_partner(edit self, name: Str) -> Bool {
+  claim result == (old @study.partner != :mine(name))
+  claim if result { identical(@study, old @study) } else { identical(self, old self) }
+
+  if @study.partner == :mine(name) { return false }
+  @mine.remove_partner(name)
+  true
 }

@@ -69,3 +69,39 @@ test "saved materials that break a rule aren't read" {
     expect json.try_decode<Materials>(saved.replace(good, bad)) is none
   }
 }
+
+fn film(name: Str) -> MyPartner { MyPartner { name, curve: curve_of([(0, 0.0), (400, 0.0)]) } }
+
+// Has my partners A and B, and my glasses too.
+fn choosing(chosen: Str) -> Workspace {
+  var mine = with_pins([]).mine
+  for name in ["A", "B"] { mine.save_partner(film(name), none) }
+  Workspace(Study { ..Example.window.study(), partner: :mine(chosen) }, mine)
+}
+
+test "the chosen partner follows its own new name and no other's, and can't be removed" {
+  var workspace = choosing("A")
+  workspace.save_partner(film("Y"), "A")
+  workspace.save_partner(film("A"), "B")
+  workspace.save_partner(film("B"), none)
+  expect workspace.study.partner == :mine("Y")
+  expect not workspace.remove_partner("Y") and workspace.remove_partner("A")
+  expect workspace.mine.all_partners()[7..].map(it => it.label()) == ["Stainless steel", "Y", "B"]
+}
+
+test "a partner can share a name with a glass, but not with a partner, and there are 10 at most" {
+  var workspace = choosing("A")
+  for name in ["stainless STEEL", "b"] {
+    expect workspace.save_partner(film(name), none) fails Refusal.name_taken
+    expect workspace.save_partner(film(name), "A") fails Refusal.name_taken
+  }
+
+  workspace.save_partner(film("Aster 33"), none)
+  for i in 4..=10 { workspace.save_partner(film("Film {i}"), none) }
+  expect workspace.save_partner(film("Film 11"), none) fails Refusal.too_many
+  workspace.save_partner(film("FILM 10"), "Film 10")
+}
+
+test "a study whose partner is gone keeps the rest" {
+  expect choosing("Lost").study == Study { ..Example.window.study(), partner: :catalog(:silicon) }
+}

@@ -7,7 +7,7 @@ import ./traces { Sample }
 
 // A line with no color is the partner's. `marks` are places on it that get a dot.
 pub data Line {
-  key name: Text,
+  name: Text,
   color: Int? = none,
   is_dashed: Bool = false,
   strokes: List<List<Sample>>,
@@ -70,7 +70,9 @@ pub view LineChart(
       y1={@plot.y.pixel(0.0)}
       y2={@plot.y.pixel(0.0)}
     />
-    for line in lines { <Trace line={line} plot={@plot}/> }
+
+    // A partner and a glass may have the same name, but never the same color.
+    for line in lines key line.color else -1 { <Trace line={line} plot={@plot}/> }
     if cursor is some(x) {
       <line
         class="cursor"

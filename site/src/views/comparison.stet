@@ -60,7 +60,7 @@ pub view Comparison() {
           :temperature => <ByTemperature
             finalists={state.finalists}
             demands={state.demands}
-            partner={state.study.partner.label}
+            partner={state.study.partner.label()}
             pointed={edit @pointed}
           />
           :steps => <ByStep

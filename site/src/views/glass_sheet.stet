@@ -43,7 +43,7 @@ pub view GlassSheet() {
     </header>
     <p class="verdict {outcome.name}">
       <strong class="outcome">"{outcome.label}. "</strong>
-      {words.reason(finding, state.study)}
+      {words.reason(finding, state.workspace)}
     </p>
     <Figures finding={finding}/>
     <h3>"Temperatures"</h3>

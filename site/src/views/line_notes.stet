@@ -19,8 +19,8 @@ pub view LineNotes(finalists: [Finalist], lines: [Line]) {
         data-color={finalist.color}
       >
         <strong>"{glass.name}:"</strong>
-        if is_dashed { " {words.reason(finalist.finding, state.study)}" }
-        if is_missing { " {words.why_no_line(glass.curve, state.study)}" }
+        if is_dashed { " {words.reason(finalist.finding, state.workspace)}" }
+        if is_missing { " {words.why_no_line(glass.curve, state.workspace)}" }
       </p>
     }
   </div>

@@ -118,7 +118,7 @@ view ReasonCell(row: Row) {
 
 fn row_for(finding: Finding, rank: Int) -> Row {
   (figure, strain) = words.figure(finding.verdict) else ("", "")
-  var faults = words.sentences(finding, state.study)
+  var faults = words.sentences(finding, state.workspace)
   deciding_fault = if faults.is_empty() { "" } else { faults.remove(0) }
   Row {
     rank,

@@ -11,6 +11,7 @@ import ../rules/glass { Density }
 import ../rules/limits { Edge, Limits }
 import ../rules/process { Process }
 import ../study { Study, Tolerance }
+import ../workspace { Workspace }
 
 // How many glasses the three tabs say have passed, have failed and are untested.
 pub fn counts(tab: BrowserTab) -> Text { tab.texts(css(".ranking .count")).join(" ") }
@@ -34,25 +35,31 @@ pub fn open_example(tab: BrowserTab, example: Example) {
   tab.click(example.label)
 }
 
-pub fn materials_of(choices: Choices) -> Materials {
-  var mine = Materials()
-  for glass in choices.my_glasses { mine.save_glass(glass, none) }
-  mine
-}
-
-// Puts a whole study and my materials on the page at once, as if another tab had saved them.
-pub fn load(tab: BrowserTab, choices: Choices, pinned: [Text] = [], step_name: Str = "") {
+pub fn workspace_of(choices: Choices, pinned: [Text] = [], step_name: Str = "") -> Workspace {
   steps = choices.steps.map(celsius => (Text(step_name), Celsius(celsius)))
+  var mine = Materials()
   var study = Study {
-    partner: choices.partner,
+    partner: :catalog(choices.partner),
     process: Process.of(steps, choices.bond) else panic("the test's process is valid"),
     tolerance: choices.tolerance.map(ppm => Tolerance(ppm)),
     limits: choices.limits,
   }
 
+  for glass in choices.my_glasses { mine.save_glass(glass, none) }
+  if choices.my_partner is some(partner) {
+    mine.save_partner(partner, none)
+    study.partner = :mine(partner.name)
+  }
+
   for name in pinned { expect study.pins.toggle(name) }
-  tab.store(:local, "materials", json.encode(materials_of(choices)))
-  tab.store(:local, "study", json.encode(study))
+  Workspace(study, mine)
+}
+
+// Puts a whole study and my materials on the page at once, as if another tab had saved them.
+pub fn load(tab: BrowserTab, choices: Choices, pinned: [Text] = [], step_name: Str = "") {
+  workspace = workspace_of(choices, pinned: pinned, step_name: step_name)
+  tab.store(:local, "materials", json.encode(workspace.mine))
+  tab.store(:local, "study", json.encode(workspace.study))
 }
 
 pub fn warnings(tab: BrowserTab) -> List<Text> { tab.texts(css(".caution p")) }

@@ -1,6 +1,5 @@
 // The choice of a partner material, and of how much mismatch to accept.
 import widgets/toasts
-import ../catalog/partners { Partner }
 import ../state
 import ../study { Tolerance, max_tolerance }
 import ../words
@@ -8,13 +7,23 @@ import ./undo_keys { Field }
 
 pub view PartnerPicker() {
   live partner = state.study.partner
+  live choices = state.mine.all_partners()
+
+  fn choose(id: Str) {
+    chosen = @choices.first_where(choice => choice.id() == id) else return
+    state.change(study => study.partner = chosen)
+  }
 
   <section class="panel">
     <header><h2><label for="partner">"Partner material"</label></h2></header>
-    <select id="partner" value={@partner} on.change={state.change(study => study.partner = value)}>
-      for choice in Partner.all { <option value={choice.name}>{choice.label}</option> }
+    <select id="partner" value={@partner.id()} on.change={choose(value)}>
+      for choice in @choices key choice.id() {
+        <option value={choice.id()}>{choice.label()}</option>
+      }
     </select>
-    <p class="hint">"{@partner.use}. Measured from {words.range(@partner.curve().measured())}."</p>
+    <p class="hint">
+      "{@partner.use()}. Measured from {words.range(state.demands.partner.measured())}."
+    </p>
   </section>
 }
 

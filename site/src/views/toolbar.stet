@@ -8,8 +8,8 @@ import ../report
 import ../state
 
 fn download() {
-  text = report.as_csv(state.study, state.findings)
-  Files.download(File([text], "glasses-for-{state.study.partner.name}.csv"))
+  text = report.as_csv(state.workspace, state.findings)
+  Files.download(File([text], report.file_name(state.study)))
 }
 
 // There's one saved study for all tabs, and Undo doesn't outlast a reload. So this asks first,

@@ -1,6 +1,6 @@
 // What's typed into the form for a material, and what it comes to.
 import unicode
-import ./materials { MyDensity, MyGlass, MyStiffness, Name }
+import ./materials { MyDensity, MyGlass, MyPartner, MyStiffness, Name }
 import ./rules/glass { Density, Glass, SofteningPoint }
 import ./rules/pasted
 
@@ -44,4 +44,8 @@ pub fn Entry.glass(self) -> MyGlass? {
     softens_at: try @read_softening_point(),
     curve: try pasted.read(@readings).curve(),
   }
+}
+
+pub fn Entry.partner(self) -> MyPartner? {
+  MyPartner { name: try @read_name(), curve: try pasted.read(@readings).curve() }
 }

@@ -2,33 +2,62 @@
 import widgets/dialog
 import widgets/toasts
 import ../entry { Entry }
-import ../materials { Refusal, max_glasses, max_name_letters }
+import ../materials { MyPartner, Refusal, max_glasses, max_name_letters, max_partners }
+import ../rules/curve { Curve }
 import ../rules/glass { Glass, max_softening_point }
 import ../rules/limits { highest_density, highest_stiffness, lowest_density, lowest_stiffness }
+import ../rules/pasted
 import ../state
 import ../words
 import ./glass_sheet
 
+pub table Kind | plural: Str | most: Int {
+  glass        | "glasses"   | max_glasses
+  partner      | "partners"  | max_partners
+}
+
+pub fn Kind.count(self) -> Int {
+  if self == :glass { state.mine.glasses.size } else { state.mine.partners.size }
+}
+
+fn Kind.is_taken(self, name: Str, replacing: Text?) -> Bool {
+  match self {
+    :glass => state.mine.is_glass_name_taken(name, replacing)
+    :partner => state.mine.is_partner_name_taken(name, replacing)
+  }
+}
+
+fn Kind.no_room(self) -> Text {
+  "You can have {@most} {@plural} of your own. Remove one first."
+}
+
 // `replacing` names the material that's being edited.
-data Opening { entry: Entry, replacing: Text? = none }
+data Opening { kind: Kind, entry: Entry, replacing: Text? = none }
 
 var opened: Opening? = none
 
-const no_room = "You can have {max_glasses} glasses of your own. Remove one first."
-
-pub fn add_glass(entry: Entry = Entry {}) {
-  if state.mine.glasses.size == max_glasses { return toasts.show(no_room) }
+pub fn add(kind: Kind, entry: Entry = Entry {}) {
+  if kind.count() == kind.most { return toasts.show(kind.no_room()) }
   glass_sheet.close()
-  @opened = Opening { entry }
+  @opened = Opening { kind, entry }
 }
 
 pub fn copy_glass(glass: Glass) {
-  add_glass(entry: Entry { ..Entry.of_glass(glass), name: "" })
+  add(:glass, entry: Entry { ..Entry.of_glass(glass), name: "" })
 }
 
 pub fn edit_glass(glass: Glass) {
   glass_sheet.close()
-  @opened = Opening { entry: Entry.of_glass(glass), replacing: glass.name }
+  @opened = Opening { kind: :glass, entry: Entry.of_glass(glass), replacing: glass.name }
+}
+
+pub fn copy_partner(curve: Curve) {
+  add(:partner, entry: Entry { readings: pasted.written(curve) })
+}
+
+pub fn edit_partner(partner: MyPartner) {
+  entry = Entry { name: partner.name, readings: pasted.written(partner.curve) }
+  @opened = Opening { kind: :partner, entry, replacing: partner.name }
 }
 
 pub view MaterialForm() {
@@ -41,24 +70,33 @@ view Form(opening: Opening) {
   var has_tried = false
   var refusal = ""
 
-  live title = @replacing.map(name => "Edit {name}") else "Add a glass"
-  live problems = if @has_tried { problems_in(@entry, @replacing) } else { [] }
+  live title = @replacing.map(name => "Edit {name}") else "Add a {opening.kind.name}"
+  live problems = if @has_tried { problems_in(@entry, opening.kind, @replacing) } else { [] }
 
   fn save() {
     (@has_tried, @refusal) = (true, "")
     if @problems.first() is some(first) { return Window.focus("entry-{first.field.name}") }
     if state.is_previewing { return }
-    glass = @entry.glass() else panic("the entry has no problems")
-    state.change_mine(it => it.save_glass(glass, @replacing)) catch why { return explain(why) }
+    store() catch why { return explain(why) }
     @opened = none
-    glass_sheet.open(glass.name)
+  }
+
+  fn store() {
+    if opening.kind == :glass {
+      glass = @entry.glass() else panic("the entry has no problems")
+      state.change_mine(it => it.save_glass(glass, @replacing))
+      glass_sheet.open(glass.name)
+    } else {
+      partner = @entry.partner() else panic("the entry has no problems")
+      state.change_mine(it => it.save_partner(partner, @replacing))
+    }
   }
 
   // Each of these is another tab's doing.
   fn explain(why: Refusal) {
     match why {
       :name_taken => Window.focus("entry-name")
-      :too_many => @refusal = no_room
+      :too_many => @refusal = opening.kind.no_room()
       :gone => {
         @refusal = "Another tab has renamed or removed it. Save again to add it as a new one."
         @replacing = none
@@ -71,26 +109,7 @@ view Form(opening: Opening) {
     <form on.submit={save()}>
       <h2>{@title}</h2>
       <TextField field={:name} text={edit @entry.name} problems={@problems} autofocus/>
-      <div class="properties">
-        <TextField
-          field={:density}
-          text={edit @entry.density}
-          problems={@problems}
-          inputmode="decimal"
-        />
-        <TextField
-          field={:stiffness}
-          text={edit @entry.stiffness}
-          problems={@problems}
-          inputmode="numeric"
-        />
-        <TextField
-          field={:softening}
-          text={edit @entry.softens_at}
-          problems={@problems}
-          inputmode="numeric"
-        />
-      </div>
+      if opening.kind == :glass { <Properties entry={edit @entry} problems={@problems}/> }
       <ReadingsField text={edit @entry.readings} problems={@problems}/>
       if not @refusal.is_empty() { <p class="problem" role="alert">{@refusal}</p> }
       <footer>
@@ -99,6 +118,24 @@ view Form(opening: Opening) {
       </footer>
     </form>
   </dialog.AlertDialog>
+}
+
+view Properties(edit entry: Entry, problems: [Problem]) {
+  <div class="properties">
+    <TextField field={:density} text={edit @entry.density} problems={problems} inputmode="decimal"/>
+    <TextField
+      field={:stiffness}
+      text={edit @entry.stiffness}
+      problems={problems}
+      inputmode="numeric"
+    />
+    <TextField
+      field={:softening}
+      text={edit @entry.softens_at}
+      problems={problems}
+      inputmode="numeric"
+    />
+  </div>
 }
 
 table Field | label: Str {
@@ -111,44 +148,32 @@ table Field | label: Str {
 
 data Problem { field: Field, text: Text }
 
-fn problems_in(entry: Entry, replacing: Text?) -> List<Problem> {
-  var found = List<(Field, Text)>()
-  match entry.read_name() {
-    none => found.push((:name, "A name has to have 1 to {max_name_letters} characters."))
-    some(name) => if state.mine.is_glass_name_taken(name, replacing) {
-      found.push((:name, "Another glass has that name."))
+// What's wrong with one field, if anything.
+fn Field.check(self, entry: Entry, kind: Kind, replacing: Text?) -> List<Text> {
+  if kind == :partner and self is :density | :stiffness | :softening { return [] }
+  match self {
+    :name => {
+      name =
+        entry.read_name() else return ["A name has to have 1 to {max_name_letters} characters."]
+      if kind.is_taken(name, replacing) { ["Another {kind.name} has that name."] } else { [] }
     }
+    :density if entry.read_density() is none => [
+      "The density has to be from {lowest_density} to {words.density(highest_density)}, with two decimals at most.",
+    ]
+    :stiffness if entry.read_stiffness() is none => [
+      "The stiffness has to be a whole number from {lowest_stiffness} to {words.stiffness(highest_stiffness)}.",
+    ]
+    :softening if entry.read_softening_point() is none => [
+      "The softening point has to be a whole number from 0 to {words.degrees(max_softening_point)}.",
+    ]
+    :density | :stiffness | :softening => []
+    :readings => words.mistakes(entry.readings)
   }
+}
 
-  if entry.read_density() is none {
-    found.push(
-      (
-        :density,
-        "The density has to be from {lowest_density} to {words.density(highest_density)}, with two decimals at most.",
-      )
-    )
-  }
-
-  if entry.read_stiffness() is none {
-    found.push(
-      (
-        :stiffness,
-        "The stiffness has to be a whole number from {lowest_stiffness} to {words.stiffness(highest_stiffness)}.",
-      )
-    )
-  }
-
-  if entry.read_softening_point() is none {
-    found.push(
-      (
-        :softening,
-        "The softening point has to be a whole number from 0 to {words.degrees(max_softening_point)}.",
-      )
-    )
-  }
-
-  for text in words.mistakes(entry.readings) { found.push((:readings, text)) }
-  found.map(((field, text)) => Problem { field, text })
+fn problems_in(entry: Entry, kind: Kind, replacing: Text?) -> List<Problem> {
+  Field.all.flat_map(field => field.check(entry, kind, replacing)
+    .map(text => Problem { field, text }))
 }
 
 view TextField(field: Field, edit text: Text, problems: [Problem], ...input) {

@@ -1,8 +1,9 @@
 import csv
-import test_tabs { BrowserTab, css, open_tab }
+import test_tabs { BrowserTab, css, open_tab, role }
 import ../model { Choices }
 import ../workspace { melt }
-import ./reading { counts, expect_lists, load, names, open_list, row_of }
+import ./overlay { read_off }
+import ./reading { counts, enter, expect_lists, load, names, open_list, row_of }
 
 with test_tabs
 
@@ -104,4 +105,89 @@ test "a copy of an untested glass can be measured further, and the original stay
   open_list(tab, "Passed")
   expect row_of(tab, "Cirrus B")
     == "1 Cirrus B My glass 33.0 ppm squeezed at 120 °C also stretched 4.9 ppm 2.39 89"
+}
+
+pub fn add_partner(tab: BrowserTab, name: Str, readings: Str = "0, 0 / 400, 0") {
+  tab.click("Add a partner")
+  tab.type("Name", name)
+  type_readings(tab, readings)
+  tab.click("Save")
+}
+
+test "a copy of a partner counts once it's chosen, and stays chosen under a new name" {
+  tab = open_tab("/")
+  reading.open_example(tab, :carrier)
+  enter(tab, "Temperature of step 5", "-20")
+  tab.click("Copy a partner")
+  tab.click(role(:menuitem, "Polyimide"))
+  expect tab.value("Readings").starts_with("0, 0\n")
+  tab.type("Name", "Cold film")
+  tab.type("Readings", tab.value("Readings") + "-25 -58")
+  tab.click("Save")
+  expect counts(tab) == "0 3 45"
+  expect tab.texts(css("#partner option"))[7..] == ["Stainless steel", "Cold film"]
+
+  tab.type("Partner material", "Cold film")
+  expect counts(tab) == "5 33 10" and names(tab)[..3] == ["Alder 34", "Aster 33", "Mallow 36"]
+  expect tab.texts(css(".glasses .two-lines > span"))[..3]
+    == ["156.0 ppm", "171.0 ppm", "173.6 ppm"]
+  expect row_of(tab, "Mallow 36").contains("stretched at −20 °C")
+
+  enter(tab, "Temperature of step 5", "-26")
+  open_list(tab, "Untested")
+  shortfall = "was measured from −25 to 460 °C, but the process needs −26 to 430 °C."
+  expect counts(tab) == "0 3 45" and row_of(tab, "Aster 33").ends_with(" Cold film {shortfall}")
+
+  tab.click("Remove Cold film")
+  expect tab.is_visible(
+    "Cold film is the chosen partner, so it can't be removed. Choose another first."
+  )
+  tab.click("Edit Cold film")
+  tab.type("Name", "Film B")
+  tab.click("Save")
+  expect tab.value("Partner material") == "mine-Film B"
+  expect row_of(tab, "Aster 33").ends_with(" Film B {shortfall}")
+  tab.click("Undo")
+  expect tab.value("Partner material") == "mine-Cold film"
+}
+
+// Bonds at 400 °C to a partner that never changes its length, and cools to 2 °C.
+fn open_flat(glass: Str, readings: Str) -> BrowserTab {
+  tab = open_tab("/")
+  load(tab, Choices { steps: [400, 2], bond: 0 })
+  add_partner(tab, "Flat")
+  tab.type("Partner material", "Flat")
+  fill_in_glass(tab, name: glass, readings: readings)
+  tab.click("Save")
+  tab.click(css(".glass-sheet .pin"))
+  tab
+}
+
+test "a dip of one degree fails a glass, and each of its lines reaches it" {
+  tab = open_flat("Melt 7", "0, 0 / 122, 0 / 123, -250 / 124, 0 / 400, 0")
+  expect tab.texts(css(".verdict")) == ["Failed. Mismatch is over 200 ppm."]
+  expect tab.texts(css(".figures > div"))[0] == "Worst mismatch 250.0 ppm stretched at 123 °C"
+  tab.click("Close")
+  for (chart, dip) in [("#expansion", -250), ("#mismatch", 250)] {
+    line = reading.points_of(tab, "{chart} .trace[data-color] polyline")
+    expect line.map(point => read_off(tab, chart, point))
+      == [(2, 0), (122, 0), (123, dip), (124, 0), (400, 0)]
+  }
+
+  tab.click("Step by step")
+  heights = reading.ruler(tab, "#history", "y")
+  expect reading.points_of(tab, "#history polyline")
+      .map(point => heights.value(point.1).abs().round())
+    == [0.0, 0.0, 250.0, 0.0, 0.0]
+}
+
+test "a half goes toward the longer, from any zero" {
+  tab = open_flat("Melt 7", each("0, 0 / 400, 10", "0, -100 / 400, -90"))
+  expect tab.texts(css(".verdict .outcome")) == ["Passed."]
+  expect tab.texts(css(".figures > div"))[0] == "Worst mismatch 9.9 ppm stretched at 2 °C"
+}
+
+test "a glass and its partner can have the same name, and each has its line" {
+  tab = open_flat("Flat", "0, 0 / 400, 10")
+  expect tab.count(css(`#expansion .trace[data-name="Flat"]`)) == 2
 }

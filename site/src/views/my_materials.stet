@@ -1,10 +1,12 @@
 // The list of my materials.
 import icons { Icon }
-import ../materials { max_glasses }
+import widgets/menus
+import widgets/toasts
+import ../catalog/partners { Partner }
 import ../rules/curve { Curve }
 import ../state
 import ../words
-import ./material_form
+import ./material_form { Kind }
 
 pub view MyMaterials() {
   <section class="panel my-materials" aria-labelledby="materials-title">
@@ -13,17 +15,13 @@ pub view MyMaterials() {
       <p>"They're saved in this browser."</p>
     </header>
     <MyGlasses/>
+    <MyPartners/>
   </section>
 }
 
 view MyGlasses() {
   <div class="my-glasses">
-    <header>
-      <h3>"Glasses " <small>"{state.mine.glasses.size} of {max_glasses}"</small></h3>
-      <button class="small" on.click={material_form.add_glass()}>
-        <Icon name={icons.plus}/>"Add a glass"
-      </button>
-    </header>
+    <Heading kind={:glass} title="Glasses"/>
     <ul tabindex="-1">
       for mine in state.mine.glasses {
         <Material
@@ -37,6 +35,50 @@ view MyGlasses() {
     </ul>
     <p class="hint">"To measure one of the catalog's further, open its sheet and copy it."</p>
   </div>
+}
+
+view MyPartners() {
+  <div class="my-partners">
+    <Heading kind={:partner} title="Partners">
+      <menus.Menu class="small">
+        view label() { "Copy a partner" <Icon name={icons.chevron_down}/> }
+        for partner in Partner.all {
+          <menus.MenuItem on.click={material_form.copy_partner(partner.curve())}>
+            {partner.label}
+          </menus.MenuItem>
+        }
+      </menus.Menu>
+    </Heading>
+    <ul tabindex="-1">
+      for mine in state.mine.partners {
+        <Material
+          name={mine.name}
+          curve={mine.curve}
+          on.copy={material_form.copy_partner(mine.curve)}
+          on.edit={material_form.edit_partner(mine)}
+          on.remove={remove_partner(mine.name)}
+        />
+      }
+    </ul>
+  </div>
+}
+
+fn remove_partner(name: Str) {
+  state.change_mine(it => {
+    if not it.remove_partner(name) {
+      toasts.show("{name} is the chosen partner, so it can't be removed. Choose another first.")
+    }
+  })
+}
+
+view Heading(kind: Kind, title: Str, children: view()) {
+  <header>
+    <h3>"{title} " <small>"{kind.count()} of {kind.most}"</small></h3>
+    children()
+    <button class="small" on.click={material_form.add(kind)}>
+      <Icon name={icons.plus}/>"Add a {kind.name}"
+    </button>
+  </header>
 }
 
 view Material(name: Str, curve: Curve, on.copy, on.edit, on.remove) {

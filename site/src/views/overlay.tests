@@ -11,7 +11,7 @@ fn trace_of(chart: Str, name: Str) -> Text {
 }
 
 // A place on a chart as it's read from the axes, in whole degrees and whole ppm.
-fn read_off(tab: BrowserTab, chart: Str, place: (F64, F64)) -> (Int, Int) {
+pub fn read_off(tab: BrowserTab, chart: Str, place: (F64, F64)) -> (Int, Int) {
   (whole(ruler(tab, chart, "x").value(place.0)), whole(ruler(tab, chart, "y").value(place.1)))
 }
 

@@ -26,6 +26,7 @@ var draft: Study? = none
 
 pub live is_previewing = @draft is not none
 pub live mine = @saved_materials.value
+pub live are_mine_unreadable = @saved_materials.is_unreadable
 pub live workspace = if @draft is some(draft) { Workspace(draft, @mine) } else { @saved }
 pub live study = @workspace.study
 pub live demands = @workspace.demands()

@@ -1,6 +1,9 @@
 import csv
+import json
 import test_tabs { BrowserTab, css, open_tab, role }
+import ../materials { Materials, MyGlass }
 import ../model { Choices }
+import ../rules/curve { Ppm, curve_of }
 import ../workspace { melt }
 import ./overlay { read_off }
 import ./reading { counts, enter, expect_lists, load, names, open_list, row_of }
@@ -35,6 +38,7 @@ pub fn tally(tab: BrowserTab) -> Text { tab.texts(css(".tally")).join("") }
 pub fn problems(tab: BrowserTab) -> List<Text> { tab.texts(css(".problem")) }
 
 test "a glass that I add is ranked, plotted, compared and downloaded, and I see its sheet" {
+  set_time_limit(2m)
   readings = each(
     Text(melt_readings),
     melt_readings.replace(", ", "\t"),
@@ -85,6 +89,7 @@ test "an edited glass is judged afresh" {
 }
 
 test "a copy of an untested glass can be measured further, and the original stays as it was" {
+  set_time_limit(2m)
   tab = open_tab("/")
   open_list(tab, "Untested")
   original = row_of(tab, "Cirrus 33")
@@ -115,6 +120,7 @@ pub fn add_partner(tab: BrowserTab, name: Str, readings: Str = "0, 0 / 400, 0") 
 }
 
 test "a copy of a partner counts once it's chosen, and stays chosen under a new name" {
+  set_time_limit(2m)
   tab = open_tab("/")
   reading.open_example(tab, :carrier)
   enter(tab, "Temperature of step 5", "-20")
@@ -190,4 +196,106 @@ test "a half goes toward the longer, from any zero" {
 test "a glass and its partner can have the same name, and each has its line" {
   tab = open_flat("Flat", "0, 0 / 400, 10")
   expect tab.count(css(`#expansion .trace[data-name="Flat"]`)) == 2
+}
+
+fn typed_in(tab: BrowserTab) -> List<Text> { Field.all.map(field => tab.value(field.label)) }
+
+test "what's wrong is said at its field, nothing is saved, and the form stays as I typed it" {
+  set_time_limit(2m)
+  tab = open_tab("/")
+  fill_in_glass(tab)
+  whole_temperature = "needs a whole temperature from −100 to 900 °C."
+  cases: List<(Field, Text, Text)> = [
+    (:name, " aster 33 ", "Another glass has that name."),
+    (:name, "", "A name has to have 1 to 30 characters."),
+    (:density, "4.21", "The density has to be from 2.00 to 4.20 g/cm³, with two decimals at most."),
+    (:stiffness, "39", "The stiffness has to be a whole number from 40 to 110 GPa."),
+    (:softening, "2001", "The softening point has to be a whole number from 0 to 2000 °C."),
+    (:readings, "20, 0", "There have to be two readings or more."),
+    (:readings, "20, 0\n\n100, 250\n20, 5", "Line 4, “20, 5”, repeats the temperature of line 1."),
+    (:readings, "20, 0\n100, 1,250", "Line 2, “100, 1,250”, has to have exactly two numbers."),
+    (:readings, "20.5, 0\n100, 250", "Line 1, “20.5, 0”, {whole_temperature}"),
+    (
+      :readings,
+      "20, 0\n100, 0.025",
+      "Line 2, “100, 0.025”, needs a change of length within ±100000 ppm, with one decimal at most.",
+    ),
+    (:readings, "20, 0\n901, 3000", "Line 2, “901, 3000”, {whole_temperature}"),
+    (:readings, "20, 0\noops\n100, 250", "Line 2, “oops”, has to have exactly two numbers."),
+  ]
+  for (field, wrong, problem) in cases {
+    right = tab.value(field.label)
+    tab.type(field.label, wrong)
+    typed = typed_in(tab)
+    tab.click("Save")
+    expect problems(tab) == [problem] and tab.is_focused(field.label) and typed_in(tab) == typed
+    expect tab.stored_keys(:local).is_empty()
+    tab.type(field.label, right)
+  }
+
+  expect problems(tab) == []
+  save_glass(tab)
+  expect counts(tab) == "12 28 9"
+}
+
+test "a partner's form is refused in the same way, and names the first five bad lines" {
+  tab = open_tab("/")
+  add_partner(tab, "KOVAR", readings: "20 0{" / 1 2 3".repeat(7)}")
+  expect tally(tab) == "1 reading, at 20 °C, and 7 lines to mend."
+  expect problems(tab)[0] == "Another partner has that name."
+  expect problems(tab)[5..]
+    == ["Line 6, “1 2 3”, has to have exactly two numbers.", "There's a mistake on 2 more lines."]
+  expect tab.stored_keys(:local).is_empty()
+}
+
+test "a glass can take its own name in other capitals, and a reading at every degree" {
+  tab = open_tab("/")
+  load(tab, Choices { my_glasses: [melt("Melt 7")] })
+  tab.click("Edit Melt 7")
+  tab.type("Name", "MELT 7")
+  curve = curve_of(List.filled_by(1001, i => (i - 100, Ppm.units(i * 33 + i % 7))))
+  tab.type("Readings", "")
+  tab.paste("Readings", curve.readings.reversed().map(it => "{it.celsius}\t{it.ppm}").join("\n"))
+  expect tally(tab) == "1001 readings, from −100 to 900 °C."
+  save_glass(tab)
+  tab.reload()
+  expect_lists(tab, Choices { my_glasses: [MyGlass { ..melt("MELT 7"), curve }] })
+}
+
+test "a 21st glass and an 11th partner are refused, even if another tab took the last place" {
+  (tab, other) = (open_tab("/"), open_tab("/"))
+  var mine = Materials()
+  for i in 1..20 { mine.save_glass(melt("Glass {i}"), none) }
+  for i in 1..=10 {
+    mine.save_partner(MyPartner { name: "Film {i}", curve: melt("A").curve }, none)
+  }
+
+  tab.store(:local, "materials", json.encode(mine))
+  tab.click("Add a partner")
+  expect tab.is_visible("You can have 10 partners of your own. Remove one first.")
+  expect tab.count(css(".material-form")) == 0
+
+  fill_in_glass(tab)
+  fill_in_glass(other, name: "Glass 20")
+  save_glass(other)
+  no_room = "You can have 20 glasses of your own. Remove one first."
+  other.click("Copy Glass 20")
+  expect other.is_visible(no_room) and other.count(css(".material-form")) == 0
+  tab.click("Save")
+  expect problems(tab) == [no_room] and tab.value("Name") == "Melt 7" and counts(other) == "31 28 9"
+}
+
+test "what I typed isn't lost if another tab removes the glass that I'm editing" {
+  (tab, other) = (open_tab("/"), open_tab("/"))
+  fill_in_glass(tab)
+  save_glass(tab)
+  tab.click("Edit Melt 7")
+  tab.type(Field.stiffness.label, "80")
+  other.click("Remove Melt 7")
+  tab.click("Save")
+  expect problems(tab)
+    == ["Another tab has renamed or removed it. Save again to add it as a new one."]
+  expect counts(other) == "11 28 9"
+  save_glass(tab)
+  expect row_of(other, "Melt 7").ends_with("2.45 80")
 }

@@ -14,6 +14,9 @@ pub view MyMaterials() {
       <h2 id="materials-title">"My materials"</h2>
       <p>"They're saved in this browser."</p>
     </header>
+    if state.are_mine_unreadable {
+      <p class="caution" role="status">"The materials that were saved here can't be read."</p>
+    }
     <MyGlasses/>
     <MyPartners/>
   </section>

@@ -1,0 +1,129 @@
+import json
+import test_tabs { BrowserTab, css, open_tab }
+import ../materials
+import ../model { Choices }
+import ../workspace { melt }
+import ./material_form { add_partner, fill_in_glass, save_glass }
+import ./reading { counts, enter, load, open_example, pin, workspace_of }
+
+with test_tabs
+
+fn listed(tab: BrowserTab) -> List<Text> { tab.texts(css(".my-materials li strong")) }
+
+// Each finalist's name, in the order of their colors.
+fn by_color(tab: BrowserTab) -> Text {
+  List.filled_by(5, i => tab.texts(css(".finalists [data-color='{i}'] strong")).join("")).join("|")
+}
+
+test "a glass keeps its pin under a new name, and one undo brings back both" {
+  set_time_limit(2m)
+  tab = open_tab("/")
+  fill_in_glass(tab)
+  save_glass(tab)
+  for name in ["Aster 33", "Melt 7", "Alder 34", "Birch 35", "Iris 36"] { pin(tab, name) }
+  tab.click("Edit Melt 7")
+  tab.type("Name", "Melt 8")
+  save_glass(tab)
+  expect by_color(tab) == "Aster 33|Melt 8|Alder 34|Birch 35|Iris 36"
+
+  tab.click("Remove Melt 8")
+  expect counts(tab) == "11 28 9" and by_color(tab) == "Aster 33||Alder 34|Birch 35|Iris 36"
+  pin(tab, "Larch 29")
+  expect by_color(tab) == "Aster 33|Larch 29|Alder 34|Birch 35|Iris 36"
+  tab.click("Undo")
+  tab.click("Undo")
+  expect counts(tab) == "12 28 9" and by_color(tab) == "Aster 33|Melt 8|Alder 34|Birch 35|Iris 36"
+
+  open_example(tab, :window)
+  tab.click("Replace it")
+  tab.reload()
+  expect tab.value("Partner material") == "kovar"
+  expect listed(tab) == ["Melt 8"] and listed(open_tab("/")) == ["Melt 8"]
+}
+
+test "each change to my materials is one step to undo and to redo, in every tab" {
+  set_time_limit(2m)
+  (tab, other) = (open_tab("/"), open_tab("/"))
+  fill_in_glass(tab)
+  save_glass(tab)
+  add_partner(tab, "Flat")
+  tab.click("Edit Flat")
+  tab.type("Name", "Level")
+  tab.click("Save")
+  tab.click("Remove Melt 7")
+  tab.click("Remove Level")
+  earlier = ["Level", "Melt 7, Level", "Melt 7, Flat", "Melt 7", ""]
+  for names in earlier {
+    tab.press("ctrl+z")
+    expect listed(tab).join(", ") == names and listed(other) == listed(tab)
+  }
+
+  expect tab.is_disabled("Undo")
+  for names in earlier[..4].reversed() {
+    tab.click("Redo")
+    expect listed(other).join(", ") == names
+  }
+}
+
+test "no study takes my materials with it, whether it's an earlier page's or can't be read" {
+  saved = each(
+    "nonsense",
+    `{"partner":"kovar","process":{"steps":[{"id":0,"name":"","celsius":9}],"bond":0}}`,
+  )
+  tab = open_tab("/")
+  load(tab, Choices { my_glasses: [melt("Melt 7")] })
+  tab.store(:local, "study", saved)
+  enter(tab, "Mismatch allowed", "150")
+  tab.reload()
+  expect listed(tab) == ["Melt 7"]
+}
+
+test "a tab that hasn't heard of another's glass doesn't save over it" {
+  set_time_limit(2m)
+  tab = open_tab("/")
+  fill_in_glass(tab)
+  save_glass(tab)
+  both = workspace_of(Choices { my_glasses: [melt("Melt 7"), melt("Other")] }).mine
+  tab.store(:local, "materials", json.encode(both), is_heard: false)
+  (button, left) =
+    each(("Undo", "Melt 7, Other"), ("Remove Melt 7", "Other"), ("Add a step", "Melt 7, Other"))
+  tab.click(button)
+  tab.reload()
+  expect listed(tab).join(", ") == left
+}
+
+test "materials that can't be read are left as they are, and nothing names them" {
+  tab = open_tab("/")
+  my_partner = materials.MyPartner { name: "Flat", curve: melt("A").curve }
+  load(tab, Choices { my_glasses: [melt("Melt 7")], my_partner }, pinned: ["Melt 7", "Iris 36"])
+  tab.store(:local, "materials", "nonsense")
+  tab.reload()
+  expect tab.value("Partner material") == "silicon" and by_color(tab) == "|Iris 36|||"
+  expect tab.is_visible("The materials that were saved here can't be read.")
+  expect tab.stored(:local, "materials") == "nonsense"
+
+  // A new partner of the same name isn't chosen for that.
+  add_partner(tab, "Flat")
+  expect tab.value("Partner material") == "silicon"
+  expect tab.stored(:local, "materials.unread") == "nonsense"
+}
+
+test "my materials last until a reload when nothing can be saved" {
+  tab = open_tab("/")
+  tab.set_storage_full(true)
+  add_partner(tab, "Flat")
+  tab.type("Partner material", "Flat")
+  add_partner(tab, "Level")
+  expect listed(tab) == ["Flat", "Level"] and tab.value("Partner material") == "mine-Flat"
+  tab.click("Undo")
+  expect listed(tab) == ["Flat"]
+}
+
+test "a sheet that closed as another tab removed its glass doesn't come back with it" {
+  (tab, other) = (open_tab("/"), open_tab("/"))
+  fill_in_glass(tab)
+  tab.click("Save")
+  other.click("Remove Melt 7")
+  other.click("Undo")
+  expect listed(tab) == ["Melt 7"] and tab.count(css(".glass-sheet")) == 0
+}

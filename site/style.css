@@ -32,6 +32,9 @@ html, body { background: var(--desk) }
 
 /* The frame */
 
+/* A name of mine may be one long word. */
+.page :is(strong, h2, .name, .verdict, .hint, .problem, .partner-key, .toast) { overflow-wrap: anywhere }
+
 .page { max-width: 1640px; margin-inline: auto; padding: 14px 16px 24px }
 
 .masthead { display: flex; flex-wrap: wrap; align-items: center; gap: 10px 12px; margin-bottom: 14px }
@@ -104,8 +107,10 @@ html, body { background: var(--desk) }
 .panel [role=tabpanel] { padding: 0; margin: 0 }
 .ranking .glasses { height: 350px; --row-background: var(--panel) }
 .ranking .glasses :is(td, th) { padding: 4px 8px }
-.glasses .name { min-height: 0; padding: 0; font-weight: 600; line-height: inherit; text-align: start; white-space: nowrap }
+.glasses .name { min-height: 0; padding: 0; font-weight: 600; line-height: inherit; text-align: start; white-space: normal }
 .glasses .name:hover { color: var(--primary-text); text-decoration: underline; background: none }
+
+.glasses .two-lines:has(.name) { width: max-content; max-width: max(5.75em, 24cqi) }
 
 /* A reason gets all the room that the other columns can spare. */
 .ranking .glasses:has(.wrap) :is(td, th) { padding-inline: 5px }
@@ -303,6 +308,7 @@ html, body { background: var(--desk) }
   .ranking .glasses:has(.wrap) tbody tr { border-bottom: 1px solid var(--border) }
   .ranking .glasses:has(.wrap) th { width: auto; align-self: stretch; align-content: center }
   .ranking .glasses:has(.wrap) td { width: auto; height: auto; border: 0 }
+  .ranking .glasses:has(.wrap) .two-lines { max-width: 100% }
   .ranking .glasses td.wrap { grid-area: 2 / 1 / auto / -1; padding-top: 0 }
   .ranking .glasses:has(.wrap) th:nth-child(3) { display: none }
 }

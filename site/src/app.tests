@@ -1,8 +1,11 @@
 import random
 import test_tabs { BrowserTab, css, open_tab }
 import ./catalog/partners { Partner }
+import ./materials { MyGlass, MyPartner }
 import ./model { Choices }
+import ./rules/curve { curve_of }
 import ./views/reading { choices_on, enter, expect_lists, load, open_list }
+import ./workspace { melt }
 
 with test_tabs
 
@@ -138,4 +141,44 @@ fn make_edit(tab: BrowserTab, kind: Edit, edit choices: Choices, edit rng: rando
       tab.press_in("Maximum stiffness", "shift+down")
     }
   }
+}
+
+// The widest names and figures that there can be.
+pub fn outsized() -> Choices {
+  (rising, falling) = (
+    curve_of([(-100, -100_000.0), (900, 100_000.0)]),
+    curve_of([(-100, 100_000.0), (900, -100_000.0)]),
+  )
+  glasses = [("W", falling), ("M", rising), ("@", curve_of([(0, 100_000.0), (900, -100_000.0)]))]
+  Choices {
+    steps: [900, -100],
+    bond: 0,
+    my_glasses: glasses.map(((letter, curve)) => MyGlass { ..melt(letter.repeat(30)), curve }),
+    my_partner: MyPartner { name: "W".repeat(30), curve: rising },
+  }
+}
+
+test "the widest names and figures need no sideways scrolling, in the lists, a sheet or the form" {
+  set_time_limit(2m)
+  tab = open_tab("/")
+  tab.resize(each(360, 1280), 800)
+  load(tab, outsized(), pinned: outsized().my_glasses.map(glass => glass.name))
+  for list in model.lists {
+    open_list(tab, list)
+    for part in ["html", ".glasses", ".comparison", ".my-materials"] {
+      expect not tab.overflows_horizontally(css(part))
+    }
+  }
+
+  tab.click("@".repeat(30))
+  expect not tab.overflows_horizontally(css(".glass-sheet"))
+  tab.click("Edit")
+  tab.type(
+    "Readings",
+    "A heading that's far wider than a phone is, even on its side\n20 {"9".repeat(60)}",
+  )
+  tab.click("Save")
+  form = tab.bounding_box(css(".material-form"))
+  expect form.x >= 0.0 and form.x + form.width <= tab.bounding_box(css("html")).width
+  for part in [".material-form", "textarea"] { expect not tab.overflows_horizontally(css(part)) }
 }

@@ -1,4 +1,5 @@
 import test_tabs { BrowserTab, css, open_tab }
+import ../app { outsized }
 import ../model { Choices }
 import ../views/reading { load }
 
@@ -50,5 +51,12 @@ test "no two labels of any chart touch, whatever the window, the steps and their
   }
 
   tab.click("By temperature")
+  expect touching(tab, ".chart text") == []
+}
+
+test "nor do they touch with the largest figures that my materials can have" {
+  tab = open_tab("/")
+  tab.resize(360, 800)
+  load(tab, outsized(), pinned: outsized().my_glasses.map(glass => glass.name))
   expect touching(tab, ".chart text") == []
 }

@@ -45,7 +45,7 @@ pub data MyPartner { key name: Name, curve: Curve }
 // A material is `gone` if another tab has renamed or removed it while it was being edited.
 pub type Refusal = name_taken | too_many | gone
 
-fn is_same_name(a: Str, b: Str) -> Bool { unicode.name_key(a) == unicode.name_key(b) }
+fn is_same_name(a: Str, b: Str) -> Bool { a == b or unicode.name_key(a) == unicode.name_key(b) }
 
 // They're in the order that they were added.
 pub type Materials {
@@ -61,13 +61,36 @@ pub type Materials {
       and every earlier in 0..i { not is_same_name(@partners[earlier].name, mine.name) }
   }
 
+data Saved { glasses: List<MyGlass> = [], partners: List<MyPartner> = [] }
+
+pub Saved is Json
 pub Materials is Json
+
+// What was saved goes through the same checks as what's typed.
+pub Materials is StandIn {
+  fn stand_in(self) -> Saved { Saved { glasses: @glasses, partners: @partners } }
+
+  fn from_stand_in(take saved: Saved) -> Materials? {
+    var mine = Materials()
+    for glass in saved.glasses {
+      mine.save_glass(glass, none) catch _ { return none }
+    }
+
+    for partner in saved.partners {
+      mine.save_partner(partner, none) catch _ { return none }
+    }
+
+    mine
+  }
+}
 
 pub fn Materials.new() -> Materials { Materials {} }
 
 // All that there are to screen.
 pub fn Materials.all_glasses(self) -> List<Glass> {
-  claim result == glasses.all + @glasses.map(mine => mine.glass())
+  claim result.size == glasses.all.size + @glasses.size
+    and result[..glasses.all.size] == glasses.all
+  claim every i, mine in @glasses { result[glasses.all.size + i] == mine.glass() }
 
   glasses.all + @glasses.map(mine => mine.glass())
 }
@@ -84,15 +107,14 @@ pub fn Materials.is_glass_name_taken(self, name: Str, replacing: Text?) -> Bool 
     or @glasses.any(other => other.name != replacing and is_same_name(other.name, name))
 }
 
+pub spec fn Materials.can_take_glass(self, name: Str, replacing: Text?) -> Bool {
+  has_place = if replacing is some(edited) { @is_my_glass(edited) } else { @glasses.size < 20 }
+  has_place and not @is_glass_name_taken(name, replacing)
+}
+
 // Adds a glass, or puts it in the place of the one that's named.
 pub fn Materials.save_glass(edit self, glass: MyGlass, replacing: Text?) {
-  spec has_place = if replacing is some(name) {
-    old @is_my_glass(name)
-  } else {
-    old @glasses.size < 20
-  }
-
-  claim succeeds == (has_place and not old @is_glass_name_taken(glass.name, replacing))
+  claim succeeds == old @can_take_glass(glass.name, replacing)
   claim if fails { identical(self, old self) } else { identical(@partners, old @partners) }
   claim if succeeds and replacing is none { @glasses == old @glasses + [glass] }
   claim if succeeds and replacing is some(name) {
@@ -113,6 +135,7 @@ pub fn Materials.save_glass(edit self, glass: MyGlass, replacing: Text?) {
 pub fn Materials.remove_glass(edit self, name: Str) {
   claim @glasses == (old @glasses).filter(mine => mine.name != name)
   claim identical(@partners, old @partners)
+  claim every mine in old @glasses { mine.name == name or @glasses.has(mine) }
 
   @glasses.retain(mine => mine.name != name)
 }
@@ -148,15 +171,14 @@ pub fn Materials.is_partner_name_taken(self, name: Str, replacing: Text?) -> Boo
     or @partners.any(other => other.name != replacing and is_same_name(other.name, name))
 }
 
+pub spec fn Materials.can_take_partner(self, name: Str, replacing: Text?) -> Bool {
+  has_place = if replacing is some(edited) { @is_my_partner(edited) } else { @partners.size < 10 }
+  has_place and not @is_partner_name_taken(name, replacing)
+}
+
 // Adds a partner, or puts it in the place of the one that's named.
 pub fn Materials.save_partner(edit self, partner: MyPartner, replacing: Text?) {
-  spec has_place = if replacing is some(name) {
-    old @is_my_partner(name)
-  } else {
-    old @partners.size < 10
-  }
-
-  claim succeeds == (has_place and not old @is_partner_name_taken(partner.name, replacing))
+  claim succeeds == old @can_take_partner(partner.name, replacing)
   claim if fails { identical(self, old self) } else { identical(@glasses, old @glasses) }
   claim if succeeds and replacing is none { @partners == old @partners + [partner] }
   claim if succeeds and replacing is some(name) {

@@ -29,9 +29,20 @@ pub fn Workspace.demands(self) -> Demands {
   @study.demands(@partner_curve())
 }
 
+// The harm to avoid is that work on one glass changes what's said of another.
+spec fn Workspace.judges_as(self, before: Workspace, changed: Text?) -> Bool {
+  every glass in before.mine.all_glasses() {
+    glass.name == changed
+      or (@mine.all_glasses().has(glass)
+        and screening.judge(glass, @demands()) == screening.judge(glass, before.demands()))
+  }
+}
+
 // Adds a glass, or puts it in the place of the one that's named, whose pin it keeps.
 pub fn Workspace.save_glass(edit self, glass: MyGlass, replacing: Text?) {
-  claim if fails { identical(self, old self) }
+  claim succeeds == old @mine.can_take_glass(glass.name, replacing)
+  claim if fails { identical(self, old self) } else { @mine.glasses.has(glass) }
+  claim @judges_as(old self, replacing)
   claim @study == Study { ..old @study, pins: @study.pins }
   claim if succeeds {
     @study.pins.all.size == old @study.pins.all.size and every i, pin in old @study.pins.all {
@@ -46,6 +57,7 @@ pub fn Workspace.save_glass(edit self, glass: MyGlass, replacing: Text?) {
 
 // The name of a glass in the catalog changes nothing.
 pub fn Workspace.remove_glass(edit self, name: Str) {
+  claim not @mine.is_my_glass(name) and @judges_as(old self, Text(name))
   claim @study == Study { ..old @study, pins: @study.pins }
   claim @study.pins.all
     == (old @study.pins.all).filter(pin => pin.name != name or not old @mine.is_my_glass(name))
@@ -53,13 +65,15 @@ pub fn Workspace.remove_glass(edit self, name: Str) {
   if not @mine.is_my_glass(name) { return }
   @mine.remove_glass(name)
   @study.pins.retain(pinned => pinned != name)
+  prove every pin in @study.pins.all { pin.name != name and (old @mine).has_glass(pin.name) }
 }
 
 // Adds a partner without choosing it, or puts it in the place of the one that's named.
 pub fn Workspace.save_partner(edit self, partner: MyPartner, replacing: Text?) {
   spec was_chosen = old @study.partner is :mine(name) and name == replacing
 
-  claim if fails { identical(self, old self) }
+  claim succeeds == old @mine.can_take_partner(partner.name, replacing)
+  claim if fails { identical(self, old self) } else { @mine.partners.has(partner) }
   claim if succeeds {
     @study
       == if was_chosen { Study { ..old @study, partner: :mine(partner.name) } } else { old @study }
@@ -72,7 +86,11 @@ pub fn Workspace.save_partner(edit self, partner: MyPartner, replacing: Text?) {
 // Returns false if it's the chosen one, which stays.
 pub fn Workspace.remove_partner(edit self, name: Str) -> Bool {
   claim result == (old @study.partner != :mine(name))
-  claim if result { identical(@study, old @study) } else { identical(self, old self) }
+  claim if result {
+    identical(@study, old @study) and not @mine.has_partner(:mine(name))
+  } else {
+    identical(self, old self)
+  }
 
   if @study.partner == :mine(name) { return false }
   @mine.remove_partner(name)

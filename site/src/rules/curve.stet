@@ -119,3 +119,55 @@ pub fn Curve.change(self, from: Int, to: Int) -> Ppm? {
 pub spec fn Curve.scaled_at(self, celsius: Int, part: Int, parts: Int) -> Int {
   (@at(celsius)?.units else 0) * (parts - part) + (@at(celsius + 1)?.units else 0) * part
 }
+
+// Whether one curve is the other with the same amount added to every reading.
+pub spec fn Curve.is_shifted(self, original: Curve, amount: Ppm) -> Bool {
+  @readings.size == original.readings.size and every i, reading in original.readings {
+    @readings[i].celsius == reading.celsius and @readings[i].ppm == reading.ppm + amount
+  }
+}
+
+// Rounding doesn't depend on where the zero is.
+pub proof fn shifts_evenly(shifted: Curve, original: Curve, amount: Ppm, celsius: Int) {
+  require shifted.is_shifted(original, amount)
+  claim if original.at(celsius) is some(before) {
+    shifted.at(celsius) is some(after) and after == before + amount
+  } else {
+    shifted.at(celsius) is none
+  }
+
+  if original.at(celsius) is some(before) and shifted.at(celsius) is some(after) {
+    i = max(1, original.readings.partition_point(reading => reading.celsius < celsius))
+    (below, above) = (original.readings[i - 1], original.readings[i])
+    prove below.celsius <= celsius <= above.celsius
+    rounds_alike(
+      below,
+      above,
+      shifted.readings[i - 1],
+      shifted.readings[i],
+      celsius,
+      before,
+      after,
+      amount,
+    )
+  }
+}
+
+proof fn rounds_alike(
+  below: Reading,
+  above: Reading,
+  below2: Reading,
+  above2: Reading,
+  celsius: Int,
+  before: Ppm,
+  after: Ppm,
+  amount: Ppm,
+) {
+  require below.celsius == below2.celsius
+    and above.celsius == above2.celsius
+    and below.celsius < above.celsius
+  require below2.ppm == below.ppm + amount and above2.ppm == above.ppm + amount
+  require is_nearest_to_line(before, below, above, celsius)
+    and is_nearest_to_line(after, below2, above2, celsius)
+  claim after == before + amount
+}

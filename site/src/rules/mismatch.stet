@@ -157,6 +157,23 @@ pub proof fn no_stretch_is_hidden(glass: Curve, partner: Curve, process: Process
   }
 }
 
+// Nor is any reading stepped over, however close its neighbors are. This is said of the glass's.
+pub proof fn every_reading_counts(glass: Curve, partner: Curve, process: Process) {
+  spec bonded_at = process.steps[process.bond].celsius
+
+  claim if peaks(glass, partner, process) is some(found) {
+    every reading in glass.readings {
+      if process.passes_through(reading.celsius) {
+        partner.change(bonded_at, reading.celsius) is some(partner_grows)
+          and glass.at(bonded_at) is some(glass_then)
+          and found.lowest.mismatch
+            <= partner_grows - (reading.ppm - glass_then)
+            <= found.highest.mismatch
+      }
+    }
+  }
+}
+
 // The peaks over those temperatures of the bonded pair at which both curves were measured.
 pub fn known_peaks(glass: Curve, partner: Curve, process: Process) -> Peaks? {
   spec bonded = Pair { glass, partner, bonded_at: process.steps[process.bond].celsius }
@@ -173,6 +190,29 @@ pub fn known_peaks(glass: Curve, partner: Curve, process: Process) -> Peaks? {
   if not pair.is_measured_at(pair.bonded_at) { return none }
   measured = try glass.measured().shared_with(partner.measured())
   pair.peaks_over(try measured.shared_with(process.bonded_span()))
+}
+
+pub proof fn ignores_the_zeros(
+  glass: Curve,
+  partner: Curve,
+  twin: Curve,
+  twin_partner: Curve,
+  amounts: (Ppm, Ppm),
+  process: Process,
+) {
+  require twin.is_shifted(glass, amounts.0) and twin_partner.is_shifted(partner, amounts.1)
+  claim peaks(twin, twin_partner, process) == peaks(glass, partner, process)
+  claim known_peaks(twin, twin_partner, process) == known_peaks(glass, partner, process)
+
+  bonded_at = process.bonding().celsius
+  (pair, twins) =
+    (Pair { glass, partner, bonded_at }, Pair { glass: twin, partner: twin_partner, bonded_at })
+  prove every celsius: Int { twins.mismatch_at(celsius) == pair.mismatch_at(celsius) } by {
+    curve.shifts_evenly(twin, glass, amounts.0, celsius)
+    curve.shifts_evenly(twin, glass, amounts.0, bonded_at)
+    curve.shifts_evenly(twin_partner, partner, amounts.1, celsius)
+    curve.shifts_evenly(twin_partner, partner, amounts.1, bonded_at)
+  }
 }
 
 // Whether `longer` has all of a curve's values, and perhaps some beyond its ends.

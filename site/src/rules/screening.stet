@@ -100,6 +100,27 @@ pub proof fn a_pass_can_be_trusted(glass: Glass, demands: Demands, celsius: Int)
   claim demands.limits.min_stiffness <= glass.stiffness <= demands.limits.max_stiffness
 }
 
+// The harm to avoid is that a verdict hangs on a glass's name, or on where a laboratory put its
+// zero. With amounts of zero, this is about an unchanged copy of the glass or of the partner.
+pub proof fn a_copy_is_judged_alike(
+  glass: Glass,
+  demands: Demands,
+  twin: Glass,
+  twin_partner: Curve,
+  amounts: (Ppm, Ppm),
+) {
+  require twin.density == glass.density and twin.stiffness == glass.stiffness
+  require twin.softens_at == glass.softens_at
+  require twin.curve.is_shifted(glass.curve, amounts.0)
+  require twin_partner.is_shifted(demands.partner, amounts.1)
+
+  claim judge(twin, Demands { ..demands, partner: twin_partner }) == judge(glass, demands)
+
+  mismatch.ignores_the_zeros(
+    glass.curve, demands.partner, twin.curve, twin_partner, amounts, demands.process,
+  )
+}
+
 pub data Finding { glass: Glass, verdict: Verdict }
 
 // Smaller mismatches come first, and glasses with no figure come last.

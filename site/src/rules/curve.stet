@@ -138,36 +138,24 @@ pub proof fn shifts_evenly(shifted: Curve, original: Curve, amount: Ppm, celsius
 
   if original.at(celsius) is some(before) and shifted.at(celsius) is some(after) {
     i = max(1, original.readings.partition_point(reading => reading.celsius < celsius))
-    (below, above) = (original.readings[i - 1], original.readings[i])
-    prove below.celsius <= celsius <= above.celsius
-    rounds_alike(
-      below,
-      above,
-      shifted.readings[i - 1],
-      shifted.readings[i],
-      celsius,
-      before,
-      after,
-      amount,
-    )
+    (line, moved) = (original.readings[i - 1..i + 1], shifted.readings[i - 1..i + 1])
+    rounds_alike(line, moved, amount, celsius, before, after)
   }
 }
 
+// Only one tenth is the nearest to a line, so it moves just as far as the line's two ends do.
 proof fn rounds_alike(
-  below: Reading,
-  above: Reading,
-  below2: Reading,
-  above2: Reading,
+  line: [Reading],
+  moved: [Reading],
+  amount: Ppm,
   celsius: Int,
   before: Ppm,
   after: Ppm,
-  amount: Ppm,
 ) {
-  require below.celsius == below2.celsius
-    and above.celsius == above2.celsius
-    and below.celsius < above.celsius
-  require below2.ppm == below.ppm + amount and above2.ppm == above.ppm + amount
-  require is_nearest_to_line(before, below, above, celsius)
-    and is_nearest_to_line(after, below2, above2, celsius)
+  require line.size == 2 and moved.size == 2 and line[0].celsius < line[1].celsius
+  require moved[0].celsius == line[0].celsius and moved[0].ppm == line[0].ppm + amount
+  require moved[1].celsius == line[1].celsius and moved[1].ppm == line[1].ppm + amount
+  require is_nearest_to_line(before, line[0], line[1], celsius)
+  require is_nearest_to_line(after, moved[0], moved[1], celsius)
   claim after == before + amount
 }

@@ -208,6 +208,7 @@ pub proof fn ignores_the_zeros(
   (pair, twins) =
     (Pair { glass, partner, bonded_at }, Pair { glass: twin, partner: twin_partner, bonded_at })
   prove every celsius: Int { twins.mismatch_at(celsius) == pair.mismatch_at(celsius) } by {
+    // Each curve moves as much here as at the bond, so the amount cancels out.
     curve.shifts_evenly(twin, glass, amounts.0, celsius)
     curve.shifts_evenly(twin, glass, amounts.0, bonded_at)
     curve.shifts_evenly(twin_partner, partner, amounts.1, celsius)

@@ -52,6 +52,13 @@ test "nowhere can a line break between a number and its unit" {
 test "random use never breaks the page, and leaves the lists right for what's chosen" {
   set_time_limit(3m)
   tab = open_tab("/")
+  if each(false, true) {
+    my_partner = MyPartner { name: "Film", curve: Partner.polyimide.curve() }
+    load(tab, Choices { my_glasses: [melt("Melt 7"), melt("Melt 8")], my_partner }, pinned: [
+      "Melt 8",
+    ])
+  }
+
   for count in [60, 20] {
     tab.run_random_steps(count)
 

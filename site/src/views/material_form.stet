@@ -105,7 +105,12 @@ view Form(opening: Opening) {
   }
 
   // A stray click outside this kind of dialog doesn't throw away what's been typed.
-  <dialog.AlertDialog class="material-form" aria-label={@title} on.close={@opened = none}>
+  <dialog.AlertDialog
+    role="dialog"
+    class="material-form"
+    aria-label={@title}
+    on.close={@opened = none}
+  >
     <form on.submit={save()}>
       <h2>{@title}</h2>
       <TextField field={:name} text={edit @entry.name} problems={@problems} autofocus/>

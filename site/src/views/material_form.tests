@@ -238,6 +238,17 @@ test "what's wrong is said at its field, nothing is saved, and the form stays as
   expect counts(tab) == "12 28 9"
 }
 
+test "a click outside the form leaves it open, and Cancel saves nothing" {
+  tab = open_tab("/")
+  fill_in_glass(tab)
+  tab.point_at(css(".material-form"), -30.0, 50.0)
+  tab.pointer_down()
+  tab.pointer_up()
+  expect tab.is_visible(role(:dialog, "Add a glass")) and tab.value("Name") == "Melt 7"
+  tab.click("Cancel")
+  expect tab.count(css(".material-form")) == 0 and tab.stored_keys(:local).is_empty()
+}
+
 test "a partner's form is refused in the same way, and names the first five bad lines" {
   tab = open_tab("/")
   add_partner(tab, "KOVAR", readings: "20 0{" / 1 2 3".repeat(7)}")

@@ -159,13 +159,19 @@ fn strain_of(peak: Peak) -> Text {
   "{if peak.tenths > 0 { "stretched" } else { "squeezed" }} at {model.signed(peak.celsius)} °C"
 }
 
-// The study as the page's controls show it.
+// The study as the page's controls show it, and my materials as they're saved.
 pub fn choices_on(tab: BrowserTab) -> Choices {
   steps =
     List.filled_by(tab.count(css(".step")), i => whole_in(tab.value("Temperature of step {i + 1}")))
   edges = Edge.all.map(edge => whole_in(tab.attribute(edge.label, "aria-valuenow") else ""))
+  mine = json.decode<Materials>(tab.stored(:local, "materials") else `{}`)
+  chosen = tab.value("Partner material")
+  my_partner = mine.partners.first_where(partner => "mine-{partner.name}" == chosen)
+  expect my_partner is not none or Partner.from_name(chosen) is not none
   Choices {
-    partner: Partner.from_name(tab.value("Partner material")) else panic("a partner is chosen"),
+    partner: Partner.from_name(chosen) else :silicon,
+    my_partner,
+    my_glasses: mine.glasses,
     steps,
     bond: List.filled_by(steps.size, i => tab.is_checked("Bond at step {i + 1}")).find(true)
       else panic("a step is the bond"),

@@ -45,7 +45,11 @@ pub data MyPartner { key name: Name, curve: Curve }
 // A material is `gone` if another tab has renamed or removed it while it was being edited.
 pub type Refusal = name_taken | too_many | gone
 
-fn is_same_name(a: Str, b: Str) -> Bool { a == b or unicode.name_key(a) == unicode.name_key(b) }
+fn is_same_name(a: Str, b: Str) -> Bool {
+  claim if a == b { result }
+
+  a == b or unicode.name_key(a) == unicode.name_key(b)
+}
 
 // They're in the order that they were added.
 pub type Materials {

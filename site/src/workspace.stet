@@ -31,7 +31,7 @@ pub fn Workspace.demands(self) -> Demands {
 
 // The harm to avoid is that work on one glass changes what's said of another.
 spec fn Workspace.judges_as(self, before: Workspace, changed: Text?) -> Bool {
-  every glass in before.mine.all_glasses() {
+  @mine.partners == before.mine.partners and every glass in before.mine.all_glasses() {
     glass.name == changed
       or (@mine.all_glasses().has(glass)
         and screening.judge(glass, @demands()) == screening.judge(glass, before.demands()))
@@ -68,12 +68,18 @@ pub fn Workspace.remove_glass(edit self, name: Str) {
   prove every pin in @study.pins.all { pin.name != name and (old @mine).has_glass(pin.name) }
 }
 
+spec fn Workspace.keeps_the_rest(self, before: Workspace, partner: Text?) -> Bool {
+  @mine.glasses == before.mine.glasses
+    and every other in before.mine.partners { other.name == partner or @mine.partners.has(other) }
+}
+
 // Adds a partner without choosing it, or puts it in the place of the one that's named.
 pub fn Workspace.save_partner(edit self, partner: MyPartner, replacing: Text?) {
   spec was_chosen = old @study.partner is :mine(name) and name == replacing
 
   claim succeeds == old @mine.can_take_partner(partner.name, replacing)
   claim if fails { identical(self, old self) } else { @mine.partners.has(partner) }
+  claim @keeps_the_rest(old self, replacing)
   claim if succeeds {
     @study
       == if was_chosen { Study { ..old @study, partner: :mine(partner.name) } } else { old @study }
@@ -86,6 +92,7 @@ pub fn Workspace.save_partner(edit self, partner: MyPartner, replacing: Text?) {
 // Returns false if it's the chosen one, which stays.
 pub fn Workspace.remove_partner(edit self, name: Str) -> Bool {
   claim result == (old @study.partner != :mine(name))
+  claim @keeps_the_rest(old self, Text(name))
   claim if result {
     identical(@study, old @study) and not @mine.has_partner(:mine(name))
   } else {

@@ -14,9 +14,9 @@ catalog's data is made up,** so don't choose a real glass by it.
 
 The browser saves one study and your materials, which all its tabs share. So an example asks before
 it replaces your study, and it leaves your materials alone.
-What you type counts once you press Enter or leave the field. Each change can be undone, by Ctrl+Z
-from a field too, until the page is reloaded or another tab changes the study. During a drag, nothing
-else changes it. The lists download as CSV.
+What you type counts once you press Enter or leave the field, or save a material's form. Each change
+can be undone, by Ctrl+Z from a field of the study too, until the page is reloaded or another tab
+changes something. During a drag, nothing else changes. The lists download as CSV.
 
 It's written in Stet, whose pages are experimental. It has no server, and has been tried only in
 Chromium.
@@ -49,7 +49,7 @@ Chromium.
   There's none if either material wasn't measured at the bond. The untested list has the smallest
   figure first and those with none last, with ties in the catalog's order. A figure that's over the
   allowance is a fault, but the glass stays untested. If it's "squeezed", and is stretched at a
-  measured temperature, its row and its sheet add "also stretched at least", and the CSV file doesn't.
+  measured temperature, its row and its sheet add "also stretched at least". The CSV file doesn't.
 - **A glass that softens has no figure** of any kind.
 - **The CSV file** has each glass's whole reason, and then the direction of its worst mismatch
   (blank at zero), its greatest stretch and squeeze (0.0 if there's none) and its "at least" figure.
@@ -93,12 +93,24 @@ The brief leaves some things open, and this is how they were decided:
 - The labels of "Step by step" never touch. Names are left out first, and then temperatures between
   the first and the last.
 - A row's deciding fault is in bold. If its reason is over 100 letters, the other faults give way to
-  a link to the sheet, so that four rows fit on a laptop. On a phone, a reason has the row's width.
+  a link to the sheet, so that four rows fit on a laptop, unless a long name of yours makes them
+  taller. On a phone, a reason has the row's width.
 - No line breaks between a number and its unit.
 - An "at least" figure of zero has no direction, and reads "no strain so far".
 - Finalists with no worst mismatch come last, in the catalog's order, even if they're untested and
   have an "at least" figure.
 - There's one saved study. One that can't be read gives way to the first example without a word.
+- Your materials are saved apart from the study, so no study can take them with it. If they can't be
+  read, the page says so. A pin that then names no glass is freed, and a partner that's gone gives
+  way to silicon.
+- A copy's form starts with no name. A glass may have the same name as a partner.
+- A heading is the first line that isn't blank. A whole number may be written as 20.0, but a change
+  of length of 1.200 is refused, since it may mean twelve hundred. So are 1e3 and a decimal comma.
+- The form counts only the good readings, and names the first five bad lines. Escape and Cancel give
+  up what you typed, and a click outside doesn't.
+- If two tabs edit one material, the later save wins. If the other tab has renamed or removed it,
+  the form says so, and a second save adds it as a new one.
+- The bars on a sheet end at 900 °C, or at the softening point if that's hotter.
 
 ## What's proved
 
@@ -107,27 +119,35 @@ it never panics, or what a view puts on the screen.
 
 **Curves and mismatch** (rules/curve, rules/mismatch, words)
 
-- A curve goes through each of its readings, is straight between them, and has no value before the
-  first or after the last.
+- A curve has just the readings that it was given, in whatever order they came, and goes through
+  each one. At a whole degree between two, it has the tenth of a ppm that's nearest to their line, or
+  the longer of two. It has no value before the coldest or after the hottest.
 - A mismatch is the partner's change of length less the glass's, with that sign. A glass is called
   "stretched" just when it has shrunk more than its partner at its worst mismatch, and "squeezed"
   just when it has shrunk less. At other temperatures it may be the opposite.
 - The worst mismatch is one that the bonded pair really meets, and it meets none that's larger, even
   at a fraction of a degree. There's none just when a curve doesn't cover the process.
 - The pair really meets its greatest stretch and squeeze, and none that's greater at any whole
-  degree. The worst mismatch is the larger of the two. Each is at its coldest place.
-- There's an "also stretched" just when the worst mismatch is a squeeze and there's a stretch too.
+  degree, so no reading is stepped over. The worst mismatch is the larger of the two. Each is at its
+  coldest place.
+- There's an "also stretched" just when the worst mismatch or the "at least" figure is a squeeze, and
+  there's a stretch too where both curves were measured.
 - An "at least" figure is the largest mismatch at a whole degree that the pair meets and both curves
   cover, at its coldest place. There's none just when a curve misses the bond. If either curve or
-  both are measured further, neither the new figure nor the worst mismatch is smaller.
+  both are measured further, neither the new figure nor the worst mismatch is smaller, and nor is
+  the stretch.
 
-**The three lists** (rules/screening, rules/faults, study, words)
+**The three lists** (rules/screening, rules/faults, study, workspace, words)
 
-- Turning a study into the rules' demands keeps its process, limits and mismatch allowed.
+- Turning a study into the rules' demands keeps its process, limits and mismatch allowed, and takes
+  the chosen partner's curve. The glasses to screen are the catalog's and then yours, in order.
 - Each glass gets the verdict that the four rules above give it. Only an untested one can have an
   "at least" figure.
 - A glass that has passed is inside the plot's limits. It's below its softening point, was measured,
   and is within the mismatch allowed, at every whole degree that the bonded pair goes through.
+- Two glasses with the same figures and readings get the same verdict and mismatches, whatever their
+  names. Adding one amount to all of a glass's readings, or to all of the partner's, changes nothing.
+  That a copy's form has its original's figures and readings is only tested.
 - The three lists together have each glass just as often as the catalog does. In each, the smallest
   mismatch or "at least" figure comes first, and glasses with no figure come last. The ranking that
   they're taken from keeps ties in the catalog's order, and the lists keep ties in the ranking's.
@@ -160,23 +180,42 @@ it never panics, or what a view puts on the screen.
   verdicts. With nothing pinned, they're the first three that passed. No two share a color.
 - Pinning or unpinning a glass changes no other pin, and only a sixth pin is refused.
 
+**My materials** (materials, workspace, rules/pasted)
+
+- None of your glasses has the name of another glass, whether yours or the catalog's, and the same
+  goes for partners. That capitals make no difference is only tested.
+- A material is saved just when its name is free, and either there's room for a new one or the one
+  being edited exists. A new one goes last, and an edited one keeps its place. A refusal changes
+  nothing, and saving or removing one material changes no other.
+- Every pin and the chosen partner name a material that exists. A renamed glass keeps its pin and its
+  color, a removed glass loses its pin, and the other pins stay as they were. A renamed partner stays
+  chosen, a new one isn't chosen, and just the chosen one can't be removed.
+- Saving or removing a glass leaves every other glass to be screened, with the same verdict and
+  mismatches.
+- Each pasted line is blank, is the heading, is reported by its number or is among the readings. If
+  one is reported, there's no curve. Telling a blank line or a heading, and reading a line's
+  numbers, are only tested.
+
 ## What's checked as it runs
 
 A saved study is checked as it's read. One that breaks a rule of its types, such as a process with
-no bonding step, gives way to the first example. The ranges on types, such as a temperature's, are
+no bonding step, gives way to the first example. Saved materials go through the same checks as a
+new one. The ranges on types, such as a temperature's, are
 checked wherever they aren't proved.
 
 ## What's only tested
 
 Everything else: reading the catalog, inventing its curves and finding a partner's, passing what you
 type and click to the rules, the words and figures on the page, drawing, dragging, saving, undo and
-the CSV file. So is why a line is missing. That labels don't touch rests on a generous guess at each
+the CSV file. So are opening an earlier page's study, why a line is missing, and that nothing but
+your own edits changes your materials. That labels don't touch rests on a generous guess at each
 letter's width, and like the four rows it's measured only in Chromium, with the fonts at hand.
 
 site/src/model.tests is a plain model of the rules above. It shares the catalog with the page, and
 none of the rules' code, so keep the two apart. Tests compare it with:
 
-- all 48 rows of the CSV file and its warnings, for generated studies
+- a curve's value at every degree, for generated readings
+- every row of the CSV file and its warnings, for generated studies, glasses and partners
 - every row of the three lists and the warnings, after random use and after each of a series of
   random edits
 - every point of the finalists' lines in all three charts, for a process that leaves their ranges
@@ -187,11 +226,16 @@ Other page tests expect figures that were worked out separately, in exact fracti
 
 | In site/src | What's there |
 |-|-|
-| rules/ | Curves, processes, mismatch, limits, verdicts and faults, with no page in them |
+| rules/ | Curves, pasted readings, processes, mismatch, limits, verdicts and faults, with no page in them |
 | catalog/ | The glasses, in glasses.csv, and the partners |
-| study.stet, state.stet | What the researcher has chosen, and its saving and undo |
+| study.stet, partner_choice.stet | What the researcher has chosen |
+| materials.stet, entry.stet | Her own materials, and what she types into their form |
+| workspace.stet, state.stet | The two together, and their saving and undo |
 | charts/ | Scales, axes, labels and lines |
 | views/ | The page's panels |
+
+A name that's added to the catalog could clash with a saved material's, which would make them all
+unreadable. So saved/ has a copy of the catalog too, and `stet check` asks you to confirm a change.
 
 The page uses Stet's look, data table, sortable list and its drag helper, tabs, menus, dialog,
 toasts, tooltips, shortcuts, icons and undo. It leaves out these parts:
@@ -199,5 +243,8 @@ toasts, tooltips, shortcuts, icons and undo. It leaves out these parts:
 - widgets/range_slider, since the limits are dragged on the plot itself, along two axes.
 - extra/zoomable, since a drag on the plot draws limits, and couldn't also pan it.
 - extra/panes, since the panels stack on a narrow screen, and the page scrolls as a whole.
+- extra/code_view's field, for the readings. It numbers the lines, but the keys can only leave it by
+  Escape, which closes the form, and its lines don't wrap on a phone.
+- extra/data_table's grid, for the readings, since a paste that's wrong has to stay as it was typed.
 
 Stet has no part for charts here, so those are drawn by hand in SVG.

@@ -26,6 +26,13 @@ Chromium.
     stet prove
     stet release        # writes the site to site/dist
 
+## A question for the owner
+
+**What should a material show if its readings don't reach from 20 to 300 °C?** The ticket doesn't say,
+and the brief says that a curve is never extended. So it has no mean expansion, even if its readings
+start at 25 °C, and it can be saved as before. Such readings get no check on their unit. A mean over
+the range that was measured would give one, but it isn't the number that a data sheet quotes.
+
 ## Its rules
 
 - **Mismatch** is the partner's change of length since the bond, less the glass's, in parts per
@@ -50,10 +57,17 @@ Chromium.
   figure first and those with none last, with ties in the catalog's order. A figure that's over the
   allowance is a fault, but the glass stays untested. If it's "squeezed", and is stretched at a
   measured temperature, its row and its sheet add "also stretched at least". The CSV file doesn't.
-- **A glass that softens has no figure** of any kind.
+- **A glass that softens has no figure for its mismatch,** of any kind.
+- **A material's mean expansion** is its curve's value at 300 °C, less its value at 20 °C, over 280.
+  It's in ppm/°C with two decimals, with halves going toward the greater number, and zero has no sign.
+  It comes from that curve alone, whatever the study or the verdict. It's on a glass's sheet, under
+  the choice of partner, in the CSV file and in the form, where it goes by the readings that are
+  counted. A curve that doesn't cover 20 to 300 °C has none, and the page says why.
 - **The CSV file** has each glass's whole reason, and then the direction of its worst mismatch
   (blank at zero), its greatest stretch and squeeze (0.0 if there's none) and its "at least" figure.
-  An untested glass fills only the last. The study's rows include each warning that the page shows.
+  An untested glass fills only the last of those. Its mean expansion ends the row, and the partner's
+  has the row after "Partner". Each is a bare number with a plain hyphen, or blank if there's none.
+  The study's rows include each warning that the page shows.
 
 **My materials**
 
@@ -91,7 +105,7 @@ The brief leaves some things open, and this is how they were decided:
 - A finalist that's missing from a chart says why, and names each material that wasn't measured at
   the bond. A line of one point counts as missing. Only a line that's drawn has a key.
 - The labels of "Step by step" never touch. Names are left out first, and then temperatures between
-  the first and the last.
+  the first and the last. The word "bond" stays clear of the heading above its chart.
 - A row's deciding fault is in bold. If its reason is over 100 letters, the other faults give way to
   a link to the sheet, so that four rows fit on a laptop, unless a long name of yours makes them
   taller. On a phone, a reason has the row's width.

@@ -173,6 +173,15 @@ pub fn length_at(readings: [Reading], celsius: Int) -> Int? {
   line.floor_div(width) + if 2 * line.floor_mod(width) >= width { 1 } else { 0 }
 }
 
+// The bare number, with a plain hyphen. A hundredth of a ppm/°C is 28 tenths of a ppm over the
+// range.
+pub fn mean_expansion(readings: [Reading]) -> Text? {
+  tenths = (try length_at(readings, 300)) - (try length_at(readings, 20))
+  hundredths = tenths.floor_div(28) + if tenths.floor_mod(28) >= 14 { 1 } else { 0 }
+  sign = if hundredths < 0 { "-" } else { "" }
+  "{sign}{hundredths.abs() / 100}.{(hundredths.abs() % 100).zero_pad(2)}"
+}
+
 pub fn Peak.size(self) -> Text { "{@tenths.abs() / 10}.{@tenths.abs() % 10}" }
 
 pub fn signed(number: Int) -> Text {

@@ -114,6 +114,28 @@ pub fn Curve.change(self, from: Int, to: Int) -> Ppm? {
   (try @at(to)) - (try @at(from))
 }
 
+// In ppm per degree.
+pub type MeanExpansion = Decimal(2)
+
+// The range over which data sheets quote a mean expansion.
+pub const quoted_span = Span { low: 20, high: 300 }
+
+pub fn Curve.mean_expansion(self) -> MeanExpansion? {
+  // The harm to avoid is a figure that passes for a data sheet's, but wasn't measured over its
+  // range.
+  claim (result is not none)
+    == (@readings.any(it => it.celsius <= 20) and @readings.any(it => it.celsius >= 300))
+
+  // It's the nearest hundredth, or the greater of two. Both terms are in hundredths of a ppm.
+  claim if @at(20) is some(cold) and @at(300) is some(hot) {
+    result is some(mean) and -140 < mean.units * 280 - (hot.units - cold.units) * 10 <= 140
+  }
+
+  growth = try @change(quoted_span.low, quoted_span.high)
+  width = quoted_span.high - quoted_span.low
+  MeanExpansion.units((2 * 10 * growth.units + width).floor_div(2 * width))
+}
+
 // The curve at `part / parts` of a degree above `celsius`, in tenths of a ppm. It's straight from
 // one whole degree to the next. The value is multiplied by `parts`, which keeps it whole.
 pub spec fn Curve.scaled_at(self, celsius: Int, part: Int, parts: Int) -> Int {
@@ -141,6 +163,14 @@ pub proof fn shifts_evenly(shifted: Curve, original: Curve, amount: Ppm, celsius
     (line, moved) = (original.readings[i - 1..i + 1], shifted.readings[i - 1..i + 1])
     rounds_alike(line, moved, amount, celsius, before, after)
   }
+}
+
+pub proof fn mean_ignores_the_zero(shifted: Curve, original: Curve, amount: Ppm) {
+  require shifted.is_shifted(original, amount)
+  claim shifted.mean_expansion() == original.mean_expansion()
+
+  shifts_evenly(shifted, original, amount, quoted_span.low)
+  shifts_evenly(shifted, original, amount, quoted_span.high)
 }
 
 // Only one tenth is the nearest to a line, so it moves just as far as the line's two ends do.

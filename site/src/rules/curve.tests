@@ -53,3 +53,33 @@ test "at each degree, any curve is the model's" (readings: List<Reading>) {
     expect curve.at(celsius)?.units == model.length_at(readings, celsius)
   }
 }
+
+fn mean_of(readings: [(Int, Ppm)]) -> Text? {
+  curve_of(readings).mean_expansion().map(it => "{it}")
+}
+
+test "a mean expansion's halves go toward the greater, and zero has no sign" {
+  cases: List<(Ppm, Text)> = [
+    (917.0, "3.28"), (1.4, "0.01"), (1.3, "0.00"), (-1.4, "0.00"), (-1.5, "-0.01"),
+    (-140.0, "-0.50"), (-917.0, "-3.27"),
+  ]
+  for (at_300, mean) in cases {
+    expect mean_of([(0, 0.0), (20, 0.0), (300, at_300), (400, 9.0)]) == mean
+  }
+}
+
+test "a mean expansion is from the curve's values, which are rounded to a tenth" {
+  // The line grows by 1.35 ppm, which would give 0.00, but the curve goes from 0.0 to 1.4.
+  expect mean_of([(20, 0.0), (299, 1.3), (301, 1.4)]) == "0.01"
+}
+
+test "a mean expansion needs both 20 and 300 °C to be measured" {
+  expect mean_of([(20, -100_000.0), (300, 100_000.0)]) == "714.29"
+  expect mean_of([(21, 0.0), (900, 3000.0)]) is none
+  expect mean_of([(-100, 0.0), (299, 1000.0)]) is none
+}
+
+test "any curve's mean expansion is the model's" (readings: List<Reading>) {
+  curve = Curve.of(readings) else return
+  expect curve.mean_expansion().map(it => "{it}") == model.mean_expansion(readings)
+}

@@ -240,8 +240,9 @@ html, body { background: var(--desk) }
 .glass-sheet :is(dt, dd) { margin: 0 }
 .glass-sheet dt { font-size: 12px; font-weight: 400; color: var(--muted-foreground) }
 .verdict { padding: 8px 12px; border-radius: var(--radius); background: color-mix(in srgb, var(--tone) 11%, transparent) }
-.figures { display: grid; grid-template-columns: 1fr 1fr; gap: 8px }
+.figures { display: grid; grid-template-columns: repeat(auto-fit, minmax(120px, 1fr)); gap: 8px }
 .figures > :first-child { grid-column: 1 / -1 }
+.figures > .starts-row { grid-column: 1 }
 .figures dd:not(.hint) { font-size: 1.1rem; font-weight: 600 }
 
 .ranges { display: grid; grid-template-columns: auto 1fr auto; gap: 0 10px; font-size: 12px }

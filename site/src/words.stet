@@ -1,6 +1,6 @@
 // How the page words its figures and its verdicts.
 import ./partner_choice { PartnerChoice }
-import ./rules/curve { Curve, Ppm, Span, max_celsius, max_ppm, min_celsius }
+import ./rules/curve { Curve, MeanExpansion, Ppm, Span, max_celsius, max_ppm, min_celsius, quoted_span }
 import ./rules/faults { Fault }
 import ./rules/glass { Density }
 import ./rules/limits { Edge, Limits }
@@ -38,6 +38,15 @@ pub fn whole_ppm(amount: Int) -> Text { quantity("{amount}", "ppm") }
 pub fn density(amount: Density) -> Text { quantity("{amount}", "g/cm³") }
 
 pub fn stiffness(amount: Int) -> Text { quantity("{amount}", "GPa") }
+
+pub fn mean_expansion(mean: MeanExpansion) -> Text { quantity("{mean}".replace("-", "−"), "ppm/°C") }
+
+pub const why_no_mean: Text = "the readings don't cover {range(quoted_span)}"
+
+pub fn mean_sentence(curve: Curve) -> Text {
+  mean = curve.mean_expansion() else return "No mean expansion, since {why_no_mean}."
+  "Mean expansion {mean_expansion(mean)}, from {range(quoted_span)}."
+}
 
 pub fn step_name(step: Step) -> Text {
   if step.name.is_blank() { "Unnamed step" } else { step.name }

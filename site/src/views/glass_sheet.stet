@@ -1,7 +1,7 @@
 // All that's known about one glass, in a dialog.
 import icons { Icon }
 import widgets/dialog
-import ../rules/curve { Span, max_celsius, min_celsius }
+import ../rules/curve { Span, max_celsius, min_celsius, quoted_span }
 import ../rules/glass { Glass, Ingredient }
 import ../rules/mismatch { Worst }
 import ../rules/screening { Finding }
@@ -82,8 +82,18 @@ view Figures(finding: Finding) {
       <Greatest label="Greatest stretch" peak={peaks.stretch()} if_none="Never stretched"/>
       <Greatest label="Greatest squeeze" peak={peaks.squeeze()} if_none="Never squeezed"/>
     }
-    <div><dt>"Density"</dt><dd>{words.density(finding.glass.density)}</dd></div>
+    <div class="starts-row"><dt>"Density"</dt><dd>{words.density(finding.glass.density)}</dd></div>
     <div><dt>"Stiffness"</dt><dd>{words.stiffness(finding.glass.stiffness)}</dd></div>
+    <div>
+      <dt>"Mean expansion"</dt>
+      if finding.glass.curve.mean_expansion() is some(mean) {
+        <dd>{words.mean_expansion(mean)}</dd>
+        <dd class="hint">{words.range(quoted_span)}</dd>
+      } else {
+        <dd>"—"</dd>
+        <dd class="hint">{words.why_no_mean}</dd>
+      }
+    </div>
   </dl>
 }
 

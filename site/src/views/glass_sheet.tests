@@ -18,6 +18,8 @@ test "a glass's name opens its sheet" {
     "Never squeezed",
     "2.56 g/cm³",
     "78 GPa",
+    "3.44 ppm/°C",
+    "20 to 300 °C",
   ]
   expect tab.texts(css(".ranges > div")) == [
     "Measured −60 to 550 °C",
@@ -95,6 +97,7 @@ test "a sheet has what's known of an untested glass, and no figure for one that 
   tab = open_tab("/")
   open_list(tab, list)
   tab.click(name)
-  expect tab.texts(css(".figures dt")) == ["Worst mismatch", "Density", "Stiffness"]
+  expect tab.texts(css(".figures dt"))
+    == ["Worst mismatch", "Density", "Stiffness", "Mean expansion"]
   expect tab.texts(css(".figures > div"))[0] == "Worst mismatch {mismatch}"
 }

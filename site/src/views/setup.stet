@@ -22,7 +22,8 @@ pub view PartnerPicker() {
       }
     </select>
     <p class="hint">
-      "{@partner.use()}. Measured from {words.range(state.demands.partner.measured())}."
+      "{@partner.use()}. Measured from {words.range(state.demands.partner.measured())}. "
+      {words.mean_sentence(state.demands.partner)}
     </p>
   </section>
 }

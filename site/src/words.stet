@@ -193,7 +193,7 @@ pub fn readings(count: Int, measured: Span) -> Text {
   "{count} {if count == 1 { "reading, at" } else { "readings, from" }} {range(measured)}"
 }
 
-// How much has been pasted so far.
+// How much has been pasted so far, and the mean expansion of the good lines.
 pub fn tally(text: Str) -> Text {
   Pasted { readings: good, bad_lines: bad } = pasted.read(text)
   taken_at = good.map(reading => reading.celsius)
@@ -203,8 +203,9 @@ pub fn tally(text: Str) -> Text {
     "No readings"
   }
 
-  if bad.is_empty() { return "{found}." }
-  "{found}, and {bad.size.with_noun("line", "lines")} to mend."
+  to_mend = if bad.is_empty() { "" } else { ", and {bad.size.with_noun("line", "lines")} to mend" }
+  so_far = Curve.of(good) else return "{found}{to_mend}."
+  "{found}{to_mend}. {mean_sentence(so_far)}"
 }
 
 // A wrong column makes every line bad, and a thousand sentences would bury the form.

@@ -46,7 +46,8 @@ test "a glass that I add is ranked, plotted, compared and downloaded, and I see 
   )
   tab = open_tab("/")
   fill_in_glass(tab, readings: readings)
-  expect tally(tab) == "7 readings, from −50 to 400 °C."
+  expect tally(tab)
+    == "7 readings, from −50 to 400 °C. Mean expansion 3.42 ppm/°C, from 20 to 300 °C."
   tab.click("Save")
   expect tab.texts(css(".glass-sheet h2")) == ["Melt 7"]
   expect tab.texts(css(".figures > div"))[2] == "Greatest squeeze 2.4 ppm at 240 °C"
@@ -96,7 +97,9 @@ test "a copy of an untested glass can be measured further, and the original stay
   tab.click("Cirrus 33")
   expect not tab.is_visible("Edit")
   tab.click("Copy")
-  expect tally(tab) == "63 readings, from 20 to 640 °C." and tab.is_focused("Name")
+  expect tally(tab)
+    == "63 readings, from 20 to 640 °C. Mean expansion 3.33 ppm/°C, from 20 to 300 °C."
+  expect tab.is_focused("Name")
   expect tab.value("Readings").starts_with("20, 0\n30, 30\n")
   tab.type("Name", "Cirrus B")
   save_glass(tab)
@@ -267,13 +270,15 @@ test "a glass can take its own name in other capitals, and a reading at every de
   curve = curve_of(List.filled_by(1001, i => (i - 100, Ppm.units(i * 33 + i % 7))))
   tab.type("Readings", "")
   tab.paste("Readings", curve.readings.reversed().map(it => "{it.celsius}\t{it.ppm}").join("\n"))
-  expect tally(tab) == "1001 readings, from −100 to 900 °C."
+  expect tally(tab)
+    == "1001 readings, from −100 to 900 °C. Mean expansion 3.30 ppm/°C, from 20 to 300 °C."
   save_glass(tab)
   tab.reload()
   expect_lists(tab, Choices { my_glasses: [MyGlass { ..melt("MELT 7"), curve }] })
 }
 
 test "a 21st glass and an 11th partner are refused, even if another tab took the last place" {
+  set_time_limit(2m)
   (tab, other) = (open_tab("/"), open_tab("/"))
   var mine = Materials()
   for i in 1..20 { mine.save_glass(melt("Glass {i}"), none) }

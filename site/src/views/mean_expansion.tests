@@ -1,10 +1,11 @@
 // The mean expansion, in each place that shows it.
-import test_tabs { BrowserTab, css, open_tab }
+import test_tabs { BrowserTab, css, open_tab, role }
 import ../examples { Example }
 import ../materials { MyGlass, MyPartner }
 import ../model { Choices }
 import ../rules/curve { curve_of }
 import ../workspace { melt }
+import ./material_form { fill_in_glass, problems, tally, type_readings }
 import ./reading { counts, load, open_example, open_list }
 
 with test_tabs
@@ -76,4 +77,80 @@ test "a material that wasn't measured from 20 to 300 °C has none, and says why"
   open_sheet(tab, "Untested", "Short")
   expect tab.texts(css(".figures > :last-child"))
     == ["Mean expansion — the readings don't cover 20 to 300 °C"]
+}
+
+test "my glass has the same in the form and on its sheet, from any zero, and it follows an edit" {
+  set_time_limit(2m)
+  (readings, before, after) = each(
+    (
+      "25, 0 / 100, 225 / 175, 480.5 / 250, 755 / 325, 1040 / 400, 1340 / -50, -170",
+      "1040",
+      "1082",
+    ),
+    (
+      "25, -1000 / 100, -775 / 175, -519.5 / 250, -245 / 325, 40 / 400, 340 / -50, -1170",
+      "40",
+      "82",
+    ),
+  )
+  tab = open_tab("/")
+  fill_in_glass(tab, readings: readings)
+  expect tally(tab) == "7 readings, from −50 to 400 °C. {sentence("3.42")}"
+  tab.click("Save")
+  expect_on_sheet(tab, "3.42")
+
+  tab.click("Edit Melt 7")
+  tab.type("Readings", tab.value("Readings").replace("325, {before}", "325, {after}"))
+  expect tally(tab).ends_with(sentence("3.52"))
+  tab.click("Save")
+  expect_on_sheet(tab, "3.52")
+  tab.click("Undo")
+  tab.click(css(".glasses .name", text: "Melt 7"))
+  expect_on_sheet(tab, "3.42")
+}
+
+test "a partner's form goes by the readings that are counted" {
+  set_time_limit(2m)
+  tab = open_tab("/")
+  tab.click("Add a partner")
+  expect tally(tab) == "No readings."
+  tab.type("Name", "Foil")
+  for bad in ["oops", "400, 900", "300, 1.25"] {
+    type_readings(tab, "0, 0 / 400, 1800 / {bad}")
+    expect tally(tab) == "2 readings, from 0 to 400 °C, and 1 line to mend. {sentence("4.50")}"
+    tab.click("Save")
+    expect problems(tab).size == 1 and tab.stored_keys(:local).is_empty()
+  }
+
+  type_readings(tab, "0, 0 / 400, 1800")
+  expect tally(tab) == "2 readings, from 0 to 400 °C. {sentence("4.50")}"
+  tab.click("Save")
+  tab.type("Partner material", "Foil")
+  expect partners_note(tab) == "My partner. Measured from 0 to 400 °C. {sentence("4.50")}"
+
+  tab.click("Copy a partner")
+  tab.click(role(:menuitem, "Silicon"))
+  expect tally(tab).ends_with(sentence("3.34"))
+}
+
+test "a half goes toward the greater, and zero has no sign" {
+  tab = open_tab("/")
+  fill_in_glass(tab)
+  for (at_300, mean) in [
+    ("1.4", "0.01"), ("1.3", "0.00"), ("−1.4", "0.00"), ("−1.5", "−0.01"), ("−140", "−0.50"),
+  ] {
+    type_readings(tab, "0, 0 / 20, 0 / 300, {at_300} / 400, 9")
+    expect tally(tab).ends_with(sentence(mean))
+  }
+
+  tab.click("Save")
+  expect_on_sheet(tab, "−0.50")
+}
+
+test "readings that give no mean expansion can still be saved" {
+  tab = open_tab("/")
+  fill_in_glass(tab, readings: "25, 0 / 400, 1340")
+  expect tally(tab) == "2 readings, from 25 to 400 °C. {no_mean}"
+  tab.click("Save")
+  expect counts(tab) == "11 28 10"
 }

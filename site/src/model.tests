@@ -20,7 +20,7 @@ pub data Choices {
   my_partner: MyPartner? = none,
 }
 
-fn Choices.partner_curve(self) -> Curve { @my_partner?.curve else @partner.curve() }
+pub fn Choices.partner_curve(self) -> Curve { @my_partner?.curve else @partner.curve() }
 
 // A mismatch in tenths of a ppm, which is positive where the glass is stretched.
 pub data Peak { tenths: Int, celsius: Int }

@@ -1,6 +1,7 @@
 // The three lists as a spreadsheet, with the study that they came from.
 import csv
 import unicode
+import ./rules/curve { Curve }
 import ./rules/screening { Finding, Outcome }
 import ./study { Study }
 import ./words
@@ -35,6 +36,7 @@ pub fn as_csv(workspace: Workspace, findings: [Finding]) -> Text {
     "Greatest stretch (ppm)",
     "Greatest squeeze (ppm)",
     "At least (ppm)",
+    "Mean expansion 20 to 300 °C (ppm/°C)",
   ])
   for outcome in Outcome.all {
     for finding in screening.listed_under(findings, outcome) {
@@ -43,7 +45,7 @@ pub fn as_csv(workspace: Workspace, findings: [Finding]) -> Text {
   }
 
   sheet.write_row([""])
-  write_study(edit sheet, workspace.study)
+  write_study(edit sheet, workspace.study, workspace.partner_curve())
   byte_order_mark + sheet.take_text()
 }
 
@@ -62,11 +64,16 @@ fn row_for(finding: Finding, workspace: Workspace) -> List<Text> {
     peaks.map(it => "{it.highest.size()}") else "",
     peaks.map(it => "{it.lowest.size()}") else "",
     finding.verdict.at_least().map(it => "{it.size()}") else "",
+    mean_cell(glass.curve),
   ]
 }
 
-fn write_study(edit sheet: csv.Writer, study: Study) {
+// A spreadsheet reads a negative number only if it has a plain hyphen.
+fn mean_cell(curve: Curve) -> Text { curve.mean_expansion().map(it => "{it}") else "" }
+
+fn write_study(edit sheet: csv.Writer, study: Study, partner: Curve) {
   sheet.write_row(["Partner", study.partner.label()])
+  sheet.write_row(["Partner's mean expansion 20 to 300 °C (ppm/°C)", mean_cell(partner)])
   for i, step in study.process.steps {
     role = if i == study.process.bond { "Bonding step" } else { "Step" }
     degrees = words.with_plain_spaces(words.degrees(step.celsius))

@@ -3,12 +3,14 @@ import ./catalog/partners { Partner }
 import ./examples { Example }
 import ./materials { Materials, MyGlass, MyPartner }
 import ./model { Choices }
-import ./rules/curve { Curve, Reading }
+import ./rules/curve { Curve, Reading, curve_of }
 import ./rules/limits { Limits }
 import ./rules/process { process_of }
 import ./study { Tolerance }
 import ./views/reading { enter, load, workspace_of }
 import ./workspace { melt }
+
+const partners_mean = "Partner's mean expansion 20 to 300 °C (ppm/°C)"
 
 // The cells that the model expects for each glass, in the file's order.
 fn expected_rows(choices: Choices) -> List<List<Text>> {
@@ -26,6 +28,7 @@ fn expected_rows(choices: Choices) -> List<List<Text>> {
     row.stretch?.size() else if row.worst is none { "" } else { "0.0" },
     row.squeeze?.size() else if row.worst is none { "" } else { "0.0" },
     row.at_least?.size() else "",
+    model.mean_expansion(row.glass.curve.readings) else "",
   ])
 }
 
@@ -50,22 +53,29 @@ test "the download has every glass, and then the study" with test_tabs {
   lines = file.text().replace(`"`, "").lines().map(line => Text(line))
   expect file.name == "glasses-for-silicon.csv"
   expect lines[1]
-    == "Aster 33,Alkali-free,Passed,40.0,90,2.52,86,Stays hard, and is within every limit.,squeezed,0.0,40.0,"
+    == "Aster 33,Alkali-free,Passed,40.0,90,2.52,86,Stays hard, and is within every limit.,squeezed,0.0,40.0,,3.28"
   expect lines[3]
-    == "Alder 34,Aluminosilicate,Failed,63.0,-40,2.56,78,Mismatch is over 50 ppm.,stretched,63.0,0.0,"
+    == "Alder 34,Aluminosilicate,Failed,63.0,-40,2.56,78,Mismatch is over 50 ppm.,stretched,63.0,0.0,,3.44"
   expect lines[48].starts_with("Plover 58,Lanthanum,Untested,,,4.01,101,Measured from")
-  expect lines[50..53]
-    == ["Partner,Silicon", "Step,Anneal at 520 °C", "Bonding step,Anodic bond at 380 °C"]
-  expect lines[56..58] == ["Mismatch allowed,50 ppm", "Limits,2.00 to 4.20 g/cm³, 40 to 110 GPa"]
+  expect lines[50..54] == [
+    "Partner,Silicon",
+    "{partners_mean},3.34",
+    "Step,Anneal at 520 °C",
+    "Bonding step,Anodic bond at 380 °C",
+  ]
+  expect lines[57..59] == ["Mismatch allowed,50 ppm", "Limits,2.00 to 4.20 g/cm³, 40 to 110 GPa"]
 
   rows = csv.rows(file.text(), ',')
   expect rows[0].join("|")
     == "Glass|Family|Outcome|Worst mismatch (ppm)|At (°C)|Density (g/cm³)|Stiffness (GPa)|Why|"
-      + "Direction|Greatest stretch (ppm)|Greatest squeeze (ppm)|At least (ppm)"
+      + "Direction|Greatest stretch (ppm)|Greatest squeeze (ppm)|At least (ppm)|"
+      + "Mean expansion 20 to 300 °C (ppm/°C)"
+  expect rows.first_where(row => row[0] == "Sable 105").map(row => row[12..].join("|")) == "10.50"
   for i, expected in expected_rows(Choices { tolerance: 50 }) { expect rows[i + 1] == expected }
   expect rows[49..].map(row => row.join("|")) == [
     "",
     "Partner|Silicon",
+    "{partners_mean}|3.34",
     "Step|Anneal at 520 °C",
     "Bonding step|Anodic bond at 380 °C",
     "Step|Cool at 20 °C",
@@ -115,6 +125,8 @@ test "for any study, each of the file's rows is the model's" (
   rows = rows_for(workspace_of(choices))
   for i, expected in expected_rows(choices) { expect rows[i + 1] == expected }
   expect rows[49 + curves.size] == [""]
+  expect rows[51 + curves.size]
+    == [partners_mean, model.mean_expansion(choices.partner_curve().readings) else ""]
   expect warnings_in(rows) == model.warnings(choices)
 }
 
@@ -124,12 +136,12 @@ test "a step's name stays in its cell, and isn't run as a formula" {
   process.rename(1, "=1+1")
   chosen = Study { partner: :catalog(:kovar), process, tolerance: none }
   rows = csv.rows(as_csv(Workspace(chosen, Materials()), []), ',')
-  expect rows[3] == ["Bonding step", `Seal, "hot" at 300 °C`]
-  expect rows[4] == ["Step", "'=1+1 at 20 °C"]
-  expect rows[5] == ["Mismatch allowed", "Any"]
+  expect rows[4] == ["Bonding step", `Seal, "hot" at 300 °C`]
+  expect rows[5] == ["Step", "'=1+1 at 20 °C"]
+  expect rows[6] == ["Mismatch allowed", "Any"]
 }
 
-test "the last four cells have the direction, the stretch, the squeeze and what's known" {
+test "four cells after the reason have the direction, the stretch, the squeeze and what's known" {
   (example, name, cells) = each(
     (Example.window, "Kelp 50", "squeezed|61.0|130.0|"),
     (Example.window, "Quill 50", "squeezed|0.0|195.0|"),
@@ -138,7 +150,7 @@ test "the last four cells have the direction, the stretch, the squeeze and what'
     (Example.microdisplay, "Vesper 36", "|||"),
   )
   rows = rows_for(Workspace(example.study(), Materials()))
-  expect rows.first_where(row => row[0] == name).map(row => row[8..].join("|")) == cells
+  expect rows.first_where(row => row[0] == name).map(row => row[8..12].join("|")) == cells
 }
 
 test "the file has each warning that the page shows" with test_tabs {
@@ -163,4 +175,18 @@ test "a name of mine stays in its cell, isn't run as a formula, and is safe in t
   rows = rows_for(workspace)
   expect rows[1][0] == "'=1+1" and rows[51] == ["Partner", `'@Böx/2, "thin"`]
   expect file_name(workspace.study) == "glasses-for-_böx_2___thin_.csv"
+}
+
+test "a mean expansion is a bare number with a plain hyphen, or blank if there's none" {
+  (curve, cell) = each(
+    (melt("A").curve, "3.42"),
+    (curve_of([(0, 0.0), (400, 1800.0)]), "4.50"),
+    (curve_of([(0, 0.0), (20, 0.0), (300, -140.0), (400, 9.0)]), "-0.50"),
+    (curve_of([(20, 0.0), (300, -1.4)]), "0.00"),
+    (curve_of([(25, 0.0), (400, 1340.0)]), ""),
+  )
+  (my_glass, my_partner) = (MyGlass { ..melt("Melt 7"), curve }, MyPartner { name: "Foil", curve })
+  rows = rows_for(workspace_of(Choices { my_glasses: [my_glass], my_partner }))
+  expect rows.first_where(row => row[0] == "Melt 7").map(row => row[12]) == cell
+  expect rows[51] == ["Partner", "Foil"] and rows[52] == [partners_mean, cell]
 }

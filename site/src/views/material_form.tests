@@ -64,6 +64,7 @@ test "a glass that I add is ranked, plotted, compared and downloaded, and I see 
   tab.click("Download CSV")
   rows = csv.rows(tab.downloads()[0].text(), ',')
   expect rows[1][..5] == ["Melt 7", "My glass", "Passed", "21.0", "25"] and rows[50] == [""]
+  expect rows[1][12] == "3.42"
 }
 
 test "an edited glass is judged afresh" {

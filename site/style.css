@@ -181,7 +181,7 @@ html, body { background: var(--desk) }
 
 /* The process's profile */
 
-.process { --chart-height: 136px }
+.process { --chart-height: 152px }
 #profile polyline { fill: none; stroke: var(--heat); stroke-width: 2; stroke-linejoin: round }
 #profile .unbonded { stroke: var(--untested); stroke-width: 1.5; stroke-dasharray: 3 3 }
 #profile .band { fill: var(--heat); fill-opacity: .1 }

@@ -11,11 +11,14 @@ import ./study_drag { Pull }
 // A pixel is several degrees, so a drag goes in round steps.
 const snap_degrees = 10
 
+// The word "bond" has to fit above a step at the top of the scale.
+const headroom = 22.0
+
 pub view Profile(process: Process) {
   var extent = chart.first_extent
   live plot = Plot(
     @extent,
-    Margins { left: 32.0, right: 0.0, top: 6.0, bottom: 4.0 },
+    Margins { left: 32.0, right: 0.0, top: headroom, bottom: 4.0 },
     (-0.5, F64(process.steps.size) - 0.5),
     (F64(min_celsius), F64(max_celsius)),
   )

@@ -1,5 +1,6 @@
 import test_tabs { BrowserTab, css, open_tab }
-import ./reading { counts, number_in, points_of, ruler }
+import ../model { Choices }
+import ./reading { counts, load, number_in, points_of, ruler }
 
 with test_tabs
 
@@ -31,4 +32,18 @@ test "dragging a step changes its temperature, in round numbers and within the s
   expect temperatures_along(tab, ".bonded") == "380 20 260 900" and counts(tab) == "0 48 0"
   tab.click("Undo")
   expect tab.value("Temperature of step 5") == "-40"
+}
+
+test "at 900 °C the word “bond” is whole, and clear of the heading" {
+  set_time_limit(2m)
+  tab = open_tab("/")
+  tab.resize(each(1280, 360), 800)
+  for (count, bond) in [(5, 0), (5, 4), (12, 0), (12, 11)] {
+    load(tab, Choices { steps: List.filled_by(count, i => if i == bond { 900 } else { 20 }), bond })
+    [word, heading, panel] = [".stop text", ".process > header", ".process"].map(
+      it => tab.bounding_box(css(it))
+    ) else panic("there are three")
+    expect word.y > heading.y + heading.height
+    expect word.x > panel.x and word.x + word.width < panel.x + panel.width
+  }
 }

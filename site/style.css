@@ -35,6 +35,8 @@ html, body { background: var(--desk) }
 /* A name of mine may be one long word. */
 .page :is(strong, h2, .name, .verdict, .hint, .problem, .partner-key, .toast) { overflow-wrap: anywhere }
 
+.unbroken { white-space: nowrap }
+
 .page { max-width: 1640px; margin-inline: auto; padding: 14px 16px 24px }
 
 .masthead { display: flex; flex-wrap: wrap; align-items: center; gap: 10px 12px; margin-bottom: 14px }

@@ -43,11 +43,6 @@ pub fn mean_expansion(mean: MeanExpansion) -> Text { quantity("{mean}".replace("
 
 pub const why_no_mean: Text = "the readings don't cover {range(quoted_span)}"
 
-pub fn mean_sentence(curve: Curve) -> Text {
-  mean = curve.mean_expansion() else return "No mean expansion, since {why_no_mean}."
-  "Mean expansion {mean_expansion(mean)}, from {range(quoted_span)}."
-}
-
 pub fn step_name(step: Step) -> Text {
   if step.name.is_blank() { "Unnamed step" } else { step.name }
 }
@@ -193,19 +188,17 @@ pub fn readings(count: Int, measured: Span) -> Text {
   "{count} {if count == 1 { "reading, at" } else { "readings, from" }} {range(measured)}"
 }
 
-// How much has been pasted so far, and the mean expansion of the good lines.
-pub fn tally(text: Str) -> Text {
-  Pasted { readings: good, bad_lines: bad } = pasted.read(text)
-  taken_at = good.map(reading => reading.celsius)
+// How much has been pasted so far.
+pub fn tally(so_far: Pasted) -> Text {
+  taken_at = so_far.readings.map(reading => reading.celsius)
   found = if taken_at.min() is some(low) and taken_at.max() is some(high) {
     readings(taken_at.size, Span { low, high })
   } else {
     "No readings"
   }
 
-  to_mend = if bad.is_empty() { "" } else { ", and {bad.size.with_noun("line", "lines")} to mend" }
-  so_far = Curve.of(good) else return "{found}{to_mend}."
-  "{found}{to_mend}. {mean_sentence(so_far)}"
+  if so_far.bad_lines.is_empty() { return "{found}." }
+  "{found}, and {so_far.bad_lines.size.with_noun("line", "lines")} to mend."
 }
 
 // A wrong column makes every line bad, and a thousand sentences would bury the form.

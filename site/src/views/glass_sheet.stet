@@ -8,6 +8,7 @@ import ../rules/screening { Finding }
 import ../state
 import ../words
 import ./material_form
+import ./mean_expansion { Mean }
 import ./pin_button { PinButton }
 
 var opened: Text? = none
@@ -87,7 +88,7 @@ view Figures(finding: Finding) {
     <div>
       <dt>"Mean expansion"</dt>
       if finding.glass.curve.mean_expansion() is some(mean) {
-        <dd>{words.mean_expansion(mean)}</dd>
+        <dd><Mean mean={mean}/></dd>
         <dd class="hint">{words.range(quoted_span)}</dd>
       } else {
         <dd>"—"</dd>

@@ -10,6 +10,7 @@ import ../rules/pasted
 import ../state
 import ../words
 import ./glass_sheet
+import ./mean_expansion { MeanSentence }
 
 pub table Kind | plural: Str | most: Int {
   glass        | "glasses"   | max_glasses
@@ -197,6 +198,8 @@ view TextField(field: Field, edit text: Text, problems: [Problem], ...input) {
 }
 
 view ReadingsField(edit text: Text, problems: [Problem]) {
+  live so_far = pasted.read(@text)
+
   <div class="entry">
     <label for="entry-readings">{Field.readings.label}</label>
     <p class="hint">
@@ -209,7 +212,12 @@ view ReadingsField(edit text: Text, problems: [Problem]) {
       aria-invalid={problems.any(it => it.field == :readings)}
       aria-describedby="problems-readings"
     ></textarea>
-    <p class="hint tally" role="status">{words.tally(@text)}</p>
+    <p class="hint tally" role="status">
+      {words.tally(@so_far)}
+
+      // A bad line keeps the readings from being saved, but the good ones still have a mean.
+      if Curve.of(@so_far.readings) is some(curve) { " " <MeanSentence curve={curve}/> }
+    </p>
     <Problems field={:readings} problems={problems}/>
   </div>
 }

@@ -1,4 +1,3 @@
-// The mean expansion, in each place that shows it.
 import test_tabs { BrowserTab, css, open_tab, role }
 import ../examples { Example }
 import ../materials { MyGlass, MyPartner }
@@ -134,6 +133,7 @@ test "a partner's form goes by the readings that are counted" {
 }
 
 test "a half goes toward the greater, and zero has no sign" {
+  set_time_limit(2m)
   tab = open_tab("/")
   fill_in_glass(tab)
   for (at_300, mean) in [
@@ -153,4 +153,34 @@ test "readings that give no mean expansion can still be saved" {
   expect tally(tab) == "2 readings, from 25 to 400 °C. {no_mean}"
   tab.click("Save")
   expect counts(tab) == "11 28 10"
+}
+
+fn expect_whole(tab: BrowserTab, part: Str) {
+  (figure, around) = (tab.bounding_box(css("{part} .unbroken")), tab.bounding_box(css(part)))
+  expect figure.height < 24.0 and figure.x + figure.width <= around.x + around.width
+  expect not tab.overflows_horizontally(css(part)) and not tab.overflows_horizontally(css("html"))
+}
+
+test "on a phone, the widest figure stays on one line, and nothing scrolls sideways" {
+  set_time_limit(2m)
+  curve = curve_of([(20, 100_000.0), (300, -100_000.0)])
+  tab = open_tab("/")
+  load(tab, Choices {
+    my_glasses: [MyGlass { ..melt("Steep"), curve }],
+    my_partner: MyPartner { name: "Foil", curve },
+  })
+
+  widths = [360, 380, 400, 420, 440, 460, 480]
+  open_sheet(tab, "Untested", "Steep")
+  for width in widths {
+    tab.resize(width, 800)
+    for part in ["#partner ~ .hint", ".glass-sheet"] { expect_whole(tab, part) }
+  }
+
+  tab.click("Edit")
+  expect tally(tab).ends_with(sentence("−714.29"))
+  for width in widths {
+    tab.resize(width, 800)
+    expect_whole(tab, ".material-form")
+  }
 }

@@ -3,6 +3,7 @@ import widgets/toasts
 import ../state
 import ../study { Tolerance, max_tolerance }
 import ../words
+import ./mean_expansion { MeanSentence }
 import ./undo_keys { Field }
 
 pub view PartnerPicker() {
@@ -23,7 +24,7 @@ pub view PartnerPicker() {
     </select>
     <p class="hint">
       "{@partner.use()}. Measured from {words.range(state.demands.partner.measured())}. "
-      {words.mean_sentence(state.demands.partner)}
+      <MeanSentence curve={state.demands.partner}/>
     </p>
   </section>
 }

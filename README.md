@@ -109,7 +109,7 @@ The brief leaves some things open, and this is how they were decided:
 - A row's deciding fault is in bold. If its reason is over 100 letters, the other faults give way to
   a link to the sheet, so that four rows fit on a laptop, unless a long name of yours makes them
   taller. On a phone, a reason has the row's width.
-- No line breaks between a number and its unit.
+- No line breaks between a number and its unit, or at the slash of ppm/°C.
 - An "at least" figure of zero has no direction, and reads "no strain so far".
 - Finalists with no worst mismatch come last, in the catalog's order, even if they're untested and
   have an "at least" figure.
@@ -120,8 +120,9 @@ The brief leaves some things open, and this is how they were decided:
 - A copy's form starts with no name. A glass may have the same name as a partner.
 - A heading is the first line that isn't blank. A whole number may be written as 20.0, but a change
   of length of 1.200 is refused, since it may mean twelve hundred. So are 1e3 and a decimal comma.
-- The form counts only the good readings, and names the first five bad lines. Escape and Cancel give
-  up what you typed, and a click outside doesn't.
+- The form counts only the good readings, and names the first five bad lines. It says nothing of the
+  mean expansion until two are counted. Escape and Cancel give up what you typed, and a click outside
+  doesn't.
 - If two tabs edit one material, the later save wins. If the other tab has renamed or removed it,
   the form says so, and a second save adds it as a new one.
 - The bars on a sheet end at 900 °C, or at the softening point if that's hotter.
@@ -136,6 +137,10 @@ it never panics, or what a view puts on the screen.
 - A curve has just the readings that it was given, in whatever order they came, and goes through
   each one. At a whole degree between two, it has the tenth of a ppm that's nearest to their line, or
   the longer of two. It has no value before the coldest or after the hottest.
+- A curve has a mean expansion just when it has a reading at 20 °C or below and one at 300 °C or
+  above. It's then the hundredth that's nearest to the curve's growth from 20 to 300 °C over 280, or
+  the greater of two. Adding one amount to all the readings doesn't change it. That each place shows
+  the right curve's, and how it's written, are only tested.
 - A mismatch is the partner's change of length less the glass's, with that sign. A glass is called
   "stretched" just when it has shrunk more than its partner at its worst mismatch, and "squeezed"
   just when it has shrunk less. At other temperatures it may be the opposite.
@@ -228,7 +233,7 @@ letter's width, and like the four rows it's measured only in Chromium, with the 
 site/src/model.tests is a plain model of the rules above. It shares the catalog with the page, and
 none of the rules' code, so keep the two apart. Tests compare it with:
 
-- a curve's value at every degree, for generated readings
+- a curve's value at every degree and its mean expansion, for generated readings
 - every row of the CSV file and its warnings, for generated studies, glasses and partners
 - every row of the three lists and the warnings, after random use and after each of a series of
   random edits

@@ -1,6 +1,8 @@
 // How the page words its figures and its verdicts.
 import ./partner_choice { PartnerChoice }
-import ./rules/curve { Curve, MeanExpansion, Ppm, Span, max_celsius, max_ppm, min_celsius, quoted_span }
+import ./rules/curve {
+  Curve, MeanExpansion, Ppm, Span, max_celsius, max_ppm, min_celsius, quoted_span,
+}
 import ./rules/faults { Fault }
 import ./rules/glass { Density }
 import ./rules/limits { Edge, Limits }
@@ -39,7 +41,9 @@ pub fn density(amount: Density) -> Text { quantity("{amount}", "g/cm³") }
 
 pub fn stiffness(amount: Int) -> Text { quantity("{amount}", "GPa") }
 
-pub fn mean_expansion(mean: MeanExpansion) -> Text { quantity("{mean}".replace("-", "−"), "ppm/°C") }
+pub fn mean_expansion(mean: MeanExpansion) -> Text {
+  quantity("{mean}".replace("-", "−"), "ppm/°C")
+}
 
 pub const why_no_mean: Text = "the readings don't cover {range(quoted_span)}"
 

@@ -52,7 +52,8 @@ the range that was measured would give one, but it isn't the number that a data 
   "squeezed" at its worst and is stretched anywhere adds "also stretched". The ranking and the
   allowance go by the worst mismatch alone. Of equal figures, the coldest is always the one given.
 - **An untested glass has an "at least" figure:** its largest mismatch over those temperatures of the
-  bonded pair at which both curves were measured. Measuring further could never make it smaller.
+  bonded pair at which both curves were measured. Measuring beyond a curve's ends could never make it
+  smaller, though a new reading between two others can.
   There's none if either material wasn't measured at the bond. The untested list has the smallest
   figure first and those with none last, with ties in the catalog's order. A figure that's over the
   allowance is a fault, but the glass stays untested. If it's "squeezed", and is stretched at a
@@ -130,17 +131,18 @@ The brief leaves some things open, and this is how they were decided:
 ## What's proved
 
 These hold for any curves, process and limits, whenever the code gives an answer. No claim says that
-it never panics, or what a view puts on the screen.
+it never panics, or what the page shows. Nor does any cover undo, the browser's storage or a second
+tab. "Measured" means within a curve's measured range, however far apart its readings are.
 
 **Curves and mismatch** (rules/curve, rules/mismatch, words)
 
 - A curve has just the readings that it was given, in whatever order they came, and goes through
-  each one. At a whole degree between two, it has the tenth of a ppm that's nearest to their line, or
-  the longer of two. It has no value before the coldest or after the hottest.
-- A curve has a mean expansion just when it has a reading at 20 °C or below and one at 300 °C or
-  above. It's then the hundredth that's nearest to the curve's growth from 20 to 300 °C over 280, or
-  the greater of two. Adding one amount to all the readings doesn't change it. That each place shows
-  the right curve's, and how it's written, are only tested.
+  each one. At a whole degree between two, it's on their straight line, to the nearest 0.1 ppm, with
+  halves going toward the longer. It has no value below the coldest reading or above the hottest.
+- A curve has a mean expansion just when it was measured from 20 to 300 °C. It's the curve's growth
+  over that range, divided by 280, to the nearest hundredth, with halves going toward the greater
+  number. Adding one amount to all the readings doesn't change it. That the page and the CSV file
+  give the right material's figure, and how they write it, are only tested.
 - A mismatch is the partner's change of length less the glass's, with that sign. A glass is called
   "stretched" just when it has shrunk more than its partner at its worst mismatch, and "squeezed"
   just when it has shrunk less. At other temperatures it may be the opposite.
@@ -150,16 +152,16 @@ it never panics, or what a view puts on the screen.
   degree, so no reading is stepped over. The worst mismatch is the larger of the two. Each is at its
   coldest place.
 - There's an "also stretched" just when the worst mismatch or the "at least" figure is a squeeze, and
-  there's a stretch too where both curves were measured.
+  there's a stretch too where both curves were measured. The figure that it quotes is only tested.
 - An "at least" figure is the largest mismatch at a whole degree that the pair meets and both curves
-  cover, at its coldest place. There's none just when a curve misses the bond. If either curve or
-  both are measured further, neither the new figure nor the worst mismatch is smaller, and nor is
-  the stretch.
+  cover, at its coldest place. There's none just when a curve wasn't measured at the bond.
+- Measuring beyond the ends of either curve never lowers an "at least" figure or its stretch, even
+  once the figure becomes a worst mismatch. That doesn't hold for a new reading between two others.
 
 **The three lists** (rules/screening, rules/faults, study, workspace, words)
 
-- Turning a study into the rules' demands keeps its process, limits and mismatch allowed, and takes
-  the chosen partner's curve. The glasses to screen are the catalog's and then yours, in order.
+- Glasses are judged by your study's process, limits and mismatch allowed, and by the chosen
+  partner's curve. The glasses to screen are the catalog's and then yours, in order.
 - Each glass gets the verdict that the four rules above give it. Only an untested one can have an
   "at least" figure.
 - A glass that has passed is inside the plot's limits. It's below its softening point, was measured,
@@ -167,9 +169,9 @@ it never panics, or what a view puts on the screen.
 - Two glasses with the same figures and readings get the same verdict and mismatches, whatever their
   names. Adding one amount to all of a glass's readings, or to all of the partner's, changes nothing.
   That a copy's form has its original's figures and readings is only tested.
-- The three lists together have each glass just as often as the catalog does. In each, the smallest
-  mismatch or "at least" figure comes first, and glasses with no figure come last. The ranking that
-  they're taken from keeps ties in the catalog's order, and the lists keep ties in the ranking's.
+- Each glass is on exactly one list. In each list, the smallest mismatch or "at least" figure comes
+  first, and glasses with no figure come last. Ties stay in the catalog's order, and your glasses
+  follow in the order added.
 - The reason of a failed or untested glass has a sentence for each fault that it has, and for no
   other. The first is one that put it on its list. Mismatch counts as a fault only for a glass that
   has a figure for it. The faults' figures are right too, but how a sentence words and quotes them is
@@ -181,8 +183,8 @@ it never panics, or what a view puts on the screen.
 - A line covers all of the span it's asked for that was measured. It has a corner at every bend, and
   the exact value at every whole degree. But lines are measured from the bond, so a material that
   wasn't measured at the bonding temperature has none.
-- Step by step, there's a stretch for each step after the bond, with those same corners. A step that
-  holds its temperature is level.
+- "Step by step" has a piece of line for each step after the bond, with those same corners. A step
+  that holds its temperature is level.
 - The proofs stop at degrees and ppm. Which curves and span a chart asks for, where a temperature
   falls between two steps, and the pixels are only tested.
 
@@ -191,29 +193,31 @@ it never panics, or what a view puts on the screen.
 - Adding, removing, moving or renaming a step, setting its temperature and choosing the bond each
   make just that change. Only the last changes which step is the bond. They do nothing only if the
   step or its new place doesn't exist, the process is full, or the step to remove is the bond.
-- A process has the warning about cooling just when no step from the bond on is at 30 °C or below,
-  and the other just when the bonded pair meets no temperature but the bond's.
+- The warning about cooling comes just when no step from the bond on is at 30 °C or below. The
+  warning that nothing changes comes just when the bonded pair stays at the bonding temperature.
 - A limit goes where it's put, as far as the end of the plot. At the opposite limit it stops if it's
   moved by the keys, and trades places if it's dragged. The other axis stays as it was.
-- The finalists are just the pinned glasses of the catalog, in the ranking's order, whatever their
-  verdicts. With nothing pinned, they're the first three that passed. No two share a color.
+- The finalists are just the pinned glasses, in the ranking's order, whatever their verdicts. With
+  nothing pinned, they're the first three that passed. No two share a color.
 - Pinning or unpinning a glass changes no other pin, and only a sixth pin is refused.
 
 **My materials** (materials, workspace, rules/pasted)
 
 - None of your glasses has the name of another glass, whether yours or the catalog's, and the same
-  goes for partners. That capitals make no difference is only tested.
-- A material is saved just when its name is free, and either there's room for a new one or the one
-  being edited exists. A new one goes last, and an edited one keeps its place. A refusal changes
-  nothing, and saving or removing one material changes no other.
+  goes for partners. That capitals make no difference, and that an unused name is accepted, are only
+  tested.
+- If its name is accepted, a new material is added just when there's room, and goes last. An edit
+  takes the place of the material that has the old name, and is refused if none has it. That may be
+  a different material, if another tab has reused the name (see REVIEWS.md).
+- A refusal changes nothing, and saving or removing a material changes no other.
 - Every pin and the chosen partner name a material that exists. A renamed glass keeps its pin and its
   color, a removed glass loses its pin, and the other pins stay as they were. A renamed partner stays
   chosen, a new one isn't chosen, and just the chosen one can't be removed.
 - Saving or removing a glass leaves every other glass to be screened, with the same verdict and
   mismatches.
 - Each pasted line is blank, is the heading, is reported by its number or is among the readings. If
-  one is reported, there's no curve. Telling a blank line or a heading, and reading a line's
-  numbers, are only tested.
+  one is reported, there's no curve. Telling a blank line or a heading, reading a line's numbers, and
+  that good readings are accepted are only tested.
 
 ## What's checked as it runs
 

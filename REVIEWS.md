@@ -69,3 +69,54 @@ README.md or an earlier note names most of these, and I saw each one.
 - **A name can look like another.** "Aster 33" with two spaces, or with a no-break space, is accepted,
   and reads just like the catalog's in the ranking.
 - **At 320 pixels wide, the page scrolls sideways.**
+
+## 2027-01-09, a second review, at ebdd777
+
+The code is the same as above, so those bugs still stand. I drove the built page in Chromium, and
+looked where that review didn't:
+
+- touch, two fingers at once, interrupted drags, and moving a step by the keys
+- Ctrl+Z behind a dialog, Ctrl+Y, and typing that isn't entered before a click or a drag
+- renaming the chosen partner with undo and a second tab, and undoing an example and two removals
+- readings of ±100000 ppm, curves that meet at one temperature, and names like `__proto__` and `=1+1`
+- blocked storage, high contrast, and 13 widths of window from 360 to 1920 pixels
+- 840 random clicks, keys and drags. After every 15, the fields, counts, verdicts and finalists matched
+  those of a newly opened tab.
+
+I found one small bug, and no wrong verdict, panic or lost material. Each case starts from the first
+example.
+
+### The bug
+
+**A finalist can be missing from the charts of mismatch, with no word that it has no line.**
+
+- Input: mark "Cool", at 20 °C, as the bond. Add a partner "Cold steel" with the readings
+  `-60, 0 / 20, 260`, and choose it. Pin Cirrus 33, in the untested list, which was measured from
+  20 °C up.
+- Right answer: the note under the charts says that there's no line of mismatch, and why. README.md:
+  "A finalist that's missing from a chart says why", and "A line of one point counts as missing." The
+  note does say so if the partner's readings end at 19 °C.
+- What it did: "Mismatch in the glass" is empty, and so is "Step by step". The note has only the
+  glass's reason from the list, which gives both measured ranges. By temperature it has a dashed key
+  too, for the other chart's line, so the empty chart can be taken for a mismatch of zero.
+
+### For the owner to decide
+
+I saw each of these.
+
+- **A glass of which nothing is known can lead the untested list.** In the case above, Cirrus 33 is
+  first, with "at least 0.0 ppm, no strain so far", though the two curves share only the bonding
+  temperature. That follows the rule, but it reads like the best one to measure.
+- **A slip on a step's dot rounds its temperature.** Enter −44 for "Cold test", press its dot, and
+  slide 6 pixels sideways. It becomes −40, and Iris 36 goes from untested to passed. Neither the page
+  nor README.md says that a drag goes in tens.
+- **On a touch screen, earlier typing overrules a drag.** Type 250 for the bond without Enter, and
+  drag its dot to 540 °C. The field still says 250 while the lists are for 540. A tap elsewhere then
+  makes it 250.
+- **A click that ends some typing is lost if its row moves.** Type 250 for the bond without Enter, and
+  click Birch 35's pin or its name. The temperature is entered, but nothing is pinned or opened.
+- **A copy's dot is hidden under its original's.** Copy Cirrus 33 unchanged, and a click there opens
+  only Cirrus 33. A dot on the plot's edge, at 2.00 g/cm³, can't be clicked either.
+- **On a phone, a tap on a finalists' chart leaves no reading.** It shows only while the finger is down.
+- **In high contrast, nothing says which line is which finalist's.** The lines keep their colors, but
+  the cards lose theirs, and the keys for "Passed", "Failed" and the partner vanish.

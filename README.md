@@ -26,13 +26,6 @@ Chromium.
     stet prove
     stet release        # writes the site to site/dist
 
-## A question for the owner
-
-**What should a material show if its readings don't reach from 20 to 300 °C?** The ticket doesn't say,
-and the brief says that a curve is never extended. So it has no mean expansion, even if its readings
-start at 25 °C, and it can be saved as before. Such readings get no check on their unit. A mean over
-the range that was measured would give one, but it isn't the number that a data sheet quotes.
-
 ## Its rules
 
 - **Mismatch** is the partner's change of length since the bond, less the glass's, in parts per
@@ -63,7 +56,8 @@ the range that was measured would give one, but it isn't the number that a data 
   It's in ppm/°C with two decimals, with halves going toward the greater number, and zero has no sign.
   It comes from that curve alone, whatever the study or the verdict. It's on a glass's sheet, under
   the choice of partner, in the CSV file and in the form, where it goes by the readings that are
-  counted. A curve that doesn't cover 20 to 300 °C has none, and the page says why.
+  counted. A curve that doesn't cover 20 to 300 °C has none, and the page says why. It can still be
+  saved.
 - **The CSV file** has each glass's whole reason, and then the direction of its worst mismatch
   (blank at zero), its greatest stretch and squeeze (0.0 if there's none) and its "at least" figure.
   An untested glass fills only the last of those. Its mean expansion ends the row, and the partner's

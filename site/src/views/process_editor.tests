@@ -1,5 +1,6 @@
 import test_tabs { BrowserTab, css, open_tab }
 import ../model { Choices }
+import ./material_form { fill_in_glass, save_glass }
 import ./reading { counts, enter, load, open_list, row_of, warnings }
 
 with test_tabs
@@ -60,6 +61,57 @@ test "a step that's moved after the bond counts toward the mismatch" {
   tab.press("space")
   expect temperatures(tab) == "380 520 20 260 -40" and tab.is_checked("Bond at step 1")
   expect span_note(tab).starts_with("Mismatch counts over −40 to 520 °C.")
+}
+
+pub const first_handle: Text = css(".steps > li:first-child > button")
+
+// Lifts the first step, and holds it two rows down.
+pub fn lift_first_step(tab: BrowserTab, by_keys: Bool) {
+  if by_keys {
+    tab.press_in(first_handle, "space")
+    for _ in 0..2 { tab.press("down") }
+  } else {
+    tab.hover(first_handle)
+    tab.pointer_down()
+    tab.point_at(css(".steps"), 10.0, 90.0)
+  }
+}
+
+fn my_materials(tab: BrowserTab) -> Text { tab.texts(css(".my-materials li")).join("") }
+
+const melt_listed = "Melt 7 7 readings, from −50 to 400 °C"
+
+test "Ctrl+Z does nothing while a step is lifted, and the drop is one step to undo" {
+  set_time_limit(2m)
+  by_keys = each(false, true)
+  tab = open_tab("/")
+  fill_in_glass(tab)
+  save_glass(tab)
+  lift_first_step(tab, by_keys)
+  tab.press("ctrl+z")
+  if by_keys { tab.press("space") } else { tab.pointer_up() }
+  expect temperatures(tab) == "380 20 520 260 -40"
+  expect my_materials(tab) == melt_listed and counts(tab) == "10 28 11"
+
+  tab.click("Undo")
+  expect temperatures(tab) == "520 380 20 260 -40" and counts(tab) == "12 28 9"
+  tab.click("Undo")
+  expect my_materials(tab) == ""
+  tab.click("Redo")
+  expect my_materials(tab) == melt_listed
+}
+
+test "a move that's given up changes nothing, and Ctrl+Z then works again" {
+  set_time_limit(2m)
+  tab = open_tab("/")
+  fill_in_glass(tab)
+  save_glass(tab)
+  lift_first_step(tab, each(false, true))
+  tab.press("ctrl+z")
+  tab.press("escape")
+  expect temperatures(tab) == "520 380 20 260 -40" and my_materials(tab) == melt_listed
+  tab.press("ctrl+z")
+  expect my_materials(tab) == ""
 }
 
 test "a temperature that can't be used is turned down, with the reason" {

@@ -1,5 +1,8 @@
 import test_tabs { BrowserTab, css, open_tab, wait }
-import ./reading { counts, points_of, ruler }
+import ../model { Choices }
+import ../workspace { melt }
+import ./process_editor { first_handle, lift_first_step }
+import ./reading { choices_on, counts, enter, load, points_of, ruler }
 
 with test_tabs
 
@@ -81,4 +84,122 @@ test "whatever is pressed during a drag, none of the drag is saved until it's le
   tab.press("escape")
   tab.pointer_up()
   expect counts(tab) == "11 28 9" and tab.is_disabled("Undo")
+}
+
+// Every way to have hold of something. A row that's lifted by the keys or a tap is put back as the
+// focus leaves it.
+table Hold      | needs_focus: Bool {
+  limit         | false
+  dot           | false
+  row_by_mouse  | false
+  row_by_finger | false
+  row_by_keys   | true
+  row_by_tap    | true
+}
+
+fn take_hold(tab: BrowserTab, hold: Hold) {
+  match hold {
+    :limit | :dot => {
+      chart = if hold == :limit { "#map" } else { "#profile" }
+      (x, y) = grab(tab, chart)
+      tab.point_at(css(chart), x, y * 0.7)
+    }
+    :row_by_mouse | :row_by_keys => lift_first_step(tab, hold == :row_by_keys)
+    :row_by_finger => {
+      tab.finger_down(first_handle, 5.0, 5.0)
+      tab.finger_move(css(".steps"), 10.0, 90.0)
+    }
+    :row_by_tap => tab.tap(first_handle)
+  }
+}
+
+fn give_up(tab: BrowserTab, hold: Hold) {
+  tab.press("escape")
+  if hold == :row_by_finger { tab.finger_up() } else if not hold.needs_focus { tab.pointer_up() }
+}
+
+fn all_saved(tab: BrowserTab) -> List<Text?> {
+  ["study", "materials"].map(key => tab.stored(:local, key))
+}
+
+const controls: List<(Text, Text)> = [
+  ("Maximum density", "left"),
+  ("Bond at step 4", "space"),
+  ("Add a step", "enter"),
+  ("Remove Melt 7", "enter"),
+]
+
+test "during a drag of any kind, no key changes what's saved or what can be undone" {
+  set_time_limit(3m)
+  hold = each(Hold.all)
+  tab = open_tab("/")
+  my_glasses = [melt("Melt 7")][..]
+  load(tab, Choices { my_glasses })
+  for ppm in ["150", "160"] { enter(tab, "Mismatch allowed", ppm) }
+  tab.click("Undo")
+  before = all_saved(tab)
+
+  take_hold(tab, hold)
+  for key in ["ctrl+z", "ctrl+shift+z"] {
+    tab.press(key)
+    expect all_saved(tab) == before
+  }
+
+  if not hold.needs_focus {
+    for (control, key) in controls + [("Undo", "enter"), ("Redo", "enter")] {
+      tab.press_in(control, key)
+      expect all_saved(tab) == before
+    }
+  }
+
+  give_up(tab, hold)
+  for (key, tolerance) in [("ctrl+shift+z", 160), ("ctrl+z", 150), ("ctrl+z", 200)] {
+    tab.press(key)
+    expect choices_on(tab) == Choices { tolerance, my_glasses }
+  }
+}
+
+test "a drag of any kind still keeps other changes out once another tab has saved" {
+  set_time_limit(3m)
+  hold = each(Hold.all.filter(it => not it.needs_focus))
+  tab = open_tab("/")
+  take_hold(tab, hold)
+  theirs = Choices { tolerance: 150, my_glasses: [melt("Melt 7")] }
+  load(tab, theirs)
+  for (control, key) in controls { tab.press_in(control, key) }
+  give_up(tab, hold)
+  expect choices_on(tab) == theirs
+}
+
+test "a drag on a chart that ends just after another tab has saved leaves that as it is" {
+  tab = open_tab("/")
+  take_hold(tab, each(Hold.limit, Hold.dot))
+  theirs = Choices { tolerance: 150, my_glasses: [melt("Melt 7")] }
+  load(tab, theirs, pinned: ["Melt 7"])
+  before = all_saved(tab)
+  tab.pointer_up()
+  expect all_saved(tab) == before and choices_on(tab) == theirs
+}
+
+test "a press on Undo or Redo takes nothing back while a step is lifted" {
+  set_time_limit(2m)
+  hold = each(Hold.all.filter(it => it.needs_focus))
+  tab = open_tab("/")
+  for ppm in ["150", "160"] { enter(tab, "Mismatch allowed", ppm) }
+  tab.click("Undo")
+  before = all_saved(tab)
+  for button in ["Undo", "Redo"] {
+    take_hold(tab, hold)
+    if hold == :row_by_tap {
+      tab.finger_down(button, 10.0, 10.0)
+      tab.finger_up()
+    } else {
+      tab.point_at(button, 10.0, 10.0)
+      tab.pointer_down()
+      tab.pointer_up()
+    }
+
+    expect all_saved(tab) == before
+    give_up(tab, hold)
+  }
 }

@@ -16,7 +16,8 @@ The browser saves one study and your materials, which all its tabs share. So an 
 it replaces your study, and it leaves your materials alone.
 What you type counts once you press Enter or leave the field, or save a material's form. Each change
 can be undone, by Ctrl+Z from a field of the study too, until the page is reloaded or another tab
-changes something. During a drag, nothing else changes. The lists download as CSV.
+changes something. During a drag, nothing else changes, and undo and redo do nothing. A step that's
+lifted by the keys or a tap counts as being dragged. The lists download as CSV.
 
 It's written in Stet, whose pages are experimental. It has no server, and has been tried only in
 Chromium.

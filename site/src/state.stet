@@ -24,7 +24,11 @@ live saved = Workspace(@saved_study.value, @mine)
 // The study as it would be if the drag that's under way ended here.
 var draft: Study? = none
 
+// A step's row is dragged with no draft, since the study only changes at the drop.
+var is_step_lifted = false
+
 pub live is_previewing = @draft is not none
+pub live is_dragging = @is_previewing or @is_step_lifted
 pub live mine = @saved_materials.value
 pub live are_mine_unreadable = @saved_materials.is_unreadable
 pub live workspace = if @draft is some(draft) { Workspace(draft, @mine) } else { @saved }
@@ -39,7 +43,7 @@ pub live can_redo = @history.can_redo()
 // Makes a change as one step that can be undone, and saves it. Like undo and redo, it does nothing
 // during a drag, which may yet be given up.
 pub fn change(make_change: fn(edit Study)) {
-  if @is_previewing { return }
+  if @is_dragging { return }
   var changed = copy @saved.study
   make_change(edit changed)
   take_step(Workspace(changed, @mine))
@@ -47,7 +51,7 @@ pub fn change(make_change: fn(edit Study)) {
 
 // The same, for a change to my materials.
 pub fn change_mine(make_change: fn(edit Workspace) fails Refusal) {
-  if @is_previewing { return }
+  if @is_dragging { return }
   catch_up()
   var changed = copy @saved
   make_change(edit changed)
@@ -73,6 +77,7 @@ fn save(changed: Workspace) {
 
 // Shows a change without saving it, in place of any earlier preview.
 pub fn preview(make_change: fn(edit Study)) {
+  if @is_step_lifted { return }
   var changed = copy @saved.study
   make_change(edit changed)
   @draft = changed
@@ -85,20 +90,23 @@ pub fn keep_preview() {
 
 pub fn drop_preview() { @draft = none }
 
+pub fn set_step_lifted(is_lifted: Bool) { @is_step_lifted = is_lifted }
+
+// A drag that's under way goes on, from what the other tab has saved.
 fn forget_changes() {
   @history.clear()
-  drop_preview()
+  if @is_previewing { @draft = @saved.study }
 }
 
 pub fn undo_change() {
-  if @is_previewing { return }
+  if @is_dragging { return }
   catch_up()
   var earlier = copy @saved
   if @history.undo(edit earlier) { save(earlier) }
 }
 
 pub fn redo_change() {
-  if @is_previewing { return }
+  if @is_dragging { return }
   catch_up()
   var later = copy @saved
   if @history.redo(edit later) { save(later) }

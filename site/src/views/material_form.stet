@@ -77,7 +77,7 @@ view Form(opening: Opening) {
   fn save() {
     (@has_tried, @refusal) = (true, "")
     if @problems.first() is some(first) { return Window.focus("entry-{first.field.name}") }
-    if state.is_previewing { return }
+    if state.is_dragging { return }
     store() catch why { return explain(why) }
     @opened = none
   }

@@ -1,6 +1,6 @@
 // The list of heating steps.
 import icons { Icon }
-import extra/sortable { Sortable }
+import extra/sortable
 import widgets/toasts
 import ../rules/curve { Celsius, Span, max_celsius, min_celsius }
 import ../rules/process { Step, Warning, max_steps, room_celsius }
@@ -20,17 +20,7 @@ pub view ProcessEditor() {
     <div class="step-headings" aria-hidden="true">
       <span>"Step"</span><span>"°C"</span><span>"Bond"</span>
     </div>
-    <Sortable
-      items={@process.steps}
-      id={step => step.id}
-      name={words.step_name}
-      label="Steps"
-      by_handle_only
-      class="steps"
-      on.move={state.change(study => study.process.move(value.id, value.to.index))}
-    >
-      view row(step) { <StepFields step={step}/> }
-    </Sortable>
+    <StepList/>
     <button class="small" disabled={@process.is_full()} on.click={add_and_focus()}>
       if @process.is_full() {
         "{max_steps} steps is the most"
@@ -44,6 +34,28 @@ pub view ProcessEditor() {
     </p>
     for warning in @process.warnings() { <Caution warning={warning}/> }
   </section>
+}
+
+view StepList() {
+  live lists: List<List<Step>> = [@process.steps]
+  live board = sortable.board(@lists, step => step.id, words.step_name, on.move: drop(value))
+  live is_lifted = @board.holding is not none
+
+  task report_lift {
+    restart on @is_lifted
+
+    state.set_step_lifted(@is_lifted)
+  }
+
+  // The task hears of the drop too late to let this change through.
+  fn drop(move: sortable.Move<Int>) {
+    state.set_step_lifted(false)
+    state.change(study => study.process.move(move.id, move.to.index))
+  }
+
+  <sortable.Column board={@board} index={0} label="Steps" by_handle_only class="steps">
+    view row(step) { <StepFields step={step}/> }
+  </sortable.Column>
 }
 
 fn add_and_focus() {

@@ -202,4 +202,7 @@ test "a press on Undo or Redo takes nothing back while a step is lifted" {
     expect all_saved(tab) == before
     give_up(tab, hold)
   }
+
+  tab.click("Undo")
+  expect tab.value("Mismatch allowed") == "200"
 }

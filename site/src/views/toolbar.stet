@@ -33,24 +33,12 @@ action open_example(example: Example) {
 
 pub view Toolbar() {
   <div class="toolbar">
-    <button
-      class="ghost icon"
-      aria-label="Undo"
-      data-tip="Undo"
-      disabled={not state.can_undo}
-      on.click={state.undo_change()}
-    >
+    <HistoryButton label="Undo" disabled={not state.can_undo} on.press={state.undo_change()}>
       <Icon name={icons.undo_2}/>
-    </button>
-    <button
-      class="ghost icon"
-      aria-label="Redo"
-      data-tip="Redo"
-      disabled={not state.can_redo}
-      on.click={state.redo_change()}
-    >
+    </HistoryButton>
+    <HistoryButton label="Redo" disabled={not state.can_redo} on.press={state.redo_change()}>
       <Icon name={icons.redo_2}/>
-    </button>
+    </HistoryButton>
     <menus.Menu>
       view label() { "Examples" <Icon name={icons.chevron_down}/> }
       for example in Example.all {
@@ -59,4 +47,21 @@ pub view Toolbar() {
     </menus.Menu>
     <button on.click={download()}><Icon name={icons.download}/>"Download CSV"</button>
   </div>
+}
+
+// A press outside the list of steps puts a lifted one back, so the drag is over before the click.
+view HistoryButton(label: Str, children: view(), on.press, ...button) {
+  var began_in_drag = false
+
+  <button
+    class="ghost icon"
+    aria-label={label}
+    data-tip={label}
+    on.pointerdown={@began_in_drag = state.is_dragging}
+    on.keydown={@began_in_drag = false}
+    on.click={if @began_in_drag { @began_in_drag = false } else { on.press() }}
+    ...
+  >
+    children()
+  </button>
 }

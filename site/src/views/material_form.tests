@@ -316,3 +316,61 @@ test "what I typed isn't lost if another tab removes the glass that I'm editing"
   save_glass(tab)
   expect row_of(other, "Melt 7").ends_with("2.45 80")
 }
+
+const changed_elsewhere =
+  "Another tab has changed, renamed or removed it. Save again to add it as a new one."
+
+// The name of each of my materials, and how many readings it has.
+fn reading_counts(tab: BrowserTab) -> List<Text> {
+  tab.texts(css(".my-materials li")).map(row => Text(row.cut_text(" readings").0))
+}
+
+test "a form that's left open doesn't save over another glass that has taken its name" {
+  set_time_limit(2m)
+  (tab, other) = (open_tab("/"), open_tab("/"))
+  fill_in_glass(tab)
+  save_glass(tab)
+  tab.click("Edit Melt 7")
+  typed = typed_in(tab)
+  other.click("Edit Melt 7")
+  other.type("Name", "Melt 7 old")
+  save_glass(other)
+  fill_in_glass(other, readings: "-60, 0 / 200, 800 / 500, 1900")
+  save_glass(other)
+
+  for problem in [changed_elsewhere, "Another glass has that name."] {
+    tab.click("Save")
+    expect reading_counts(other) == ["Melt 7 old 7", "Melt 7 3"]
+    expect problems(tab) == [problem] and typed_in(tab) == typed
+  }
+
+  tab.type("Name", "Melt 8")
+  save_glass(tab)
+  expect reading_counts(other) == ["Melt 7 old 7", "Melt 7 3", "Melt 8 7"]
+}
+
+test "a reading that another tab adds to a partner stops a save, and other changes don't" {
+  set_time_limit(2m)
+  (tab, other) = (open_tab("/"), open_tab("/"))
+  add_partner(tab, "Base", readings: "-60, 0 / 500, 1900")
+  tab.click("Edit Base")
+  type_readings(tab, "-60, 0 / 500, 2000")
+  other.click("Edit Base")
+  type_readings(other, "-60, 0 / 500, 1900 / 200, 800")
+  other.click("Save")
+  tab.click("Save")
+  expect problems(tab) == [changed_elsewhere]
+
+  tab.click("Cancel")
+  tab.click("Edit Base")
+  expect tab.value("Readings") == "-60, 0\n200, 800\n500, 1900\n"
+  type_readings(tab, "-60, 0 / 200, 800 / 500, 2000")
+  fill_in_glass(other)
+  save_glass(other)
+  enter(other, "Mismatch allowed", "150")
+  tab.click("Save")
+  expect tab.count(css(".material-form")) == 0 and tab.value("Mismatch allowed") == "150"
+  expect reading_counts(other) == ["Melt 7 7", "Base 3"]
+  other.click("Edit Base")
+  expect other.value("Readings") == "-60, 0\n200, 800\n500, 2000\n"
+}

@@ -70,22 +70,28 @@ data Saved { glasses: List<MyGlass> = [], partners: List<MyPartner> = [] }
 pub Saved is Json
 pub Materials is Json
 
-// What was saved goes through the same checks as what's typed.
 pub Materials is StandIn {
   fn stand_in(self) -> Saved { Saved { glasses: @glasses, partners: @partners } }
 
   fn from_stand_in(take saved: Saved) -> Materials? {
-    var mine = Materials()
-    for glass in saved.glasses {
-      mine.save_glass(glass, none) catch _ { return none }
+    if saved.glasses.size > max_glasses or saved.partners.size > max_partners { return none }
+    for i, mine in saved.glasses {
+      if glasses.names.any(name => is_same_name(name, mine.name)) { return none }
+      if saved.glasses[..i].any(earlier => is_same_name(earlier.name, mine.name)) { return none }
     }
 
-    for partner in saved.partners {
-      mine.save_partner(partner, none) catch _ { return none }
+    for i, mine in saved.partners {
+      if Partner.all.any(partner => is_same_name(partner.label, mine.name)) { return none }
+      if saved.partners[..i].any(earlier => is_same_name(earlier.name, mine.name)) { return none }
     }
 
-    mine
+    Materials { glasses: saved.glasses, partners: saved.partners }
   }
+}
+
+// The harm to avoid is that a rule for new materials shuts out those that are already saved.
+pub proof fn saved_materials_open(mine: Materials) {
+  claim Materials.from_stand_in(mine.stand_in()) == mine
 }
 
 pub fn Materials.new() -> Materials { Materials {} }

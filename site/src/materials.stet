@@ -117,25 +117,28 @@ pub fn Materials.is_glass_name_taken(self, name: Str, replacing: Text?) -> Bool 
     or @glasses.any(other => other.name != replacing and is_same_name(other.name, name))
 }
 
-pub spec fn Materials.can_take_glass(self, name: Str, replacing: Text?) -> Bool {
-  has_place = if replacing is some(edited) { @is_my_glass(edited) } else { @glasses.size < 20 }
-  has_place and not @is_glass_name_taken(name, replacing)
+pub spec fn Materials.can_take_glass(self, name: Str, replacing: MyGlass?) -> Bool {
+  has_place = if replacing is some(edited) { @glasses.has(edited) } else { @glasses.size < 20 }
+  has_place and not @is_glass_name_taken(name, replacing?.name)
 }
 
-// Adds a glass, or puts it in the place of the one that's named.
-pub fn Materials.save_glass(edit self, glass: MyGlass, replacing: Text?) {
+// Adds a glass, or puts it in the place of `replacing`, which is the glass that a form opened with.
+pub fn Materials.save_glass(edit self, glass: MyGlass, replacing: MyGlass?) {
   claim succeeds == old @can_take_glass(glass.name, replacing)
   claim if fails { identical(self, old self) } else { identical(@partners, old @partners) }
   claim if succeeds and replacing is none { @glasses == old @glasses + [glass] }
-  claim if succeeds and replacing is some(name) {
+  claim if succeeds and replacing is some(edited) {
     @glasses.size == old @glasses.size and every i, before in old @glasses {
-      @glasses[i] == if before.name == name { glass } else { before }
+      @glasses[i] == if before == edited { glass } else { before }
     }
   }
 
-  if @is_glass_name_taken(glass.name, replacing) { fail Refusal.name_taken }
-  if replacing is some(name) {
-    @glasses[@glasses.find_where(mine => mine.name == name) else fail Refusal.gone] = glass
+  // The harm to avoid is that a save wipes out figures or readings that its form never showed.
+  claim every before in old @glasses { before == replacing or @glasses.has(before) }
+
+  if @is_glass_name_taken(glass.name, replacing?.name) { fail Refusal.name_taken }
+  if replacing is some(edited) {
+    @glasses[@glasses.find_where(mine => mine.name == edited.name) else fail Refusal.gone] = glass
   } else {
     if @glasses.size == max_glasses { fail Refusal.too_many }
     @glasses.push(glass)
@@ -181,25 +184,30 @@ pub fn Materials.is_partner_name_taken(self, name: Str, replacing: Text?) -> Boo
     or @partners.any(other => other.name != replacing and is_same_name(other.name, name))
 }
 
-pub spec fn Materials.can_take_partner(self, name: Str, replacing: Text?) -> Bool {
-  has_place = if replacing is some(edited) { @is_my_partner(edited) } else { @partners.size < 10 }
-  has_place and not @is_partner_name_taken(name, replacing)
+pub spec fn Materials.can_take_partner(self, name: Str, replacing: MyPartner?) -> Bool {
+  has_place = if replacing is some(edited) { @partners.has(edited) } else { @partners.size < 10 }
+  has_place and not @is_partner_name_taken(name, replacing?.name)
 }
 
-// Adds a partner, or puts it in the place of the one that's named.
-pub fn Materials.save_partner(edit self, partner: MyPartner, replacing: Text?) {
+// Adds a partner, or puts it in the place of `replacing`, which is the partner that a form opened
+// with.
+pub fn Materials.save_partner(edit self, partner: MyPartner, replacing: MyPartner?) {
   claim succeeds == old @can_take_partner(partner.name, replacing)
   claim if fails { identical(self, old self) } else { identical(@glasses, old @glasses) }
   claim if succeeds and replacing is none { @partners == old @partners + [partner] }
-  claim if succeeds and replacing is some(name) {
+  claim if succeeds and replacing is some(edited) {
     @partners.size == old @partners.size and every i, before in old @partners {
-      @partners[i] == if before.name == name { partner } else { before }
+      @partners[i] == if before == edited { partner } else { before }
     }
   }
 
-  if @is_partner_name_taken(partner.name, replacing) { fail Refusal.name_taken }
-  if replacing is some(name) {
-    @partners[@partners.find_where(mine => mine.name == name) else fail Refusal.gone] = partner
+  // The harm to avoid is that a save wipes out figures or readings that its form never showed.
+  claim every before in old @partners { before == replacing or @partners.has(before) }
+
+  if @is_partner_name_taken(partner.name, replacing?.name) { fail Refusal.name_taken }
+  if replacing is some(edited) {
+    @partners[@partners.find_where(mine => mine.name == edited.name) else fail Refusal.gone] =
+      partner
   } else {
     if @partners.size == max_partners { fail Refusal.too_many }
     @partners.push(partner)

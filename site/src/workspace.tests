@@ -25,7 +25,7 @@ fn my_names(workspace: Workspace) -> Text { workspace.mine.glasses.map(it => it.
 
 test "a renamed glass keeps its place and its pin" {
   var workspace = with_pins(["Iris 36", "B", "A"])
-  workspace.save_glass(melt("Z"), "B")
+  workspace.save_glass(melt("Z"), melt("B"))
   expect my_names(workspace) == "A Z C"
   expect workspace.study.pins.all
     == [Pin { name: "Iris 36", color: 0 }, Pin { name: "Z", color: 1 }, Pin { name: "A", color: 2 }]
@@ -43,10 +43,10 @@ test "no two glasses share a name, whatever the capitals" {
   workspace.save_glass(melt("Écume"), none)
   for name in ["aster 33", "b", "éCUME", "E\u{301}cume"] {
     expect workspace.save_glass(melt(name), none) fails Refusal.name_taken
-    expect workspace.save_glass(melt(name), "A") fails Refusal.name_taken
+    expect workspace.save_glass(melt(name), melt("A")) fails Refusal.name_taken
   }
 
-  workspace.save_glass(melt("a"), "A")
+  workspace.save_glass(melt("a"), melt("A"))
   expect my_names(workspace) == "a B C Écume"
 }
 
@@ -54,8 +54,8 @@ test "a 21st glass is refused, though the 20 can still be edited" {
   var workspace = with_pins([])
   for i in 4..=20 { workspace.save_glass(melt("Melt {i}"), none) }
   expect workspace.save_glass(melt("Melt 21"), none) fails Refusal.too_many
-  workspace.save_glass(melt("Melt 21"), "Melt 20")
-  expect workspace.save_glass(melt("Melt 22"), "Melt 20") fails Refusal.gone
+  workspace.save_glass(melt("Melt 21"), melt("Melt 20"))
+  expect workspace.save_glass(melt("Melt 22"), melt("Melt 20")) fails Refusal.gone
 }
 
 test "a pin that names no glass is freed" {
@@ -81,8 +81,8 @@ fn choosing(chosen: Str) -> Workspace {
 
 test "the chosen partner follows its own new name and no other's, and can't be removed" {
   var workspace = choosing("A")
-  workspace.save_partner(film("Y"), "A")
-  workspace.save_partner(film("A"), "B")
+  workspace.save_partner(film("Y"), film("A"))
+  workspace.save_partner(film("A"), film("B"))
   workspace.save_partner(film("B"), none)
   expect workspace.study.partner == :mine("Y")
   expect not workspace.remove_partner("Y") and workspace.remove_partner("A")
@@ -93,13 +93,13 @@ test "a partner can share a name with a glass, but not with a partner, and there
   var workspace = choosing("A")
   for name in ["stainless STEEL", "b"] {
     expect workspace.save_partner(film(name), none) fails Refusal.name_taken
-    expect workspace.save_partner(film(name), "A") fails Refusal.name_taken
+    expect workspace.save_partner(film(name), film("A")) fails Refusal.name_taken
   }
 
   workspace.save_partner(film("Aster 33"), none)
   for i in 4..=10 { workspace.save_partner(film("Film {i}"), none) }
   expect workspace.save_partner(film("Film 11"), none) fails Refusal.too_many
-  workspace.save_partner(film("FILM 10"), "Film 10")
+  workspace.save_partner(film("FILM 10"), film("Film 10"))
 }
 
 test "a study whose partner is gone keeps the rest" {

@@ -55,8 +55,8 @@ pub view GlassSheet() {
     }
     <footer>
       <button class="small" on.click={material_form.copy_glass(glass)}>"Copy"</button>
-      if is_mine {
-        <button class="small" on.click={material_form.edit_glass(glass)}>"Edit"</button>
+      if state.mine.glasses.first_where(it => it.name == glass.name) is some(mine) {
+        <button class="small" on.click={material_form.edit_glass(mine)}>"Edit"</button>
       }
     </footer>
   </dialog.Dialog>

@@ -2,7 +2,7 @@
 import widgets/dialog
 import widgets/toasts
 import ../entry { Entry }
-import ../materials { MyPartner, Refusal, max_glasses, max_name_letters, max_partners }
+import ../materials { MyGlass, MyPartner, Refusal, max_glasses, max_name_letters, max_partners }
 import ../rules/curve { Curve }
 import ../rules/glass { Glass, max_softening_point }
 import ../rules/limits { highest_density, highest_stiffness, lowest_density, lowest_stiffness }
@@ -32,8 +32,17 @@ fn Kind.no_room(self) -> Text {
   "You can have {@most} {@plural} of your own. Remove one first."
 }
 
-// `replacing` names the material that's being edited.
-data Opening { kind: Kind, entry: Entry, replacing: Text? = none }
+// The material that's being edited, as it was when the form opened.
+type Original = glass(MyGlass) | partner(MyPartner)
+
+fn Original.name(self) -> Text {
+  match self {
+    :glass(glass) => glass.name
+    :partner(partner) => partner.name
+  }
+}
+
+data Opening { kind: Kind, entry: Entry, original: Original? = none }
 
 var opened: Opening? = none
 
@@ -47,9 +56,9 @@ pub fn copy_glass(glass: Glass) {
   add(:glass, entry: Entry { ..Entry.of_glass(glass), name: "" })
 }
 
-pub fn edit_glass(glass: Glass) {
+pub fn edit_glass(glass: MyGlass) {
   glass_sheet.close()
-  @opened = Opening { kind: :glass, entry: Entry.of_glass(glass), replacing: glass.name }
+  @opened = Opening { kind: :glass, entry: Entry.of_glass(glass.glass()), original: :glass(glass) }
 }
 
 pub fn copy_partner(curve: Curve) {
@@ -58,7 +67,7 @@ pub fn copy_partner(curve: Curve) {
 
 pub fn edit_partner(partner: MyPartner) {
   entry = Entry { name: partner.name, readings: pasted.written(partner.curve) }
-  @opened = Opening { kind: :partner, entry, replacing: partner.name }
+  @opened = Opening { kind: :partner, entry, original: :partner(partner) }
 }
 
 pub view MaterialForm() {
@@ -67,12 +76,12 @@ pub view MaterialForm() {
 
 view Form(opening: Opening) {
   var entry = copy opening.entry
-  var replacing = copy opening.replacing
+  var original = copy opening.original
   var has_tried = false
   var refusal = ""
 
-  live title = @replacing.map(name => "Edit {name}") else "Add a {opening.kind.name}"
-  live problems = if @has_tried { problems_in(@entry, opening.kind, @replacing) } else { [] }
+  live title = @original.map(it => "Edit {it.name()}") else "Add a {opening.kind.name}"
+  live problems = if @has_tried { problems_in(@entry, opening.kind, @original?.name()) } else { [] }
 
   fn save() {
     (@has_tried, @refusal) = (true, "")
@@ -85,11 +94,13 @@ view Form(opening: Opening) {
   fn store() {
     if opening.kind == :glass {
       glass = @entry.glass() else panic("the entry has no problems")
-      state.change_mine(it => it.save_glass(glass, @replacing))
+      replacing = if @original is some(:glass(edited)) { some(edited) } else { none }
+      state.change_mine(it => it.save_glass(glass, replacing))
       glass_sheet.open(glass.name)
     } else {
       partner = @entry.partner() else panic("the entry has no problems")
-      state.change_mine(it => it.save_partner(partner, @replacing))
+      replacing = if @original is some(:partner(edited)) { some(edited) } else { none }
+      state.change_mine(it => it.save_partner(partner, replacing))
     }
   }
 
@@ -100,7 +111,7 @@ view Form(opening: Opening) {
       :too_many => @refusal = opening.kind.no_room()
       :gone => {
         @refusal = "Another tab has renamed or removed it. Save again to add it as a new one."
-        @replacing = none
+        @original = none
       }
     }
   }

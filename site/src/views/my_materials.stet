@@ -31,7 +31,7 @@ view MyGlasses() {
           name={mine.name}
           curve={mine.curve}
           on.copy={material_form.copy_glass(mine.glass())}
-          on.edit={material_form.edit_glass(mine.glass())}
+          on.edit={material_form.edit_glass(mine)}
           on.remove={state.change_mine(it => it.remove_glass(mine.name))}
         />
       }

@@ -79,6 +79,10 @@ Chromium.
   are skipped, and so is a first line that begins with a letter.
 - If anything is wrong, nothing is saved. The form keeps what you typed, and says what's wrong and
   where, counting every line.
+- An edit is saved only if the material of that name is just as it was when the form opened. If
+  another tab has changed, renamed or removed it, nothing is saved. The form keeps what you typed, and
+  says that before anything else that's wrong. A second save adds it as a new one, which needs a free
+  name and room. Changes to the study, or to other materials, don't stop a save.
 - Yours are judged by the same rules as the catalog's. In ties and in the choice of partner they
   follow the catalog's, in the order added, which editing doesn't change.
 - Every pin and the chosen partner name a material that exists. They follow a new name, removing a
@@ -119,8 +123,6 @@ The brief leaves some things open, and this is how they were decided:
 - The form counts only the good readings, and names the first five bad lines. It says nothing of the
   mean expansion until two are counted. Escape and Cancel give up what you typed, and a click outside
   doesn't.
-- If two tabs edit one material, the later save wins. If the other tab has renamed or removed it,
-  the form says so, and a second save adds it as a new one.
 - The bars on a sheet end at 900 °C, or at the softening point if that's hotter.
 
 ## What's proved
@@ -201,10 +203,13 @@ tab. "Measured" means within a curve's measured range, however far apart its rea
 - None of your glasses has the name of another glass, whether yours or the catalog's, and the same
   goes for partners. That capitals make no difference, and that an unused name is accepted, are only
   tested.
-- If its name is accepted, a new material is added just when there's room, and goes last. An edit
-  takes the place of the material that has the old name, and is refused if none has it. That may be
-  a different material, if another tab has reused the name (see REVIEWS.md).
+- If its name is accepted, a new material is added just when there's room, and goes last. Likewise
+  an edit is saved just when the material that it began from is still there, with the same name,
+  figures and readings, and it takes that one's place. That the form hands over the material that it
+  opened with, and sees what other tabs have saved, are only tested.
 - A refusal changes nothing, and saving or removing a material changes no other.
+- The check on saved materials accepts any that the page can hold, and leaves them as they were.
+  Writing and reading their text is only tested.
 - Every pin and the chosen partner name a material that exists. A renamed glass keeps its pin and its
   color, a removed glass loses its pin, and the other pins stay as they were. A renamed partner stays
   chosen, a new one isn't chosen, and just the chosen one can't be removed.
@@ -217,9 +222,8 @@ tab. "Measured" means within a curve's measured range, however far apart its rea
 ## What's checked as it runs
 
 A saved study is checked as it's read. One that breaks a rule of its types, such as a process with
-no bonding step, gives way to the first example. Saved materials go through the same checks as a
-new one. The ranges on types, such as a temperature's, are
-checked wherever they aren't proved.
+no bonding step, gives way to the first example. Saved materials are checked as they're read too.
+The ranges on types, such as a temperature's, are checked wherever they aren't proved.
 
 ## What's only tested
 

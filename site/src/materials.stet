@@ -42,7 +42,7 @@ pub fn MyGlass.glass(self) -> Glass {
 
 pub data MyPartner { key name: Name, curve: Curve }
 
-// A material is `gone` if another tab has renamed or removed it while it was being edited.
+// A material is `gone` if another tab has changed, renamed or removed it while it was being edited.
 pub type Refusal = name_taken | too_many | gone
 
 fn is_same_name(a: Str, b: Str) -> Bool {
@@ -138,7 +138,7 @@ pub fn Materials.save_glass(edit self, glass: MyGlass, replacing: MyGlass?) {
 
   if @is_glass_name_taken(glass.name, replacing?.name) { fail Refusal.name_taken }
   if replacing is some(edited) {
-    @glasses[@glasses.find_where(mine => mine.name == edited.name) else fail Refusal.gone] = glass
+    @glasses[@glasses.find(edited) else fail Refusal.gone] = glass
   } else {
     if @glasses.size == max_glasses { fail Refusal.too_many }
     @glasses.push(glass)
@@ -206,7 +206,7 @@ pub fn Materials.save_partner(edit self, partner: MyPartner, replacing: MyPartne
 
   if @is_partner_name_taken(partner.name, replacing?.name) { fail Refusal.name_taken }
   if replacing is some(edited) {
-    @partners[@partners.find_where(mine => mine.name == edited.name) else fail Refusal.gone] =
+    @partners[@partners.find(edited) else fail Refusal.gone] =
       partner
   } else {
     if @partners.size == max_partners { fail Refusal.too_many }

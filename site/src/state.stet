@@ -59,7 +59,7 @@ pub fn change_mine(make_change: fn(edit Workspace) fails Refusal) {
 }
 
 // A tab that hasn't yet heard of another's glass would save its own list over it.
-fn catch_up() {
+pub fn catch_up() {
   @saved_materials.read_again()
   @saved_study.read_again()
 }

@@ -42,6 +42,13 @@ fn Original.name(self) -> Text {
   }
 }
 
+fn Original.is_still_there(self) -> Bool {
+  match self {
+    :glass(glass) => state.mine.glasses.has(glass)
+    :partner(partner) => state.mine.partners.has(partner)
+  }
+}
+
 data Opening { kind: Kind, entry: Entry, original: Original? = none }
 
 var opened: Opening? = none
@@ -84,9 +91,13 @@ view Form(opening: Opening) {
   live problems = if @has_tried { problems_in(@entry, opening.kind, @original?.name()) } else { [] }
 
   fn save() {
-    (@has_tried, @refusal) = (true, "")
-    if @problems.first() is some(first) { return Window.focus("entry-{first.field.name}") }
     if state.is_dragging { return }
+    (@has_tried, @refusal) = (true, "")
+
+    // If another tab has changed the material, that's the news, whatever else is wrong.
+    state.catch_up()
+    if @original is some(edited) and not edited.is_still_there() { return explain(:gone) }
+    if @problems.first() is some(first) { return Window.focus("entry-{first.field.name}") }
     store() catch why { return explain(why) }
     @opened = none
   }
@@ -110,8 +121,9 @@ view Form(opening: Opening) {
       :name_taken => Window.focus("entry-name")
       :too_many => @refusal = opening.kind.no_room()
       :gone => {
-        @refusal = "Another tab has renamed or removed it. Save again to add it as a new one."
-        @original = none
+        @refusal =
+          "Another tab has changed, renamed or removed it. Save again to add it as a new one."
+        (@original, @has_tried) = (none, false)
       }
     }
   }

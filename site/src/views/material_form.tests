@@ -310,8 +310,7 @@ test "what I typed isn't lost if another tab removes the glass that I'm editing"
   tab.type(Field.stiffness.label, "80")
   other.click("Remove Melt 7")
   tab.click("Save")
-  expect problems(tab)
-    == ["Another tab has renamed or removed it. Save again to add it as a new one."]
+  expect problems(tab) == [changed_elsewhere]
   expect counts(other) == "11 28 9"
   save_glass(tab)
   expect row_of(other, "Melt 7").ends_with("2.45 80")
@@ -373,4 +372,26 @@ test "a reading that another tab adds to a partner stops a save, and other chang
   expect reading_counts(other) == ["Melt 7 7", "Base 3"]
   other.click("Edit Base")
   expect other.value("Readings") == "-60, 0\n200, 800\n500, 2000\n"
+}
+
+test "any change to a glass stops its form's save, even one that this tab hasn't heard of" {
+  set_time_limit(2m)
+  original = melt("Melt 7")
+  tab = open_tab("/")
+  is_heard = each(true, false)
+  for changed in [
+    melt("MELT 7"),
+    MyGlass { ..original, density: 2.46 },
+    MyGlass { ..original, stiffness: 75 },
+    MyGlass { ..original, softens_at: 972 },
+    MyGlass { ..original, curve: curve_of([(0, 0.0), (400, 0.0)]) },
+  ] {
+    load(tab, Choices { my_glasses: [original] })
+    tab.click("Edit Melt 7")
+    theirs = json.encode(reading.workspace_of(Choices { my_glasses: [changed] }).mine)
+    tab.store(:local, "materials", theirs, is_heard: is_heard)
+    tab.click("Save")
+    expect problems(tab) == [changed_elsewhere] and tab.stored(:local, "materials") == theirs
+    tab.click("Cancel")
+  }
 }

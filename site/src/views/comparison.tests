@@ -62,3 +62,19 @@ test "a finalist has one color, on its card, its curves and its dot" {
   expect tab.attribute(css(`.ring[data-color="1"]`), "cy")
     == tab.attribute(css(`.dot[data-tip^="Birch 35"]`), "cy")
 }
+
+test "a finalist that softens keeps its verdict while a chart is read" {
+  tab = open_tab("/")
+  pin(tab, "Aster 33")
+  open_list(tab, "Failed")
+  pin(tab, "Vesper 36")
+  tab.press_in("Mismatch against temperature", "right")
+  expect cards(tab) == ["Aster 33 −4.0 ppm at −40 °C", "Vesper 36 Failed, softens"]
+  expect tab.count(css(`.trace.dashed[data-name="Vesper 36"]`)) == 2
+  expect tab.has_text(css(".line-notes"), "Vesper 36: Softens at")
+
+  enter(tab, "Temperature of step 1", "450")
+  expect cards(tab)[1].starts_with("Vesper 36 Passed")
+  tab.press_in("Mismatch against temperature", "right")
+  expect cards(tab)[1] == "Vesper 36 118.0 ppm at −40 °C"
+}

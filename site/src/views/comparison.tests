@@ -1,5 +1,9 @@
 import test_tabs { css, open_tab }
-import ./reading { cards, enter, open_list, pin }
+import ../materials { MyGlass }
+import ../model { Choices, Row }
+import ../rules/curve { curve_of }
+import ../workspace { melt }
+import ./reading { cards, enter, load, open_list, pin }
 
 with test_tabs
 
@@ -77,4 +81,45 @@ test "a finalist that softens keeps its verdict while a chart is read" {
   expect cards(tab)[1].starts_with("Vesper 36 Passed")
   tab.press_in("Mismatch against temperature", "right")
   expect cards(tab)[1] == "Vesper 36 118.0 ppm at −40 °C"
+}
+
+// What a card says while a chart is read at this temperature.
+fn card_at(row: Row, choices: Choices, celsius: Int) -> Text {
+  name = row.glass.name
+  if choices.steps.any(step => step >= row.glass.softens_at) { return "{name} Failed, softens" }
+  place = "at {model.signed(celsius)} °C"
+  tenths = model.mismatch_at(row.glass, choices, celsius) else return "{name} No data {place}"
+  "{name} {if tenths < 0 { "−" } else { "" }}{model.Peak { tenths, celsius }.size()} ppm {place}"
+}
+
+type Reader = pointer | finger | keys
+
+// The finalists have passed, have failed by a mismatch, are untested, soften, and soften with too
+// few readings.
+test "however any chart is read, every finalist has the model's figure unless it softens" {
+  set_time_limit(2m)
+  (axis, chart) = each(
+    ("By temperature", "#expansion"),
+    ("By temperature", "#mismatch"),
+    ("Step by step", "#history"),
+  )
+  soft = MyGlass { ..melt("Soft"), softens_at: 520, curve: curve_of([(0, 0.0), (90, 300.0)]) }
+  choices = Choices { my_glasses: [soft] }
+  pinned: List<Text> = ["Aster 33", "Kelp 50", "Egret 36", "Vesper 36", "Soft"]
+  rows = model.ranking(choices).filter(row => pinned.has(row.glass.name))
+  tab = open_tab("/")
+  load(tab, choices, pinned: pinned)
+  tab.click(axis)
+  for reader in Reader.all {
+    match reader {
+      :pointer => tab.point_at(css(chart), 150.0, 50.0)
+      :finger => tab.finger_down(css(chart), 250.0, 50.0)
+      :keys => tab.press_in(css(chart), "right")
+    }
+
+    celsius = cards(tab)[0].cut_text(" at ").1?.replace("−", "-").replace(" °C", "").to_int()
+      else panic("the first card has a reading")
+    expect cards(tab).sorted() == rows.map(row => card_at(row, choices, celsius)).sorted()
+    if reader == :finger { tab.finger_up() } else { tab.hover(css("h1")) }
+  }
 }

@@ -52,7 +52,8 @@ Chromium.
   figure first and those with none last, with ties in the catalog's order. A figure that's over the
   allowance is a fault, but the glass stays untested. If it's "squeezed", and is stretched at a
   measured temperature, its row and its sheet add "also stretched at least". The CSV file doesn't.
-- **A glass that softens has no figure for its mismatch,** of any kind.
+- **A glass that softens has no figure for its mismatch,** of any kind. As a finalist it has its
+  dashed lines and its note, but its card keeps "Failed, softens" while a chart is read.
 - **A material's mean expansion** is its curve's value at 300 °C, less its value at 20 °C, over 280.
   It's in ppm/°C with two decimals, with halves going toward the greater number, and zero has no sign.
   It comes from that curve alone, whatever the study or the verdict. It's on a glass's sheet, under

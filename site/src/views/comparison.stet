@@ -74,7 +74,8 @@ pub view Comparison() {
   </section>
 }
 
-// While a chart is being read, the card has the mismatch there in place of the verdict.
+// While a chart is being read, the card has the mismatch there in place of the verdict. A glass
+// that softens has no mismatch to read.
 view Card(finalist: Finalist, pointed: Int?) {
   name = finalist.finding.glass.name
 
@@ -82,7 +83,7 @@ view Card(finalist: Finalist, pointed: Int?) {
     <div class="two-lines">
       <strong>{name}</strong>
       <small>
-        if pointed is some(celsius) {
+        if pointed is some(celsius) and finalist.finding.verdict is not :softens {
           mismatch = overlay.pair_for(finalist, state.demands).mismatch_at(celsius)
           "{mismatch.map(words.ppm) else "No data"} at {words.degrees(celsius)}"
         } else {

@@ -1,6 +1,6 @@
 import test_tabs { BrowserTab, css, open_tab }
 import ../model { Choices }
-import ./reading { counts, load, number_in, points_of, ruler }
+import ./reading { counts, enter, load, number_in, open_list, points_of, row_of, ruler }
 
 with test_tabs
 
@@ -32,6 +32,31 @@ test "dragging a step changes its temperature, in round numbers and within the s
   expect temperatures_along(tab, ".bonded") == "380 20 260 900" and counts(tab) == "0 48 0"
   tab.click("Undo")
   expect tab.value("Temperature of step 5") == "-40"
+}
+
+// Presses the last step's dot, moves so far from there each time, and lets go.
+fn drag_last_dot(tab: BrowserTab, moves: [(F64, F64)]) {
+  (x, y) = points_of(tab, "#profile .bonded")[3]
+  tab.point_at(css("#profile"), x, y)
+  tab.pointer_down()
+  for (right, down) in moves { tab.point_at(css("#profile"), x + right, y + down) }
+  tab.pointer_up()
+}
+
+test "a sideways slip leaves a step's temperature alone, and a drag that comes back rounds it" {
+  tab = open_tab("/")
+  field = "Temperature of step 5"
+  enter(tab, field, "-44")
+  drag_last_dot(tab, [(-30.0, -2.0)])
+  expect tab.value(field) == "-44" and counts(tab) == "10 27 11"
+  open_list(tab, "Untested")
+  expect row_of(tab, "Iris 36").starts_with("Iris 36")
+  tab.click("Undo")
+  expect tab.value(field) == "-40"
+
+  enter(tab, field, "-44")
+  drag_last_dot(tab, [(0.0, -20.0), (0.0, 0.0)])
+  expect tab.value(field) == "-40" and counts(tab) == "11 28 9"
 }
 
 test "at 900 °C the word “bond” is whole, and clear of the heading" {

@@ -206,8 +206,7 @@ pub fn Materials.save_partner(edit self, partner: MyPartner, replacing: MyPartne
 
   if @is_partner_name_taken(partner.name, replacing?.name) { fail Refusal.name_taken }
   if replacing is some(edited) {
-    @partners[@partners.find(edited) else fail Refusal.gone] =
-      partner
+    @partners[@partners.find(edited) else fail Refusal.gone] = partner
   } else {
     if @partners.size == max_partners { fail Refusal.too_many }
     @partners.push(partner)

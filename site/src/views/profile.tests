@@ -1,3 +1,4 @@
+import random
 import test_tabs { BrowserTab, css, open_tab }
 import ../model { Choices }
 import ./reading { counts, enter, load, number_in, open_list, points_of, row_of, ruler }
@@ -57,6 +58,46 @@ test "a sideways slip leaves a step's temperature alone, and a drag that comes b
   enter(tab, field, "-44")
   drag_last_dot(tab, [(0.0, -20.0), (0.0, 0.0)])
   expect tab.value(field) == "-40" and counts(tab) == "11 28 9"
+}
+
+// Each path wanders sideways within 4 pixels of the press's height, strays once to one side of the
+// limit or the other, and comes back.
+test "on any path, a step stays as it was until the pointer has been 5 pixels up or down" {
+  set_time_limit(3m)
+  by_finger = each(false, true)
+  var rng = random.new(if by_finger { 1 } else { 2 })
+  tab = open_tab("/")
+  (chart, degrees) = (css("#profile"), ruler(tab, "#profile", "y"))
+  for stray in [4, 5, -4, -5, 0, -9] {
+    celsius = rng.below(60) * 10 + 1 + rng.below(9)
+    load(tab, Choices { steps: [520, 380, celsius, 260, -40] })
+    dot = points_of(tab, "#profile .bonded")[1]
+    (x, y) = (dot.0.round(), dot.1.round())
+    if by_finger {
+      tab.finger_down(chart, x, y)
+    } else {
+      tab.point_at(chart, x, y)
+      tab.pointer_down()
+    }
+
+    var is_moving = false
+    for down in [rng.below(9) - 4, rng.below(9) - 4, stray, rng.below(9) - 4, 0] {
+      to = (x + F64((20 + rng.below(80)) * (rng.below(2) * 2 - 1)), y + F64(down))
+      if by_finger { tab.finger_move(chart, to.0, to.1) } else { tab.point_at(chart, to.0, to.1) }
+      is_moving = is_moving or down.abs() >= 5
+      shown = reading.choices_on(tab).steps[2]
+      if is_moving {
+        // It's rounded to a whole degree, and then to the nearest ten.
+        aim = F64(celsius) + F64(down) * degrees.value_per_pixel
+        expect shown % 10 == 0 and (F64(shown) - aim).abs() <= 5.5
+      } else {
+        expect shown == celsius
+      }
+    }
+
+    if by_finger { tab.finger_up() } else { tab.pointer_up() }
+    expect tab.is_enabled("Undo") == is_moving
+  }
 }
 
 test "at 900 °C the word “bond” is whole, and clear of the heading" {

@@ -91,6 +91,7 @@ test "whatever is pressed during a drag, none of the drag is saved until it's le
 table Hold      | needs_focus: Bool {
   limit         | false
   dot           | false
+  slipped_dot   | false
   row_by_mouse  | false
   row_by_finger | false
   row_by_keys   | true
@@ -103,6 +104,10 @@ fn take_hold(tab: BrowserTab, hold: Hold) {
       chart = if hold == :limit { "#map" } else { "#profile" }
       (x, y) = grab(tab, chart)
       tab.point_at(css(chart), x, y * 0.7)
+    }
+    :slipped_dot => {
+      (x, y) = grab(tab, "#profile")
+      tab.point_at(css("#profile"), x - 30.0, y)
     }
     :row_by_mouse | :row_by_keys => lift_first_step(tab, hold == :row_by_keys)
     :row_by_finger => {

@@ -60,6 +60,9 @@ Chromium.
   the choice of partner, in the CSV file and in the form, where it goes by the readings that are
   counted. A curve that doesn't cover 20 to 300 °C has none, and the page says why. It can still be
   saved.
+- **Dragging a step's dot** leaves its temperature exactly as it was until the pointer has been 5
+  pixels or more above or below where you pressed, however far it goes sideways. From then on the
+  drag goes in tens of degrees, even if it comes back.
 - **The CSV file** has each glass's whole reason, and then the direction of its worst mismatch
   (blank at zero), its greatest stretch and squeeze (0.0 if there's none) and its "at least" figure.
   An untested glass fills only the last of those. Its mean expansion ends the row, and the partner's

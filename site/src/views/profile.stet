@@ -11,6 +11,9 @@ import ./study_drag { Pull }
 // A pixel is several degrees, so a drag goes in round steps.
 const snap_degrees = 10
 
+// Until the pointer has been this far up or down, it has only slipped, and nothing is rounded.
+const least_pull_pixels = 5.0
+
 // The word "bond" has to fit above a step at the top of the scale.
 const headroom = 22.0
 
@@ -26,6 +29,11 @@ pub view Profile(process: Process) {
   live drag = study_drag.drag<Step>("#profile", on.pull: preview(value))
 
   fn preview(pull: Pull<Step>) {
+    // A slip changes nothing, but it's still a drag, which keeps other changes out.
+    if pull.farthest_y < least_pull_pixels {
+      return state.preview(_ => {})
+    }
+
     exact = @plot.y.shifted(pull.held.celsius, pull.to.y - pull.from.y)
     snapped = (exact + snap_degrees / 2).floor_div(snap_degrees) * snap_degrees
     state.preview(

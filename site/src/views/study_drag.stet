@@ -6,7 +6,8 @@ import ../charts/plot { Point }
 import ../state
 
 // What's held, and where it was pressed and the pointer is now, in the chart's own pixels.
-pub data Pull<T> { held: T, from: Point, to: Point }
+// `farthest_y` is the most that the pointer has yet been above or below the press.
+pub data Pull<T> { held: T, from: Point, to: Point, farthest_y: F64 = 0.0 }
 
 var height_at_lift = 0.0
 
@@ -18,6 +19,7 @@ pub live least_page_height = if state.is_previewing { @height_at_lift } else { 0
 // `chart` is the selector of the chart's <svg>.
 pub helper drag<T: Owned + Copy>(chart: Str, on.pull: Pull<T>) {
   var lifted: (T, Point)? = none
+  var farthest_y = 0.0
 
   live press = dragging.drag<(T, Point)>(
     on.lift: lift(value),
@@ -39,14 +41,16 @@ pub helper drag<T: Owned + Copy>(chart: Str, on.pull: Pull<T>) {
   }
 
   fn lift(pressed: (T, Point)) {
-    @lifted = pressed
+    (@lifted, @farthest_y) = (pressed, 0.0)
     @height_at_lift = page.rect(".page")?.height else panic("the page is drawn")
     follow()
   }
 
   fn follow() {
     (held, from) = @lifted else return
-    on.pull(Pull { held, from, to: point_in(chart, @press.pointer.x, @press.pointer.y) })
+    to = point_in(chart, @press.pointer.x, @press.pointer.y)
+    @farthest_y = max(@farthest_y, (to.y - from.y).abs())
+    on.pull(Pull { held, from, to, farthest_y: @farthest_y })
   }
 
   task give_up_at_escape {

@@ -395,3 +395,25 @@ test "any change to a glass stops its form's save, even one that this tab hasn't
     tab.click("Cancel")
   }
 }
+
+test "a name that differs only in its spaces is taken, unless it's the material's own" {
+  set_time_limit(2m)
+  tab = open_tab("/")
+  fill_in_glass(tab)
+  for name in ["Aster  33", "aster\u{a0}33"] {
+    tab.type("Name", name)
+    tab.click("Save")
+    expect problems(tab) == ["Another glass has that name."]
+  }
+
+  tab.type("Name", "Aster33")
+  save_glass(tab)
+  add_partner(tab, "Cold steel")
+  add_partner(tab, "cold  steel")
+  expect problems(tab) == ["Another partner has that name."]
+  tab.click("Cancel")
+  tab.click("Edit Cold steel")
+  tab.type("Name", "cold  steel")
+  tab.click("Save")
+  expect reading_counts(tab) == ["Aster33 7", "cold steel 2"]
+}

@@ -3,7 +3,7 @@ import test_tabs { BrowserTab, css, open_tab }
 import ../materials
 import ../model { Choices }
 import ../workspace { melt }
-import ./material_form { add_partner, fill_in_glass, save_glass }
+import ./material_form { add_partner, fill_in_glass, problems, save_glass }
 import ./reading { counts, enter, load, open_example, pin, workspace_of }
 
 with test_tabs
@@ -126,4 +126,34 @@ test "a sheet that closed as another tab removed its glass doesn't come back wit
   other.click("Remove Melt 7")
   other.click("Undo")
   expect listed(tab) == ["Melt 7"] and tab.count(css(".glass-sheet")) == 0
+}
+
+// These are the texts that the page saved while two spaces still made a new name.
+test "a glass that's saved under a twin name opens, and needs a free name only for an edit" {
+  set_time_limit(2m)
+  tab = open_tab("/")
+  saved = `{"glasses":[{"name":"Aster  33","density":2.45,"stiffness":74,"softens_at":971,"curve":{"readings":[{"celsius":-50,"ppm":-170.0},{"celsius":25,"ppm":0.0},{"celsius":100,"ppm":225.0},{"celsius":175,"ppm":480.5},{"celsius":250,"ppm":755.0},{"celsius":325,"ppm":1040.0},{"celsius":400,"ppm":1340.0}]}}],"partners":[]}`
+  tab.store(:local, "materials", saved)
+  tab.store(
+    :local,
+    "study",
+    `{"stet_version":2,"partner":{"catalog":"silicon"},"process":{"steps":[{"id":0,"name":"Anneal","celsius":520},{"id":1,"name":"Anodic bond","celsius":380},{"id":2,"name":"Cool","celsius":20},{"id":3,"name":"Reflow","celsius":260},{"id":4,"name":"Cold test","celsius":-40}],"bond":1},"tolerance":200,"limits":{"min_density":2.00,"max_density":4.20,"min_stiffness":40,"max_stiffness":110},"pins":{"all":[{"name":"Aster  33","color":0}]}}`,
+  )
+  tab.reload()
+  expect counts(tab) == "12 28 9" and reading.cards(tab) == ["Aster 33 Passed, 21.0 ppm"]
+  expect tab.count(css(".my-materials .caution")) == 0
+
+  fill_in_glass(tab)
+  save_glass(tab)
+  add_partner(tab, "Flat")
+  expect listed(tab) == ["Aster 33", "Melt 7", "Flat"]
+  for name in ["Melt 7", "Flat"] { tab.click("Remove {name}") }
+  expect tab.stored(:local, "materials") == saved
+
+  tab.click(css(".my-glasses [data-tip=Edit]"))
+  tab.click("Save")
+  expect problems(tab) == ["Another glass has that name."]
+  tab.type("Name", "Melt 8")
+  save_glass(tab)
+  expect by_color(tab) == "Melt 8||||"
 }

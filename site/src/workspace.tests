@@ -105,3 +105,74 @@ test "a partner can share a name with a glass, but not with a partner, and there
 test "a study whose partner is gone keeps the rest" {
   expect choosing("Lost").study == Study { ..Example.window.study(), partner: :catalog(:silicon) }
 }
+
+// All of Unicode's white space.
+const spaces: List<Char> = [
+  ' ', '\u{a0}', '\t', '\n', '\u{b}', '\u{c}', '\r', '\u{85}', '\u{1680}', '\u{2000}', '\u{2001}',
+  '\u{2002}', '\u{2003}', '\u{2004}', '\u{2005}', '\u{2006}', '\u{2007}', '\u{2008}', '\u{2009}',
+  '\u{200a}', '\u{2028}', '\u{2029}', '\u{202f}', '\u{205f}', '\u{3000}',
+]
+
+type Space = Int where 0 <= it < 25
+type Gap = List<Space> where it.size <= 3
+
+// A way to write a name of two words.
+data Spelling { gap: Gap, is_in_capitals: Bool }
+
+fn Spelling.of_words(self, first: Str, second: Str) -> Text {
+  name = "{first}{@gap.map(space => "{spaces[space]}").join("")}{second}"
+  if @is_in_capitals { name.upper_ascii() } else { name }
+}
+
+test "a name is taken just when another has the same words, however they're spaced" (
+  theirs: Spelling,
+  ours: Spelling,
+  is_an_edit: Bool,
+) {
+  var mine = choosing("A").mine
+  mine.save_glass(melt(theirs.of_words("Cold", "one")), none)
+  mine.save_partner(film(theirs.of_words("Cold", "one")), none)
+  (is_parted, is_twin) = (not ours.gap.is_empty(), ours.gap.is_empty() == theirs.gap.is_empty())
+
+  for (name, is_taken) in [
+    (ours.of_words("Aster", "33"), is_parted),
+    (ours.of_words("Cold", "one"), is_twin),
+  ] {
+    var tried = copy mine
+    replacing = if is_an_edit { some(melt("A")) } else { none }
+    if is_taken {
+      expect tried.save_glass(melt(name), replacing) fails Refusal.name_taken
+    } else {
+      expect tried.save_glass(melt(name), replacing) succeeds
+    }
+  }
+
+  for (name, is_taken) in [
+    (ours.of_words("Stainless", "steel"), is_parted),
+    (ours.of_words("Cold", "one"), is_twin),
+  ] {
+    var tried = copy mine
+    replacing = if is_an_edit { some(film("A")) } else { none }
+    if is_taken {
+      expect tried.save_partner(film(name), replacing) fails Refusal.name_taken
+    } else {
+      expect tried.save_partner(film(name), replacing) succeeds
+    }
+  }
+}
+
+test "every kind of white space is a space in a name, and no other look-alike is the same" {
+  mine = Materials()
+  for space in spaces { expect mine.is_glass_name_taken("Aster{space}33", none) }
+  for name in ["\u{410}ster 33", "Aster \u{200b}33", "Aster\u{feff}33", "Aster \u{ff13}3"] {
+    expect not mine.is_glass_name_taken(name, none)
+  }
+}
+
+test "my materials that were saved as each other's twins still open" {
+  var mine = choosing("A").mine
+  mine.save_glass(melt("C d"), melt("A"))
+  mine.save_partner(film("C d"), film("A"))
+  twins = json.encode(mine).replace(`"B"`, `"c  D"`)
+  expect json.try_decode<Materials>(twins).map(it => json.encode(it)) == twins
+}

@@ -73,8 +73,13 @@ Chromium.
 
 - You can add, edit and remove up to 20 glasses and 10 partners, and copy any material. The
   catalog's own never change. Each of these changes is one step to undo.
-- A name has 1 to 30 characters, without its outer spaces. No two glasses share one, whatever the
-  capitals, and nor do two partners. That includes the catalog's.
+- A name has 1 to 30 characters, without its outer spaces. A glass can't take another glass's name,
+  whatever the capitals, and nor can a partner take another partner's. That includes the catalog's.
+  When names are compared, any run of white space counts as one plain space. Other characters that
+  look alike, such as a Latin and a Cyrillic A, still count as different.
+- A material that an earlier page saved under a name that differs from another's only in its white
+  space stays as it is. It needs a free name only when you save an edit to it. If both are yours,
+  that goes for whichever you edit first.
 - A glass has a density of 2.00 to 4.20 g/cm³, a whole stiffness of 40 to 110 GPa and a whole
   softening point of 0 to 2000 °C. Its family is "My glass", and it has no composition.
 - There are two or more readings, in any order. A line has two numbers, with a tab, a comma, a
@@ -205,8 +210,8 @@ tab. "Measured" means within a curve's measured range, however far apart its rea
 **My materials** (materials, workspace, rules/pasted)
 
 - None of your glasses has the name of another glass, whether yours or the catalog's, and the same
-  goes for partners. That capitals make no difference, and that an unused name is accepted, are only
-  tested.
+  goes for partners. That capitals make no difference, that a name being saved can't differ from
+  another by its spacing alone, and that an unused name is accepted, are only tested.
 - If its name is accepted, a new material is added just when there's room, and goes last. Likewise
   an edit is saved just when the material that it began from is still there, with the same name,
   figures and readings, and it takes that one's place. That the form hands over the material that it

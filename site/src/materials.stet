@@ -51,6 +51,19 @@ fn is_same_name(a: Str, b: Str) -> Bool {
   a == b or unicode.name_key(a) == unicode.name_key(b)
 }
 
+// A name that's being saved has to pass this stricter test, in which any run of white space is one
+// space. Those that an earlier page saved may not, so it can't be a rule of the type.
+fn reads_alike(a: Str, b: Str) -> Bool {
+  claim if is_same_name(a, b) { result }
+
+  is_same_name(a, b) or is_same_name(with_single_spaces(a), with_single_spaces(b))
+}
+
+// `unicode.words` would also split at a byte order mark, which isn't white space.
+fn with_single_spaces(name: Str) -> Text {
+  unicode.split_where(name, c => c.is_space()).filter(word => not word.is_empty()).join(" ")
+}
+
 // They're in the order that they were added.
 pub type Materials {
   pub readonly glasses: List<MyGlass> = [],
@@ -111,10 +124,10 @@ pub fn Materials.has_glass(self, name: Str) -> Bool {
   glasses.names.has(name) or @is_my_glass(name)
 }
 
-// A glass that's being edited can keep its own name, in any capitals.
+// A glass that's being edited can keep its own name, in any capitals or spacing.
 pub fn Materials.is_glass_name_taken(self, name: Str, replacing: Text?) -> Bool {
-  glasses.names.any(other => is_same_name(other, name))
-    or @glasses.any(other => other.name != replacing and is_same_name(other.name, name))
+  glasses.names.any(other => reads_alike(other, name))
+    or @glasses.any(other => other.name != replacing and reads_alike(other.name, name))
 }
 
 pub spec fn Materials.can_take_glass(self, name: Str, replacing: MyGlass?) -> Bool {
@@ -180,8 +193,8 @@ pub fn Materials.curve_of(self, choice: PartnerChoice) -> Curve {
 }
 
 pub fn Materials.is_partner_name_taken(self, name: Str, replacing: Text?) -> Bool {
-  Partner.all.any(other => is_same_name(other.label, name))
-    or @partners.any(other => other.name != replacing and is_same_name(other.name, name))
+  Partner.all.any(other => reads_alike(other.label, name))
+    or @partners.any(other => other.name != replacing and reads_alike(other.name, name))
 }
 
 pub spec fn Materials.can_take_partner(self, name: Str, replacing: MyPartner?) -> Bool {

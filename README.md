@@ -112,7 +112,10 @@ The brief leaves some things open, and this is how they were decided:
 - A process has up to 12 steps, in whole degrees from −100 to 900 °C. How long a step lasts plays no
   part.
 - A finalist that's missing from a chart says why, and names each material that wasn't measured at
-  the bond. A line of one point counts as missing. Only a line that's drawn has a key.
+  the bond. A line of one point counts as missing. Only a line that's drawn has a key. One case
+  isn't explained yet: curves that share only the bonding temperature (see REVIEWS.md).
+- A step that's lifted by the keys or a tap is put back by a press outside the list. If that press is
+  on Undo or Redo, it does nothing more. What another tab saves during a drag is kept.
 - The labels of "Step by step" never touch. Names are left out first, and then temperatures between
   the first and the last. The word "bond" stays clear of the heading above its chart.
 - A row's deciding fault is in bold. If its reason is over 100 letters, the other faults give way to
@@ -218,7 +221,7 @@ tab. "Measured" means within a curve's measured range, however far apart its rea
   opened with, and sees what other tabs have saved, are only tested.
 - A refusal changes nothing, and saving or removing a material changes no other.
 - The check on saved materials accepts any that the page can hold, and leaves them as they were.
-  Writing and reading their text is only tested.
+  Writing and reading their text, and that an earlier page's still open, are only tested.
 - Every pin and the chosen partner name a material that exists. A renamed glass keeps its pin and its
   color, a removed glass loses its pin, and the other pins stay as they were. A renamed partner stays
   chosen, a new one isn't chosen, and just the chosen one can't be removed.

@@ -190,3 +190,14 @@ test "a mean expansion is a bare number with a plain hyphen, or blank if there's
   expect rows.first_where(row => row[0] == "Melt 7").map(row => row[12]) == cell
   expect rows[51] == ["Partner", "Foil"] and rows[52] == [partners_mean, cell]
 }
+
+test "the file has the partner's short name, and a step with no name is unnamed" with test_tabs {
+  tab = open_tab("/")
+  tab.type("Partner material", "Stainless steel")
+  tab.click("Add a step")
+  tab.click("Download CSV")
+  [file] = tab.downloads() else panic("there's one download")
+  rows = csv.rows(file.text(), ',')
+  expect file.name == "glasses-for-steel.csv" and rows[51] == [partners_mean, "10.60"]
+  expect rows.last_where(row => row[0] == "Step") == ["Step", "Unnamed step at 20 °C"]
+}

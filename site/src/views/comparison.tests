@@ -123,3 +123,21 @@ test "however any chart is read, every finalist has the model's figure unless it
     if reader == :finger { tab.finger_up() } else { tab.hover(css("h1")) }
   }
 }
+
+test "untested finalists come last in the catalog's order, and not in their own list's" {
+  tab = open_tab("/")
+  for (list, name) in [
+    ("Passed", "Iris 36"),
+    ("Failed", "Vesper 36"),
+    ("Untested", "Juniper 49"),
+    ("Untested", "Egret 36"),
+    ("Untested", "Gannet 100"),
+  ] {
+    open_list(tab, list)
+    pin(tab, name)
+  }
+
+  expect tab.texts(css(".finalists strong"))
+    == ["Iris 36", "Egret 36", "Juniper 49", "Vesper 36", "Gannet 100"]
+  expect reading.names(tab)[1..5] == ["Juniper 49", "Umber 52", "Gannet 100", "Egret 36"]
+}

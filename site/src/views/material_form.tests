@@ -417,3 +417,53 @@ test "a name that differs only in its spaces is taken, unless it's the material'
   tab.click("Save")
   expect reading_counts(tab) == ["Aster33 7", "cold steel 2"]
 }
+
+test "a whole number may end in .0 in the form, but not in a field of the study" {
+  set_time_limit(2m)
+  tab = open_tab("/")
+  fill_in_glass(tab, readings: melt_readings.replace("25, 0 /", "25.0, 0 /"))
+  tab.type(Field.stiffness.label, "74.0")
+  tab.type(Field.softening.label, "971.0")
+  save_glass(tab)
+  expect row_of(tab, "Melt 7") == "1 Melt 7 My glass 21.0 ppm stretched at 25 °C 2.45 74"
+  expect counts(tab) == "12 28 9"
+
+  enter(tab, "Temperature of step 5", "20.0")
+  expect tab.is_visible("A temperature has to be a whole number from −100 to 900\u{a0}°C.")
+  enter(tab, "Mismatch allowed", "150.0")
+  expect tab.is_visible("Allow a whole number from 1 to 20000\u{a0}ppm, or leave it blank.")
+  expect tab.value("Temperature of step 5") == "-40" and tab.value("Mismatch allowed") == "200"
+}
+
+test "another tab's change is said before anything else that's wrong, and the rest comes next" {
+  set_time_limit(2m)
+  (tab, other) = (open_tab("/"), open_tab("/"))
+  fill_in_glass(tab)
+  save_glass(tab)
+  tab.click("Edit Melt 7")
+  tab.type(Field.density.label, "9")
+  other.click("Edit Melt 7")
+  other.type(Field.stiffness.label, "75")
+  save_glass(other)
+
+  tab.click("Save")
+  expect problems(tab) == [changed_elsewhere] and tab.is_visible(role(:dialog, "Add a glass"))
+  tab.click("Save")
+  expect problems(tab) == [
+    "Another glass has that name.",
+    "The density has to be from 2.00 to 4.20 g/cm³, with two decimals at most.",
+  ]
+  expect row_of(other, "Melt 7").ends_with("2.45 75")
+}
+
+test "a copy of my partner has its readings in order and no name, and isn't chosen" {
+  tab = open_tab("/")
+  add_partner(tab, "Base", readings: "500, 1900.5 / -60, 0")
+  tab.click("Copy Base")
+  expect tab.is_visible(role(:dialog, "Add a partner")) and tab.value("Name") == ""
+  expect tab.value("Readings") == "-60, 0\n500, 1900.5\n"
+  tab.type("Name", "Aster 33")
+  tab.click("Save")
+  expect reading_counts(tab) == ["Base 2", "Aster 33 2"]
+  expect tab.value("Partner material") == "silicon"
+}

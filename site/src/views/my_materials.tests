@@ -157,3 +157,29 @@ test "a glass that's saved under a twin name opens, and needs a free name only f
   save_glass(tab)
   expect by_color(tab) == "Melt 8||||"
 }
+
+test "of two partners that were saved as twins, only the first to be edited needs a free name" {
+  set_time_limit(2m)
+  tab = open_tab("/")
+  curve = `"curve":{"readings":[{"celsius":-60,"ppm":0.0},{"celsius":500,"ppm":1900.0}]}`
+  saved = `{"glasses":[],"partners":[{"name":"Cold steel",CURVE},{"name":"Cold  steel",CURVE}]}`
+  tab.store(:local, "materials", saved.replace("CURVE", curve))
+  tab.reload()
+  expect listed(tab) == ["Cold steel", "Cold steel"]
+  [first, second] = [1, 2].map(nth => css(".my-partners li:nth-child({nth}) [data-tip=Edit]"))
+    else panic("there are two")
+  for button in [first, second] {
+    tab.click(button)
+    tab.click("Save")
+    expect problems(tab) == ["Another partner has that name."]
+    tab.click("Cancel")
+  }
+
+  tab.click(first)
+  tab.type("Name", "Warm steel")
+  tab.click("Save")
+  tab.click(second)
+  expect tab.value("Name") == "Cold  steel"
+  tab.click("Save")
+  expect tab.count(css(".material-form")) == 0 and listed(tab) == ["Warm steel", "Cold steel"]
+}

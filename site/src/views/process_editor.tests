@@ -176,3 +176,28 @@ test "every short process has just the warnings that the model gives it" {
     }
   }
 }
+
+test "a click outside the list puts a lifted step back and counts, and one inside only drops it" {
+  tab = open_tab("/")
+  tab.press_in(first_handle, "space")
+  tab.press("down")
+  tab.click("Add a step")
+  expect temperatures(tab) == "520 380 20 260 -40 20"
+  tab.click("Undo")
+  expect temperatures(tab) == "520 380 20 260 -40" and tab.is_disabled("Undo")
+
+  tab.press_in(first_handle, "space")
+  tab.click("Bond at step 4")
+  expect temperatures(tab) == "380 20 260 520 -40" and counts(tab) == "10 28 10"
+  expect tab.is_checked("Bond at step 1") and tab.value("Name of step 1") == "Anodic bond"
+}
+
+test "a full process that never cools has the warning, and no button until there's room" {
+  tab = open_tab("/")
+  load(tab, Choices { steps: [380] + List.filled(11, 100), bond: 0 })
+  expect counts(tab) == "15 28 5" and tab.count(css(".caution button")) == 0
+  expect warnings(tab).size == 1 and warnings(tab)[0].starts_with("The bonded pair never cools")
+  tab.click("Remove step 12")
+  tab.click("Cool to 20 °C")
+  expect warnings(tab).is_empty() and counts(tab) == "14 29 5"
+}

@@ -42,9 +42,10 @@ pub fn MyGlass.glass(self) -> Glass {
 
 pub data MyPartner { key name: Name, curve: Curve }
 
-// A material is `gone` if another tab has changed, renamed or removed it while it was being edited.
-pub type Refusal = name_taken | too_many | gone
+// An edit is `outdated` if the material that it began from has been changed, renamed or removed.
+pub type Refusal = name_taken | too_many | outdated
 
+// Capitals make no difference here, but spacing does.
 fn is_same_name(a: Str, b: Str) -> Bool {
   claim if a == b { result }
 
@@ -53,7 +54,7 @@ fn is_same_name(a: Str, b: Str) -> Bool {
 
 // A name that's being saved has to pass this stricter test, in which any run of white space is one
 // space. Those that an earlier page saved may not, so it can't be a rule of the type.
-fn reads_alike(a: Str, b: Str) -> Bool {
+fn is_same_name_ignoring_spacing(a: Str, b: Str) -> Bool {
   claim if is_same_name(a, b) { result }
 
   is_same_name(a, b) or is_same_name(with_single_spaces(a), with_single_spaces(b))
@@ -124,34 +125,36 @@ pub fn Materials.has_glass(self, name: Str) -> Bool {
   glasses.names.has(name) or @is_my_glass(name)
 }
 
-// A glass that's being edited can keep its own name, in any capitals or spacing.
-pub fn Materials.is_glass_name_taken(self, name: Str, replacing: Text?) -> Bool {
-  glasses.names.any(other => reads_alike(other, name))
-    or @glasses.any(other => other.name != replacing and reads_alike(other.name, name))
+// A glass that's being edited can keep `own_name`, in any capitals or spacing.
+pub fn Materials.is_glass_name_taken(self, name: Str, own_name: Text?) -> Bool {
+  glasses.names.any(other => is_same_name_ignoring_spacing(other, name))
+    or @glasses.any(
+      other => other.name != own_name and is_same_name_ignoring_spacing(other.name, name)
+    )
 }
 
-pub spec fn Materials.can_take_glass(self, name: Str, replacing: MyGlass?) -> Bool {
-  has_place = if replacing is some(edited) { @glasses.has(edited) } else { @glasses.size < 20 }
-  has_place and not @is_glass_name_taken(name, replacing?.name)
+pub spec fn Materials.can_take_glass(self, name: Str, original: MyGlass?) -> Bool {
+  has_place = if original is some(edited) { @glasses.has(edited) } else { @glasses.size < 20 }
+  has_place and not @is_glass_name_taken(name, original?.name)
 }
 
-// Adds a glass, or puts it in the place of `replacing`, which is the glass that a form opened with.
-pub fn Materials.save_glass(edit self, glass: MyGlass, replacing: MyGlass?) {
-  claim succeeds == old @can_take_glass(glass.name, replacing)
+// Adds a glass, or puts it in the place of `original`, which is the one that a form opened with.
+pub fn Materials.save_glass(edit self, glass: MyGlass, original: MyGlass?) {
+  claim succeeds == old @can_take_glass(glass.name, original)
   claim if fails { identical(self, old self) } else { identical(@partners, old @partners) }
-  claim if succeeds and replacing is none { @glasses == old @glasses + [glass] }
-  claim if succeeds and replacing is some(edited) {
+  claim if succeeds and original is none { @glasses == old @glasses + [glass] }
+  claim if succeeds and original is some(edited) {
     @glasses.size == old @glasses.size and every i, before in old @glasses {
       @glasses[i] == if before == edited { glass } else { before }
     }
   }
 
   // The harm to avoid is that a save wipes out figures or readings that its form never showed.
-  claim every before in old @glasses { before == replacing or @glasses.has(before) }
+  claim every before in old @glasses { before == original or @glasses.has(before) }
 
-  if @is_glass_name_taken(glass.name, replacing?.name) { fail Refusal.name_taken }
-  if replacing is some(edited) {
-    @glasses[@glasses.find(edited) else fail Refusal.gone] = glass
+  if @is_glass_name_taken(glass.name, original?.name) { fail Refusal.name_taken }
+  if original is some(edited) {
+    @glasses[@glasses.find(edited) else fail Refusal.outdated] = glass
   } else {
     if @glasses.size == max_glasses { fail Refusal.too_many }
     @glasses.push(glass)
@@ -192,34 +195,35 @@ pub fn Materials.curve_of(self, choice: PartnerChoice) -> Curve {
   }
 }
 
-pub fn Materials.is_partner_name_taken(self, name: Str, replacing: Text?) -> Bool {
-  Partner.all.any(other => reads_alike(other.label, name))
-    or @partners.any(other => other.name != replacing and reads_alike(other.name, name))
+pub fn Materials.is_partner_name_taken(self, name: Str, own_name: Text?) -> Bool {
+  Partner.all.any(other => is_same_name_ignoring_spacing(other.label, name))
+    or @partners.any(
+      other => other.name != own_name and is_same_name_ignoring_spacing(other.name, name)
+    )
 }
 
-pub spec fn Materials.can_take_partner(self, name: Str, replacing: MyPartner?) -> Bool {
-  has_place = if replacing is some(edited) { @partners.has(edited) } else { @partners.size < 10 }
-  has_place and not @is_partner_name_taken(name, replacing?.name)
+pub spec fn Materials.can_take_partner(self, name: Str, original: MyPartner?) -> Bool {
+  has_place = if original is some(edited) { @partners.has(edited) } else { @partners.size < 10 }
+  has_place and not @is_partner_name_taken(name, original?.name)
 }
 
-// Adds a partner, or puts it in the place of `replacing`, which is the partner that a form opened
-// with.
-pub fn Materials.save_partner(edit self, partner: MyPartner, replacing: MyPartner?) {
-  claim succeeds == old @can_take_partner(partner.name, replacing)
+// Adds a partner, or puts it in the place of `original`, which is the one that a form opened with.
+pub fn Materials.save_partner(edit self, partner: MyPartner, original: MyPartner?) {
+  claim succeeds == old @can_take_partner(partner.name, original)
   claim if fails { identical(self, old self) } else { identical(@glasses, old @glasses) }
-  claim if succeeds and replacing is none { @partners == old @partners + [partner] }
-  claim if succeeds and replacing is some(edited) {
+  claim if succeeds and original is none { @partners == old @partners + [partner] }
+  claim if succeeds and original is some(edited) {
     @partners.size == old @partners.size and every i, before in old @partners {
       @partners[i] == if before == edited { partner } else { before }
     }
   }
 
   // The harm to avoid is that a save wipes out figures or readings that its form never showed.
-  claim every before in old @partners { before == replacing or @partners.has(before) }
+  claim every before in old @partners { before == original or @partners.has(before) }
 
-  if @is_partner_name_taken(partner.name, replacing?.name) { fail Refusal.name_taken }
-  if replacing is some(edited) {
-    @partners[@partners.find(edited) else fail Refusal.gone] = partner
+  if @is_partner_name_taken(partner.name, original?.name) { fail Refusal.name_taken }
+  if original is some(edited) {
+    @partners[@partners.find(edited) else fail Refusal.outdated] = partner
   } else {
     if @partners.size == max_partners { fail Refusal.too_many }
     @partners.push(partner)

@@ -38,22 +38,22 @@ spec fn Workspace.judges_as(self, before: Workspace, changed: Text?) -> Bool {
   }
 }
 
-// Adds a glass, or puts it in the place of `replacing`, whose pin it keeps.
-pub fn Workspace.save_glass(edit self, glass: MyGlass, replacing: MyGlass?) {
-  claim succeeds == old @mine.can_take_glass(glass.name, replacing)
+// Adds a glass, or puts it in the place of `original`, whose pin it keeps.
+pub fn Workspace.save_glass(edit self, glass: MyGlass, original: MyGlass?) {
+  claim succeeds == old @mine.can_take_glass(glass.name, original)
   claim if fails { identical(self, old self) } else { @mine.glasses.has(glass) }
-  claim @judges_as(old self, replacing?.name)
+  claim @judges_as(old self, original?.name)
   claim @study == Study { ..old @study, pins: @study.pins }
   claim if succeeds {
     @study.pins.all.size == old @study.pins.all.size and every i, pin in old @study.pins.all {
       @study.pins.all[i].color == pin.color
         and @study.pins.all[i].name
-          == if pin.name == replacing?.name { glass.name } else { pin.name }
+          == if pin.name == original?.name { glass.name } else { pin.name }
     }
   }
 
-  @mine.save_glass(glass, replacing)
-  if replacing is some(edited) { @study.pins.rename(edited.name, glass.name) }
+  @mine.save_glass(glass, original)
+  if original is some(edited) { @study.pins.rename(edited.name, glass.name) }
 }
 
 // The name of a glass in the catalog changes nothing.
@@ -74,20 +74,20 @@ spec fn Workspace.keeps_the_rest(self, before: Workspace, partner: Text?) -> Boo
     and every other in before.mine.partners { other.name == partner or @mine.partners.has(other) }
 }
 
-// Adds a partner without choosing it, or puts it in the place of `replacing`.
-pub fn Workspace.save_partner(edit self, partner: MyPartner, replacing: MyPartner?) {
-  spec was_chosen = old @study.partner is :mine(name) and name == replacing?.name
+// Adds a partner without choosing it, or puts it in the place of `original`.
+pub fn Workspace.save_partner(edit self, partner: MyPartner, original: MyPartner?) {
+  spec was_chosen = old @study.partner is :mine(name) and name == original?.name
 
-  claim succeeds == old @mine.can_take_partner(partner.name, replacing)
+  claim succeeds == old @mine.can_take_partner(partner.name, original)
   claim if fails { identical(self, old self) } else { @mine.partners.has(partner) }
-  claim @keeps_the_rest(old self, replacing?.name)
+  claim @keeps_the_rest(old self, original?.name)
   claim if succeeds {
     @study
       == if was_chosen { Study { ..old @study, partner: :mine(partner.name) } } else { old @study }
   }
 
-  @mine.save_partner(partner, replacing)
-  if @study.partner is :mine(name) and name == replacing?.name {
+  @mine.save_partner(partner, original)
+  if @study.partner is :mine(name) and name == original?.name {
     @study.partner = :mine(partner.name)
   }
 }

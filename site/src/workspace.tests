@@ -55,7 +55,7 @@ test "a 21st glass is refused, though the 20 can still be edited" {
   for i in 4..=20 { workspace.save_glass(melt("Melt {i}"), none) }
   expect workspace.save_glass(melt("Melt 21"), none) fails Refusal.too_many
   workspace.save_glass(melt("Melt 21"), melt("Melt 20"))
-  expect workspace.save_glass(melt("Melt 22"), melt("Melt 20")) fails Refusal.gone
+  expect workspace.save_glass(melt("Melt 22"), melt("Melt 20")) fails Refusal.outdated
 }
 
 test "a pin that names no glass is freed" {
@@ -139,11 +139,11 @@ test "a name is taken just when another has the same words, however they're spac
     (ours.of_words("Cold", "one"), is_twin),
   ] {
     var tried = copy mine
-    replacing = if is_an_edit { some(melt("A")) } else { none }
+    original = if is_an_edit { some(melt("A")) } else { none }
     if is_taken {
-      expect tried.save_glass(melt(name), replacing) fails Refusal.name_taken
+      expect tried.save_glass(melt(name), original) fails Refusal.name_taken
     } else {
-      expect tried.save_glass(melt(name), replacing) succeeds
+      expect tried.save_glass(melt(name), original) succeeds
     }
   }
 
@@ -152,11 +152,11 @@ test "a name is taken just when another has the same words, however they're spac
     (ours.of_words("Cold", "one"), is_twin),
   ] {
     var tried = copy mine
-    replacing = if is_an_edit { some(film("A")) } else { none }
+    original = if is_an_edit { some(film("A")) } else { none }
     if is_taken {
-      expect tried.save_partner(film(name), replacing) fails Refusal.name_taken
+      expect tried.save_partner(film(name), original) fails Refusal.name_taken
     } else {
-      expect tried.save_partner(film(name), replacing) succeeds
+      expect tried.save_partner(film(name), original) succeeds
     }
   }
 }

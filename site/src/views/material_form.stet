@@ -96,7 +96,7 @@ view Form(opening: Opening) {
 
     // If another tab has changed the material, that's the news, whatever else is wrong.
     state.catch_up()
-    if @original is some(edited) and not edited.is_still_there() { return explain(:gone) }
+    if @original is some(edited) and not edited.is_still_there() { return explain(:outdated) }
     if @problems.first() is some(first) { return Window.focus("entry-{first.field.name}") }
     store() catch why { return explain(why) }
     @opened = none
@@ -120,7 +120,7 @@ view Form(opening: Opening) {
     match why {
       :name_taken => Window.focus("entry-name")
       :too_many => @refusal = opening.kind.no_room()
-      :gone => {
+      :outdated => {
         @refusal =
           "Another tab has changed, renamed or removed it. Save again to add it as a new one."
         (@original, @has_tried) = (none, false)

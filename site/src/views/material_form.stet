@@ -2,79 +2,47 @@
 import widgets/dialog
 import widgets/toasts
 import ../entry { Entry }
-import ../materials { MyGlass, MyPartner, Refusal, max_glasses, max_name_letters, max_partners }
+import ../materials { MyGlass, MyPartner, Refusal, max_name_letters }
 import ../rules/curve { Curve }
 import ../rules/glass { Glass, max_softening_point }
 import ../rules/limits { highest_density, highest_stiffness, lowest_density, lowest_stiffness }
 import ../rules/pasted
 import ../state
+import ../subject { Subject }
 import ../words
 import ./glass_sheet
 import ./mean_expansion { MeanSentence }
 
-pub table Kind | plural: Str | most: Int {
-  glass        | "glasses"   | max_glasses
-  partner      | "partners"  | max_partners
-}
-
-pub fn Kind.count(self) -> Int {
-  if self == :glass { state.mine.glasses.size } else { state.mine.partners.size }
-}
-
-fn Kind.is_taken(self, name: Str, replacing: Text?) -> Bool {
-  match self {
-    :glass => state.mine.is_glass_name_taken(name, replacing)
-    :partner => state.mine.is_partner_name_taken(name, replacing)
-  }
-}
-
-fn Kind.no_room(self) -> Text {
-  "You can have {@most} {@plural} of your own. Remove one first."
-}
-
-// The material that's being edited, as it was when the form opened.
-type Original = glass(MyGlass) | partner(MyPartner)
-
-fn Original.name(self) -> Text {
-  match self {
-    :glass(glass) => glass.name
-    :partner(partner) => partner.name
-  }
-}
-
-fn Original.is_still_there(self) -> Bool {
-  match self {
-    :glass(glass) => state.mine.glasses.has(glass)
-    :partner(partner) => state.mine.partners.has(partner)
-  }
-}
-
-data Opening { kind: Kind, entry: Entry, original: Original? = none }
+data Opening { subject: Subject, entry: Entry }
 
 var opened: Opening? = none
 
-pub fn add(kind: Kind, entry: Entry = Entry {}) {
-  if kind.count() == kind.most { return toasts.show(kind.no_room()) }
+pub fn add(subject: Subject, entry: Entry = Entry {}) {
+  if subject.count_in(state.mine) == subject.most() { return toasts.show(no_room(subject)) }
   glass_sheet.close()
-  @opened = Opening { kind, entry }
+  @opened = Opening { subject, entry }
+}
+
+fn no_room(subject: Subject) -> Text {
+  "You can have {subject.most()} {subject.plural()} of your own. Remove one first."
 }
 
 pub fn copy_glass(glass: Glass) {
-  add(:glass, entry: Entry { ..Entry.of_glass(glass), name: "" })
+  add(:glass(none), entry: Entry { ..Entry.of_glass(glass), name: "" })
 }
 
 pub fn edit_glass(glass: MyGlass) {
   glass_sheet.close()
-  @opened = Opening { kind: :glass, entry: Entry.of_glass(glass.glass()), original: :glass(glass) }
+  @opened = Opening { subject: :glass(glass), entry: Entry.of_glass(glass.glass()) }
 }
 
 pub fn copy_partner(curve: Curve) {
-  add(:partner, entry: Entry { readings: pasted.written(curve) })
+  add(:partner(none), entry: Entry { readings: pasted.written(curve) })
 }
 
 pub fn edit_partner(partner: MyPartner) {
   entry = Entry { name: partner.name, readings: pasted.written(partner.curve) }
-  @opened = Opening { kind: :partner, entry, original: :partner(partner) }
+  @opened = Opening { subject: :partner(partner), entry }
 }
 
 pub view MaterialForm() {
@@ -83,12 +51,12 @@ pub view MaterialForm() {
 
 view Form(opening: Opening) {
   var entry = copy opening.entry
-  var original = copy opening.original
+  var subject = copy opening.subject
   var has_tried = false
   var refusal = ""
 
-  live title = @original.map(it => "Edit {it.name()}") else "Add a {opening.kind.name}"
-  live problems = if @has_tried { problems_in(@entry, opening.kind, @original?.name()) } else { [] }
+  live title = @subject.original_name().map(name => "Edit {name}") else "Add a {@subject.noun()}"
+  live problems = if @has_tried { problems_in(@entry, @subject) } else { [] }
 
   fn save() {
     if state.is_dragging { return }
@@ -96,22 +64,23 @@ view Form(opening: Opening) {
 
     // If another tab has changed the material, that's the news, whatever else is wrong.
     state.catch_up()
-    if @original is some(edited) and not edited.is_still_there() { return explain(:outdated) }
+    if @subject.is_outdated(state.mine) { return explain(:outdated) }
     if @problems.first() is some(first) { return Window.focus("entry-{first.field.name}") }
     store() catch why { return explain(why) }
     @opened = none
   }
 
   fn store() {
-    if opening.kind == :glass {
-      glass = @entry.glass() else panic("the entry has no problems")
-      replacing = if @original is some(:glass(edited)) { some(edited) } else { none }
-      state.change_mine(it => it.save_glass(glass, replacing))
-      glass_sheet.open(glass.name)
-    } else {
-      partner = @entry.partner() else panic("the entry has no problems")
-      replacing = if @original is some(:partner(edited)) { some(edited) } else { none }
-      state.change_mine(it => it.save_partner(partner, replacing))
+    match copy @subject {
+      :glass(original) => {
+        glass = @entry.glass() else panic("the entry has no problems")
+        state.change_mine(it => it.save_glass(glass, original))
+        glass_sheet.open(glass.name)
+      }
+      :partner(original) => {
+        partner = @entry.partner() else panic("the entry has no problems")
+        state.change_mine(it => it.save_partner(partner, original))
+      }
     }
   }
 
@@ -119,11 +88,11 @@ view Form(opening: Opening) {
   fn explain(why: Refusal) {
     match why {
       :name_taken => Window.focus("entry-name")
-      :too_many => @refusal = opening.kind.no_room()
+      :too_many => @refusal = no_room(@subject)
       :outdated => {
         @refusal =
           "Another tab has changed, renamed or removed it. Save again to add it as a new one."
-        (@original, @has_tried) = (none, false)
+        (@subject, @has_tried) = (@subject.as_new(), false)
       }
     }
   }
@@ -138,7 +107,7 @@ view Form(opening: Opening) {
     <form on.submit={save()}>
       <h2>{@title}</h2>
       <TextField field={:name} text={edit @entry.name} problems={@problems} autofocus/>
-      if opening.kind == :glass { <Properties entry={edit @entry} problems={@problems}/> }
+      if @subject is :glass(_) { <Properties entry={edit @entry} problems={@problems}/> }
       <ReadingsField text={edit @entry.readings} problems={@problems}/>
       if not @refusal.is_empty() { <p class="problem" role="alert">{@refusal}</p> }
       <footer>
@@ -178,13 +147,17 @@ table Field | label: Str {
 data Problem { field: Field, text: Text }
 
 // What's wrong with one field, if anything.
-fn Field.check(self, entry: Entry, kind: Kind, replacing: Text?) -> List<Text> {
-  if kind == :partner and self is :density | :stiffness | :softening { return [] }
+fn Field.check(self, entry: Entry, subject: Subject) -> List<Text> {
+  if subject is :partner(_) and self is :density | :stiffness | :softening { return [] }
   match self {
     :name => {
       name =
         entry.read_name() else return ["A name has to have 1 to {max_name_letters} characters."]
-      if kind.is_taken(name, replacing) { ["Another {kind.name} has that name."] } else { [] }
+      if subject.is_name_taken(name, state.mine) {
+        ["Another {subject.noun()} has that name."]
+      } else {
+        []
+      }
     }
     :density if entry.read_density() is none => [
       "The density has to be from {lowest_density} to {words.density(highest_density)}, with two decimals at most.",
@@ -200,9 +173,8 @@ fn Field.check(self, entry: Entry, kind: Kind, replacing: Text?) -> List<Text> {
   }
 }
 
-fn problems_in(entry: Entry, kind: Kind, replacing: Text?) -> List<Problem> {
-  Field.all.flat_map(field => field.check(entry, kind, replacing)
-    .map(text => Problem { field, text }))
+fn problems_in(entry: Entry, subject: Subject) -> List<Problem> {
+  Field.all.flat_map(field => field.check(entry, subject).map(text => Problem { field, text }))
 }
 
 view TextField(field: Field, edit text: Text, problems: [Problem], ...input) {

@@ -5,8 +5,9 @@ import widgets/toasts
 import ../catalog/partners { Partner }
 import ../rules/curve { Curve }
 import ../state
+import ../subject { Subject }
 import ../words
-import ./material_form { Kind }
+import ./material_form
 
 pub view MyMaterials() {
   <section class="panel my-materials" aria-labelledby="materials-title">
@@ -24,7 +25,7 @@ pub view MyMaterials() {
 
 view MyGlasses() {
   <div class="my-glasses">
-    <Heading kind={:glass} title="Glasses"/>
+    <Heading subject={:glass(none)} title="Glasses"/>
     <ul tabindex="-1">
       for mine in state.mine.glasses {
         <Material
@@ -42,7 +43,7 @@ view MyGlasses() {
 
 view MyPartners() {
   <div class="my-partners">
-    <Heading kind={:partner} title="Partners">
+    <Heading subject={:partner(none)} title="Partners">
       <menus.Menu class="small">
         view label() { "Copy a partner" <Icon name={icons.chevron_down}/> }
         for partner in Partner.all {
@@ -74,12 +75,12 @@ fn remove_partner(name: Str) {
   })
 }
 
-view Heading(kind: Kind, title: Str, children: view()) {
+view Heading(subject: Subject, title: Str, children: view()) {
   <header>
-    <h3>"{title} " <small>"{kind.count()} of {kind.most}"</small></h3>
+    <h3>"{title} " <small>"{subject.count_in(state.mine)} of {subject.most()}"</small></h3>
     children()
-    <button class="small" on.click={material_form.add(kind)}>
-      <Icon name={icons.plus}/>"Add a {kind.name}"
+    <button class="small" on.click={material_form.add(subject)}>
+      <Icon name={icons.plus}/>"Add a {subject.noun()}"
     </button>
   </header>
 }

@@ -1,13 +1,11 @@
 // How the page words its figures and its verdicts.
 import ./partner_choice { PartnerChoice }
-import ./rules/curve {
-  Curve, MeanExpansion, Ppm, Span, max_celsius, max_ppm, min_celsius, quoted_span,
-}
+import ./rules/curve { Curve, MeanExpansion, Ppm, Span, quoted_span }
 import ./rules/faults { Fault }
 import ./rules/glass { Density }
 import ./rules/limits { Edge, Limits }
 import ./rules/mismatch { Worst }
-import ./rules/pasted { Mistake, Pasted }
+import ./rules/pasted { Pasted }
 import ./rules/process { Process, Step, Warning }
 import ./rules/screening { Finding, Verdict }
 import ./workspace { Workspace }
@@ -203,35 +201,4 @@ pub fn tally(so_far: Pasted) -> Text {
 
   if so_far.bad_lines.is_empty() { return "{found}." }
   "{found}, and {so_far.bad_lines.size.with_noun("line", "lines")} to mend."
-}
-
-// A wrong column makes every line bad, and a thousand sentences would bury the form.
-const most_lines_named = 5
-
-// All that keeps what's pasted from being a curve.
-pub fn mistakes(text: Str) -> List<Text> {
-  Pasted { readings: good, bad_lines: bad } = pasted.read(text)
-  if bad.is_empty() and good.size < 2 { return ["There have to be two readings or more."] }
-  lines = text.lines()
-  named = min(bad.size, most_lines_named)
-  var found =
-    bad[..named].map(it => "Line {it.line}, {quoted(lines[it.line - 1])}, {mistake(it.mistake)}.")
-  if bad.size > named {
-    found.push("There's a mistake on {(bad.size - named).with_noun("more line", "more lines")}.")
-  }
-
-  found
-}
-
-// The field has no line numbers, so a line is easier to find by how it begins.
-fn quoted(line: Str) -> Text { "“{line.trim().first_bytes(30)}”" }
-
-fn mistake(kind: Mistake) -> Text {
-  allowed = range(Span { low: min_celsius, high: max_celsius })
-  match kind {
-    :not_two_numbers => "has to have exactly two numbers"
-    :bad_temperature => "needs a whole temperature from {allowed}"
-    :bad_length => "needs a change of length within ±{whole_ppm(max_ppm)}, with one decimal at most"
-    :repeats(earlier) => "repeats the temperature of line {earlier}"
-  }
 }

@@ -1,26 +1,24 @@
 // The form in which a material of mine is added or edited.
 import widgets/dialog
 import widgets/toasts
-import ../entry { Entry }
-import ../materials { MyGlass, MyPartner, Refusal, max_name_letters }
+import ../materials { MyGlass, MyPartner, Refusal }
 import ../rules/curve { Curve }
-import ../rules/glass { Glass, max_softening_point }
-import ../rules/limits { highest_density, highest_stiffness, lowest_density, lowest_stiffness }
+import ../rules/glass { Glass }
 import ../rules/pasted
 import ../state
 import ../subject { Subject }
-import ../words
+import ../typing { Typing }
 import ./glass_sheet
-import ./mean_expansion { MeanSentence }
+import ./material_fields { MaterialFields }
 
-data Opening { subject: Subject, entry: Entry }
+data Opening { subject: Subject, typing: Typing }
 
 var opened: Opening? = none
 
-pub fn add(subject: Subject, entry: Entry = Entry {}) {
+pub fn add(subject: Subject, typing: Typing = Typing {}) {
   if subject.count_in(state.mine) == subject.most() { return toasts.show(no_room(subject)) }
   glass_sheet.close()
-  @opened = Opening { subject, entry }
+  @opened = Opening { subject, typing }
 }
 
 fn no_room(subject: Subject) -> Text {
@@ -28,21 +26,21 @@ fn no_room(subject: Subject) -> Text {
 }
 
 pub fn copy_glass(glass: Glass) {
-  add(:glass(none), entry: Entry { ..Entry.of_glass(glass), name: "" })
+  add(:glass(none), typing: Typing { ..Typing.of_glass(glass), name: "" })
 }
 
 pub fn edit_glass(glass: MyGlass) {
   glass_sheet.close()
-  @opened = Opening { subject: :glass(glass), entry: Entry.of_glass(glass.glass()) }
+  @opened = Opening { subject: :glass(glass), typing: Typing.of_glass(glass.glass()) }
 }
 
 pub fn copy_partner(curve: Curve) {
-  add(:partner(none), entry: Entry { readings: pasted.written(curve) })
+  add(:partner(none), typing: Typing { readings: pasted.written(curve) })
 }
 
 pub fn edit_partner(partner: MyPartner) {
-  entry = Entry { name: partner.name, readings: pasted.written(partner.curve) }
-  @opened = Opening { subject: :partner(partner), entry }
+  typing = Typing { name: partner.name, readings: pasted.written(partner.curve) }
+  @opened = Opening { subject: :partner(partner), typing }
 }
 
 pub view MaterialForm() {
@@ -50,13 +48,13 @@ pub view MaterialForm() {
 }
 
 view Form(opening: Opening) {
-  var entry = copy opening.entry
+  var typing = copy opening.typing
   var subject = copy opening.subject
   var has_tried = false
   var refusal = ""
 
   live title = @subject.original_name().map(name => "Edit {name}") else "Add a {@subject.noun()}"
-  live problems = if @has_tried { problems_in(@entry, @subject) } else { [] }
+  live problems = if @has_tried { @typing.problems(@subject, state.mine) } else { [] }
 
   fn save() {
     if state.is_dragging { return }
@@ -65,7 +63,7 @@ view Form(opening: Opening) {
     // If another tab has changed the material, that's the news, whatever else is wrong.
     state.catch_up()
     if @subject.is_outdated(state.mine) { return explain(:outdated) }
-    if @problems.first() is some(first) { return Window.focus("entry-{first.field.name}") }
+    if @problems.first() is some(first) { return material_fields.focus(first.field) }
     store() catch why { return explain(why) }
     @opened = none
   }
@@ -73,12 +71,12 @@ view Form(opening: Opening) {
   fn store() {
     match copy @subject {
       :glass(original) => {
-        glass = @entry.glass() else panic("the entry has no problems")
+        glass = @typing.glass() else panic("the typing has no problems")
         state.change_mine(it => it.save_glass(glass, original))
         glass_sheet.open(glass.name)
       }
       :partner(original) => {
-        partner = @entry.partner() else panic("the entry has no problems")
+        partner = @typing.partner() else panic("the typing has no problems")
         state.change_mine(it => it.save_partner(partner, original))
       }
     }
@@ -87,7 +85,7 @@ view Form(opening: Opening) {
   // Each of these is another tab's doing.
   fn explain(why: Refusal) {
     match why {
-      :name_taken => Window.focus("entry-name")
+      :name_taken => material_fields.focus(:name)
       :too_many => @refusal = no_room(@subject)
       :outdated => {
         @refusal =
@@ -106,9 +104,7 @@ view Form(opening: Opening) {
   >
     <form on.submit={save()}>
       <h2>{@title}</h2>
-      <TextField field={:name} text={edit @entry.name} problems={@problems} autofocus/>
-      if @subject is :glass(_) { <Properties entry={edit @entry} problems={@problems}/> }
-      <ReadingsField text={edit @entry.readings} problems={@problems}/>
+      <MaterialFields subject={@subject} typing={edit @typing} problems={@problems}/>
       if not @refusal.is_empty() { <p class="problem" role="alert">{@refusal}</p> }
       <footer>
         <button type="button" on.click={@opened = none}>"Cancel"</button>
@@ -116,111 +112,4 @@ view Form(opening: Opening) {
       </footer>
     </form>
   </dialog.AlertDialog>
-}
-
-view Properties(edit entry: Entry, problems: [Problem]) {
-  <div class="properties">
-    <TextField field={:density} text={edit @entry.density} problems={problems} inputmode="decimal"/>
-    <TextField
-      field={:stiffness}
-      text={edit @entry.stiffness}
-      problems={problems}
-      inputmode="numeric"
-    />
-    <TextField
-      field={:softening}
-      text={edit @entry.softens_at}
-      problems={problems}
-      inputmode="numeric"
-    />
-  </div>
-}
-
-table Field | label: Str {
-  name      | "Name"
-  density   | "Density, g/cm³"
-  stiffness | "Stiffness, GPa"
-  softening | "Softening point, °C"
-  readings  | "Readings"
-}
-
-data Problem { field: Field, text: Text }
-
-// What's wrong with one field, if anything.
-fn Field.check(self, entry: Entry, subject: Subject) -> List<Text> {
-  if subject is :partner(_) and self is :density | :stiffness | :softening { return [] }
-  match self {
-    :name => {
-      name =
-        entry.read_name() else return ["A name has to have 1 to {max_name_letters} characters."]
-      if subject.is_name_taken(name, state.mine) {
-        ["Another {subject.noun()} has that name."]
-      } else {
-        []
-      }
-    }
-    :density if entry.read_density() is none => [
-      "The density has to be from {lowest_density} to {words.density(highest_density)}, with two decimals at most.",
-    ]
-    :stiffness if entry.read_stiffness() is none => [
-      "The stiffness has to be a whole number from {lowest_stiffness} to {words.stiffness(highest_stiffness)}.",
-    ]
-    :softening if entry.read_softening_point() is none => [
-      "The softening point has to be a whole number from 0 to {words.degrees(max_softening_point)}.",
-    ]
-    :density | :stiffness | :softening => []
-    :readings => words.mistakes(entry.readings)
-  }
-}
-
-fn problems_in(entry: Entry, subject: Subject) -> List<Problem> {
-  Field.all.flat_map(field => field.check(entry, subject).map(text => Problem { field, text }))
-}
-
-view TextField(field: Field, edit text: Text, problems: [Problem], ...input) {
-  <div class="entry">
-    <label for="entry-{field.name}">{field.label}</label>
-    <input
-      id="entry-{field.name}"
-      autocomplete="off"
-      value={edit @text}
-      aria-invalid={problems.any(it => it.field == field)}
-      aria-describedby="problems-{field.name}"
-      ...
-    />
-    <Problems field={field} problems={problems}/>
-  </div>
-}
-
-view ReadingsField(edit text: Text, problems: [Problem]) {
-  live so_far = pasted.read(@text)
-
-  <div class="entry">
-    <label for="entry-readings">{Field.readings.label}</label>
-    <p class="hint">
-      "On each line, a temperature in °C and a change of length in ppm, from any zero."
-    </p>
-    <textarea
-      id="entry-readings"
-      spellcheck="false"
-      value={edit @text}
-      aria-invalid={problems.any(it => it.field == :readings)}
-      aria-describedby="problems-readings"
-    ></textarea>
-    <p class="hint tally" role="status">
-      {words.tally(@so_far)}
-
-      // A bad line keeps the readings from being saved, but the good ones still have a mean.
-      if Curve.of(@so_far.readings) is some(curve) { " " <MeanSentence curve={curve}/> }
-    </p>
-    <Problems field={:readings} problems={problems}/>
-  </div>
-}
-
-view Problems(field: Field, problems: [Problem]) {
-  <div id="problems-{field.name}">
-    for i, problem in problems.filter(it => it.field == field) key i {
-      <p class="problem">{problem.text}</p>
-    }
-  </div>
 }

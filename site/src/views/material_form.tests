@@ -4,6 +4,7 @@ import test_tabs { BrowserTab, css, open_tab, role }
 import ../materials { Materials, MyGlass }
 import ../model { Choices }
 import ../rules/curve { Ppm, curve_of }
+import ../typing { Field }
 import ../workspace { melt }
 import ./overlay { read_off }
 import ./reading { counts, enter, expect_lists, load, names, open_list, row_of }

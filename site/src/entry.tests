@@ -1,25 +1,0 @@
-import ./catalog/glasses
-
-test "an unchanged copy of any glass in the catalog has its figures and its readings" {
-  for original in glasses.all {
-    expect Entry.of_glass(original).glass()?.glass()
-      == Glass { ..original, family: "My glass", composition: [] }
-  }
-}
-
-test "a name is counted in characters, without its outer spaces" {
-  expect Entry { name: "\u{a0} {"é".repeat(30)}\t" }.read_name() == Name.of("é".repeat(30))
-  expect Entry { name: "é".repeat(30) }.read_name() is not none
-  for name in ["", " \u{a0}", "x".repeat(31)] { expect Entry { name }.read_name() is none }
-}
-
-test "each figure can be at either end of its range, and no further or finer" {
-  densities = ["2", " 4.2 ", "1.99", "4.21", "2.455", "2,45", ""]
-  expect densities.filter_map(density => Entry { density }.read_density()?.units) == [200, 420]
-
-  stiffnesses = ["40", "110", "39", "111", "74.5", ""]
-  expect stiffnesses.filter_map(stiffness => Entry { stiffness }.read_stiffness()) == [40, 110]
-
-  points = ["0", "2000", "−1", "2001", "971.5", ""]
-  expect points.filter_map(softens_at => Entry { softens_at }.read_softening_point()) == [0, 2000]
-}

@@ -1,0 +1,126 @@
+// What's typed into the form for a material: what it comes to, and all that can be wrong with it.
+import unicode
+import ./materials { Materials, MyDensity, MyGlass, MyPartner, MyStiffness, Name, max_name_letters }
+import ./rules/curve { Span, max_celsius, max_ppm, min_celsius }
+import ./rules/glass { Density, Glass, SofteningPoint, max_softening_point }
+import ./rules/limits { highest_density, highest_stiffness, lowest_density, lowest_stiffness }
+import ./rules/pasted { Mistake, Pasted }
+import ./subject { Subject }
+import ./words
+
+pub data Typing {
+  name: Text = "",
+  density: Text = "",
+  stiffness: Text = "",
+  softens_at: Text = "",
+  readings: Text = "",
+}
+
+pub fn Typing.of_glass(glass: Glass) -> Typing {
+  Typing {
+    name: glass.name,
+    density: "{glass.density}",
+    stiffness: "{glass.stiffness}",
+    softens_at: "{glass.softens_at}",
+    readings: pasted.written(glass.curve),
+  }
+}
+
+fn Typing.read_name(self) -> Name? { Name.of(Text(unicode.trim(@name))) }
+
+fn Typing.read_density(self) -> MyDensity? {
+  MyDensity.of(Density.units(try pasted.read_number(@density, places: 2)))
+}
+
+fn Typing.read_stiffness(self) -> MyStiffness? { MyStiffness.of(try pasted.read_whole(@stiffness)) }
+
+fn Typing.read_softening_point(self) -> SofteningPoint? {
+  SofteningPoint.of(try pasted.read_whole(@softens_at))
+}
+
+pub fn Typing.glass(self) -> MyGlass? {
+  MyGlass {
+    name: try @read_name(),
+    density: try @read_density(),
+    stiffness: try @read_stiffness(),
+    softens_at: try @read_softening_point(),
+    curve: try pasted.read(@readings).curve(),
+  }
+}
+
+pub fn Typing.partner(self) -> MyPartner? {
+  MyPartner { name: try @read_name(), curve: try pasted.read(@readings).curve() }
+}
+
+pub table Field | label: Str {
+  name          | "Name"
+  density       | "Density, g/cm³"
+  stiffness     | "Stiffness, GPa"
+  softening     | "Softening point, °C"
+  readings      | "Readings"
+}
+
+pub data Problem { field: Field, text: Text }
+
+// They're in the order of the fields.
+pub fn Typing.problems(self, subject: Subject, mine: Materials) -> List<Problem> {
+  Field.all.flat_map(field => @check(field, subject, mine).map(text => Problem { field, text }))
+}
+
+// What's wrong with one field, if anything.
+fn Typing.check(self, field: Field, subject: Subject, mine: Materials) -> List<Text> {
+  if subject is :partner(_) and field is :density | :stiffness | :softening { return [] }
+  match field {
+    :name => {
+      name = @read_name() else return ["A name has to have 1 to {max_name_letters} characters."]
+      if subject.is_name_taken(name, mine) {
+        ["Another {subject.noun()} has that name."]
+      } else {
+        []
+      }
+    }
+    :density if @read_density() is none => [
+      "The density has to be from {lowest_density} to {words.density(highest_density)}, with two decimals at most.",
+    ]
+    :stiffness if @read_stiffness() is none => [
+      "The stiffness has to be a whole number from {lowest_stiffness} to {words.stiffness(highest_stiffness)}.",
+    ]
+    :softening if @read_softening_point() is none => [
+      "The softening point has to be a whole number from 0 to {words.degrees(max_softening_point)}.",
+    ]
+    :density | :stiffness | :softening => []
+    :readings => check_readings(@readings)
+  }
+}
+
+// A wrong column makes every line bad, and a thousand sentences would bury the form.
+const most_lines_named = 5
+
+// All that keeps what's pasted from being a curve.
+fn check_readings(text: Str) -> List<Text> {
+  Pasted { readings: good, bad_lines: bad } = pasted.read(text)
+  if bad.is_empty() and good.size < 2 { return ["There have to be two readings or more."] }
+  lines = text.lines()
+  named = min(bad.size, most_lines_named)
+  var found =
+    bad[..named].map(it => "Line {it.line}, {quoted(lines[it.line - 1])}, {mistake(it.mistake)}.")
+  if bad.size > named {
+    found.push("There's a mistake on {(bad.size - named).with_noun("more line", "more lines")}.")
+  }
+
+  found
+}
+
+// The field has no line numbers, so a line is easier to find by how it begins.
+fn quoted(line: Str) -> Text { "“{line.trim().first_bytes(30)}”" }
+
+fn mistake(kind: Mistake) -> Text {
+  allowed = words.range(Span { low: min_celsius, high: max_celsius })
+  match kind {
+    :not_two_numbers => "has to have exactly two numbers"
+    :bad_temperature => "needs a whole temperature from {allowed}"
+    :bad_length =>
+      "needs a change of length within ±{words.whole_ppm(max_ppm)}, with one decimal at most"
+    :repeats(earlier) => "repeats the temperature of line {earlier}"
+  }
+}

@@ -3,7 +3,7 @@
 import storage
 import extra/undo
 import ./examples { Example }
-import ./materials { Materials, Refusal }
+import ./materials { Materials }
 import ./rules/screening
 import ./study { Study }
 import ./workspace { Workspace }
@@ -49,17 +49,20 @@ pub fn change(make_change: fn(edit Study)) {
   take_step(Workspace(changed, @mine))
 }
 
-// The same, for a change to my materials.
-pub fn change_mine(make_change: fn(edit Workspace) fails Refusal) {
-  if @is_dragging { return }
+// The same, for a change to my materials. It passes on what `make_change` returns, or returns none
+// during a drag.
+pub fn change_mine<R: Owned, E>(make_change: fn(edit Workspace) -> R fails E) -> ignorable R?
+    fails E {
+  if @is_dragging { return none }
   catch_up()
   var changed = copy @saved
-  make_change(edit changed)
+  answer = make_change(edit changed)
   take_step(changed)
+  answer
 }
 
 // A tab that hasn't yet heard of another's glass would save its own list over it.
-pub fn catch_up() {
+fn catch_up() {
   @saved_materials.read_again()
   @saved_study.read_again()
 }

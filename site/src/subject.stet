@@ -4,12 +4,18 @@ import ./materials { Materials, MyGlass, MyPartner, max_glasses, max_partners }
 // For an edit, `original` is the material as it was when the form opened. A new one has none.
 pub type Subject = glass(original: MyGlass?) | partner(original: MyPartner?)
 
-pub fn Subject.noun(self) -> Str { if self is :glass(_) { "glass" } else { "partner" } }
+pub fn Subject.noun(self) -> Str {
+  if self is :glass(_) { "glass" } else { "partner" }
+}
 
-pub fn Subject.plural(self) -> Str { if self is :glass(_) { "glasses" } else { "partners" } }
+pub fn Subject.plural(self) -> Str {
+  if self is :glass(_) { "glasses" } else { "partners" }
+}
 
 // How many of its kind I can have.
-pub fn Subject.most(self) -> Int { if self is :glass(_) { max_glasses } else { max_partners } }
+pub fn Subject.most(self) -> Int {
+  if self is :glass(_) { max_glasses } else { max_partners }
+}
 
 // How many of its kind I have.
 pub fn Subject.count_in(self, mine: Materials) -> Int {

@@ -1,12 +1,15 @@
-// What's typed into the form for a material: what it comes to, and all that can be wrong with it.
+// What's typed into the form for a material: how it's read, checked and saved.
 import unicode
-import ./materials { Materials, MyDensity, MyGlass, MyPartner, MyStiffness, Name, max_name_letters }
+import ./materials {
+  Materials, MyDensity, MyGlass, MyPartner, MyStiffness, Name, Refusal, max_name_letters,
+}
 import ./rules/curve { Span, max_celsius, max_ppm, min_celsius }
 import ./rules/glass { Density, Glass, SofteningPoint, max_softening_point }
 import ./rules/limits { highest_density, highest_stiffness, lowest_density, lowest_stiffness }
 import ./rules/pasted { Mistake, Pasted }
 import ./subject { Subject }
 import ./words
+import ./workspace { Workspace }
 
 pub data Typing {
   name: Text = "",
@@ -38,7 +41,7 @@ fn Typing.read_softening_point(self) -> SofteningPoint? {
   SofteningPoint.of(try pasted.read_whole(@softens_at))
 }
 
-pub fn Typing.glass(self) -> MyGlass? {
+fn Typing.glass(self) -> MyGlass? {
   MyGlass {
     name: try @read_name(),
     density: try @read_density(),
@@ -48,8 +51,29 @@ pub fn Typing.glass(self) -> MyGlass? {
   }
 }
 
-pub fn Typing.partner(self) -> MyPartner? {
+fn Typing.partner(self) -> MyPartner? {
   MyPartner { name: try @read_name(), curve: try pasted.read(@readings).curve() }
+}
+
+// A field doesn't hold what it has to. `Typing.problems` says which.
+pub data Unreadable {}
+
+// Returns the name that the material now has.
+pub fn Typing.save(self, subject: Subject, edit workspace: Workspace) -> Name {
+  // If another tab has changed the material, that's the news, whatever else is wrong.
+  if subject.is_outdated(workspace.mine) { fail Refusal.outdated }
+  match subject {
+    :glass(original) => {
+      glass = @glass() else fail Unreadable {}
+      workspace.save_glass(glass, original)
+      glass.name
+    }
+    :partner(original) => {
+      partner = @partner() else fail Unreadable {}
+      workspace.save_partner(partner, original)
+      partner.name
+    }
+  }
 }
 
 pub table Field | label: Str {

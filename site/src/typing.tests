@@ -1,4 +1,6 @@
 import ./catalog/glasses
+import ./examples { Example }
+import ./workspace { melt }
 
 test "an unchanged copy of any glass in the catalog has its figures and its readings" {
   for original in glasses.all {
@@ -22,4 +24,26 @@ test "each figure can be at either end of its range, and no further or finer" {
 
   points = ["0", "2000", "−1", "2001", "971.5", ""]
   expect points.filter_map(softens_at => Typing { softens_at }.read_softening_point()) == [0, 2000]
+}
+
+test "a field has a problem just when the save is refused, and then nothing changes" {
+  var workspace = Workspace(Example.microdisplay.study(), Materials())
+  for name in ["A", "B"] { workspace.save_glass(melt(name), none) }
+  before = copy workspace
+  subject = each(Subject.glass(none), Subject.glass(melt("A")), Subject.partner(none))
+  good = Typing { ..Typing.of_glass(melt("A").glass()), name: each("New", "a", "b", "Kovar", "") }
+  typing = each(
+    good,
+    Typing { ..good, density: "9" },
+    Typing { ..good, stiffness: "39" },
+    Typing { ..good, softens_at: "" },
+    Typing { ..good, readings: "20, 0" },
+    Typing { ..good, readings: "20, 0\n20, 1\n30, 2" },
+  )
+  if typing.problems(subject, workspace.mine).is_empty() {
+    expect typing.save(subject, edit workspace) == typing.name and workspace != before
+  } else {
+    expect typing.save(subject, edit workspace) fails Unreadable {} | Refusal.name_taken
+    expect workspace == before
+  }
 }

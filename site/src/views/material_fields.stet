@@ -16,7 +16,12 @@ pub fn focus(field: Field) { Window.focus("entry-{field.name}") }
 
 view Properties(edit typing: Typing, problems: [Problem]) {
   <div class="properties">
-    <TextField field={:density} text={edit @typing.density} problems={problems} inputmode="decimal"/>
+    <TextField
+      field={:density}
+      text={edit @typing.density}
+      problems={problems}
+      inputmode="decimal"
+    />
     <TextField
       field={:stiffness}
       text={edit @typing.stiffness}

@@ -1,4 +1,4 @@
-// The form in which a material of mine is added or edited.
+// The dialog in which a material of mine is added or edited. typing.stet checks and saves it.
 import widgets/dialog
 import widgets/toasts
 import ../materials { MyGlass, MyPartner, Refusal }
@@ -7,7 +7,7 @@ import ../rules/glass { Glass }
 import ../rules/pasted
 import ../state
 import ../subject { Subject }
-import ../typing { Typing }
+import ../typing { Typing, Unreadable }
 import ./glass_sheet
 import ./material_fields { MaterialFields }
 
@@ -57,42 +57,29 @@ view Form(opening: Opening) {
   live problems = if @has_tried { @typing.problems(@subject, state.mine) } else { [] }
 
   fn save() {
-    if state.is_dragging { return }
-    (@has_tried, @refusal) = (true, "")
+    saved = state.change_mine(it => @typing.save(@subject, edit it)) catch why {
+      (@has_tried, @refusal) = (true, "")
+      match why {
+        Unreadable(_) | Refusal(:name_taken) => focus_first_problem()
+        Refusal(:too_many) => @refusal = no_room(@subject)
+        Refusal(:outdated) => start_as_new()
+      }
 
-    // If another tab has changed the material, that's the news, whatever else is wrong.
-    state.catch_up()
-    if @subject.is_outdated(state.mine) { return explain(:outdated) }
-    if @problems.first() is some(first) { return material_fields.focus(first.field) }
-    store() catch why { return explain(why) }
+      return
+    }
+
+    name = saved else return
+    if @subject is :glass(_) { glass_sheet.open(name) }
     @opened = none
   }
 
-  fn store() {
-    match copy @subject {
-      :glass(original) => {
-        glass = @typing.glass() else panic("the typing has no problems")
-        state.change_mine(it => it.save_glass(glass, original))
-        glass_sheet.open(glass.name)
-      }
-      :partner(original) => {
-        partner = @typing.partner() else panic("the typing has no problems")
-        state.change_mine(it => it.save_partner(partner, original))
-      }
-    }
+  fn focus_first_problem() {
+    material_fields.focus(@problems.first()?.field else panic("a field has a problem"))
   }
 
-  // Each of these is another tab's doing.
-  fn explain(why: Refusal) {
-    match why {
-      :name_taken => material_fields.focus(:name)
-      :too_many => @refusal = no_room(@subject)
-      :outdated => {
-        @refusal =
-          "Another tab has changed, renamed or removed it. Save again to add it as a new one."
-        (@subject, @has_tried) = (@subject.as_new(), false)
-      }
-    }
+  fn start_as_new() {
+    @refusal = "Another tab has changed, renamed or removed it. Save again to add it as a new one."
+    (@subject, @has_tried) = (@subject.as_new(), false)
   }
 
   // A stray click outside this kind of dialog doesn't throw away what's been typed.

@@ -2,6 +2,7 @@
 import widgets/dialog
 import widgets/toasts
 import widgets/tooltips
+import ./drags
 import ./views/toolbar { Toolbar }
 import ./views/comparison { Comparison }
 import ./views/glass_sheet { GlassSheet }
@@ -11,13 +12,12 @@ import ./views/process_editor { ProcessEditor }
 import ./views/property_map { PropertyMap }
 import ./views/ranking { Ranking }
 import ./views/setup { PartnerPicker, ToleranceField }
-import ./views/study_drag
 import ./views/undo_keys
 
 view Page() {
   <div
     class="page"
-    style.min-height="{study_drag.least_page_height}px"
+    style.min-height="{drags.least_page_height}px"
     on.keydown={undo_keys.press(event)}
   >
     <header class="masthead">

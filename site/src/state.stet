@@ -2,6 +2,7 @@
 // browser.
 import storage
 import extra/undo
+import ./drags
 import ./examples { Example }
 import ./materials { Materials }
 import ./rules/screening
@@ -11,27 +12,19 @@ import ./workspace { Workspace }
 // No step is forgotten. A study is small, and an arrow key that's held makes hundreds of steps.
 var history = undo.History<Workspace>.new(max_steps: Size.largest())
 
-// Once another tab has saved, undoing this tab's changes would erase that one's too.
 live saved_study =
-  storage.slot("study", Example.microdisplay.study(), on.outside_change: forget_changes())
+  storage.slot("study", Example.microdisplay.study(), on.outside_change: follow_other_tab())
 
 // These have a slot of their own, so that no study can take them with it: not one that can't be
 // read, nor one from a tab that still has an older page.
-live saved_materials = storage.slot("materials", Materials(), on.outside_change: forget_changes())
+live saved_materials = storage.slot("materials", Materials(), on.outside_change: follow_other_tab())
 
-live saved = Workspace(@saved_study.value, @mine)
+// This leaves out a drag that's under way, which `workspace` has.
+pub live saved = Workspace(@saved_study.value, @mine)
 
-// The study as it would be if the drag that's under way ended here.
-var draft: Study? = none
-
-// A step's row is dragged with no draft, since the study only changes at the drop.
-var is_step_lifted = false
-
-pub live is_previewing = @draft is not none
-pub live is_dragging = @is_previewing or @is_step_lifted
 pub live mine = @saved_materials.value
 pub live are_mine_unreadable = @saved_materials.is_unreadable
-pub live workspace = if @draft is some(draft) { Workspace(draft, @mine) } else { @saved }
+pub live workspace = if drags.draft is some(draft) { Workspace(draft, @mine) } else { @saved }
 pub live study = @workspace.study
 pub live demands = @workspace.demands()
 live glasses = @mine.all_glasses()
@@ -40,31 +33,46 @@ pub live finalists = @study.pins.finalists(@findings)
 pub live can_undo = @history.can_undo()
 pub live can_redo = @history.can_redo()
 
-// Makes a change as one step that can be undone, and saves it. Like undo and redo, it does nothing
-// during a drag, which may yet be given up.
+// Makes a change to the study as one step that can be undone, and saves it.
 pub fn change(make_change: fn(edit Study)) {
-  if @is_dragging { return }
+  if not drags.is_under_way { change_without_waiting(make_change) }
+}
+
+// Only a drag's own drop should call this, and anything else `change`.
+pub fn change_without_waiting(make_change: fn(edit Study)) {
   var changed = copy @saved.study
   make_change(edit changed)
   take_step(Workspace(changed, @mine))
 }
 
-// The same, for a change to my materials. It passes on what `make_change` returns, or returns none
-// during a drag.
+// Like `change`, for my materials. It returns what `make_change` does, or none during a drag.
 pub fn change_mine<R: Owned, E>(make_change: fn(edit Workspace) -> R fails E) -> ignorable R?
     fails E {
-  if @is_dragging { return none }
-  catch_up()
-  var changed = copy @saved
+  var changed = newest() else return none
   answer = make_change(edit changed)
   take_step(changed)
   answer
 }
 
-// A tab that hasn't yet heard of another's glass would save its own list over it.
-fn catch_up() {
+pub fn undo_change() {
+  var earlier = newest() else return
+  if @history.undo(edit earlier) { save(earlier) }
+}
+
+pub fn redo_change() {
+  var later = newest() else return
+  if @history.redo(edit later) { save(later) }
+}
+
+// What the three above start from, or none during a drag. They can write my materials, and a tab
+// that hadn't yet heard of another's glass would save its own list over it. So this reads the
+// storage again. `change` doesn't, since it never writes my materials. At worst, it replaces a
+// change to the study that another tab made a moment ago.
+fn newest() -> Workspace? {
+  if drags.is_under_way { return none }
   @saved_materials.read_again()
   @saved_study.read_again()
+  @saved
 }
 
 fn take_step(changed: Workspace) {
@@ -78,39 +86,8 @@ fn save(changed: Workspace) {
   if changed.study != @saved_study.value { @saved_study.set(changed.study) }
 }
 
-// Shows a change without saving it, in place of any earlier preview.
-pub fn preview(make_change: fn(edit Study)) {
-  if @is_step_lifted { return }
-  var changed = copy @saved.study
-  make_change(edit changed)
-  @draft = changed
-}
-
-pub fn keep_preview() {
-  previewed = @draft.take() else return
-  change(study => study = copy previewed)
-}
-
-pub fn drop_preview() { @draft = none }
-
-pub fn set_step_lifted(is_lifted: Bool) { @is_step_lifted = is_lifted }
-
-// A drag that's under way goes on, from what the other tab has saved.
-fn forget_changes() {
+// Once another tab has saved, undoing this tab's changes would erase that one's too.
+fn follow_other_tab() {
   @history.clear()
-  if @is_previewing { @draft = @saved.study }
-}
-
-pub fn undo_change() {
-  if @is_dragging { return }
-  catch_up()
-  var earlier = copy @saved
-  if @history.undo(edit earlier) { save(earlier) }
-}
-
-pub fn redo_change() {
-  if @is_dragging { return }
-  catch_up()
-  var later = copy @saved
-  if @history.redo(edit later) { save(later) }
+  drags.restart_draft()
 }

@@ -2,6 +2,7 @@
 import icons { Icon }
 import extra/sortable
 import widgets/toasts
+import ../drags
 import ../rules/curve { Celsius, Span, max_celsius, min_celsius }
 import ../rules/process { Step, Warning, max_steps, room_celsius }
 import ../state
@@ -20,7 +21,9 @@ pub view ProcessEditor() {
     <div class="step-headings" aria-hidden="true">
       <span>"Step"</span><span>"°C"</span><span>"Bond"</span>
     </div>
-    <StepList/>
+    <sortable.Column board={drags.step_board} index={0} label="Steps" by_handle_only class="steps">
+      view row(step) { <StepFields step={step}/> }
+    </sortable.Column>
     <button class="small" disabled={@process.is_full()} on.click={add_and_focus()}>
       if @process.is_full() {
         "{max_steps} steps is the most"
@@ -34,28 +37,6 @@ pub view ProcessEditor() {
     </p>
     for warning in @process.warnings() { <Caution warning={warning}/> }
   </section>
-}
-
-view StepList() {
-  live lists: List<List<Step>> = [@process.steps]
-  live board = sortable.board(@lists, step => step.id, words.step_name, on.move: drop(value))
-  live is_lifted = @board.holding is not none
-
-  task report_lift {
-    restart on @is_lifted
-
-    state.set_step_lifted(@is_lifted)
-  }
-
-  // The task hears of the drop too late to let this change through.
-  fn drop(move: sortable.Move<Int>) {
-    state.set_step_lifted(false)
-    state.change(study => study.process.move(move.id, move.to.index))
-  }
-
-  <sortable.Column board={@board} index={0} label="Steps" by_handle_only class="steps">
-    view row(step) { <StepFields step={step}/> }
-  </sortable.Column>
 }
 
 fn add_and_focus() {

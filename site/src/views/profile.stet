@@ -2,11 +2,11 @@
 // the fields beside it, so it's hidden from screen readers.
 import ../charts/chart { Chart, YAxis }
 import ../charts/plot { Margins, Plot, Point }
+import ../drags { Pull }
 import ../rules/curve { max_celsius, min_celsius }
 import ../rules/process { Process, Step }
-import ../state
+import ../study { Study }
 import ../words
-import ./study_drag { Pull }
 
 // A pixel is several degrees, so a drag goes in round steps.
 const snap_degrees = 10
@@ -17,6 +17,13 @@ const least_pull_pixels = 5.0
 // The word "bond" has to fit above a step at the top of the scale.
 const headroom = 22.0
 
+fn pull_step(pull: Pull<Step>, plot: Plot, edit study: Study) {
+  if pull.farthest_y < least_pull_pixels { return }
+  exact = plot.y.shifted(pull.held.celsius, pull.to.y - pull.from.y)
+  snapped = (exact + snap_degrees / 2).floor_div(snap_degrees) * snap_degrees
+  study.process.set_celsius(pull.held.id, snapped.clamp(min_celsius, max_celsius))
+}
+
 pub view Profile(process: Process) {
   var extent = chart.first_extent
   live plot = Plot(
@@ -26,20 +33,7 @@ pub view Profile(process: Process) {
     (F64(min_celsius), F64(max_celsius)),
   )
   live points = List.filled_by(process.steps.size, i => @plot.point(i, process.steps[i].celsius))
-  live drag = study_drag.drag<Step>("#profile", on.pull: preview(value))
-
-  fn preview(pull: Pull<Step>) {
-    // A slip changes nothing, but it's still a drag, which keeps other changes out.
-    if pull.farthest_y < least_pull_pixels {
-      return state.preview(_ => {})
-    }
-
-    exact = @plot.y.shifted(pull.held.celsius, pull.to.y - pull.from.y)
-    snapped = (exact + snap_degrees / 2).floor_div(snap_degrees) * snap_degrees
-    state.preview(
-      study => study.process.set_celsius(pull.held.id, snapped.clamp(min_celsius, max_celsius))
-    )
-  }
+  live drag = drags.on_chart<Step>("#profile", (pull, study) => pull_step(pull, @plot, edit study))
 
   <Chart
     extent={edit @extent}

@@ -1,6 +1,7 @@
 // The plot of density and stiffness, which has a dot for each glass and a box of limits to drag.
 import ../charts/chart { Chart, XAxis, YAxis }
 import ../charts/plot { Extent, Margins, Plot }
+import ../drags { Pull }
 import ../rules/finalists { Finalist }
 import ../rules/glass { Density }
 import ../rules/limits { Edge, Limits }
@@ -9,7 +10,6 @@ import ../state
 import ../words
 import ./glass_sheet
 import ./limit_box { LimitBox }
-import ./study_drag { Pull }
 
 // The x axis counts in hundredths of a gram per cubic centimeter.
 fn plot_for(extent: Extent) -> Plot {
@@ -53,9 +53,8 @@ fn limits_after(pull: Pull<Grip>, plot: Plot) -> Limits {
 pub view PropertyMap() {
   var extent = chart.first_extent
   live plot = plot_for(@extent)
-  live drag = study_drag.drag<Grip>("#map", on.pull: preview(limits_after(value, @plot)))
-
-  fn preview(dragged: Limits) { state.preview(study => study.limits = dragged) }
+  live drag =
+    drags.on_chart<Grip>("#map", (pull, study) => study.limits = limits_after(pull, @plot))
 
   fn grab(edges: List<Edge>, event: PointerEvent) {
     @drag.begin(Grip { edges, limits: state.study.limits }, event, not edges.is_empty())

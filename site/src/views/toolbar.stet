@@ -3,6 +3,7 @@ import browser
 import icons { Icon }
 import widgets/dialog
 import widgets/menus
+import ../drags { WaitingButton }
 import ../examples { Example }
 import ../report
 import ../state
@@ -49,19 +50,14 @@ pub view Toolbar() {
   </div>
 }
 
-// A press outside the list of steps puts a lifted one back, so the drag is over before the click.
-view HistoryButton(label: Str, children: view(), on.press, ...button) {
-  var began_in_drag = false
-
-  <button
+view HistoryButton(label: Str, disabled: Bool, children: view(), on.press) {
+  <WaitingButton
     class="ghost icon"
     aria-label={label}
     data-tip={label}
-    on.pointerdown={@began_in_drag = state.is_dragging}
-    on.keydown={@began_in_drag = false}
-    on.click={if @began_in_drag { @began_in_drag = false } else { on.press() }}
-    ...
+    disabled={disabled}
+    on.press={on.press()}
   >
     children()
-  </button>
+  </WaitingButton>
 }

@@ -1,8 +1,8 @@
 import test_tabs { BrowserTab, css, open_tab, wait }
-import ../model { Choices }
-import ../workspace { melt }
-import ./process_editor { first_handle, lift_first_step }
-import ./reading { choices_on, counts, enter, load, points_of, ruler }
+import ./model { Choices }
+import ./views/process_editor { first_handle, lift_first_step }
+import ./views/reading { choices_on, counts, enter, load, points_of, ruler }
+import ./workspace { melt }
 
 with test_tabs
 
@@ -210,4 +210,43 @@ test "a press on Undo or Redo takes nothing back while a step is lifted" {
 
   tab.click("Undo")
   expect tab.value("Mismatch allowed") == "200"
+}
+
+test "a key still works Undo after a press that put a step back and slid off the button" {
+  tab = open_tab("/")
+  enter(tab, "Mismatch allowed", "150")
+  take_hold(tab, :row_by_keys)
+  tab.hover("Undo")
+  tab.pointer_down()
+  tab.hover(css("h1"))
+  tab.pointer_up()
+  expect tab.value("Mismatch allowed") == "150"
+  tab.press_in("Undo", "enter")
+  expect tab.value("Mismatch allowed") == "200"
+}
+
+test "a chart stands still while a row is lifted too, and the row's drop changes nothing" {
+  tab = open_tab("/")
+  take_hold(tab, :limit)
+  pulled = choices_on(tab)
+  take_hold(tab, :row_by_keys)
+  tab.point_at(css("#map"), 100.0, 20.0)
+  tab.press("space")
+  expect choices_on(tab) == pulled and tab.stored_keys(:local).is_empty()
+  tab.press("escape")
+  tab.pointer_up()
+  expect choices_on(tab) == Choices {} and tab.is_disabled("Undo")
+}
+
+test "the form saves nothing during a drag, and stays open to be saved after it" {
+  tab = open_tab("/")
+  load(tab, Choices { my_glasses: [melt("Melt 7")] })
+  before = all_saved(tab)
+  take_hold(tab, :limit)
+  tab.press_in("Edit Melt 7", "enter")
+  for key in ["end", "0", "enter"] { tab.press(key) }
+  expect all_saved(tab) == before and tab.value("Name") == "Melt 70"
+  tab.pointer_up()
+  tab.press_in("Name", "enter")
+  expect tab.texts(css(".my-materials li strong")) == ["Melt 70"]
 }

@@ -3,9 +3,10 @@ import test_tabs { BrowserTab, css, open_tab }
 import ./catalog/partners { Partner }
 import ./materials { MyGlass, MyPartner }
 import ./model { Choices }
-import ./rules/curve { curve_of }
-import ./views/reading { choices_on, enter, expect_lists, load, open_list }
-import ./workspace { melt }
+import ./testing/actions { enter, load, open_list }
+import ./testing/expected_lists { expect_lists }
+import ./testing/read_back { choices_on }
+import ./testing/samples { melt, outsized }
 
 with test_tabs
 
@@ -147,21 +148,6 @@ fn make_edit(tab: BrowserTab, kind: Edit, edit choices: Choices, edit rng: rando
       choices.limits.max_stiffness -= 10
       tab.press_in("Maximum stiffness", "shift+down")
     }
-  }
-}
-
-// The widest names and figures that there can be.
-pub fn outsized() -> Choices {
-  (rising, falling) = (
-    curve_of([(-100, -100_000.0), (900, 100_000.0)]),
-    curve_of([(-100, 100_000.0), (900, -100_000.0)]),
-  )
-  glasses = [("W", falling), ("M", rising), ("@", curve_of([(0, 100_000.0), (900, -100_000.0)]))]
-  Choices {
-    steps: [900, -100],
-    bond: 0,
-    my_glasses: glasses.map(((letter, curve)) => MyGlass { ..melt(letter.repeat(30)), curve }),
-    my_partner: MyPartner { name: "W".repeat(30), curve: rising },
   }
 }
 

@@ -1,8 +1,9 @@
 import test_tabs { BrowserTab, css, open_tab, wait }
 import ./model { Choices }
-import ./views/process_editor { first_handle, lift_first_step }
-import ./views/reading { choices_on, counts, enter, load, points_of, ruler }
-import ./workspace { melt }
+import ./testing/actions { enter, first_handle, lift_first_step, load }
+import ./testing/read_back { choices_on, counts }
+import ./testing/rulers { points_of, ruler }
+import ./testing/samples { melt }
 
 with test_tabs
 

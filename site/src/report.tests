@@ -3,12 +3,12 @@ import ./catalog/partners { Partner }
 import ./examples { Example }
 import ./materials { Materials, MyGlass, MyPartner }
 import ./model { Choices }
-import ./rules/curve { Curve, Reading, curve_of }
+import ./rules/curve { Curve, Reading }
 import ./rules/limits { Limits }
-import ./rules/process { process_of }
 import ./study { Tolerance }
-import ./views/reading { enter, load, workspace_of }
-import ./workspace { melt }
+import ./testing/actions { enter, load }
+import ./testing/read_back { warnings }
+import ./testing/samples { curve_of, melt, process_of, workspace_of }
 
 const partners_mean = "Partner's mean expansion 20 to 300 °C (ppm/°C)"
 
@@ -165,7 +165,7 @@ test "the file has each warning that the page shows" with test_tabs {
   load(tab, choices)
   tab.click("Download CSV")
   rows = csv.rows(tab.downloads()[0].text(), ',')
-  expect warnings_in(rows) == reading.warnings(tab) and warnings_in(rows).size == count
+  expect warnings_in(rows) == warnings(tab) and warnings_in(rows).size == count
   for i, expected in expected_rows(choices) { expect rows[i + 1] == expected }
 }
 

@@ -1,7 +1,8 @@
 import test_tabs { BrowserTab, css, open_blank_tab, open_tab }
 import ./model { Choices }
 import ./rules/limits { Limits }
-import ./views/reading { counts, enter, names, pin }
+import ./testing/actions { enter, pin }
+import ./testing/read_back { choices_on, counts, names }
 
 with test_tabs
 
@@ -82,7 +83,7 @@ test "a study that the earlier page saved opens as it was" {
   )
   tab.visit("/")
   for _ in 0..2 {
-    expect reading.choices_on(tab) == Choices {
+    expect choices_on(tab) == Choices {
       partner: :kovar,
       steps: [470, 20, 150, -55],
       bond: 0,

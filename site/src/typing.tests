@@ -1,6 +1,6 @@
 import ./catalog/glasses
 import ./examples { Example }
-import ./workspace { melt }
+import ./testing/samples { melt }
 
 test "an unchanged copy of any glass in the catalog has its figures and its readings" {
   for original in glasses.all {

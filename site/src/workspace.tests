@@ -1,17 +1,8 @@
 import json
 import ./examples { Example }
 import ./materials { Refusal }
-import ./rules/curve { curve_of }
 import ./rules/finalists { Pin }
-
-// The ticket's Melt 7, under any name.
-pub fn melt(name: Str) -> MyGlass {
-  curve = curve_of([
-    (25, 0.0), (100, 225.0), (175, 480.5), (250, 755.0), (325, 1040.0), (400, 1340.0),
-    (-50, -170.0),
-  ])
-  MyGlass { name, density: 2.45, stiffness: 74, softens_at: 971, curve }
-}
+import ./testing/samples { curve_of, melt }
 
 // Has my glasses A, B and C.
 fn with_pins(pinned: [Text]) -> Workspace {

@@ -1,7 +1,7 @@
 import test_tabs { BrowserTab, css, open_tab }
-import ../app { outsized }
 import ../model { Choices }
-import ../views/reading { load }
+import ../testing/actions { load }
+import ../testing/samples { outsized }
 
 with test_tabs
 

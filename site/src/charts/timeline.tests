@@ -1,5 +1,5 @@
-import ../rules/curve { Celsius, every_ten_degrees }
-import ../rules/process { process_of }
+import ../rules/curve { Celsius }
+import ../testing/samples { every_ten_degrees, process_of }
 
 const level = every_ten_degrees(-100, List.filled(30, 0))
 const short = every_ten_degrees(20, [0, 10, 20])

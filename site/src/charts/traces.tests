@@ -1,4 +1,4 @@
-import ../rules/curve { every_ten_degrees }
+import ../testing/samples { every_ten_degrees }
 
 const bent = every_ten_degrees(0, [0, 10, 20, 50])
 

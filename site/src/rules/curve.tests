@@ -1,14 +1,5 @@
 import ../model
-
-// A curve like the catalog's, from readings in whole ppm.
-pub fn every_ten_degrees(start: Int, lengths: [Int]) -> Curve {
-  curve_of(List.filled_by(lengths.size, i => (start + 10 * i, Ppm.units(10 * lengths[i]))))
-}
-
-pub fn curve_of(readings: [(Int, Ppm)]) -> Curve {
-  Curve.of(readings.map(((celsius, ppm)) => Reading { celsius, ppm }))
-    else panic("the test's curve is valid")
-}
+import ../testing/samples { curve_of, every_ten_degrees }
 
 fn bent_curve() -> Curve { every_ten_degrees(-10, [-30, 0, 45, 41]) }
 

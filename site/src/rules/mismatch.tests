@@ -1,5 +1,4 @@
-import ./curve { every_ten_degrees }
-import ./process { process_of }
+import ../testing/samples { every_ten_degrees, process_of }
 
 const straight = every_ten_degrees(0, [0, 100, 200, 300, 400])
 

@@ -1,6 +1,6 @@
-import ./curve { curve_of }
+import ../testing/samples { curve_of }
 
-// As in the ticket, a slash stands for a new line.
+// A slash stands for a new line.
 fn paste(lines: Str) -> Pasted { read(lines.replace("/", "\n")) }
 
 test "any of the separators and either minus sign will do" {

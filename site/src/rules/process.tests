@@ -1,7 +1,4 @@
-pub fn process_of(temperatures: [Celsius], bond: Size = 0) -> Process {
-  Process.of(temperatures.map(celsius => ("At {celsius}", celsius)), bond)
-    else panic("the test's process is valid")
-}
+import ../testing/samples { process_of }
 
 test "the bonded span runs from the coldest to the hottest step, from the bond on" {
   expect process_of([600, -80, 300, 20, 450, 100], bond: 2).bonded_span()

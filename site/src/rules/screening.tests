@@ -1,5 +1,5 @@
-import ./curve { Celsius, every_ten_degrees }
-import ./process { process_of }
+import ../testing/samples { every_ten_degrees, process_of }
+import ./curve { Celsius }
 
 // A straight curve from 0 to 100 °C.
 fn straight(ppm_per_reading: Int) -> Curve {

@@ -1,9 +1,9 @@
 import test_tabs { css, open_tab }
 import ../materials { MyGlass }
 import ../model { Choices, Row }
-import ../rules/curve { curve_of }
-import ../workspace { melt }
-import ./reading { cards, enter, load, open_list, pin }
+import ../testing/actions { enter, load, open_list, pin }
+import ../testing/read_back { cards, names }
+import ../testing/samples { curve_of, melt }
 
 with test_tabs
 
@@ -139,5 +139,5 @@ test "untested finalists come last in the catalog's order, and not in their own 
 
   expect tab.texts(css(".finalists strong"))
     == ["Iris 36", "Egret 36", "Juniper 49", "Vesper 36", "Gannet 100"]
-  expect reading.names(tab)[1..5] == ["Juniper 49", "Umber 52", "Gannet 100", "Egret 36"]
+  expect names(tab)[1..5] == ["Juniper 49", "Umber 52", "Gannet 100", "Egret 36"]
 }

@@ -1,8 +1,9 @@
 import test_tabs { css, open_tab }
 import ../materials { MyGlass }
 import ../model { Choices }
-import ../workspace { melt }
-import ./reading { cards, load, open_example, open_list }
+import ../testing/actions { load, open_example, open_list }
+import ../testing/read_back { cards }
+import ../testing/samples { melt }
 
 with test_tabs
 

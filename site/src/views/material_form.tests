@@ -3,40 +3,17 @@ import json
 import test_tabs { BrowserTab, css, open_tab, role }
 import ../materials { Materials, MyGlass }
 import ../model { Choices }
-import ../rules/curve { Ppm, curve_of }
+import ../rules/curve { Ppm }
+import ../testing/actions {
+  add_partner, enter, fill_in_glass, load, open_example, open_list, save_glass, type_readings,
+}
+import ../testing/expected_lists { expect_lists }
+import ../testing/read_back { cards, counts, names, problems, row_of, tally }
+import ../testing/rulers { points_of, read_off, ruler }
+import ../testing/samples { curve_of, melt, melt_readings, workspace_of }
 import ../typing { Field }
-import ../workspace { melt }
-import ./overlay { read_off }
-import ./reading { counts, enter, expect_lists, load, names, open_list, row_of }
 
 with test_tabs
-
-// As in the ticket, a slash between spaces stands for a new line.
-const melt_readings = "Temp (°C), dL/L0 (ppm) / 25, 0 / 100, 225 / 175, 480.5 / 250, 755 / 325, 1040 / 400, 1340 / -50, -170"
-
-pub fn type_readings(tab: BrowserTab, readings: Str) {
-  tab.type("Readings", readings.replace(" /", "\n"))
-}
-
-// Opens the form, and fills it in with Melt 7's figures.
-pub fn fill_in_glass(tab: BrowserTab, name: Str = "Melt 7", readings: Str = melt_readings) {
-  tab.click("Add a glass")
-  tab.type("Name", name)
-  tab.type(Field.density.label, "2.45")
-  tab.type(Field.stiffness.label, "74")
-  tab.type(Field.softening.label, "971")
-  type_readings(tab, readings)
-}
-
-// Saves a glass, and closes the sheet that then opens.
-pub fn save_glass(tab: BrowserTab) {
-  tab.click("Save")
-  tab.click("Close")
-}
-
-pub fn tally(tab: BrowserTab) -> Text { tab.texts(css(".tally")).join("") }
-
-pub fn problems(tab: BrowserTab) -> List<Text> { tab.texts(css(".problem")) }
 
 test "a glass that I add is ranked, plotted, compared and downloaded, and I see its sheet" {
   set_time_limit(2m)
@@ -59,7 +36,7 @@ test "a glass that I add is ranked, plotted, compared and downloaded, and I see 
     "1 Melt 7 My glass 21.0 ppm stretched at 25 °C 2.45 74",
     "2 Aster 33 Alkali-free 40.0 ppm squeezed at 90 °C 2.52 86",
   ]
-  expect reading.cards(tab)[0] == "Melt 7 Passed, 21.0 ppm"
+  expect cards(tab)[0] == "Melt 7 Passed, 21.0 ppm"
   expect_lists(tab, Choices { my_glasses: [melt("Melt 7")] })
 
   tab.click("Download CSV")
@@ -117,17 +94,10 @@ test "a copy of an untested glass can be measured further, and the original stay
     == "1 Cirrus B My glass 33.0 ppm squeezed at 120 °C also stretched 4.9 ppm 2.39 89"
 }
 
-pub fn add_partner(tab: BrowserTab, name: Str, readings: Str = "0, 0 / 400, 0") {
-  tab.click("Add a partner")
-  tab.type("Name", name)
-  type_readings(tab, readings)
-  tab.click("Save")
-}
-
 test "a copy of a partner counts once it's chosen, and stays chosen under a new name" {
   set_time_limit(2m)
   tab = open_tab("/")
-  reading.open_example(tab, :carrier)
+  open_example(tab, :carrier)
   enter(tab, "Temperature of step 5", "-20")
   tab.click("Copy a partner")
   tab.click(role(:menuitem, "Polyimide"))
@@ -180,15 +150,14 @@ test "a dip of one degree fails a glass, and each of its lines reaches it" {
   expect tab.texts(css(".figures > div"))[0] == "Worst mismatch 250.0 ppm stretched at 123 °C"
   tab.click("Close")
   for (chart, dip) in [("#expansion", -250), ("#mismatch", 250)] {
-    line = reading.points_of(tab, "{chart} .trace[data-color] polyline")
+    line = points_of(tab, "{chart} .trace[data-color] polyline")
     expect line.map(point => read_off(tab, chart, point))
       == [(2, 0), (122, 0), (123, dip), (124, 0), (400, 0)]
   }
 
   tab.click("Step by step")
-  heights = reading.ruler(tab, "#history", "y")
-  expect reading.points_of(tab, "#history polyline")
-      .map(point => heights.value(point.1).abs().round())
+  heights = ruler(tab, "#history", "y")
+  expect points_of(tab, "#history polyline").map(point => heights.value(point.1).abs().round())
     == [0.0, 0.0, 250.0, 0.0, 0.0]
 }
 
@@ -389,7 +358,7 @@ test "any change to a glass stops its form's save, even one that this tab hasn't
   ] {
     load(tab, Choices { my_glasses: [original] })
     tab.click("Edit Melt 7")
-    theirs = json.encode(reading.workspace_of(Choices { my_glasses: [changed] }).mine)
+    theirs = json.encode(workspace_of(Choices { my_glasses: [changed] }).mine)
     tab.store(:local, "materials", theirs, is_heard: is_heard)
     tab.click("Save")
     expect problems(tab) == [changed_elsewhere] and tab.stored(:local, "materials") == theirs

@@ -2,10 +2,9 @@ import test_tabs { BrowserTab, css, open_tab, role }
 import ../examples { Example }
 import ../materials { MyGlass, MyPartner }
 import ../model { Choices }
-import ../rules/curve { curve_of }
-import ../workspace { melt }
-import ./material_form { fill_in_glass, problems, tally, type_readings }
-import ./reading { counts, load, open_example, open_list }
+import ../testing/actions { fill_in_glass, load, open_example, open_list, type_readings }
+import ../testing/read_back { counts, problems, tally }
+import ../testing/samples { curve_of, melt }
 
 with test_tabs
 

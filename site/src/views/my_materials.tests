@@ -2,9 +2,9 @@ import json
 import test_tabs { BrowserTab, css, open_tab }
 import ../materials
 import ../model { Choices }
-import ../workspace { melt }
-import ./material_form { add_partner, fill_in_glass, problems, save_glass }
-import ./reading { counts, enter, load, open_example, pin, workspace_of }
+import ../testing/actions { add_partner, enter, fill_in_glass, load, open_example, pin, save_glass }
+import ../testing/read_back { cards, counts, problems }
+import ../testing/samples { melt, workspace_of }
 
 with test_tabs
 
@@ -140,7 +140,7 @@ test "a glass that's saved under a twin name opens, and needs a free name only f
     `{"stet_version":2,"partner":{"catalog":"silicon"},"process":{"steps":[{"id":0,"name":"Anneal","celsius":520},{"id":1,"name":"Anodic bond","celsius":380},{"id":2,"name":"Cool","celsius":20},{"id":3,"name":"Reflow","celsius":260},{"id":4,"name":"Cold test","celsius":-40}],"bond":1},"tolerance":200,"limits":{"min_density":2.00,"max_density":4.20,"min_stiffness":40,"max_stiffness":110},"pins":{"all":[{"name":"Aster  33","color":0}]}}`,
   )
   tab.reload()
-  expect counts(tab) == "12 28 9" and reading.cards(tab) == ["Aster 33 Passed, 21.0 ppm"]
+  expect counts(tab) == "12 28 9" and cards(tab) == ["Aster 33 Passed, 21.0 ppm"]
   expect tab.count(css(".my-materials .caution")) == 0
 
   fill_in_glass(tab)

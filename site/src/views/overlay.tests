@@ -2,20 +2,15 @@ import test_tabs { BrowserTab, css, open_tab }
 import ../catalog/glasses
 import ../catalog/partners { Partner }
 import ../model { Choices }
-import ./reading { Ruler, cards, enter, load, number_in, open_list, pin, points_of, ruler }
+import ../testing/actions { enter, load, open_list, pin }
+import ../testing/read_back { cards }
+import ../testing/rulers { Ruler, number_in, points_of, read_off, ruler, whole }
 
 with test_tabs
 
 fn trace_of(chart: Str, name: Str) -> Text {
   chart + ` .trace[data-name="NAME"]`.replace("NAME", name)
 }
-
-// A place on a chart as it's read from the axes, in whole degrees and whole ppm.
-pub fn read_off(tab: BrowserTab, chart: Str, place: (F64, F64)) -> (Int, Int) {
-  (whole(ruler(tab, chart, "x").value(place.0)), whole(ruler(tab, chart, "y").value(place.1)))
-}
-
-fn whole(number: F64) -> Int { number.round().to_int() else panic("it's a number") }
 
 fn ends_of(tab: BrowserTab, chart: Str, name: Str) -> List<(Int, Int)> {
   points = points_of(tab, "{trace_of(chart, name)} polyline")

@@ -1,7 +1,9 @@
 import test_tabs { BrowserTab, css, open_tab }
 import ../model { Choices }
-import ./material_form { fill_in_glass, save_glass }
-import ./reading { counts, enter, load, open_list, row_of, warnings }
+import ../testing/actions {
+  enter, fill_in_glass, first_handle, lift_first_step, load, open_list, save_glass,
+}
+import ../testing/read_back { counts, row_of, warnings }
 
 with test_tabs
 
@@ -61,20 +63,6 @@ test "a step that's moved after the bond counts toward the mismatch" {
   tab.press("space")
   expect temperatures(tab) == "380 520 20 260 -40" and tab.is_checked("Bond at step 1")
   expect span_note(tab).starts_with("Mismatch counts over −40 to 520 °C.")
-}
-
-pub const first_handle: Text = css(".steps > li:first-child > button")
-
-// Lifts the first step, and holds it two rows down.
-pub fn lift_first_step(tab: BrowserTab, by_keys: Bool) {
-  if by_keys {
-    tab.press_in(first_handle, "space")
-    for _ in 0..2 { tab.press("down") }
-  } else {
-    tab.hover(first_handle)
-    tab.pointer_down()
-    tab.point_at(css(".steps"), 10.0, 90.0)
-  }
 }
 
 fn my_materials(tab: BrowserTab) -> Text { tab.texts(css(".my-materials li")).join("") }

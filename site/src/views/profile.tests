@@ -1,7 +1,9 @@
 import random
 import test_tabs { BrowserTab, css, open_tab }
 import ../model { Choices }
-import ./reading { counts, enter, load, number_in, open_list, points_of, row_of, ruler }
+import ../testing/actions { enter, load, open_list }
+import ../testing/read_back { choices_on, counts, row_of }
+import ../testing/rulers { number_in, points_of, ruler }
 
 with test_tabs
 
@@ -85,7 +87,7 @@ test "on any path, a step stays as it was until the pointer has been 5 pixels up
       to = (x + F64((20 + rng.below(80)) * (rng.below(2) * 2 - 1)), y + F64(down))
       if by_finger { tab.finger_move(chart, to.0, to.1) } else { tab.point_at(chart, to.0, to.1) }
       is_moving = is_moving or down.abs() >= 5
-      shown = reading.choices_on(tab).steps[2]
+      shown = choices_on(tab).steps[2]
       if is_moving {
         // It's rounded to a whole degree, and then to the nearest ten.
         aim = F64(celsius) + F64(down) * degrees.value_per_pixel

@@ -1,6 +1,8 @@
 import test_tabs { BrowserTab, css, open_tab, wait }
 import ../charts/plot { Point }
-import ./reading { counts, names, number_in, open_list, row_of, ruler }
+import ../testing/actions { open_list }
+import ../testing/read_back { counts, names, row_of }
+import ../testing/rulers { number_in, ruler }
 
 with test_tabs
 

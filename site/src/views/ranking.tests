@@ -2,8 +2,10 @@ import test_tabs { BrowserTab, css, in_row, open_tab, role }
 import ../catalog/partners { Partner }
 import ../model { Choices }
 import ../rules/limits { Limits }
-import ../workspace { melt }
-import ./reading { counts, enter, expect_lists, load, names, open_example, open_list, row_of }
+import ../testing/actions { enter, load, open_example, open_list }
+import ../testing/expected_lists { expect_lists }
+import ../testing/read_back { counts, names, row_of }
+import ../testing/samples { melt }
 
 with test_tabs
 

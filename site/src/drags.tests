@@ -1,8 +1,8 @@
 import test_tabs { BrowserTab, css, open_tab, wait }
 import ./model { Choices }
-import ./testing/actions { enter, first_handle, lift_first_step, load }
-import ./testing/read_back { choices_on, counts }
-import ./testing/rulers { points_of, ruler }
+import ./testing/actions { enter, first_handle, lift_first_step, load, press_last_dot }
+import ./testing/read_back { choices_on, counts, my_materials }
+import ./testing/rulers { ruler }
 import ./testing/samples { melt }
 
 with test_tabs
@@ -33,12 +33,8 @@ test "a limit ends up where the hand put it, though no glass is left to compare"
 
 // Presses a handle that shuts out more glasses the higher it goes, and returns where that is.
 fn grab(tab: BrowserTab, chart: Str) -> (F64, F64) {
-  (x, y) = if chart == "#map" {
-    (ruler(tab, chart, "x").pixel(3.1), ruler(tab, chart, "y").pixel(40.0))
-  } else {
-    points_of(tab, "#profile .bonded")[3]
-  }
-
+  if chart == "#profile" { return press_last_dot(tab) }
+  (x, y) = (ruler(tab, chart, "x").pixel(3.1), ruler(tab, chart, "y").pixel(40.0))
   tab.point_at(css(chart), x, y)
   tab.pointer_down()
   (x, y)
@@ -107,7 +103,7 @@ fn take_hold(tab: BrowserTab, hold: Hold) {
       tab.point_at(css(chart), x, y * 0.7)
     }
     :slipped_dot => {
-      (x, y) = grab(tab, "#profile")
+      (x, y) = press_last_dot(tab)
       tab.point_at(css("#profile"), x - 30.0, y)
     }
     :row_by_mouse | :row_by_keys => lift_first_step(tab, hold == :row_by_keys)
@@ -249,5 +245,5 @@ test "the form saves nothing during a drag, and stays open to be saved after it"
   expect all_saved(tab) == before and tab.value("Name") == "Melt 70"
   tab.pointer_up()
   tab.press_in("Name", "enter")
-  expect tab.texts(css(".my-materials li strong")) == ["Melt 70"]
+  expect my_materials(tab) == ["Melt 70"]
 }

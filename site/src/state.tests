@@ -1,8 +1,9 @@
 import test_tabs { BrowserTab, css, open_blank_tab, open_tab }
 import ./model { Choices }
 import ./rules/limits { Limits }
-import ./testing/actions { enter, pin }
+import ./testing/actions { enter, open_example, pin }
 import ./testing/read_back { choices_on, counts, names }
+import ./testing/samples { kovar_study }
 
 with test_tabs
 
@@ -14,8 +15,7 @@ test "each example has its own best match" {
     (Example.emitters, "6 36 6", "Nettle 65"),
     (Example.watch, "5 32 11", "Ember 90"),
   ] {
-    tab.click("Examples")
-    tab.click(example.label)
+    open_example(tab, example)
     expect counts(tab) == expected_counts and names(tab)[0] == best
     expect tab.is_checked("Bond at step {example.study().process.bond + 1}")
   }
@@ -35,8 +35,7 @@ test "undo brings back the work that an example replaced, and redo takes it away
   tab = open_tab("/")
   expect tab.is_disabled("Undo") and tab.is_disabled("Redo")
   enter(tab, "Temperature of step 1", "600")
-  tab.click("Examples")
-  tab.click(Example.watch.label)
+  open_example(tab, :watch)
   tab.click("Replace it")
   tab.click("Undo")
   expect tab.value("Temperature of step 1") == "600" and tab.is_checked("Bond at step 2")
@@ -83,14 +82,7 @@ test "a study that the earlier page saved opens as it was" {
   )
   tab.visit("/")
   for _ in 0..2 {
-    expect choices_on(tab) == Choices {
-      partner: :kovar,
-      steps: [470, 20, 150, -55],
-      bond: 0,
-      tolerance: 300,
-      limits: Limits { max_density: 4.1 },
-    }
-
+    expect choices_on(tab) == Choices { ..kovar_study, limits: Limits { max_density: 4.1 } }
     expect tab.value("Name of step 3") == "Burn in" and tab.count(css(".my-materials li")) == 0
     expect tab.texts(css(`.finalists li[data-color="0"] strong`)) == ["Quill 50"]
     expect tab.texts(css(".finalists strong")) == ["Kelp 50", "Quill 50"]
@@ -109,8 +101,7 @@ test "the page goes on working when nothing can be saved" {
 test "a look at an example in a second tab doesn't erase the study" {
   (tab, other) = (open_tab("/"), open_tab("/"))
   enter(tab, "Temperature of step 1", "600")
-  other.click("Examples")
-  other.click(Example.watch.label)
+  open_example(other, :watch)
   other.close()
   expect tab.value("Temperature of step 1") == "600"
 }
@@ -132,14 +123,12 @@ test "whatever was changed, an example replaces it only with leave" {
 
   tab.reload()
   own = tab.stored(:local, "study")
-  tab.click("Examples")
-  tab.click(Example.watch.label)
+  open_example(tab, :watch)
   expect tab.stored(:local, "study") == own
   tab.click("Keep my study")
   expect tab.stored(:local, "study") == own
 
-  tab.click("Examples")
-  tab.click(Example.watch.label)
+  open_example(tab, :watch)
   tab.click("Replace it")
   expect names(tab)[0] == "Ember 90"
 }

@@ -4,7 +4,8 @@ import test_tabs { BrowserTab, css }
 import ../examples { Example }
 import ../model { Choices }
 import ../typing { Field }
-import ./samples { melt_readings, workspace_of }
+import ./rulers { points_of }
+import ./samples { melt_with_heading, workspace_of }
 
 // Puts a whole study and my materials on the page at once, as if another tab had saved them.
 pub fn load(tab: BrowserTab, choices: Choices, pinned: [Text] = [], step_name: Str = "") {
@@ -51,7 +52,7 @@ pub fn type_readings(tab: BrowserTab, readings: Str) {
 }
 
 // Opens the form, and fills it in with Melt 7's figures.
-pub fn fill_in_glass(tab: BrowserTab, name: Str = "Melt 7", readings: Str = melt_readings) {
+pub fn fill_in_glass(tab: BrowserTab, name: Str = "Melt 7", readings: Str = melt_with_heading) {
   tab.click("Add a glass")
   tab.type("Name", name)
   tab.type(Field.density.label, "2.45")
@@ -71,4 +72,12 @@ pub fn add_partner(tab: BrowserTab, name: Str, readings: Str = "0, 0 / 400, 0") 
   tab.type("Name", name)
   type_readings(tab, readings)
   tab.click("Save")
+}
+
+// Presses the dot of the first example's last step, and returns where that is on its chart.
+pub fn press_last_dot(tab: BrowserTab) -> (F64, F64) {
+  (x, y) = points_of(tab, "#profile .bonded")[3]
+  tab.point_at(css("#profile"), x, y)
+  tab.pointer_down()
+  (x, y)
 }

@@ -21,6 +21,11 @@ pub fn warnings(tab: BrowserTab) -> List<Text> { tab.texts(css(".caution p")) }
 
 pub fn cards(tab: BrowserTab) -> List<Text> { tab.texts(css(".finalists li")) }
 
+// The name of each of my glasses and then my partners, or else its whole row.
+pub fn my_materials(tab: BrowserTab, with_readings: Bool = false) -> List<Text> {
+  tab.texts(css(if with_readings { ".my-materials li" } else { ".my-materials li strong" }))
+}
+
 pub fn tally(tab: BrowserTab) -> Text { tab.texts(css(".tally")).join("") }
 
 pub fn problems(tab: BrowserTab) -> List<Text> { tab.texts(css(".problem")) }

@@ -21,17 +21,32 @@ pub fn process_of(temperatures: [Celsius], bond: Size = 0) -> Process {
     else panic("the test's process is valid")
 }
 
+const melt_points: List<(Int, Ppm)> = [
+  (25, 0.0), (100, 225.0), (175, 480.5), (250, 755.0), (325, 1040.0), (400, 1340.0), (-50, -170.0),
+]
+
 // Melt 7, under any name. It's the best match in the first example, at 21.0 ppm.
 pub fn melt(name: Str) -> MyGlass {
-  curve = curve_of([
-    (25, 0.0), (100, 225.0), (175, 480.5), (250, 755.0), (325, 1040.0), (400, 1340.0),
-    (-50, -170.0),
-  ])
-  MyGlass { name, density: 2.45, stiffness: 74, softens_at: 971, curve }
+  MyGlass { name, density: 2.45, stiffness: 74, softens_at: 971, curve: curve_of(melt_points) }
 }
 
-// Its readings under a heading, for `type_readings`.
-pub const melt_readings = "Temp (°C), dL/L0 (ppm) / 25, 0 / 100, 225 / 175, 480.5 / 250, 755 / 325, 1040 / 400, 1340 / -50, -170"
+// Melt 7's readings for `type_readings`, with `shift` added to each: "25, 0 / 100, 225 / …".
+pub fn melt_readings(shift: Ppm = 0.0) -> Text {
+  melt_points.map(((celsius, ppm)) => "{celsius}, {ppm + shift}".replace(".0", "")).join(" / ")
+}
+
+pub const melt_with_heading: Text = "Temp (°C), dL/L0 (ppm) / {melt_readings()}"
+
+// What the page says of those readings.
+pub const melt_summary = "7 readings, from −50 to 400 °C"
+
+// The same as the example of a sealed window.
+pub const kovar_study = Choices {
+  partner: :kovar,
+  steps: [470, 20, 150, -55],
+  bond: 0,
+  tolerance: 300,
+}
 
 // The widest names and figures that there can be.
 pub fn outsized() -> Choices {

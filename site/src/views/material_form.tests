@@ -8,20 +8,19 @@ import ../testing/actions {
   add_partner, enter, fill_in_glass, load, open_example, open_list, save_glass, type_readings,
 }
 import ../testing/expected_lists { expect_lists }
-import ../testing/read_back { cards, counts, names, problems, row_of, tally }
+import ../testing/read_back { cards, counts, my_materials, names, problems, row_of, tally }
 import ../testing/rulers { points_of, read_off, ruler }
-import ../testing/samples { curve_of, melt, melt_readings, workspace_of }
+import ../testing/samples {
+  curve_of, melt, melt_readings, melt_summary, melt_with_heading, workspace_of,
+}
 import ../typing { Field }
 
 with test_tabs
 
 test "a glass that I add is ranked, plotted, compared and downloaded, and I see its sheet" {
   set_time_limit(2m)
-  readings = each(
-    Text(melt_readings),
-    melt_readings.replace(", ", "\t"),
-    "25, -1000 / 100, -775 / 175, -519.5 / 250, -245 / 325, 40 / 400, 340 / -50, -1170",
-  )
+  readings =
+    each(melt_with_heading, melt_with_heading.replace(", ", "\t"), melt_readings(shift: -1000.0))
   tab = open_tab("/")
   fill_in_glass(tab, readings: readings)
   expect tally(tab)
@@ -289,11 +288,6 @@ test "what I typed isn't lost if another tab removes the glass that I'm editing"
 const changed_elsewhere =
   "Another tab has changed, renamed or removed it. Save again to add it as a new one."
 
-// The name of each of my materials, and how many readings it has.
-fn reading_counts(tab: BrowserTab) -> List<Text> {
-  tab.texts(css(".my-materials li")).map(row => Text(row.cut_text(" readings").0))
-}
-
 test "a form that's left open doesn't save over another glass that has taken its name" {
   set_time_limit(2m)
   (tab, other) = (open_tab("/"), open_tab("/"))
@@ -307,15 +301,16 @@ test "a form that's left open doesn't save over another glass that has taken its
   fill_in_glass(other, readings: "-60, 0 / 200, 800 / 500, 1900")
   save_glass(other)
 
+  both: List<Text> = ["Melt 7 old {melt_summary}", "Melt 7 3 readings, from −60 to 500 °C"]
   for problem in [changed_elsewhere, "Another glass has that name."] {
     tab.click("Save")
-    expect reading_counts(other) == ["Melt 7 old 7", "Melt 7 3"]
+    expect my_materials(other, with_readings: true) == both
     expect problems(tab) == [problem] and typed_in(tab) == typed
   }
 
   tab.type("Name", "Melt 8")
   save_glass(tab)
-  expect reading_counts(other) == ["Melt 7 old 7", "Melt 7 3", "Melt 8 7"]
+  expect my_materials(other, with_readings: true) == both + ["Melt 8 {melt_summary}"]
 }
 
 test "a reading that another tab adds to a partner stops a save, and other changes don't" {
@@ -339,7 +334,8 @@ test "a reading that another tab adds to a partner stops a save, and other chang
   enter(other, "Mismatch allowed", "150")
   tab.click("Save")
   expect tab.count(css(".material-form")) == 0 and tab.value("Mismatch allowed") == "150"
-  expect reading_counts(other) == ["Melt 7 7", "Base 3"]
+  expect my_materials(other, with_readings: true)
+    == ["Melt 7 {melt_summary}", "Base 3 readings, from −60 to 500 °C"]
   other.click("Edit Base")
   expect other.value("Readings") == "-60, 0\n200, 800\n500, 2000\n"
 }
@@ -385,13 +381,14 @@ test "a name that differs only in its spaces is taken, unless it's the material'
   tab.click("Edit Cold steel")
   tab.type("Name", "cold  steel")
   tab.click("Save")
-  expect reading_counts(tab) == ["Aster33 7", "cold steel 2"]
+  expect my_materials(tab, with_readings: true)
+    == ["Aster33 {melt_summary}", "cold steel 2 readings, from 0 to 400 °C"]
 }
 
 test "a whole number may end in .0 in the form, but not in a field of the study" {
   set_time_limit(2m)
   tab = open_tab("/")
-  fill_in_glass(tab, readings: melt_readings.replace("25, 0 /", "25.0, 0 /"))
+  fill_in_glass(tab, readings: melt_readings().replace("25, 0 /", "25.0, 0 /"))
   tab.type(Field.stiffness.label, "74.0")
   tab.type(Field.softening.label, "971.0")
   save_glass(tab)
@@ -434,6 +431,7 @@ test "a copy of my partner has its readings in order and no name, and isn't chos
   expect tab.value("Readings") == "-60, 0\n500, 1900.5\n"
   tab.type("Name", "Aster 33")
   tab.click("Save")
-  expect reading_counts(tab) == ["Base 2", "Aster 33 2"]
+  expect my_materials(tab, with_readings: true)
+    == ["Base", "Aster 33"].map(name => "{name} 2 readings, from −60 to 500 °C")
   expect tab.value("Partner material") == "silicon"
 }

@@ -2,9 +2,10 @@ import test_tabs { BrowserTab, css, open_tab, role }
 import ../examples { Example }
 import ../materials { MyGlass, MyPartner }
 import ../model { Choices }
+import ../rules/curve { Ppm }
 import ../testing/actions { fill_in_glass, load, open_example, open_list, type_readings }
 import ../testing/read_back { counts, problems, tally }
-import ../testing/samples { curve_of, melt }
+import ../testing/samples { curve_of, melt, melt_readings, melt_summary }
 
 with test_tabs
 
@@ -79,21 +80,10 @@ test "a material that wasn't measured from 20 to 300 °C has none, and says why"
 
 test "my glass has the same in the form and on its sheet, from any zero, and it follows an edit" {
   set_time_limit(2m)
-  (readings, before, after) = each(
-    (
-      "25, 0 / 100, 225 / 175, 480.5 / 250, 755 / 325, 1040 / 400, 1340 / -50, -170",
-      "1040",
-      "1082",
-    ),
-    (
-      "25, -1000 / 100, -775 / 175, -519.5 / 250, -245 / 325, 40 / 400, 340 / -50, -1170",
-      "40",
-      "82",
-    ),
-  )
+  (shift, before, after) = each((Ppm(0.0), "1040", "1082"), (Ppm(-1000.0), "40", "82"))
   tab = open_tab("/")
-  fill_in_glass(tab, readings: readings)
-  expect tally(tab) == "7 readings, from −50 to 400 °C. {sentence("3.42")}"
+  fill_in_glass(tab, readings: melt_readings(shift: shift))
+  expect tally(tab) == "{melt_summary}. {sentence("3.42")}"
   tab.click("Save")
   expect_on_sheet(tab, "3.42")
 

@@ -3,12 +3,10 @@ import test_tabs { BrowserTab, css, open_tab }
 import ../materials
 import ../model { Choices }
 import ../testing/actions { add_partner, enter, fill_in_glass, load, open_example, pin, save_glass }
-import ../testing/read_back { cards, counts, problems }
+import ../testing/read_back { cards, counts, my_materials, problems }
 import ../testing/samples { melt, workspace_of }
 
 with test_tabs
-
-fn listed(tab: BrowserTab) -> List<Text> { tab.texts(css(".my-materials li strong")) }
 
 // Each finalist's name, in the order of their colors.
 fn by_color(tab: BrowserTab) -> Text {
@@ -38,7 +36,7 @@ test "a glass keeps its pin under a new name, and one undo brings back both" {
   tab.click("Replace it")
   tab.reload()
   expect tab.value("Partner material") == "kovar"
-  expect listed(tab) == ["Melt 8"] and listed(open_tab("/")) == ["Melt 8"]
+  expect my_materials(tab) == ["Melt 8"] and my_materials(open_tab("/")) == ["Melt 8"]
 }
 
 test "each change to my materials is one step to undo and to redo, in every tab" {
@@ -55,13 +53,13 @@ test "each change to my materials is one step to undo and to redo, in every tab"
   earlier = ["Level", "Melt 7, Level", "Melt 7, Flat", "Melt 7", ""]
   for names in earlier {
     tab.press("ctrl+z")
-    expect listed(tab).join(", ") == names and listed(other) == listed(tab)
+    expect my_materials(tab).join(", ") == names and my_materials(other) == my_materials(tab)
   }
 
   expect tab.is_disabled("Undo")
   for names in earlier[..4].reversed() {
     tab.click("Redo")
-    expect listed(other).join(", ") == names
+    expect my_materials(other).join(", ") == names
   }
 }
 
@@ -75,7 +73,7 @@ test "no study takes my materials with it, whether it's an earlier page's or can
   tab.store(:local, "study", saved)
   enter(tab, "Mismatch allowed", "150")
   tab.reload()
-  expect listed(tab) == ["Melt 7"]
+  expect my_materials(tab) == ["Melt 7"]
 }
 
 test "a tab that hasn't heard of another's glass doesn't save over it" {
@@ -89,7 +87,7 @@ test "a tab that hasn't heard of another's glass doesn't save over it" {
     each(("Undo", "Melt 7, Other"), ("Remove Melt 7", "Other"), ("Add a step", "Melt 7, Other"))
   tab.click(button)
   tab.reload()
-  expect listed(tab).join(", ") == left
+  expect my_materials(tab).join(", ") == left
 }
 
 test "materials that can't be read are left as they are, and nothing names them" {
@@ -114,9 +112,9 @@ test "my materials last until a reload when nothing can be saved" {
   add_partner(tab, "Flat")
   tab.type("Partner material", "Flat")
   add_partner(tab, "Level")
-  expect listed(tab) == ["Flat", "Level"] and tab.value("Partner material") == "mine-Flat"
+  expect my_materials(tab) == ["Flat", "Level"] and tab.value("Partner material") == "mine-Flat"
   tab.click("Undo")
-  expect listed(tab) == ["Flat"]
+  expect my_materials(tab) == ["Flat"]
 }
 
 test "a sheet that closed as another tab removed its glass doesn't come back with it" {
@@ -125,7 +123,7 @@ test "a sheet that closed as another tab removed its glass doesn't come back wit
   tab.click("Save")
   other.click("Remove Melt 7")
   other.click("Undo")
-  expect listed(tab) == ["Melt 7"] and tab.count(css(".glass-sheet")) == 0
+  expect my_materials(tab) == ["Melt 7"] and tab.count(css(".glass-sheet")) == 0
 }
 
 // These are the texts that the page saved while two spaces still made a new name.
@@ -146,7 +144,7 @@ test "a glass that's saved under a twin name opens, and needs a free name only f
   fill_in_glass(tab)
   save_glass(tab)
   add_partner(tab, "Flat")
-  expect listed(tab) == ["Aster 33", "Melt 7", "Flat"]
+  expect my_materials(tab) == ["Aster 33", "Melt 7", "Flat"]
   for name in ["Melt 7", "Flat"] { tab.click("Remove {name}") }
   expect tab.stored(:local, "materials") == saved
 
@@ -165,7 +163,7 @@ test "of two partners that were saved as twins, only the first to be edited need
   saved = `{"glasses":[],"partners":[{"name":"Cold steel",CURVE},{"name":"Cold  steel",CURVE}]}`
   tab.store(:local, "materials", saved.replace("CURVE", curve))
   tab.reload()
-  expect listed(tab) == ["Cold steel", "Cold steel"]
+  expect my_materials(tab) == ["Cold steel", "Cold steel"]
   [first, second] = [1, 2].map(nth => css(".my-partners li:nth-child({nth}) [data-tip=Edit]"))
     else panic("there are two")
   for button in [first, second] {
@@ -181,5 +179,5 @@ test "of two partners that were saved as twins, only the first to be edited need
   tab.click(second)
   expect tab.value("Name") == "Cold  steel"
   tab.click("Save")
-  expect tab.count(css(".material-form")) == 0 and listed(tab) == ["Warm steel", "Cold steel"]
+  expect tab.count(css(".material-form")) == 0 and my_materials(tab) == ["Warm steel", "Cold steel"]
 }

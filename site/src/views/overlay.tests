@@ -5,6 +5,7 @@ import ../model { Choices }
 import ../testing/actions { enter, load, open_list, pin }
 import ../testing/read_back { cards }
 import ../testing/rulers { Ruler, number_in, points_of, read_off, ruler, whole }
+import ../testing/samples { kovar_study }
 
 with test_tabs
 
@@ -270,8 +271,7 @@ fn has_key(tab: BrowserTab, nth: Int) -> Bool {
 
 test "on Kovar, Umber has its lines and key, and Egret says why it has neither" {
   tab = open_tab("/")
-  kovar = Choices { partner: :kovar, steps: [470, 20, 150, -55], bond: 0, tolerance: 300 }
-  load(tab, kovar, pinned: ["Egret 36", "Umber 52"])
+  load(tab, kovar_study, pinned: ["Egret 36", "Umber 52"])
   expect notes(tab) == [
     "Egret 36: Measured from −60 to 300 °C, but the process needs −55 to 470 °C. "
       + "There's no line because it wasn't measured at 470 °C.",

@@ -3,7 +3,8 @@ import ../model { Choices }
 import ../testing/actions {
   enter, fill_in_glass, first_handle, lift_first_step, load, open_list, save_glass,
 }
-import ../testing/read_back { counts, row_of, warnings }
+import ../testing/read_back { counts, my_materials, row_of, warnings }
+import ../testing/samples { melt_summary }
 
 with test_tabs
 
@@ -65,9 +66,7 @@ test "a step that's moved after the bond counts toward the mismatch" {
   expect span_note(tab).starts_with("Mismatch counts over −40 to 520 °C.")
 }
 
-fn my_materials(tab: BrowserTab) -> Text { tab.texts(css(".my-materials li")).join("") }
-
-const melt_listed = "Melt 7 7 readings, from −50 to 400 °C"
+const melt_listed: List<Text> = ["Melt 7 {melt_summary}"]
 
 test "Ctrl+Z does nothing while a step is lifted, and the drop is one step to undo" {
   set_time_limit(2m)
@@ -79,14 +78,14 @@ test "Ctrl+Z does nothing while a step is lifted, and the drop is one step to un
   tab.press("ctrl+z")
   if by_keys { tab.press("space") } else { tab.pointer_up() }
   expect temperatures(tab) == "380 20 520 260 -40"
-  expect my_materials(tab) == melt_listed and counts(tab) == "10 28 11"
+  expect my_materials(tab, with_readings: true) == melt_listed and counts(tab) == "10 28 11"
 
   tab.click("Undo")
   expect temperatures(tab) == "520 380 20 260 -40" and counts(tab) == "12 28 9"
   tab.click("Undo")
-  expect my_materials(tab) == ""
+  expect my_materials(tab).is_empty()
   tab.click("Redo")
-  expect my_materials(tab) == melt_listed
+  expect my_materials(tab, with_readings: true) == melt_listed
 }
 
 test "a move that's given up changes nothing, and Ctrl+Z then works again" {
@@ -97,9 +96,10 @@ test "a move that's given up changes nothing, and Ctrl+Z then works again" {
   lift_first_step(tab, each(false, true))
   tab.press("ctrl+z")
   tab.press("escape")
-  expect temperatures(tab) == "520 380 20 260 -40" and my_materials(tab) == melt_listed
+  expect temperatures(tab) == "520 380 20 260 -40"
+    and my_materials(tab, with_readings: true) == melt_listed
   tab.press("ctrl+z")
-  expect my_materials(tab) == ""
+  expect my_materials(tab).is_empty()
 }
 
 test "a temperature that can't be used is turned down, with the reason" {

@@ -1,7 +1,7 @@
 import random
 import test_tabs { BrowserTab, css, open_tab }
 import ../model { Choices }
-import ../testing/actions { enter, load, open_list }
+import ../testing/actions { enter, load, open_list, press_last_dot }
 import ../testing/read_back { choices_on, counts, row_of }
 import ../testing/rulers { number_in, points_of, ruler }
 
@@ -25,9 +25,7 @@ test "the profile draws the steps up to the bond, and then those where mismatch 
 test "dragging a step changes its temperature, in round numbers and within the scale" {
   tab = open_tab("/")
   degrees = ruler(tab, "#profile", "y")
-  (x, y) = points_of(tab, "#profile .bonded")[3]
-  tab.point_at(css("#profile"), x, y)
-  tab.pointer_down()
+  (x, _) = press_last_dot(tab)
   tab.point_at(css("#profile"), x, degrees.pixel(18.0))
   expect tab.value("Temperature of step 5") == "20" and counts(tab) == "12 31 5"
   tab.point_at(css("#profile"), x, degrees.pixel(1100.0))
@@ -39,9 +37,7 @@ test "dragging a step changes its temperature, in round numbers and within the s
 
 // Presses the last step's dot, moves so far from there each time, and lets go.
 fn drag_last_dot(tab: BrowserTab, moves: [(F64, F64)]) {
-  (x, y) = points_of(tab, "#profile .bonded")[3]
-  tab.point_at(css("#profile"), x, y)
-  tab.pointer_down()
+  (x, y) = press_last_dot(tab)
   for (right, down) in moves { tab.point_at(css("#profile"), x + right, y + down) }
   tab.pointer_up()
 }

@@ -5,7 +5,7 @@ import ../rules/limits { Limits }
 import ../testing/actions { enter, load, open_example, open_list }
 import ../testing/expected_lists { expect_lists }
 import ../testing/read_back { counts, names, row_of }
-import ../testing/samples { melt }
+import ../testing/samples { kovar_study, melt }
 
 with test_tabs
 
@@ -247,9 +247,8 @@ test "on a laptop, any four rows of any list fit, and the deciding fault stands 
 test "on a phone, a reason has its row's width, and takes four lines at most" {
   tab = open_tab("/")
   tab.resize(360, 800)
-  kovar = Choices { partner: :kovar, steps: [470, 20, 150, -55], bond: 0, tolerance: 300 }
   for choices in [
-    kovar,
+    kovar_study,
     crowded,
     Choices { partner: :gallium_arsenide, steps: [610, -100], bond: 0 },
   ] {

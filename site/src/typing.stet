@@ -6,6 +6,7 @@ import ./materials {
 import ./rules/curve { Span, max_celsius, max_ppm, min_celsius }
 import ./rules/glass { Density, Glass, SofteningPoint, max_softening_point }
 import ./rules/limits { highest_density, highest_stiffness, lowest_density, lowest_stiffness }
+import ./rules/numbers
 import ./rules/pasted { Mistake, Pasted }
 import ./subject { Subject }
 import ./words
@@ -32,13 +33,15 @@ pub fn Typing.of_glass(glass: Glass) -> Typing {
 fn Typing.read_name(self) -> Name? { Name.of(Text(unicode.trim(@name))) }
 
 fn Typing.read_density(self) -> MyDensity? {
-  MyDensity.of(Density.units(try pasted.read_number(@density, places: 2)))
+  MyDensity.of(Density.units(try numbers.decimal(@density, places: 2)))
 }
 
-fn Typing.read_stiffness(self) -> MyStiffness? { MyStiffness.of(try pasted.read_whole(@stiffness)) }
+fn Typing.read_stiffness(self) -> MyStiffness? {
+  MyStiffness.of(try numbers.whole_allowing_point(@stiffness))
+}
 
 fn Typing.read_softening_point(self) -> SofteningPoint? {
-  SofteningPoint.of(try pasted.read_whole(@softens_at))
+  SofteningPoint.of(try numbers.whole_allowing_point(@softens_at))
 }
 
 fn Typing.glass(self) -> MyGlass? {

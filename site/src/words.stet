@@ -11,10 +11,9 @@ import ./rules/screening { Finding, Verdict }
 import ./workspace { Workspace }
 
 // A hyphen is too easy to miss in front of a number.
-pub fn signed(number: Int) -> Text { "{number}".replace("-", "−") }
+fn with_minus_sign(number: Str) -> Text { number.replace("-", "−") }
 
-// Reads a whole number, with either kind of minus sign.
-pub fn read_whole(typed: Str) -> Int? { typed.trim().replace("−", "-").to_int() }
+pub fn signed(number: Int) -> Text { with_minus_sign("{number}") }
 
 const unbreakable_space = "\u{a0}"
 
@@ -31,7 +30,7 @@ pub fn range(span: Span) -> Text {
   "{signed(span.low)} to {degrees(span.high)}"
 }
 
-pub fn ppm(amount: Ppm) -> Text { quantity("{amount}".replace("-", "−"), "ppm") }
+pub fn ppm(amount: Ppm) -> Text { quantity(with_minus_sign("{amount}"), "ppm") }
 
 pub fn whole_ppm(amount: Int) -> Text { quantity("{amount}", "ppm") }
 
@@ -39,9 +38,7 @@ pub fn density(amount: Density) -> Text { quantity("{amount}", "g/cm³") }
 
 pub fn stiffness(amount: Int) -> Text { quantity("{amount}", "GPa") }
 
-pub fn mean_expansion(mean: MeanExpansion) -> Text {
-  quantity("{mean}".replace("-", "−"), "ppm/°C")
-}
+pub fn mean_expansion(mean: MeanExpansion) -> Text { quantity(with_minus_sign("{mean}"), "ppm/°C") }
 
 pub const why_no_mean: Text = "the readings don't cover {range(quoted_span)}"
 

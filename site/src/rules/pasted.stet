@@ -1,6 +1,7 @@
 // Readings as they're pasted from a spreadsheet, a line for each.
 import unicode
 import ./curve { Celsius, Curve, Length, Ppm, Reading }
+import ./numbers
 
 pub type Mistake = not_two_numbers | bad_temperature | bad_length | repeats(earlier_line: Int)
 
@@ -64,9 +65,9 @@ type Line = good(Reading) | bad(Mistake)
 
 fn read_line(line: Str) -> Line {
   (first, second) = two_cells(line) else return :bad(:not_two_numbers)
-  degrees = read_whole(first) else return :bad(:bad_temperature)
+  degrees = numbers.whole_allowing_point(first) else return :bad(:bad_temperature)
   celsius = Celsius.of(degrees) else return :bad(:bad_temperature)
-  tenths = read_number(second, places: 1) else return :bad(:bad_length)
+  tenths = numbers.decimal(second, places: 1) else return :bad(:bad_length)
   ppm = Length.of(Ppm.units(tenths)) else return :bad(:bad_length)
   :good(Reading { celsius, ppm })
 }
@@ -78,21 +79,4 @@ fn two_cells(line: Str) -> (Text, Text)? {
     [first, second] | [first, ",", second] if first != "," and second != "," => (first, second)
     else => none
   }
-}
-
-// A spreadsheet may write 20 as 20.0.
-pub fn read_whole(typed: Str) -> Int? {
-  tenths = try read_number(typed, places: 1)
-  if tenths % 10 == 0 { tenths / 10 } else { none }
-}
-
-// Reads a number in units of its last place, with either kind of minus sign. A zero beyond that
-// place isn't let off, since 1.200 may well mean twelve hundred.
-pub fn read_number(typed: Str, places: Size = 0) -> Int? {
-  number = unicode.trim(typed).replace("−", "-")
-  (whole, after_point) = number.cut('.')
-  decimals = after_point else ""
-  if decimals.size > places or not decimals.bytes.all(it => it.is_digit()) { return none }
-  if not number.bytes.any(it => it.is_digit()) { return none }
-  "{whole}{decimals.pad_end(places, fill: '0')}".to_int()
 }

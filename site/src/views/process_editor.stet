@@ -4,6 +4,7 @@ import extra/sortable
 import widgets/toasts
 import ../drags
 import ../rules/curve { Celsius, Span, max_celsius, min_celsius }
+import ../rules/numbers
 import ../rules/process { Step, Warning, max_steps, room_celsius }
 import ../state
 import ../words
@@ -45,7 +46,7 @@ fn add_and_focus() {
 }
 
 fn set_temperature(id: Int, typed: Str) {
-  if words.read_whole(typed) is some(number) and Celsius.of(number) is some(celsius) {
+  if numbers.whole_without_point(typed) is some(number) and Celsius.of(number) is some(celsius) {
     state.change(study => study.process.set_celsius(id, celsius))
   } else {
     allowed = words.range(Span { low: min_celsius, high: max_celsius })

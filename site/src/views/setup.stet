@@ -1,5 +1,6 @@
 // The choice of a partner material, and of how much mismatch to accept.
 import widgets/toasts
+import ../rules/numbers
 import ../state
 import ../study { Tolerance, max_tolerance }
 import ../words
@@ -32,7 +33,8 @@ pub view PartnerPicker() {
 fn set_tolerance(typed: Str) {
   if typed.is_blank() {
     state.change(study => study.tolerance = none)
-  } else if words.read_whole(typed) is some(number) and Tolerance.of(number) is some(ppm) {
+  } else if numbers.whole_without_point(typed) is some(number)
+      and Tolerance.of(number) is some(ppm) {
     state.change(study => study.tolerance = ppm)
   } else {
     toasts.show(

@@ -1,4 +1,5 @@
 // How the page words its figures and its verdicts.
+import ./charts/missing_lines { Cause, Unmeasured }
 import ./partner_choice { PartnerChoice }
 import ./rules/curve { Curve, MeanExpansion, Ppm, Span, quoted_span }
 import ./rules/faults { Fault }
@@ -8,6 +9,7 @@ import ./rules/mismatch { Worst }
 import ./rules/pasted { Pasted }
 import ./rules/process { Process, Step, Warning }
 import ./rules/screening { Finding, Verdict }
+import ./study { Study }
 import ./workspace { Workspace }
 
 // A hyphen is too easy to miss in front of a number.
@@ -156,31 +158,20 @@ fn shortfall(measured: Span, needed: Span) -> Text {
   "{range(measured)}, but the process needs {range(needed)}"
 }
 
-// Why a glass is missing from a chart. Every line starts from the bond, and a line of mismatch
-// needs the partner's curve as well as the glass's.
-pub fn why_no_line(glass: Curve, workspace: Workspace) -> Text {
-  study = workspace.study
-  var causes = List<Text>()
-  if gap_at_bond(glass, study.process) is some(gap) {
-    causes.push("There's no line because it {gap}.")
-  } else if study.process.warnings().has(:never_changes) {
-    causes.push("There's no line because the temperature never changes after the bond.")
+pub fn why_no_line(cause: Cause, study: Study) -> Text {
+  match cause {
+    :glass(place) => "There's no line because it {unmeasured(place, study.process)}."
+    :never_changes => "There's no line because the temperature never changes after the bond."
+    :partner(place) => "There's no line of mismatch because {study.partner.noun()} {unmeasured(place, study.process)}."
   }
-
-  if gap_at_bond(workspace.partner_curve(), study.process) is some(gap) {
-    causes.push("There's no line of mismatch because {study.partner.noun()} {gap}.")
-  }
-
-  causes.join(" ")
 }
 
-// What keeps a curve from being followed away from the bond, if anything does.
-fn gap_at_bond(curve: Curve, process: Process) -> Text? {
-  (bonded_at, needed) = (process.bonding().celsius, process.bonded_span())
-  if not curve.measured().has(bonded_at) { return "wasn't measured at {degrees(bonded_at)}" }
-  known = try curve.measured().shared_with(needed)
-  if known == needed or known.low < known.high { return none }
-  "wasn't measured beyond the bond at {degrees(bonded_at)}"
+fn unmeasured(place: Unmeasured, process: Process) -> Text {
+  bonded_at = degrees(process.bonding().celsius)
+  match place {
+    :at_bond => "wasn't measured at {bonded_at}"
+    :beyond_bond => "wasn't measured beyond the bond at {bonded_at}"
+  }
 }
 
 pub fn readings(count: Int, measured: Span) -> Text {

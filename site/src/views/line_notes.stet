@@ -1,5 +1,7 @@
 // The notes under the finalists' charts.
 import ../charts/line_chart { Line }
+import ../charts/missing_lines
+import ../rules/curve { Curve }
 import ../rules/finalists { Finalist }
 import ../state
 import ../words
@@ -20,8 +22,13 @@ pub view LineNotes(finalists: [Finalist], lines: [Line]) {
       >
         <strong>"{glass.name}:"</strong>
         if is_dashed { " {words.reason(finalist.finding, state.workspace)}" }
-        if is_missing { " {words.why_no_line(glass.curve, state.workspace)}" }
+        if is_missing { " {why_missing(glass.curve)}" }
       </p>
     }
   </div>
+}
+
+fn why_missing(glass: Curve) -> Text {
+  causes = missing_lines.causes(glass, state.demands.partner, state.study.process)
+  causes.map(cause => words.why_no_line(cause, state.study)).join(" ")
 }

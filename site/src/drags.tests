@@ -62,27 +62,6 @@ test "neither chart moves while it's dragged on, at any size of window" {
   }
 }
 
-test "whatever is pressed during a drag, none of the drag is saved until it's let go" {
-  (tab, other) = (open_tab("/"), open_tab("/"))
-  chart = each("#map", "#profile")
-  (x, y) = grab(tab, chart)
-  for (control, key) in [
-    ("Maximum density", "left"),
-    ("Bond at step 4", "space"),
-    ("Add a step", "enter"),
-    (css(".finalists li:first-child .pin"), "enter"),
-  ] {
-    tab.point_at(css(chart), x, y * 0.7)
-    expect counts(tab) != "11 28 9"
-    tab.press_in(control, key)
-    expect counts(other) == "11 28 9"
-  }
-
-  tab.press("escape")
-  tab.pointer_up()
-  expect counts(tab) == "11 28 9" and tab.is_disabled("Undo")
-}
-
 // Every way to have hold of something. A row that's lifted by the keys or a tap is put back as the
 // focus leaves it.
 table Hold      | needs_focus: Bool {
@@ -129,36 +108,48 @@ const controls: List<(Text, Text)> = [
   ("Bond at step 4", "space"),
   ("Add a step", "enter"),
   ("Remove Melt 7", "enter"),
+  (css(".finalists li:first-child .pin"), "enter"),
 ]
 
 test "during a drag of any kind, no key changes what's saved or what can be undone" {
   set_time_limit(3m)
-  hold = each(Hold.all)
+  (hold, is_let_go) = each(Hold.all.map(it => (it, false)) + [(Hold.limit, true), (Hold.dot, true)])
   tab = open_tab("/")
   my_glasses = [melt("Melt 7")][..]
   load(tab, Choices { my_glasses })
   for ppm in ["150", "160"] { enter(tab, "Mismatch allowed", ppm) }
   tab.click("Undo")
-  before = all_saved(tab)
+  (before, counts_before) = (all_saved(tab), counts(tab))
 
   take_hold(tab, hold)
+  (pulled, counts_pulled) = (choices_on(tab), counts(tab))
+  expect (counts_pulled != counts_before) == (hold is :limit | :dot)
   for key in ["ctrl+z", "ctrl+shift+z"] {
     tab.press(key)
-    expect all_saved(tab) == before
+    expect all_saved(tab) == before and counts(tab) == counts_pulled
   }
 
   if not hold.needs_focus {
     for (control, key) in controls + [("Undo", "enter"), ("Redo", "enter")] {
       tab.press_in(control, key)
-      expect all_saved(tab) == before
+      expect all_saved(tab) == before and counts(tab) == counts_pulled
     }
   }
 
+  if is_let_go {
+    tab.pointer_up()
+    expect all_saved(tab) != before and choices_on(tab) == pulled
+    return
+  }
+
   give_up(tab, hold)
+  expect all_saved(tab) == before and counts(tab) == counts_before
   for (key, tolerance) in [("ctrl+shift+z", 160), ("ctrl+z", 150), ("ctrl+z", 200)] {
     tab.press(key)
     expect choices_on(tab) == Choices { tolerance, my_glasses }
   }
+
+  expect tab.is_disabled("Undo")
 }
 
 test "a drag of any kind still keeps other changes out once another tab has saved" {

@@ -149,16 +149,6 @@ test "the box is drawn at its limits" {
     == ["2.30", "3.00", "72.00", "100.00"]
 }
 
-test "undo waits until a drag is over" {
-  tab = open_tab("/")
-  tab.click("Bond at step 4")
-  start_drag(tab, (4.2, 75.0), (3.0, 75.0))
-  tab.press("ctrl+z")
-  tab.pointer_up()
-  expect tab.is_checked("Bond at step 4")
-  expect limits_note(tab) == "2.00 to 3.00 g/cm³, 40 to 110 GPa"
-}
-
 test "what another tab saves during a drag isn't lost" {
   (tab, other) = (open_tab("/"), open_tab("/"))
   start_drag(tab, (4.2, 75.0), (3.5, 75.0))

@@ -50,27 +50,21 @@ test "the download has every glass, and then the study" with test_tabs {
   enter(tab, "Mismatch allowed", "50")
   tab.click("Download CSV")
   [file] = tab.downloads() else panic("there's one download")
-  lines = file.text().replace(`"`, "").lines().map(line => Text(line))
   expect file.name == "glasses-for-silicon.csv"
-  expect lines[1]
-    == "Aster 33,Alkali-free,Passed,40.0,90,2.52,86,Stays hard, and is within every limit.,squeezed,0.0,40.0,,3.28"
-  expect lines[3]
-    == "Alder 34,Aluminosilicate,Failed,63.0,-40,2.56,78,Mismatch is over 50 ppm.,stretched,63.0,0.0,,3.44"
-  expect lines[48].starts_with("Plover 58,Lanthanum,Untested,,,4.01,101,Measured from")
-  expect lines[50..54] == [
-    "Partner,Silicon",
-    "{partners_mean},3.34",
-    "Step,Anneal at 520 °C",
-    "Bonding step,Anodic bond at 380 °C",
-  ]
-  expect lines[57..59] == ["Mismatch allowed,50 ppm", "Limits,2.00 to 4.20 g/cm³, 40 to 110 GPa"]
-
   rows = csv.rows(file.text(), ',')
   expect rows[0].join("|")
     == "Glass|Family|Outcome|Worst mismatch (ppm)|At (°C)|Density (g/cm³)|Stiffness (GPa)|Why|"
       + "Direction|Greatest stretch (ppm)|Greatest squeeze (ppm)|At least (ppm)|"
       + "Mean expansion 20 to 300 °C (ppm/°C)"
+
+  // These were worked out apart from the model, so a slip in both it and the page shows here.
+  expect rows[1].join("|")
+    == "Aster 33|Alkali-free|Passed|40.0|90|2.52|86|Stays hard, and is within every limit.|squeezed|0.0|40.0||3.28"
+  expect rows[3].join("|")
+    == "Alder 34|Aluminosilicate|Failed|63.0|-40|2.56|78|Mismatch is over 50 ppm.|stretched|63.0|0.0||3.44"
+  expect rows[48].join("|").starts_with("Plover 58|Lanthanum|Untested|||4.01|101|Measured from")
   expect rows.first_where(row => row[0] == "Sable 105").map(row => row[12..].join("|")) == "10.50"
+
   for i, expected in expected_rows(Choices { tolerance: 50 }) { expect rows[i + 1] == expected }
   expect rows[49..].map(row => row.join("|")) == [
     "",

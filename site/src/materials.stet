@@ -164,7 +164,6 @@ pub fn Materials.save_glass(edit self, glass: MyGlass, original: MyGlass?) {
 pub fn Materials.remove_glass(edit self, name: Str) {
   claim @glasses == (old @glasses).filter(mine => mine.name != name)
   claim identical(@partners, old @partners)
-  claim every mine in old @glasses { mine.name == name or @glasses.has(mine) }
 
   @glasses.retain(mine => mine.name != name)
 }

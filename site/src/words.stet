@@ -5,7 +5,7 @@ import ./rules/curve { Curve, MeanExpansion, Ppm, Span, quoted_span }
 import ./rules/faults { Fault }
 import ./rules/glass { Density }
 import ./rules/limits { Edge, Limits }
-import ./rules/mismatch { Worst }
+import ./rules/mismatch { Peak }
 import ./rules/pasted { Pasted }
 import ./rules/process { Process, Step, Warning }
 import ./rules/screening { Finding, Verdict }
@@ -65,20 +65,20 @@ pub fn box(limits: Limits) -> Text {
 }
 
 // Blank if there's no mismatch.
-pub fn direction(worst: Worst) -> Str {
-  claim (result == "stretched") == (worst.mismatch > 0)
-  claim (result == "squeezed") == (worst.mismatch < 0)
+pub fn direction(peak: Peak) -> Str {
+  claim (result == "stretched") == (peak.mismatch > 0)
+  claim (result == "squeezed") == (peak.mismatch < 0)
 
-  if worst.mismatch > 0 { "stretched" } else if worst.mismatch < 0 { "squeezed" } else { "" }
+  if peak.mismatch > 0 { "stretched" } else if peak.mismatch < 0 { "squeezed" } else { "" }
 }
 
-// What the worst mismatch does to the glass, and where.
-pub fn strain(worst: Worst) -> Text {
-  claim result.starts_with("stretched") == (worst.mismatch > 0)
-  claim result.starts_with("squeezed") == (worst.mismatch < 0)
+// What a mismatch does to the glass, and where.
+pub fn strain(peak: Peak) -> Text {
+  claim result.starts_with("stretched") == (peak.mismatch > 0)
+  claim result.starts_with("squeezed") == (peak.mismatch < 0)
 
-  if worst.mismatch == 0 { return "no strain" }
-  "{direction(worst)} at {degrees(worst.celsius)}"
+  if peak.mismatch == 0 { return "no strain" }
+  "{direction(peak)} at {degrees(peak.celsius)}"
 }
 
 // A mismatch as the lists and the sheet give it: how large it is, and then what it does and where.

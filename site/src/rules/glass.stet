@@ -1,4 +1,4 @@
-// What the catalog records about a glass.
+// What's known about a glass, whether it's the catalog's or mine.
 import ./curve { Curve }
 
 // In grams per cubic centimeter.

@@ -34,29 +34,29 @@ pub spec fn are_measured_over(glass: Curve, partner: Curve, process: Process) ->
     and partner.measured().contains(process.bonded_span())
 }
 
-// The largest mismatch, in one direction or in either, and the temperature where it comes.
+// A stretch or a squeeze at its greatest, and the temperature where that comes.
 // Its bound follows from that of the four readings that a mismatch is made of.
-pub data Worst { mismatch: Ppm, celsius: Int } where -400_000 <= mismatch <= 400_000
+pub data Peak { mismatch: Ppm, celsius: Int } where -400_000 <= mismatch <= 400_000
 
-pub fn Worst.size(self) -> Ppm {
+pub fn Peak.size(self) -> Ppm {
   claim result >= 0 and (result == @mismatch or result == -@mismatch)
 
   @mismatch.abs()
 }
 
 // How far the mismatch goes each way. It's zero at the bond, so both can't be on one side of that.
-pub type Peaks { pub readonly highest: Worst, pub readonly lowest: Worst }
+pub type Peaks { pub readonly highest: Peak, pub readonly lowest: Peak }
   claim @lowest.mismatch <= 0 <= @highest.mismatch
 
-pub fn Peaks.stretch(self) -> Worst? {
+pub fn Peaks.stretch(self) -> Peak? {
   if @highest.mismatch > 0 { @highest } else { none }
 }
 
-pub fn Peaks.squeeze(self) -> Worst? {
+pub fn Peaks.squeeze(self) -> Peak? {
   if @lowest.mismatch < 0 { @lowest } else { none }
 }
 
-pub fn Peaks.worst(self) -> Worst {
+pub fn Peaks.worst(self) -> Peak {
   claim result.size() == max(@stretch()?.size() else 0, @squeeze()?.size() else 0)
 
   if @highest.size() == @lowest.size() {
@@ -68,7 +68,7 @@ pub fn Peaks.worst(self) -> Worst {
 
 // Whether the pair has these peaks within the span, and none that's further out, or as far out and
 // colder.
-spec fn Pair.has_peaks(self, span: Span, highest: Worst, lowest: Worst) -> Bool {
+spec fn Pair.has_peaks(self, span: Span, highest: Peak, lowest: Peak) -> Bool {
   span.has(highest.celsius)
     and @mismatch_at(highest.celsius) == highest.mismatch
     and span.has(lowest.celsius)
@@ -92,13 +92,13 @@ fn Pair.peaks_over(self, span: Span) -> Peaks? {
   // Reading a curve takes a search, so the bond is read just once.
   gap_at_bond = try @gap_at(@bonded_at)
   first = try @mismatch_at(span.low)
-  var highest = Worst { mismatch: first, celsius: span.low }, lowest = highest
+  var highest = Peak { mismatch: first, celsius: span.low }, lowest = highest
   for celsius in span.low + 1..span.high + 1 {
     invariant @has_peaks(Span { low: span.low, high: celsius - 1 }, highest, lowest)
 
     mismatch = (try @gap_at(celsius)) - gap_at_bond
-    if mismatch > highest.mismatch { highest = Worst { mismatch, celsius } }
-    if mismatch < lowest.mismatch { lowest = Worst { mismatch, celsius } }
+    if mismatch > highest.mismatch { highest = Peak { mismatch, celsius } }
+    if mismatch < lowest.mismatch { lowest = Peak { mismatch, celsius } }
   }
 
   Peaks { highest, lowest }
@@ -106,7 +106,7 @@ fn Pair.peaks_over(self, span: Span) -> Peaks? {
 
 // Whether the pair really meets this mismatch, and where it was measured never meets a larger one,
 // or as large a one that's colder.
-spec fn Pair.is_worst(self, found: Worst, process: Process) -> Bool {
+spec fn Pair.is_worst(self, found: Peak, process: Process) -> Bool {
   process.passes_through(found.celsius)
     and @mismatch_at(found.celsius) == found.mismatch
     and every celsius: Int {

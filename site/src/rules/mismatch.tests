@@ -5,29 +5,29 @@ const straight = every_ten_degrees(0, [0, 100, 200, 300, 400])
 // This agrees with `straight` at both ends, and sags by 60 ppm at 20 °C.
 const sagging = every_ten_degrees(0, [0, 70, 140, 280, 400])
 
-fn worst(glass: Curve, partner: Curve, process: Process) -> Worst? {
+fn worst(glass: Curve, partner: Curve, process: Process) -> Peak? {
   peaks(glass, partner, process)?.worst()
 }
 
 test "the worst mismatch can lie between two steps that both match" {
-  expect worst(sagging, straight, process_of([40, 0])) == Worst { mismatch: 60.0, celsius: 20 }
-  expect worst(straight, sagging, process_of([40, 0])) == Worst { mismatch: -60.0, celsius: 20 }
+  expect worst(sagging, straight, process_of([40, 0])) == Peak { mismatch: 60.0, celsius: 20 }
+  expect worst(straight, sagging, process_of([40, 0])) == Peak { mismatch: -60.0, celsius: 20 }
 }
 
 test "mismatch starts from zero at the bond, and follows later steps in both directions" {
-  expect worst(sagging, straight, process_of([20, 13])) == Worst { mismatch: -21.0, celsius: 13 }
+  expect worst(sagging, straight, process_of([20, 13])) == Peak { mismatch: -21.0, celsius: 13 }
   expect worst(sagging, straight, process_of([20, 13, 35, 20]))
-    == Worst { mismatch: -50.0, celsius: 35 }
+    == Peak { mismatch: -50.0, celsius: 35 }
 }
 
 test "steps before the bond add no mismatch, and need no measurements" {
   expect worst(sagging, straight, process_of([500, 20, 40, 35], bond: 2))
-    == Worst { mismatch: 10.0, celsius: 35 }
+    == Peak { mismatch: 10.0, celsius: 35 }
 }
 
 test "one degree outside either curve leaves no answer" {
   short = every_ten_degrees(10, [0, 100, 200])
-  expect worst(short, straight, process_of([30, 10])) == Worst { mismatch: 0.0, celsius: 10 }
+  expect worst(short, straight, process_of([30, 10])) == Peak { mismatch: 0.0, celsius: 10 }
   for steps in [process_of([31, 10]), process_of([30, 9]), process_of([20, 31, 20])] {
     expect worst(short, straight, steps) is none
     expect worst(straight, short, steps) is none
@@ -37,10 +37,10 @@ test "one degree outside either curve leaves no answer" {
 test "of equal stretches or squeezes, the coldest is given, and is the worst" {
   wavy = every_ten_degrees(0, [-7, 107, 193, 307, 400])
   found = peaks(wavy, straight, process_of([40, 0])) else panic("both curves cover the process")
-  expect found.stretch() == Worst { mismatch: 7.0, celsius: 0 }
-  expect found.squeeze() == Worst { mismatch: -7.0, celsius: 10 }
+  expect found.stretch() == Peak { mismatch: 7.0, celsius: 0 }
+  expect found.squeeze() == Peak { mismatch: -7.0, celsius: 10 }
   expect found.worst() == found.stretch()
-  expect worst(straight, wavy, process_of([40, 0])) == Worst { mismatch: -7.0, celsius: 0 }
+  expect worst(straight, wavy, process_of([40, 0])) == Peak { mismatch: -7.0, celsius: 0 }
 }
 
 type Reading = Int where -100_000 <= it <= 100_000

@@ -1,17 +1,17 @@
-// Sorts a catalog into the glasses that pass, those that fail and those that can't be tested.
+// Sorts glasses into those that pass, those that fail and those that can't be tested.
 import ./curve { Curve, Ppm }
 import ./glass { Glass }
 import ./limits { Limits }
-import ./mismatch { Pair, Peaks, Worst }
+import ./mismatch { Pair, Peak, Peaks }
 import ./process { Process }
 
 // What a glass is judged against. With no `tolerance`, any mismatch is accepted.
 pub data Demands { partner: Curve, process: Process, tolerance: Ppm?, limits: Limits }
 
-pub fn Demands.tolerates(self, worst: Worst) -> Bool {
-  claim result == if @tolerance is some(limit) { -limit <= worst.mismatch <= limit }
+pub fn Demands.tolerates(self, peak: Peak) -> Bool {
+  claim result == if @tolerance is some(limit) { -limit <= peak.mismatch <= limit }
 
-  worst.size() <= (@tolerance else return true)
+  peak.size() <= (@tolerance else return true)
 }
 
 // A glass is `rejected` for its mismatch, its density or its stiffness.
@@ -38,14 +38,14 @@ pub fn Verdict.peaks(self) -> Peaks? {
   }
 }
 
-pub fn Verdict.worst(self) -> Worst? { @peaks()?.worst() }
+pub fn Verdict.worst(self) -> Peak? { @peaks()?.worst() }
 
 // How far an untested glass's mismatch goes where it was measured.
 pub fn Verdict.known_peaks(self) -> Peaks? {
   if self is :unmeasured(known) { known } else { none }
 }
 
-pub fn Verdict.at_least(self) -> Worst? { @known_peaks()?.worst() }
+pub fn Verdict.at_least(self) -> Peak? { @known_peaks()?.worst() }
 
 pub fn judge(glass: Glass, demands: Demands) -> Verdict {
   spec stays_hard = every step in demands.process.steps { step.celsius < glass.softens_at }
@@ -124,22 +124,22 @@ pub proof fn a_copy_is_judged_alike(
 pub data Finding { glass: Glass, verdict: Verdict }
 
 // Smaller mismatches come first, and glasses with no figure come last.
-fn sort_key(figure: Worst?) -> Int { figure?.size().units else Int.max_value() }
+fn sort_key(figure: Peak?) -> Int { figure?.size().units else Int.max_value() }
 
-// Judges every glass, and puts the closest match first. Ties keep the catalog's order.
-pub fn screen(catalog: [Glass], demands: Demands) -> List<Finding> {
-  spec judged = catalog.map(glass => Finding { glass, verdict: judge(glass, demands) })
+// Judges every glass, and puts the closest match first. Ties stay in the order given.
+pub fn screen(glasses: [Glass], demands: Demands) -> List<Finding> {
+  spec judged = glasses.map(glass => Finding { glass, verdict: judge(glass, demands) })
 
   claim is_permutation(result, judged)
   claim is_ranked(result)
   claim keeps_ties(result, judged, (a, b) => is_closer(a.verdict.worst(), b.verdict.worst()))
 
-  var findings = catalog.map(glass => Finding { glass, verdict: judge(glass, demands) })
+  var findings = glasses.map(glass => Finding { glass, verdict: judge(glass, demands) })
   findings.sort_by(finding => sort_key(finding.verdict.worst()))
   findings
 }
 
-spec fn is_closer(a: Worst?, b: Worst?) -> Bool {
+spec fn is_closer(a: Peak?, b: Peak?) -> Bool {
   a is some(near) and if b is some(far) { near.size() < far.size() }
 }
 
@@ -184,13 +184,13 @@ pub fn listed_under(findings: [Finding], outcome: Outcome) -> List<Finding> {
   listed
 }
 
-// Between them, the three lists have each glass just as often as the catalog does.
-pub proof fn every_glass_is_listed_once(catalog: [Glass], demands: Demands, glass: Glass) {
-  spec findings = screen(catalog, demands)
+// Between them, the three lists have each glass just as often as it was given.
+pub proof fn every_glass_is_listed_once(glasses: [Glass], demands: Demands, glass: Glass) {
+  spec findings = screen(glasses, demands)
   claim listed_under(findings, :passed).count(it => it.glass == glass)
       + listed_under(findings, :failed).count(it => it.glass == glass)
       + listed_under(findings, :untested).count(it => it.glass == glass)
-    == catalog.count(it => it == glass)
+    == glasses.count(it => it == glass)
 
   lists_share_out(findings, glass)
 

@@ -28,9 +28,9 @@ fn demands_of(temperatures: [Celsius], bond: Size = 0) -> Demands {
 
 test "a mismatch of exactly the tolerance passes" {
   expect judge(sample("A", 35), demands_of([100, 0])) is :passed(at_limit)
-    and at_limit.worst() == Worst { mismatch: 50.0, celsius: 0 }
+    and at_limit.worst() == Peak { mismatch: 50.0, celsius: 0 }
   expect judge(sample("B", 24), demands_of([100, 16])) is :rejected(over)
-    and over.worst() == Worst { mismatch: -50.4, celsius: 16 }
+    and over.worst() == Peak { mismatch: -50.4, celsius: 16 }
 }
 
 test "with no tolerance, any mismatch passes" {
@@ -64,7 +64,7 @@ test "an untested glass stays untested outside the limits" {
 }
 
 test "the lists are ranked by the size of the mismatch, and ties keep their order" {
-  catalog = [
+  glasses = [
     sample("Soft", 30, softens_at: 90),
     sample("Far", 10),
     sample("Over", 33),
@@ -73,7 +73,7 @@ test "the lists are ranked by the size of the mismatch, and ties keep their orde
     sample("Near", 40),
     sample("Best", 31),
   ]
-  findings = screen(catalog, demands_of([100, 0]))
+  findings = screen(glasses, demands_of([100, 0]))
   expect Outcome.all.map(
     outcome => listed_under(findings, outcome).map(it => it.glass.name).join(" ")
   ) == ["Best Over Under", "Near Far Soft", "Short"]
@@ -84,7 +84,7 @@ fn cut_short(glass: Glass, readings: Size) -> Glass {
 }
 
 test "the untested go by what's known of their mismatch, and ties keep their order" {
-  catalog = [
+  glasses = [
     cut_short(sample("Unknown", 30), 3),
     cut_short(sample("Far", 10), 9),
     cut_short(sample("Over", 33), 9),
@@ -92,9 +92,9 @@ test "the untested go by what's known of their mismatch, and ties keep their ord
     cut_short(sample("Under", 27), 9),
     cut_short(sample("Level", 30), 9),
   ]
-  untested = listed_under(screen(catalog, demands_of([50, 100, 0])), :untested)
+  untested = listed_under(screen(glasses, demands_of([50, 100, 0])), :untested)
   expect untested.map(it => it.glass.name).join(" ") == "Level Over Under Far Unknown Blank"
-  expect untested[3].verdict.at_least() == Worst { mismatch: -100.0, celsius: 0 }
+  expect untested[3].verdict.at_least() == Peak { mismatch: -100.0, celsius: 0 }
 }
 
-test "an empty catalog has no findings" { expect screen([], demands_of([100, 0])).is_empty() }
+test "with no glasses there are no findings" { expect screen([], demands_of([100, 0])).is_empty() }

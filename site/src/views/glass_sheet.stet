@@ -3,7 +3,7 @@ import icons { Icon }
 import widgets/dialog
 import ../rules/curve { Span, max_celsius, min_celsius, quoted_span }
 import ../rules/glass { Glass, Ingredient }
-import ../rules/mismatch { Worst }
+import ../rules/mismatch { Peak }
 import ../rules/screening { Finding }
 import ../state
 import ../words
@@ -98,7 +98,7 @@ view Figures(finding: Finding) {
   </dl>
 }
 
-view Greatest(label: Str, peak: Worst?, if_none: Str) {
+view Greatest(label: Str, peak: Peak?, if_none: Str) {
   <div>
     <dt>{label}</dt>
     if peak is some(greatest) {

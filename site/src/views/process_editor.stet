@@ -9,7 +9,7 @@ import ../rules/process { Step, Warning, max_steps, room_celsius }
 import ../state
 import ../words
 import ./profile { Profile }
-import ./undo_keys { Field }
+import ./undo_keys { StudyField }
 
 live process = state.study.process
 
@@ -59,7 +59,7 @@ view StepFields(step: Step) {
   live is_bond = @process.bonding().id == step.id
 
   <div class="step" class.bond={@is_bond}>
-    <Field
+    <StudyField
       id="step-{step.id}"
       aria-label="Name of step {@number}"
       placeholder="Unnamed step"
@@ -67,7 +67,7 @@ view StepFields(step: Step) {
       text={step.name}
       on.enter={state.change(study => study.process.rename(step.id, value.trim()))}
     />
-    <Field
+    <StudyField
       class="celsius"
       aria-label="Temperature of step {@number}"
       text="{step.celsius}"

@@ -5,7 +5,7 @@ import ../state
 import ../study { Tolerance, max_tolerance }
 import ../words
 import ./mean_expansion { MeanSentence }
-import ./undo_keys { Field }
+import ./undo_keys { StudyField }
 
 pub view PartnerPicker() {
   live partner = state.study.partner
@@ -48,7 +48,7 @@ pub view ToleranceField() {
   <section class="panel">
     <header><h2><label for="tolerance">"Mismatch allowed"</label></h2></header>
     <div class="input">
-      <Field
+      <StudyField
         id="tolerance"
         inputmode="numeric"
         placeholder="Any"

@@ -27,7 +27,7 @@ pub fn press(event: KeyEvent) {
 
 // A field for a part of the study, whose value there is `text`. While it has typing that hasn't
 // been entered, undo takes back just that, and redo does nothing.
-pub view Field(text: Str, on.enter: Text, ...input) {
+pub view StudyField(text: Str, on.enter: Text, ...input) {
   var field: HTMLInputElement? = none
 
   <input

@@ -30,39 +30,57 @@ pub fn Typing.of_glass(glass: Glass) -> Typing {
   }
 }
 
-fn Typing.read_name(self) -> Name? { Name.of(Text(unicode.trim(@name))) }
-
-fn Typing.read_density(self) -> MyDensity? {
-  MyDensity.of(Density.units(try numbers.decimal(@density, places: 2)))
+// What each field comes to, or none if it doesn't hold what it has to. The checks and the save both
+// start from this, so that a long paste is read just once.
+pub type Parsed {
+  name: Name?,
+  density: MyDensity?,
+  stiffness: MyStiffness?,
+  softens_at: SofteningPoint?,
+  pasted: Pasted,
+  pasted_text: Text,
 }
 
-fn Typing.read_stiffness(self) -> MyStiffness? {
-  MyStiffness.of(try numbers.whole_allowing_point(@stiffness))
-}
-
-fn Typing.read_softening_point(self) -> SofteningPoint? {
-  SofteningPoint.of(try numbers.whole_allowing_point(@softens_at))
-}
-
-fn Typing.glass(self) -> MyGlass? {
-  MyGlass {
-    name: try @read_name(),
-    density: try @read_density(),
-    stiffness: try @read_stiffness(),
-    softens_at: try @read_softening_point(),
-    curve: try pasted.read(@readings).curve(),
+pub fn Typing.parse(self) -> Parsed {
+  Parsed {
+    name: Name.of(Text(unicode.trim(@name))),
+    density: read_density(@density),
+    stiffness: read_stiffness(@stiffness),
+    softens_at: read_softening_point(@softens_at),
+    pasted: pasted.read(@readings),
+    pasted_text: @readings,
   }
 }
 
-fn Typing.partner(self) -> MyPartner? {
-  MyPartner { name: try @read_name(), curve: try pasted.read(@readings).curve() }
+fn read_density(typed: Str) -> MyDensity? {
+  MyDensity.of(Density.units(try numbers.decimal(typed, places: 2)))
 }
 
-// A field doesn't hold what it has to. `Typing.problems` says which.
+fn read_stiffness(typed: Str) -> MyStiffness? {
+  MyStiffness.of(try numbers.whole_allowing_point(typed))
+}
+
+fn read_softening_point(typed: Str) -> SofteningPoint? {
+  SofteningPoint.of(try numbers.whole_allowing_point(typed))
+}
+
+fn Parsed.glass(self) -> MyGlass? {
+  MyGlass {
+    name: try @name,
+    density: try @density,
+    stiffness: try @stiffness,
+    softens_at: try @softens_at,
+    curve: try @pasted.curve(),
+  }
+}
+
+fn Parsed.partner(self) -> MyPartner? { MyPartner { name: try @name, curve: try @pasted.curve() } }
+
+// A field doesn't hold what it has to. `Parsed.problems` says which.
 pub data Unreadable {}
 
 // Returns the name that the material now has.
-pub fn Typing.save(self, subject: Subject, edit workspace: Workspace) -> Name {
+pub fn Parsed.save(self, subject: Subject, edit workspace: Workspace) -> Name {
   // If another tab has changed the material, that's the news, whatever else is wrong.
   if subject.is_outdated(workspace.mine) { fail Refusal.outdated }
   match subject {
@@ -90,33 +108,33 @@ pub table Field | label: Str {
 pub data Problem { field: Field, text: Text }
 
 // They're in the order of the fields.
-pub fn Typing.problems(self, subject: Subject, mine: Materials) -> List<Problem> {
+pub fn Parsed.problems(self, subject: Subject, mine: Materials) -> List<Problem> {
   Field.all.flat_map(field => @check(field, subject, mine).map(text => Problem { field, text }))
 }
 
 // What's wrong with one field, if anything.
-fn Typing.check(self, field: Field, subject: Subject, mine: Materials) -> List<Text> {
+fn Parsed.check(self, field: Field, subject: Subject, mine: Materials) -> List<Text> {
   if subject is :partner(_) and field is :density | :stiffness | :softening { return [] }
   match field {
     :name => {
-      name = @read_name() else return ["A name has to have 1 to {max_name_letters} characters."]
+      name = @name else return ["A name has to have 1 to {max_name_letters} characters."]
       if subject.is_name_taken(name, mine) {
         ["Another {subject.noun()} has that name."]
       } else {
         []
       }
     }
-    :density if @read_density() is none => [
+    :density if @density is none => [
       "The density has to be from {lowest_density} to {words.density(highest_density)}, with two decimals at most.",
     ]
-    :stiffness if @read_stiffness() is none => [
+    :stiffness if @stiffness is none => [
       "The stiffness has to be a whole number from {lowest_stiffness} to {words.stiffness(highest_stiffness)}.",
     ]
-    :softening if @read_softening_point() is none => [
+    :softening if @softens_at is none => [
       "The softening point has to be a whole number from 0 to {words.degrees(max_softening_point)}.",
     ]
     :density | :stiffness | :softening => []
-    :readings => check_readings(@readings)
+    :readings => @check_readings()
   }
 }
 
@@ -124,10 +142,10 @@ fn Typing.check(self, field: Field, subject: Subject, mine: Materials) -> List<T
 const most_lines_named = 5
 
 // All that keeps what's pasted from being a curve.
-fn check_readings(text: Str) -> List<Text> {
-  Pasted { readings: good, bad_lines: bad } = pasted.read(text)
+fn Parsed.check_readings(self) -> List<Text> {
+  Pasted { readings: good, bad_lines: bad } = @pasted
   if bad.is_empty() and good.size < 2 { return ["There have to be two readings or more."] }
-  lines = text.lines()
+  lines = @pasted_text.lines()
   named = min(bad.size, most_lines_named)
   var found =
     bad[..named].map(it => "Line {it.line}, {quoted(lines[it.line - 1])}, {mistake(it.mistake)}.")

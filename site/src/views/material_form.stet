@@ -54,10 +54,11 @@ view Form(opening: Opening) {
   var refusal = ""
 
   live title = @subject.original_name().map(name => "Edit {name}") else "Add a {@subject.noun()}"
-  live problems = if @has_tried { @typing.problems(@subject, state.mine) } else { [] }
+  live parsed = @typing.parse()
+  live problems = if @has_tried { @parsed.problems(@subject, state.mine) } else { [] }
 
   fn save() {
-    saved = state.change_mine(it => @typing.save(@subject, edit it)) catch why {
+    saved = state.change_mine(it => @parsed.save(@subject, edit it)) catch why {
       (@has_tried, @refusal) = (true, "")
       match why {
         Unreadable(_) | Refusal(:name_taken) => focus_first_problem()

@@ -3,10 +3,10 @@ import test_tabs { BrowserTab, css, open_tab }
 import ./catalog/partners { Partner }
 import ./materials { MyGlass, MyPartner }
 import ./model { Choices }
-import ./testing/actions { enter, load, open_list }
+import ./testing/actions { enter, fill_in_glass, load, open_list, pin }
 import ./testing/expected_lists { expect_lists }
-import ./testing/read_back { choices_on }
-import ./testing/samples { melt, outsized }
+import ./testing/read_back { cards, choices_on, counts, names }
+import ./testing/samples { melt, melt_readings, outsized }
 
 with test_tabs
 
@@ -174,4 +174,25 @@ test "the widest names and figures need no sideways scrolling, in the lists, a s
   form = tab.bounding_box(css(".material-form"))
   expect form.x >= 0.0 and form.x + form.width <= tab.bounding_box(css("html")).width
   for part in [".material-form", "textarea"] { expect not tab.overflows_horizontally(css(part)) }
+}
+
+test "the example in README.md runs as shown" {
+  set_time_limit(2m)
+  tab = open_tab("/")
+  expect counts(tab) == "11 28 9" and cards(tab)[0] == "Aster 33 Passed, 40.0 ppm"
+  fill_in_glass(tab, readings: "")
+  tab.paste("Readings", melt_readings().replace(" / ", "\n"))
+  tab.click("Save")
+  expect tab.texts(css(".verdict .outcome")) == ["Passed."]
+  expect tab.texts(css(".figures > div"))[0] == "Worst mismatch 21.0 ppm stretched at 25 °C"
+  tab.click("Close")
+  expect names(tab)[0] == "Melt 7" and names(tab).size == 12
+
+  enter(tab, "Temperature of step 5", "-55")
+  expect tab.count(css(`.dot[data-tip="Melt 7: untested"]`)) == 1
+  tab.click("Undo")
+  for name in ["Melt 7", "Aster 33"] { pin(tab, name) }
+  expect cards(tab) == ["Melt 7 Passed, 21.0 ppm", "Aster 33 Passed, 40.0 ppm"]
+  tab.click("Download CSV")
+  expect tab.downloads()[0].name == "glasses-for-silicon.csv"
 }
